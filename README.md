@@ -1,0 +1,2 @@
+# cycles
+Lists the simple cycles of a directed graph, one at a time. It's being built: see SPEC.md.
