@@ -1,4 +1,5 @@
 // Graphs for the tests to search.
+import random
 import ./digraph { Arc, Digraph }
 
 // With so few nodes, generated edges often make cycles, self-loops and parallel edges.
@@ -13,4 +14,16 @@ pub fn Sample.graph(self) -> Digraph {
 
 pub fn graph_of(node_count: Size, ends: [(Int, Int)]) -> Digraph {
   Digraph.new(node_count, ends.map(((from, to)) => Arc { from, to }).sorted_by(arc => arc.from))
+}
+
+pub fn random_graph(seed: u64, node_count: Size, edge_count: Size) -> Digraph {
+  var rng = random.new(seed)
+  ends = List.filled_by(edge_count, _ => (rng.below(node_count), rng.below(node_count)))
+  graph_of(node_count, ends)
+}
+
+// Every node has an edge to every other.
+pub fn complete(node_count: Size) -> Digraph {
+  pairs = List.filled_by(node_count * node_count, i => (i / node_count, i % node_count))
+  graph_of(node_count, pairs.filter(((from, to)) => from != to))
 }

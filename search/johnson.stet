@@ -1,0 +1,90 @@
+// Johnson's search for the simple cycles of a numbered graph. Each node in turn is the start, and a
+// depth-first walk through greater nodes finds the cycles that begin there. The walk keeps its own
+// stack, so it can pause after any cycle, and a long path can't overflow the call stack.
+import ./blocks { Blocks }
+import ./digraph { Digraph }
+
+pub type Johnson {
+  pub readonly graph: Digraph,
+  // The search is over when this reaches the number of nodes.
+  start: Size,
+  // The edges that lead from the start to the node being explored, which is called the tip.
+  path: List<Size>,
+  // Whether one of those edges leads to a node.
+  is_on_path: List<Bool>,
+  // The next of the tip's edges to try.
+  next_edge: Size,
+  // How many of the path's first edges have been part of a cycle since they were taken.
+  fruitful_edges: Size,
+  blocks: Blocks,
+}
+
+pub fn Johnson.new(take graph: Digraph) -> Johnson {
+  is_on_path = List.filled(graph.node_count, false)
+  blocks = Blocks.new(graph)
+  Johnson { graph, start: 0, path: [], is_on_path, next_edge: 0, fruitful_edges: 0, blocks }
+}
+
+// Returns the edges of the next cycle, or none if there are no more. The cycles come in dictionary
+// order of their edges' numbers.
+pub fn Johnson.next(edit self) -> List<Size>? {
+  while @start < @graph.node_count {
+    if @next_edge < @graph.end_edge(@tip()) {
+      target = @graph.edges[@next_edge].to
+      if target == @start { return @close_cycle() }
+      if @can_enter(target) { @advance() } else { @next_edge += 1 }
+    } else if @path.is_empty() {
+      @move_start()
+    } else {
+      @retreat()
+    }
+  }
+
+  none
+}
+
+fn Johnson.tip(self) -> Size {
+  if @path.last() is some(edge) { @graph.edges[edge].to } else { @start }
+}
+
+fn Johnson.can_enter(self, node: Size) -> Bool {
+  node > @start and not @is_on_path[node] and not @blocks.has(node)
+}
+
+// Returns the cycle that the next edge completes, and moves past that edge.
+fn Johnson.close_cycle(edit self) -> List<Size> {
+  cycle = @path + [@next_edge]
+  @fruitful_edges = @path.size
+  @next_edge += 1
+  cycle
+}
+
+// Follows the next edge.
+fn Johnson.advance(edit self) {
+  node = @graph.edges[@next_edge].to
+  @path.push(@next_edge)
+  @is_on_path[node] = true
+  @next_edge = @graph.first_edge(node)
+}
+
+// Steps back from a tip whose edges have all been tried.
+fn Johnson.retreat(edit self) {
+  edge = @path.pop() else panic("the start has no edge to step back along")
+  node = @graph.edges[edge].to
+  @is_on_path[node] = false
+  @next_edge = edge + 1
+  if @fruitful_edges > @path.size {
+    // This node has a way back to the start, and so do those that were blocked behind it.
+    @fruitful_edges = @path.size
+    @blocks.free_behind(@graph, node)
+  } else {
+    @blocks.block(@graph, node)
+  }
+}
+
+// Moves on from a start whose edges have all been tried. The next start's edges follow its own, so
+// next_edge is already right.
+fn Johnson.move_start(edit self) {
+  @blocks.clear()
+  @start += 1
+}
