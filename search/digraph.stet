@@ -26,3 +26,10 @@ pub fn Digraph.new(node_count: Size, take edges: List<Arc>) -> Digraph {
 pub fn Digraph.first_edge(self, node: Size) -> Size { @first_edges[node] }
 
 pub fn Digraph.end_edge(self, node: Size) -> Size { @first_edges[node + 1] }
+
+// The graph with every edge turned around, and numbered anew.
+pub fn Digraph.reversed(self) -> Digraph {
+  var edges = @edges.map(arc => Arc { from: arc.to, to: arc.from })
+  edges.sort_by_int(arc => arc.from)
+  Digraph.new(@node_count, edges)
+}

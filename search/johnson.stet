@@ -2,6 +2,7 @@
 // depth-first walk through greater nodes finds the cycles that begin there. The walk keeps its own
 // stack, so it can pause after any cycle, and a long path can't overflow the call stack.
 import ./blocks { Blocks }
+import ./components { Components }
 import ./digraph { Digraph }
 
 pub type Johnson {
@@ -17,12 +18,24 @@ pub type Johnson {
   // How many of the path's first edges have been part of a cycle since they were taken.
   fruitful_edges: Size,
   blocks: Blocks,
+  // The components of the graph without the nodes that are less than the start.
+  components: Components,
 }
 
 pub fn Johnson.new(take graph: Digraph) -> Johnson {
   is_on_path = List.filled(graph.node_count, false)
   blocks = Blocks.new(graph)
-  Johnson { graph, start: 0, path: [], is_on_path, next_edge: 0, fruitful_edges: 0, blocks }
+  components = Components.new(graph)
+  Johnson {
+    graph,
+    start: 0,
+    path: [],
+    is_on_path,
+    next_edge: 0,
+    fruitful_edges: 0,
+    blocks,
+    components,
+  }
 }
 
 // Returns the edges of the next cycle, or none if there are no more. The cycles come in dictionary
@@ -48,7 +61,10 @@ fn Johnson.tip(self) -> Size {
 }
 
 fn Johnson.can_enter(self, node: Size) -> Bool {
-  node > @start and not @is_on_path[node] and not @blocks.has(node)
+  node > @start
+    and @components.are_together(@start, node)
+    and not @is_on_path[node]
+    and not @blocks.has(node)
 }
 
 // Returns the cycle that the next edge completes, and moves past that edge.
@@ -86,5 +102,6 @@ fn Johnson.retreat(edit self) {
 // next_edge is already right.
 fn Johnson.move_start(edit self) {
   @blocks.clear()
+  @components.remove(@graph, @start)
   @start += 1
 }

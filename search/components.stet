@@ -1,0 +1,95 @@
+// The strongly connected components of a graph whose nodes are removed one by one. A cycle never
+// leaves its component, and every node of a component with an edge inside it is on a cycle. So a
+// search that stays in its start's component either finds a cycle or ends at once.
+//
+// They're found by Kosaraju's algorithm. A removal splits only the component that it's in, so many
+// small components take linear time in all.
+import ./digraph { Digraph }
+
+pub type Components {
+  reversed: Digraph,
+  // Two nodes are in the same component if they have the same label.
+  labels: List<Int>,
+  last_label: Int,
+  // Scratch space for finish_order, which leaves it all false.
+  is_seen: List<Bool>,
+}
+
+// A node that a depth-first search has entered, and the next of its edges to try.
+data Visit { node: Size, next_edge: Size }
+
+pub fn Components.new(graph: Digraph) -> Components {
+  var components = Components {
+    reversed: graph.reversed(),
+    labels: List.filled(graph.node_count, 0),
+    last_label: 0,
+    is_seen: List.filled(graph.node_count, false),
+  }
+
+  order = components.finish_order(0, graph.node_count)
+  components.split(graph, 0, order)
+  components
+}
+
+pub fn Components.are_together(self, a: Size, b: Size) -> Bool { @labels[a] == @labels[b] }
+
+// Puts a node in a component of its own, and splits up the rest of the one that it was in.
+pub fn Components.remove(edit self, graph: Digraph, node: Size) {
+  label = @labels[node]
+  order = @finish_order(node, node + 1)  // All of its component can reach it, so one root will do.
+  @last_label += 1
+  @labels[node] = @last_label
+  @split(graph, label, order)
+}
+
+// Searches backward along edges from each root in first_root..end_root, without leaving the root's
+// component. Returns the nodes in the order that the search finished with them.
+fn Components.finish_order(edit self, first_root: Size, end_root: Size) -> List<Size> {
+  var order = List<Size>(), visits = List<Visit>()
+  for root in first_root..end_root {
+    if @is_seen[root] { continue }
+    @is_seen[root] = true
+    visits.push(Visit { node: root, next_edge: @reversed.first_edge(root) })
+    while visits.pop() is some(visit) {
+      if visit.next_edge >= @reversed.end_edge(visit.node) {
+        order.push(visit.node)
+        continue
+      }
+
+      visits.push(Visit { node: visit.node, next_edge: visit.next_edge + 1 })
+      node = @reversed.edges[visit.next_edge].to
+      if @are_together(root, node) and not @is_seen[node] {
+        @is_seen[node] = true
+        visits.push(Visit { node, next_edge: @reversed.first_edge(node) })
+      }
+    }
+  }
+
+  for node in order { @is_seen[node] = false }
+  order
+}
+
+// Gives a new label to each component among the nodes that have this label. Of those that still
+// have it, the last in finish order can reach only its own component.
+fn Components.split(edit self, graph: Digraph, label: Int, order: [Size]) {
+  for root in reverse order {
+    if @labels[root] == label { @split_off(graph, root) }
+  }
+}
+
+// Gives a new label to all that the root can reach through nodes that share its label.
+fn Components.split_off(edit self, graph: Digraph, root: Size) {
+  label = @labels[root]
+  @last_label += 1
+  @labels[root] = @last_label
+  var pending: List<Size> = [root]
+  while pending.pop() is some(node) {
+    for edge in graph.first_edge(node)..graph.end_edge(node) {
+      target = graph.edges[edge].to
+      if @labels[target] == label {
+        @labels[target] = @last_label
+        pending.push(target)
+      }
+    }
+  }
+}

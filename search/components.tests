@@ -1,0 +1,28 @@
+import graph as library
+import ./samples { Sample }
+
+// Removes each node in turn, and compares what's left with the graph library's answer.
+fn expect_exact_components(graph: Digraph) {
+  var components = Components.new(graph)
+  for first in 0..graph.node_count {
+    left = graph.edges.filter(arc => arc.from >= first and arc.to >= first)
+    ends = left.map(arc => (Int(arc.from), Int(arc.to)))
+    rest = library.Graph.from_edges(graph.node_count, ends) else panic("the edges join its nodes")
+    labels = rest.strongly_connected_components().labels
+    for a in 0..graph.node_count {
+      for b in 0..graph.node_count {
+        expect components.are_together(a, b) == (labels[a] == labels[b])
+      }
+    }
+
+    components.remove(graph, first)
+  }
+}
+
+test "the components of generated graphs are exact after each removal" (sample: Sample) {
+  expect_exact_components(sample.graph())
+}
+
+test "so are those of larger random graphs" (seed: u64) {
+  expect_exact_components(samples.random_graph(seed, 30, each(40, 70)))
+}
