@@ -11,6 +11,8 @@ pub type Blocks {
   waiting: List<List<Size>>,
   // For each edge, whether it's in one of those lists. Without this they would grow with repeats.
   is_waiting: List<Bool>,
+  // The passes that its loops have made, for the tests of the bound on work.
+  pub readonly steps: Int = 0,
 }
 
 pub fn Blocks.new(graph: Digraph) -> Blocks {
@@ -28,6 +30,7 @@ pub fn Blocks.clear(edit self) { @round += 1 }
 
 pub fn Blocks.block(edit self, graph: Digraph, node: Size) {
   for edge in graph.first_edge(node)..graph.end_edge(node) {
+    @steps += 1
     if not @is_waiting[edge] {
       @is_waiting[edge] = true
       @waiting[graph.edges[edge].to].push(edge)
@@ -42,6 +45,7 @@ pub fn Blocks.block(edit self, graph: Digraph, node: Size) {
 pub fn Blocks.free_behind(edit self, graph: Digraph, node: Size) {
   var freed = List<Size>(), current = node
   loop {
+    @steps += 1
     if @waiting[current].pop() is some(edge) {
       @is_waiting[edge] = false
       source = graph.edges[edge].from

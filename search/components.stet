@@ -13,6 +13,8 @@ pub type Components {
   last_label: Int,
   // Scratch space for finish_order, which leaves it all false.
   is_seen: List<Bool>,
+  // The nodes and edges that its searches have looked at, for the tests of the bound on work.
+  pub readonly steps: Int = 0,
 }
 
 // A node that a depth-first search has entered, and the next of its edges to try.
@@ -51,6 +53,7 @@ fn Components.finish_order(edit self, first_root: Size, end_root: Size) -> List<
     @is_seen[root] = true
     visits.push(Visit { node: root, next_edge: @reversed.first_edge(root) })
     while visits.pop() is some(visit) {
+      @steps += 1
       if visit.next_edge >= @reversed.end_edge(visit.node) {
         order.push(visit.node)
         continue
@@ -85,6 +88,7 @@ fn Components.split_off(edit self, graph: Digraph, root: Size) {
   var pending: List<Size> = [root]
   while pending.pop() is some(node) {
     for edge in graph.first_edge(node)..graph.end_edge(node) {
+      @steps += 1
       target = graph.edges[edge].to
       if @labels[target] == label {
         @labels[target] = @last_label

@@ -20,6 +20,8 @@ pub type Johnson {
   blocks: Blocks,
   // The components of the graph without the nodes that are less than the start.
   components: Components,
+  // The moves that the walk has made, for the tests of the bound on work.
+  steps: Int = 0,
 }
 
 pub fn Johnson.new(take graph: Digraph) -> Johnson {
@@ -42,6 +44,7 @@ pub fn Johnson.new(take graph: Digraph) -> Johnson {
 // order of their edges' numbers.
 pub fn Johnson.next(edit self) -> List<Size>? {
   while @start < @graph.node_count {
+    @steps += 1
     if @next_edge < @graph.end_edge(@tip()) {
       target = @graph.edges[@next_edge].to
       if target == @start { return @close_cycle() }

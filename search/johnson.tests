@@ -50,3 +50,75 @@ test "a finished search stays finished" {
   expect search.next() == [0]
   expect search.next() is none and search.next() is none
 }
+
+// The tests from here on are of the bound on work. Between two cycles, the search may finish one
+// start, split its component, pass over starts that have no cycles, and begin another. Each of
+// those looks at a node or an edge only a few times.
+const steps_per_item = 8
+
+fn Johnson.total_steps(self) -> Int { @steps + @blocks.steps + @components.steps }
+
+fn size_of(graph: Digraph) -> Int { graph.node_count + graph.edges.size }
+
+// Asks for up to this many cycles, holds each call to the bound, and returns how many there were.
+fn count_with_linear_delay(graph: Digraph, limit: Int) -> Int {
+  var search = Johnson.new(graph), count = 0
+  while count < limit {
+    before = search.total_steps()
+    cycle = search.next()
+    expect search.total_steps() - before <= steps_per_item * size_of(graph)
+    expect search.path.size < graph.node_count
+    if cycle is none { break }
+    count += 1
+  }
+
+  count
+}
+
+// A chain of diamonds from first to first + 3 * count, which has 2^count paths.
+fn diamonds(first: Int, count: Size) -> List<(Int, Int)> {
+  List.filled_by(count, i => first + 3 * i).flat_map(top => {
+    [(top, top + 1), (top, top + 2), (top + 1, top + 3), (top + 2, top + 3)]
+  })
+}
+
+test "the delay is linear on random graphs, sparse or dense" (seed: u64) {
+  _ = count_with_linear_delay(samples.random_graph(seed, 100, each(130, 200, 600)), 300)
+}
+
+test "the first of a vast number of cycles come at once" {
+  expect count_with_linear_delay(samples.complete(60), 1000) == 1000
+}
+
+test "exponentially many dead ends inside a component cost linear time" {
+  // The diamonds lead back only to 1, so every path through them fails while the start is 0.
+  graph = graph_of(302, [(0, 1)] + diamonds(1, 100) + [(301, 1), (1, 0)])
+  expect count_with_linear_delay(graph, 50) == 50
+}
+
+test "starts that are on no cycle cost linear time in all" {
+  expect count_with_linear_delay(graph_of(1501, diamonds(0, 500) + [(1500, 1500)]), 9) == 1
+}
+
+test "so do starts whose only cycle has been listed" {
+  ring = List.filled_by(1000, node => (node, (node + 1) % 1000))
+  expect count_with_linear_delay(graph_of(1000, ring), 9) == 1
+}
+
+test "dead ends aren't searched again at each step back along a long path" {
+  // Each node of a ring has an edge into a tail, which leads back only to the ring's second node.
+  ring = List.filled_by(500, node => (node, (node + 1) % 500))
+  exits = List.filled_by(499, i => (i + 1, 500))
+  tail = List.filled_by(499, i => (500 + i, 501 + i)) + [(999, 1)]
+  expect count_with_linear_delay(graph_of(1000, ring + exits + tail), 5) == 5
+}
+
+test "many small components take linear time in all" {
+  // Each pair of nodes is a cycle, and has an edge to the next pair.
+  ends =
+    List.filled_by(999, node => (node, node + 1)) + List.filled_by(500, i => (2 * i + 1, 2 * i))
+  graph = graph_of(1000, ends)
+  var search = Johnson.new(graph), count = 0
+  while search.next() is not none { count += 1 }
+  expect count == 500 and search.total_steps() <= 2 * steps_per_item * size_of(graph)
+}
