@@ -1,0 +1,82 @@
+// These tests see only what the package's users do.
+import cycles { Edge }
+import ../search/brute_force
+import ../search/samples { Sample }
+
+fn edge<Node, Label>(take from: Node, take to: Node, take label: Label) -> Edge<Node, Label> {
+  Edge { from, to, label }
+}
+
+// Each edge is labeled with its position. The nodes are spread out, and some are negative, so that
+// they differ from the numbers that the search gives them.
+fn edges_of(sample: Sample) -> List<Edge<Int, Int>> {
+  List.filled_by(sample.ends.size, position => {
+    (from, to) = sample.ends[position]
+    edge(20 - 7 * from, 20 - 7 * to, position)
+  })
+}
+
+fn by_brute_force(edges: [Edge<Int, Int>]) -> List<List<Edge<Int, Int>>> {
+  found = brute_force.cycles_of(edges.map(each => (each.from, each.to)))
+  found.map(cycle => cycle.map(position => edges[position]))
+}
+
+test "it lists what brute force finds, in the documented order" (sample: Sample) {
+  edges = edges_of(sample)
+  found = cycles.find(edges).list()
+  expect found.map(cycle => cycle.edges) == by_brute_force(edges)
+  expect found.all(cycle => cycle.positions.map(position => Int(position)) == cycle.labels())
+}
+
+test "a cycle begins at its least node" {
+  found = cycles.find([edge("c", "a", 1), edge("b", "c", 2), edge("a", "b", 3)]).list()
+  [cycle] = found else panic("there's one cycle")
+  expect cycle.nodes() == ["a", "b", "c"]
+  expect cycle.labels() == [3, 2, 1]
+  expect cycle.positions == [2, 1, 0]
+}
+
+test "each self-loop and each choice of parallel edges is a cycle, even if the edges are equal" {
+  search =
+    cycles.find([edge(1, 2, ()), edge(1, 2, ()), edge(2, 1, ()), edge(2, 2, ()), edge(2, 2, ())])
+  expect search.map(cycle => cycle.positions) == [[0, 2], [1, 2], [3], [4]]
+}
+
+test "a graph with no edges or no cycles has no results" {
+  expect cycles.find(List<Edge<Int, ()>>()).count() == 0
+  expect cycles.find([edge(1, 2, ()), edge(1, 3, ()), edge(2, 3, ())]).count() == 0
+}
+
+test "nodes can be as far apart as their type allows" {
+  (low, high) = (Int.min_value(), Int.max_value())
+  search = cycles.find([edge(high, 0, ()), edge(0, low, ()), edge(low, high, ())])
+  expect search.map(cycle => cycle.nodes()) == [[low, high, 0]]
+}
+
+data Version { major: Int, minor: Int }
+
+Version is Ordered
+
+test "a node can be a record, and a label needs no order" {
+  (early, late) = (Version { major: 1, minor: 10 }, Version { major: 2, minor: 0 })
+  search = cycles.find([edge(late, early, Set.of([1])), edge(early, late, Set<Int>())])
+  expect search.map(cycle => cycle.nodes()) == [[early, late]]
+}
+
+test "nodes and labels can borrow" {
+  text = "b a uses"
+  words: List<Str> = text.words().list()
+  search = cycles.find([edge(words[0], words[1], words[2]), edge(words[1], words[0], words[2])])
+  expect search.map(cycle => cycle.nodes().join(" ")) == ["a b"]
+}
+
+test "a copy of a paused search carries on by itself" (sample: Sample, pause: u8) {
+  all = cycles.find(edges_of(sample)).list()
+  taken = min(Int(pause) % 8, all.size)
+  var search = cycles.find(edges_of(sample))
+  for at in 0..taken { expect search.next() == all[at] }
+  saved = copy search
+  for at in taken..all.size { expect search.next() == all[at] }
+  expect search.next() is none and search.next() is none
+  expect saved.list() == all[taken..]
+}
