@@ -43,7 +43,16 @@ pub type Search<Node: Copy, Label: Copy> {
 pub fn find<Node: Ordered + Key + Copy, Label: Copy>(
   take edges: List<Edge<Node, Label>>,
 ) -> Search<Node, Label> {
-  nodes = sorted_nodes(edges)
+  find_among(edges, _ => true)
+}
+
+// Like find, but as if the nodes that keep rejects had been deleted, along with their edges. It
+// asks about each node once, in ascending order, before it returns. If keep fails, so does this.
+pub fn find_among<Node: Ordered + Key + Copy, Label: Copy, E>(
+  take edges: List<Edge<Node, Label>>,
+  keep: fn(Node) -> Bool fails E,
+) -> Search<Node, Label> fails E {
+  nodes = sorted_nodes(edges).filter(keep)
   links = links_between(edges, nodes)
   graph = Digraph.new(nodes.size, links.map(link => link.arc))
   Search { edges, positions: links.map(link => link.position), johnson: Johnson.new(graph) }

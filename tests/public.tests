@@ -1,7 +1,7 @@
 // These tests see only what the package's users do.
 import cycles { Edge }
 import ../search/brute_force
-import ../search/samples { Sample }
+import ../search/samples { Sample, SampleNode }
 
 fn edge<Node, Label>(take from: Node, take to: Node, take label: Label) -> Edge<Node, Label> {
   Edge { from, to, label }
@@ -79,4 +79,46 @@ test "a copy of a paused search carries on by itself" (sample: Sample, pause: u8
   for at in taken..all.size { expect search.next() == all[at] }
   expect search.next() is none and search.next() is none
   expect saved.list() == all[taken..]
+}
+
+test "filtering gives the cycles of the graph without the rejected nodes" (
+  sample: Sample,
+  rejected: List<SampleNode>,
+) {
+  edges = edges_of(sample)
+  deleted = rejected.first_items(3).map(node => 20 - 7 * node)
+  left = edges.filter(each => not deleted.has(each.from) and not deleted.has(each.to))
+  found = cycles.find_among(edges, node => not deleted.has(node)).list()
+  expect found.map(cycle => cycle.edges) == cycles.find(left).map(cycle => cycle.edges)
+  expect found.map(cycle => cycle.edges) == by_brute_force(left)
+
+  // The positions are still those of the whole list.
+  expect found.all(cycle => cycle.positions.map(position => Int(position)) == cycle.labels())
+}
+
+test "the filter is asked about each node once, in order, at the start" {
+  var asked = List<Int>()
+  edges = [edge(3, 1, ()), edge(1, 3, ()), edge(1, 2, ()), edge(2, 2, ()), edge(3, 4, ())]
+  search = cycles.find_among(edges, node => {
+    asked.push(node)
+    node != 2
+  })
+
+  expect asked == [1, 2, 3, 4]
+  expect search.map(cycle => cycle.nodes()) == [[1, 3]]
+}
+
+test "a filter can reject every node" {
+  expect cycles.find_among([edge(1, 1, ())], _ => false).count() == 0
+}
+
+data Unknown { node: Int }
+
+fn is_known(node: Int) -> Bool {
+  if node > 1 { fail Unknown { node } }
+  true
+}
+
+test "a filter's failure reaches the caller" {
+  expect cycles.find_among([edge(1, 2, ())], is_known) fails Unknown { node: 2 }
 }
