@@ -67,6 +67,13 @@ pub Search<Node: Copy, Label: Copy> is Iterator {
   }
 }
 
+// Returns the next few cycles. It returns fewer than limit only if there are no more.
+pub fn Search.next_up_to(edit self, limit: Size) -> List<Cycle<Node, Label>> {
+  var found = List<Cycle<Node, Label>>()
+  while found.size < limit and @next() is some(cycle) { found.push(cycle) }
+  found
+}
+
 // Every node that an edge names, once each, in ascending order.
 fn sorted_nodes<Node: Ordered + Key + Copy, Label>(edges: [Edge<Node, Label>]) -> List<Node> {
   var nodes = Set<Node>()

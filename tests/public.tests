@@ -122,3 +122,11 @@ fn is_known(node: Int) -> Bool {
 test "a filter's failure reaches the caller" {
   expect cycles.find_among([edge(1, 2, ())], is_known) fails Unknown { node: 2 }
 }
+
+test "batches follow on from each other, and skip nothing" (sample: Sample) {
+  all = cycles.find(edges_of(sample)).list()
+  var search = cycles.find(edges_of(sample))
+  expect search.next_up_to(0).is_empty()
+  for batch in all.chunks(3) { expect search.next_up_to(3) == batch }
+  expect search.next_up_to(3).is_empty()
+}
