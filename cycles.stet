@@ -91,11 +91,22 @@ data Link { position: Size, arc: Arc }
 // Returns the edges that join two of these nodes, which are numbered as they come. The result is in
 // order of source, and then of position.
 fn links_between<Node: Key + Copy, Label>(edges: [Edge<Node, Label>], nodes: [Node]) -> List<Link> {
+  claim every link in result { link.arc.from < nodes.size and link.arc.to < nodes.size }
+  claim every j in 0..result.size {
+    every i in 0..j { result[i].arc.from <= result[j].arc.from }
+  }
+
   var numbers = Map<Node, Size>()
-  for number, node in nodes { numbers[node] = number }
+  for number, node in nodes {
+    invariant every _, known in numbers { known < number }
+
+    numbers[node] = number
+  }
 
   var links = List<Link>()
   for position, edge in edges {
+    invariant every link in links { link.arc.from < nodes.size and link.arc.to < nodes.size }
+
     if numbers.get(edge.from) is some(from) and numbers.get(edge.to) is some(to) {
       links.push(Link { position, arc: Arc { from, to } })
     }

@@ -10,12 +10,38 @@ pub type Digraph {
   // The first edge of each node, and then the number of edges.
   first_edges: List<Size>,
 }
+  claim every arc in @edges { arc.from < @node_count and arc.to < @node_count }
+  claim every j in 0..@edges.size {
+    every i in 0..j { @edges[i].from <= @edges[j].from }
+  }
+  claim @first_edges.size == @node_count + 1
+  claim every first in @first_edges { first <= @edges.size }
+  claim every node, first in @first_edges {
+    every edge, arc in @edges { (edge < first) == (arc.from < node) }
+  }
 
-// The edges have to be sorted by their sources, and join nodes that are below node_count.
 pub fn Digraph.new(node_count: Size, take edges: List<Arc>) -> Digraph {
+  proved require every arc in edges { arc.from < node_count and arc.to < node_count }
+  proved require every j in 0..edges.size {
+    every i in 0..j { edges[i].from <= edges[j].from }
+  }
+
+  claim result.node_count == node_count and result.edges == edges
+
   var first_edges = List<Size>(), edge: Size = 0
   for node in 0..node_count + 1 {
-    while edge < edges.size and edges[edge].from < node { edge += 1 }
+    invariant first_edges.size == node and edge <= edges.size
+    invariant every i in 0..edge { edges[i].from < node }
+    invariant every done, first in first_edges {
+      first <= edges.size and every i, arc in edges { (i < first) == (arc.from < done) }
+    }
+
+    while edge < edges.size and edges[edge].from < node {
+      invariant edge <= edges.size and every i in 0..edge { edges[i].from < node }
+
+      edge += 1
+    }
+
     first_edges.push(edge)
   }
 
@@ -29,7 +55,31 @@ pub fn Digraph.end_edge(self, node: Size) -> Size { @first_edges[node + 1] }
 
 // The graph with every edge turned around, and numbered anew.
 pub fn Digraph.reversed(self) -> Digraph {
+  claim result.node_count == @node_count
+
   var edges = @edges.map(arc => Arc { from: arc.to, to: arc.from })
   edges.sort_by_int(arc => arc.from)
   Digraph.new(@node_count, edges)
+}
+
+// The claims of the search are written in terms of these definitions.
+
+pub spec fn Digraph.source(self, edge: Int) -> Int {
+  if 0 <= edge < @edges.size { @edges[edge].from } else { -1 }
+}
+
+pub spec fn Digraph.target(self, edge: Int) -> Int {
+  if 0 <= edge < @edges.size { @edges[edge].to } else { -1 }
+}
+
+// Whether these edges make a simple cycle that begins at its least node.
+pub spec fn Digraph.is_cycle(self, cycle: [Size]) -> Bool {
+  cycle.size > 0
+    and (every edge in cycle { edge < @edges.size })
+    and (every i in 1..cycle.size { @target(cycle[i - 1]) == @source(cycle[i]) })
+    and @target(cycle[cycle.size - 1]) == @source(cycle[0])
+    and (every i in 1..cycle.size { @source(cycle[0]) < @source(cycle[i]) })
+    and every j in 0..cycle.size {
+      every i in 0..j { @source(cycle[i]) != @source(cycle[j]) }
+    }
 }

@@ -1,6 +1,9 @@
 // Johnson's search for the simple cycles of a numbered graph. Each node in turn is the start, and a
 // depth-first walk through greater nodes finds the cycles that begin there. The walk keeps its own
 // stack, so it can pause after any cycle, and a long path can't overflow the call stack.
+
+part proofs/johnson
+
 import ./blocks { Blocks }
 import ./components { Components }
 import ./digraph { Digraph }
@@ -23,8 +26,13 @@ pub type Johnson {
   // The moves that the walk has made, for the tests of the bound on work.
   steps: Int = 0,
 }
+  claim @start <= @graph.node_count and @fruitful_edges <= @path.size
+  claim is_path(@graph, @start, @path) and marks_path(@graph, @path, @is_on_path)
+  claim is_next_edge(@graph, tip_of(@graph, @start, @path), @next_edge)
 
 pub fn Johnson.new(take graph: Digraph) -> Johnson {
+  claim identical(result.graph, graph)
+
   is_on_path = List.filled(graph.node_count, false)
   blocks = Blocks.new(graph)
   components = Components.new(graph)
@@ -43,7 +51,12 @@ pub fn Johnson.new(take graph: Digraph) -> Johnson {
 // Returns the edges of the next cycle, or none if there are no more. The cycles come in dictionary
 // order of their edges' numbers.
 pub fn Johnson.next(edit self) -> List<Size>? {
+  claim identical(@graph, old @graph)
+  claim if result is some(cycle) { @graph.is_cycle(cycle) }
+
   while @start < @graph.node_count {
+    invariant identical(@graph, old @graph)
+
     @steps += 1
     if @next_edge < @graph.end_edge(@tip()) {
       target = @graph.edges[@next_edge].to
@@ -72,6 +85,9 @@ fn Johnson.can_enter(self, node: Size) -> Bool {
 
 // Returns the cycle that the next edge completes, and moves past that edge.
 fn Johnson.close_cycle(edit self) -> List<Size> {
+  proved require @has_edge_left() and @graph.target(@next_edge) == @start
+  claim identical(@graph, old @graph) and @graph.is_cycle(result)
+
   cycle = @path + [@next_edge]
   @fruitful_edges = @path.size
   @next_edge += 1
@@ -80,6 +96,9 @@ fn Johnson.close_cycle(edit self) -> List<Size> {
 
 // Follows the next edge.
 fn Johnson.advance(edit self) {
+  proved require @has_edge_left() and @can_enter(@graph.edges[@next_edge].to)
+  claim identical(@graph, old @graph)
+
   node = @graph.edges[@next_edge].to
   @path.push(@next_edge)
   @is_on_path[node] = true
@@ -88,6 +107,8 @@ fn Johnson.advance(edit self) {
 
 // Steps back from a tip whose edges have all been tried.
 fn Johnson.retreat(edit self) {
+  claim identical(@graph, old @graph)
+
   edge = @path.pop() else panic("the start has no edge to step back along")
   node = @graph.edges[edge].to
   @is_on_path[node] = false
@@ -104,6 +125,9 @@ fn Johnson.retreat(edit self) {
 // Moves on from a start whose edges have all been tried. The next start's edges follow its own, so
 // next_edge is already right.
 fn Johnson.move_start(edit self) {
+  proved require @start < @graph.node_count and @path.is_empty() and not @has_edge_left()
+  claim identical(@graph, old @graph)
+
   @blocks.clear()
   @components.remove(@graph, @start)
   @start += 1
