@@ -16,6 +16,9 @@ pub type Blocks {
 }
 
 pub fn Blocks.new(graph: Digraph) -> Blocks {
+  claim result.fits(graph)
+  claim every node in 0..graph.node_count { not result.has(node) }
+
   Blocks {
     round: 0,
     blocked_in: List.filled(graph.node_count, none),
@@ -26,10 +29,25 @@ pub fn Blocks.new(graph: Digraph) -> Blocks {
 
 pub fn Blocks.has(self, node: Size) -> Bool { @blocked_in[node] == @round }
 
-pub fn Blocks.clear(edit self) { @round += 1 }
+pub fn Blocks.clear(edit self, graph: Digraph) {
+  proved require @fits(graph)
+  claim @fits(graph)
+  claim every node in 0..graph.node_count { not @has(node) }
+
+  @round += 1
+}
 
 pub fn Blocks.block(edit self, graph: Digraph, node: Size) {
+  proved require @fits(graph) and node < graph.node_count
+  claim @fits(graph)
+  claim every other in 0..graph.node_count {
+    @has(other) == ((old self).has(other) or other == node)
+  }
+
   for edge in graph.first_edge(node)..graph.end_edge(node) {
+    invariant @fits(graph)
+    invariant every done in graph.first_edge(node)..edge { @is_waiting[done] }
+
     @steps += 1
     if not @is_waiting[edge] {
       @is_waiting[edge] = true
@@ -43,8 +61,31 @@ pub fn Blocks.block(edit self, graph: Digraph, node: Size) {
 // Frees the blocked nodes that have an edge to this one, then those with an edge to them, and so
 // on.
 pub fn Blocks.free_behind(edit self, graph: Digraph, node: Size) {
+  proved require @fits(graph) and node < graph.node_count
+  claim @fits(graph)
+  claim every other in 0..graph.node_count {
+    if @has(other) { (old self).has(other) }
+  }
+
+  // No node that's still blocked has an edge to this one, or to one that was freed.
+  claim every arc in graph.edges {
+    if @has(arc.from) { arc.to != node and @has(arc.to) == (old self).has(arc.to) }
+  }
+
   var freed = List<Size>(), current = node
   loop {
+    invariant @fits(graph)
+    invariant current < graph.node_count and every other in freed { other < graph.node_count }
+    invariant every other in 0..graph.node_count {
+      if @has(other) { (old self).has(other) }
+    }
+
+    invariant every arc in graph.edges {
+      if @has(arc.from) and arc.to != current and not freed.has(arc.to) {
+        arc.to != node and @has(arc.to) == (old self).has(arc.to)
+      }
+    }
+
     @steps += 1
     if @waiting[current].pop() is some(edge) {
       @is_waiting[edge] = false
@@ -57,4 +98,23 @@ pub fn Blocks.free_behind(edit self, graph: Digraph, node: Size) {
       current = freed.pop() else return
     }
   }
+}
+
+// Whether these are blocks for this graph, in which each blocked node waits on all of its edges.
+pub spec fn Blocks.fits(self, graph: Digraph) -> Bool {
+  @blocked_in.size == graph.node_count
+    and @waiting.size == graph.node_count
+    and @is_waiting.size == graph.edges.size
+    and (every stamp in @blocked_in {
+      if stamp is some(round) { round <= @round }
+    })
+    and (every node, edges in @waiting {
+      every edge in edges { graph.target(edge) == node }
+    })
+    and (every edge, arc in graph.edges {
+      if @is_waiting[edge] { @waiting[arc.to].has(edge) }
+    })
+    and every edge, arc in graph.edges {
+      if @blocked_in[arc.from] == @round { @is_waiting[edge] }
+    }
 }

@@ -10,7 +10,7 @@ test "freeing spreads backward along edges, through blocked nodes only" {
   for node in [0, 2, 3, 5] { blocks.block(graph, node) }
   blocks.free_behind(graph, 4)
   expect blocks.nodes() == [0, 5]
-  blocks.clear()
+  blocks.clear(graph)
   expect blocks.nodes() == []
 }
 

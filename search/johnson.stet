@@ -29,6 +29,7 @@ pub type Johnson {
   claim @start <= @graph.node_count and @fruitful_edges <= @path.size
   claim is_path(@graph, @start, @path) and marks_path(@graph, @path, @is_on_path)
   claim is_next_edge(@graph, tip_of(@graph, @start, @path), @next_edge)
+  claim @blocks.fits(@graph)
 
 pub fn Johnson.new(take graph: Digraph) -> Johnson {
   claim identical(result.graph, graph)
@@ -128,7 +129,7 @@ fn Johnson.move_start(edit self) {
   proved require @start < @graph.node_count and @path.is_empty() and not @has_edge_left()
   claim identical(@graph, old @graph)
 
-  @blocks.clear()
+  @blocks.clear(@graph)
   @components.remove(@graph, @start)
   @start += 1
 }
