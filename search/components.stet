@@ -4,6 +4,9 @@
 //
 // They're found by Kosaraju's algorithm. A removal splits only the component that it's in, so many
 // small components take linear time in all.
+
+part proofs/components
+
 import ./digraph { Digraph }
 
 pub type Components {
@@ -16,11 +19,18 @@ pub type Components {
   // The nodes and edges that its searches have looked at, for the tests of the bound on work.
   pub readonly steps: Int = 0,
 }
+  claim @labels.size == @reversed.node_count and @is_seen.size == @reversed.node_count
+  claim every label in @labels { label <= @last_label }
 
 // A node that a depth-first search has entered, and the next of its edges to try.
 data Visit { node: Size, next_edge: Size }
 
 pub fn Components.new(graph: Digraph) -> Components {
+  claim result.fits(graph)
+  claim every cycle: List<Size> {
+    if graph.is_cycle(cycle) { result.keeps_whole(graph, cycle) }
+  }
+
   var components = Components {
     reversed: graph.reversed(),
     labels: List.filled(graph.node_count, 0),
@@ -37,6 +47,18 @@ pub fn Components.are_together(self, a: Size, b: Size) -> Bool { @labels[a] == @
 
 // Puts a node in a component of its own, and splits up the rest of the one that it was in.
 pub fn Components.remove(edit self, graph: Digraph, node: Size) {
+  proved require @fits(graph) and node < graph.node_count
+  claim @fits(graph)
+
+  // No cycle of greater nodes is split.
+  claim every cycle: List<Size> {
+    if graph.is_cycle(cycle)
+        and graph.source(cycle[0]) > node
+        and (old self).keeps_whole(graph, cycle) {
+      @keeps_whole(graph, cycle)
+    }
+  }
+
   label = @labels[node]
   order = @finish_order(node, node + 1)  // All of its component can reach it, so one root will do.
   @last_label += 1
@@ -47,6 +69,10 @@ pub fn Components.remove(edit self, graph: Digraph, node: Size) {
 // Searches backward along edges from each root in first_root..end_root, without leaving the root's
 // component. Returns the nodes in the order that the search finished with them.
 fn Components.finish_order(edit self, first_root: Size, end_root: Size) -> List<Size> {
+  proved require end_root <= @labels.size
+  claim @labels == old @labels
+  claim every node in result { node < @labels.size }
+
   var order = List<Size>(), visits = List<Visit>()
   for root in first_root..end_root {
     if @is_seen[root] { continue }
@@ -75,19 +101,41 @@ fn Components.finish_order(edit self, first_root: Size, end_root: Size) -> List<
 // Gives a new label to each component among the nodes that have this label. Of those that still
 // have it, the last in finish order can reach only its own component.
 fn Components.split(edit self, graph: Digraph, label: Int, order: [Size]) {
+  proved require @fits(graph) and every root in order { root < graph.node_count }
+  claim @fits(graph) and splits_no_cycle(graph, old self, self)
+
   for root in reverse order {
+    invariant @fits(graph) and splits_no_cycle(graph, old self, self)
+
     if @labels[root] == label { @split_off(graph, root) }
   }
 }
 
 // Gives a new label to all that the root can reach through nodes that share its label.
 fn Components.split_off(edit self, graph: Digraph, root: Size) {
+  proved require @fits(graph) and root < graph.node_count
+  claim @fits(graph) and splits_no_cycle(graph, old self, self)
+
   label = @labels[root]
   @last_label += 1
   @labels[root] = @last_label
   var pending: List<Size> = [root]
   while pending.pop() is some(node) {
+    invariant is_relabeled(old @labels, @labels, label, @last_label) and label < @last_label
+    invariant every other in pending { other < graph.node_count }
+    invariant every arc in graph.edges {
+      if @labels[arc.from] == @last_label and @labels[arc.to] == label { pending.has(arc.from) }
+    }
+
     for edge in graph.first_edge(node)..graph.end_edge(node) {
+      invariant is_relabeled(old @labels, @labels, label, @last_label)
+      invariant every other in pending { other < graph.node_count }
+      invariant every number, arc in graph.edges {
+        if @labels[arc.from] == @last_label and @labels[arc.to] == label {
+          pending.has(arc.from) or (arc.from == node and number >= edge)
+        }
+      }
+
       @steps += 1
       target = graph.edges[edge].to
       if @labels[target] == label {
@@ -96,4 +144,19 @@ fn Components.split_off(edit self, graph: Digraph, root: Size) {
       }
     }
   }
+
+  prove every cycle: List<Size> {
+    if graph.is_cycle(cycle) and (old self).keeps_whole(graph, cycle) { @keeps_whole(graph, cycle) }
+  } by {
+    cycle_moves_together(graph, old self, self, label, cycle)
+  }
+}
+
+pub spec fn Components.fits(self, graph: Digraph) -> Bool { @labels.size == graph.node_count }
+
+pub spec fn Components.label(self, node: Int) -> Int? { @labels.get(node) }
+
+// Whether all of a cycle's nodes are in one component.
+pub spec fn Components.keeps_whole(self, graph: Digraph, cycle: [Size]) -> Bool {
+  every edge in cycle { @label(graph.target(edge)) == @label(graph.source(cycle[0])) }
 }

@@ -29,7 +29,8 @@ pub type Johnson {
   claim @start <= @graph.node_count and @fruitful_edges <= @path.size
   claim is_path(@graph, @start, @path) and marks_path(@graph, @path, @is_on_path)
   claim is_next_edge(@graph, tip_of(@graph, @start, @path), @next_edge)
-  claim @blocks.fits(@graph)
+  claim @blocks.fits(@graph) and @components.fits(@graph)
+  claim keeps_cycles(@graph, @components, @start)
 
 pub fn Johnson.new(take graph: Digraph) -> Johnson {
   claim identical(result.graph, graph)

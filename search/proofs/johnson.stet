@@ -32,3 +32,12 @@ spec fn is_next_edge(graph: Digraph, node: Int, next_edge: Int) -> Bool {
 spec fn Johnson.has_edge_left(self) -> Bool {
   @graph.source(@next_edge) == tip_of(@graph, @start, @path)
 }
+
+// Each cycle that begins at the start or later is inside one component.
+spec fn keeps_cycles(graph: Digraph, components: Components, start: Int) -> Bool {
+  every cycle: List<Size> {
+    if graph.is_cycle(cycle) and graph.source(cycle[0]) >= start {
+      components.keeps_whole(graph, cycle)
+    }
+  }
+}

@@ -1,0 +1,52 @@
+// Why no cycle is ever split between components. That holds for any order of roots, so these proofs
+// say nothing of finish_order, which only makes the components as small as they can be.
+
+part of components
+
+spec fn splits_no_cycle(graph: Digraph, before: Components, after: Components) -> Bool {
+  every cycle: List<Size> {
+    if graph.is_cycle(cycle) and before.keeps_whole(graph, cycle) {
+      after.keeps_whole(graph, cycle)
+    }
+  }
+}
+
+// The only change is that some nodes have gone from one label to another.
+spec fn is_relabeled(before: [Int], after: [Int], from: Int, to: Int) -> Bool {
+  after.size == before.size and every node, label in after {
+    label == before[node] or (before[node] == from and label == to)
+  }
+}
+
+// If no edge leads from the new label to the old one, the new one spreads all the way around any
+// cycle that it touches.
+proof fn cycle_moves_together(
+  graph: Digraph,
+  before: Components,
+  after: Components,
+  label: Int,
+  cycle: [Size],
+) {
+  require before.fits(graph), is_relabeled(before.labels, after.labels, label, after.last_label)
+  require every arc in graph.edges {
+    not (after.labels[arc.from] == after.last_label and after.labels[arc.to] == label)
+  }
+
+  require graph.is_cycle(cycle), before.keeps_whole(graph, cycle)
+  claim after.keeps_whole(graph, cycle)
+
+  first = after.labels[graph.source(cycle[0])]
+  prove every i in 0..cycle.size {
+    after.labels[graph.source(cycle[i])] <= after.labels[graph.target(cycle[i])]
+  }
+
+  prove every i in 0..cycle.size { first <= after.labels[graph.target(cycle[i])] }
+  prove every i in 0..cycle.size {
+    after.labels[graph.target(cycle[cycle.size - 1 - i])] <= first
+  }
+
+  prove every i in 0..cycle.size { after.labels[graph.target(cycle[i])] <= first } by {
+    back = cycle.size - 1 - i
+    prove after.labels[graph.target(cycle[cycle.size - 1 - back])] <= first
+  }
+}
