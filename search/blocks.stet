@@ -17,7 +17,7 @@ pub type Blocks {
 
 pub fn Blocks.new(graph: Digraph) -> Blocks {
   claim result.fits(graph)
-  claim every node in 0..graph.node_count { not result.has(node) }
+  claim every node in 0..graph.node_count { not result.is_blocked(node) }
 
   Blocks {
     round: 0,
@@ -32,7 +32,7 @@ pub fn Blocks.has(self, node: Size) -> Bool { @blocked_in[node] == @round }
 pub fn Blocks.clear(edit self, graph: Digraph) {
   proved require @fits(graph)
   claim @fits(graph)
-  claim every node in 0..graph.node_count { not @has(node) }
+  claim every node in 0..graph.node_count { not @is_blocked(node) }
 
   @round += 1
 }
@@ -41,7 +41,7 @@ pub fn Blocks.block(edit self, graph: Digraph, node: Size) {
   proved require @fits(graph) and node < graph.node_count
   claim @fits(graph)
   claim every other in 0..graph.node_count {
-    @has(other) == ((old self).has(other) or other == node)
+    @is_blocked(other) == ((old self).is_blocked(other) or other == node)
   }
 
   for edge in graph.first_edge(node)..graph.end_edge(node) {
@@ -64,12 +64,14 @@ pub fn Blocks.free_behind(edit self, graph: Digraph, node: Size) {
   proved require @fits(graph) and node < graph.node_count
   claim @fits(graph)
   claim every other in 0..graph.node_count {
-    if @has(other) { (old self).has(other) }
+    if @is_blocked(other) { (old self).is_blocked(other) }
   }
 
   // No node that's still blocked has an edge to this one, or to one that was freed.
   claim every arc in graph.edges {
-    if @has(arc.from) { arc.to != node and @has(arc.to) == (old self).has(arc.to) }
+    if @is_blocked(arc.from) {
+      arc.to != node and @is_blocked(arc.to) == (old self).is_blocked(arc.to)
+    }
   }
 
   var freed = List<Size>(), current = node
@@ -77,12 +79,12 @@ pub fn Blocks.free_behind(edit self, graph: Digraph, node: Size) {
     invariant @fits(graph)
     invariant current < graph.node_count and every other in freed { other < graph.node_count }
     invariant every other in 0..graph.node_count {
-      if @has(other) { (old self).has(other) }
+      if @is_blocked(other) { (old self).is_blocked(other) }
     }
 
     invariant every arc in graph.edges {
-      if @has(arc.from) and arc.to != current and not freed.has(arc.to) {
-        arc.to != node and @has(arc.to) == (old self).has(arc.to)
+      if @is_blocked(arc.from) and arc.to != current and not freed.has(arc.to) {
+        arc.to != node and @is_blocked(arc.to) == (old self).is_blocked(arc.to)
       }
     }
 
@@ -100,6 +102,11 @@ pub fn Blocks.free_behind(edit self, graph: Digraph, node: Size) {
   }
 }
 
+// What `has` returns, as a claim can say it of any number.
+pub spec fn Blocks.is_blocked(self, node: Int) -> Bool {
+  0 <= node < @blocked_in.size and @blocked_in[node] == @round
+}
+
 // Whether these are blocks for this graph, in which each blocked node waits on all of its edges.
 pub spec fn Blocks.fits(self, graph: Digraph) -> Bool {
   @blocked_in.size == graph.node_count
@@ -115,6 +122,6 @@ pub spec fn Blocks.fits(self, graph: Digraph) -> Bool {
       if @is_waiting[edge] { @waiting[arc.to].has(edge) }
     })
     and every edge, arc in graph.edges {
-      if @blocked_in[arc.from] == @round { @is_waiting[edge] }
+      if @is_blocked(arc.from) { @is_waiting[edge] }
     }
 }

@@ -31,9 +31,11 @@ pub type Johnson {
   claim is_next_edge(@graph, tip_of(@graph, @start, @path), @next_edge)
   claim @blocks.fits(@graph) and @components.fits(@graph)
   claim keeps_cycles(@graph, @components, @start)
+  claim @blocks_only_dead_ends() and @tried_only_dead_ends()
 
 pub fn Johnson.new(take graph: Digraph) -> Johnson {
   claim identical(result.graph, graph)
+  claim every cycle: List<Size> { not result.has_passed(cycle) }
 
   is_on_path = List.filled(graph.node_count, false)
   blocks = Blocks.new(graph)
@@ -54,16 +56,30 @@ pub fn Johnson.new(take graph: Digraph) -> Johnson {
 // order of their edges' numbers.
 pub fn Johnson.next(edit self) -> List<Size>? {
   claim identical(@graph, old @graph)
-  claim if result is some(cycle) { @graph.is_cycle(cycle) }
+
+  // The search passes one new cycle, and returns it. It returns none only if it has passed them
+  // all.
+  claim if result is some(cycle) { @graph.is_cycle(cycle) and not (old self).has_passed(cycle) }
+  claim every cycle: List<Size> {
+    if @graph.is_cycle(cycle) {
+      @has_passed(cycle) == ((old self).has_passed(cycle) or result == cycle)
+    }
+  }
+
+  claim if result is none {
+    every cycle: List<Size> {
+      if @graph.is_cycle(cycle) { @has_passed(cycle) }
+    }
+  }
 
   while @start < @graph.node_count {
-    invariant identical(@graph, old @graph)
+    invariant passes_no_cycle(old self, self)
 
     @steps += 1
     if @next_edge < @graph.end_edge(@tip()) {
       target = @graph.edges[@next_edge].to
       if target == @start { return @close_cycle() }
-      if @can_enter(target) { @advance() } else { @next_edge += 1 }
+      if @can_enter(target) { @advance() } else { @skip_edge() }
     } else if @path.is_empty() {
       @move_start()
     } else {
@@ -88,7 +104,13 @@ fn Johnson.can_enter(self, node: Size) -> Bool {
 // Returns the cycle that the next edge completes, and moves past that edge.
 fn Johnson.close_cycle(edit self) -> List<Size> {
   proved require @has_edge_left() and @graph.target(@next_edge) == @start
-  claim identical(@graph, old @graph) and @graph.is_cycle(result)
+  claim identical(@graph, old @graph)
+  claim @graph.is_cycle(result) and not (old self).has_passed(result)
+  claim every cycle: List<Size> {
+    if @graph.is_cycle(cycle) {
+      @has_passed(cycle) == ((old self).has_passed(cycle) or result == cycle)
+    }
+  }
 
   cycle = @path + [@next_edge]
   @fruitful_edges = @path.size
@@ -99,7 +121,7 @@ fn Johnson.close_cycle(edit self) -> List<Size> {
 // Follows the next edge.
 fn Johnson.advance(edit self) {
   proved require @has_edge_left() and @can_enter(@graph.edges[@next_edge].to)
-  claim identical(@graph, old @graph)
+  claim passes_no_cycle(old self, self)
 
   node = @graph.edges[@next_edge].to
   @path.push(@next_edge)
@@ -107,9 +129,24 @@ fn Johnson.advance(edit self) {
   @next_edge = @graph.first_edge(node)
 }
 
+// Moves past an edge that no cycle takes from this path.
+fn Johnson.skip_edge(edit self) {
+  proved require @has_edge_left() and @is_dead_end(@graph.target(@next_edge))
+  claim passes_no_cycle(old self, self)
+
+  prove every cycle: List<Size> {
+    if @graph.is_cycle(cycle) { not (@path + [@next_edge]).is_prefix_of(cycle) }
+  } by {
+    no_cycle_through_dead_end(self, cycle)
+  }
+
+  @next_edge += 1
+}
+
 // Steps back from a tip whose edges have all been tried.
 fn Johnson.retreat(edit self) {
-  claim identical(@graph, old @graph)
+  proved require not @path.is_empty() and not @has_edge_left()
+  claim passes_no_cycle(old self, self)
 
   edge = @path.pop() else panic("the start has no edge to step back along")
   node = @graph.edges[edge].to
@@ -128,9 +165,23 @@ fn Johnson.retreat(edit self) {
 // next_edge is already right.
 fn Johnson.move_start(edit self) {
   proved require @start < @graph.node_count and @path.is_empty() and not @has_edge_left()
-  claim identical(@graph, old @graph)
+  claim passes_no_cycle(old self, self)
 
   @blocks.clear(@graph)
   @components.remove(@graph, @start)
   @start += 1
+}
+
+// Whether a cycle comes before the place that the search has reached, in dictionary order.
+pub spec fn Johnson.has_passed(self, cycle: [Size]) -> Bool { is_before(cycle, @path, @next_edge) }
+
+// Whether a list comes before `front + [last]` in dictionary order, and isn't just a prefix of it.
+spec fn is_before(list: [Size], front: [Size], last: Int) -> Bool {
+  decreases front.size
+  claim if front.is_prefix_of(list) and list.size > front.size {
+    result == (list[front.size] < last)
+  }
+
+  (front.is_prefix_of(list) and list.size > front.size and list[front.size] < last)
+    or (front.size > 0 and is_before(list, front[..front.size - 1], front[front.size - 1]))
 }

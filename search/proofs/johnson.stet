@@ -41,3 +41,72 @@ spec fn keeps_cycles(graph: Digraph, components: Components, start: Int) -> Bool
     }
   }
 }
+
+spec fn passes_no_cycle(before: Johnson, after: Johnson) -> Bool {
+  identical(after.graph, before.graph) and every cycle: List<Size> {
+    if after.graph.is_cycle(cycle) { after.has_passed(cycle) == before.has_passed(cycle) }
+  }
+}
+
+// An edge to this node neither closes a cycle nor may be followed.
+spec fn Johnson.is_dead_end(self, node: Int) -> Bool {
+  0 <= node < @graph.node_count
+    and node != @start
+    and (node < @start
+      or @components.label(node) != @components.label(@start)
+      or @is_on_path[node]
+      or @blocks.is_blocked(node))
+}
+
+// Every edge from a blocked node leads to a dead end.
+spec fn Johnson.blocks_only_dead_ends(self) -> Bool {
+  every arc in @graph.edges {
+    if @blocks.is_blocked(arc.from) { @is_dead_end(arc.to) }
+  }
+}
+
+// So does every edge that was tried and given up on, from a node that the path reaches after its
+// fruitful edges. That's why such a node can be blocked when it has no edges left.
+spec fn Johnson.tried_only_dead_ends(self) -> Bool {
+  every i in @fruitful_edges..@path.size {
+    every edge, arc in @graph.edges {
+      if arc.from == @graph.target(@path[i]) and edge < (@path.get(i + 1) else @next_edge) {
+        @is_dead_end(arc.to)
+      }
+    }
+  }
+}
+
+// A cycle that went on from the path into a dead end would find that node blocked, and so the next
+// one too, and would never get back to the start.
+proof fn no_cycle_through_dead_end(search: Johnson, cycle: [Size]) {
+  require search.has_edge_left(), search.is_dead_end(search.graph.target(search.next_edge))
+  require search.graph.is_cycle(cycle)
+  claim not (search.path + [search.next_edge]).is_prefix_of(cycle)
+
+  if (search.path + [search.next_edge]).is_prefix_of(cycle) {
+    prove search.graph.source(cycle[0]) == search.start
+    prove search.components.keeps_whole(search.graph, cycle)
+    never_meets_dead_end(search, cycle, search.path.size)
+  }
+}
+
+proof fn never_meets_dead_end(search: Johnson, cycle: [Size], at: Int) {
+  require search.graph.is_cycle(cycle), search.components.keeps_whole(search.graph, cycle)
+  require search.graph.source(cycle[0]) == search.start
+  require search.path.is_prefix_of(cycle), search.path.size <= at < cycle.size
+  decreases cycle.size - at
+  claim not search.is_dead_end(search.graph.target(cycle[at]))
+
+  if at + 1 < cycle.size {
+    never_meets_dead_end(search, cycle, at + 1)
+    node = search.graph.target(cycle[at])
+    prove node == search.graph.source(cycle[at + 1])
+    prove every i in 0..search.path.size {
+      search.graph.target(search.path[i]) == search.graph.source(cycle[i + 1])
+    }
+
+    prove not search.is_on_path[node]
+    prove not search.blocks.is_blocked(node)
+  }
+}
