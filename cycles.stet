@@ -8,6 +8,8 @@
 
 pub module
 
+part proofs/cycles
+
 import ./search/digraph { Arc, Digraph }
 import ./search/johnson { Johnson }
 
@@ -29,12 +31,13 @@ pub fn Cycle.labels<Node, Label: Copy>(self) -> List<Label> { @edges.map(edge =>
 
 // A paused search. It has its own copy of the graph, so you can keep it for as long as you like,
 // and a copy of it carries on from the same place by itself.
-pub type Search<Node: Copy, Label: Copy> {
+pub type Search<Node: Ordered + Copy, Label: Copy> {
   edges: List<Edge<Node, Label>>,
   // For each edge of the numbered graph, its position in edges.
   positions: List<Size>,
   johnson: Johnson,
 }
+  claim is_numbering(@edges, @positions, @johnson.graph)
 
 // Starts a search of the graph that has these edges. This sorts the nodes, and finds no cycle yet.
 //
@@ -43,6 +46,9 @@ pub type Search<Node: Copy, Label: Copy> {
 pub fn find<Node: Ordered + Key + Copy, Label: Copy>(
   take edges: List<Edge<Node, Label>>,
 ) -> Search<Node, Label> {
+  claim identical(result.graph_edges(), old edges)
+  claim every cycle: List<Size> { result.has_left(cycle) == is_cycle(old edges, cycle) }
+
   find_among(edges, _ => true)
 }
 
@@ -52,17 +58,92 @@ pub fn find_among<Node: Ordered + Key + Copy, Label: Copy, E>(
   take edges: List<Edge<Node, Label>>,
   keep: fn(Node) -> Bool fails E,
 ) -> Search<Node, Label> fails E {
+  claim if succeeds { identical(result.graph_edges(), old edges) }
+  claim if succeeds {
+    every cycle: List<Size> {
+      result.has_left(cycle)
+        == (is_cycle(old edges, cycle) and every at in cycle { keep((old edges)[at].from) })
+    }
+  }
+
   nodes = sorted_nodes(edges).filter(keep)
-  links = links_between(edges, nodes)
-  graph = Digraph.new(nodes.size, links.map(link => link.arc))
-  Search { edges, positions: links.map(link => link.position), johnson: Johnson.new(graph) }
+  prove every edge in edges { nodes.has(edge.from) == keep(edge.from) }
+  search_among(edges, nodes)
 }
 
-pub Search<Node: Copy, Label: Copy> is Iterator {
+fn search_among<Node: Ordered + Key + Copy, Label: Copy>(
+  take edges: List<Edge<Node, Label>>,
+  nodes: [Node],
+) -> Search<Node, Label> {
+  proved require is_ascending(nodes)
+  claim identical(result.edges, old edges)
+  claim every cycle: List<Size> {
+    result.has_left(cycle)
+      == (is_cycle(old edges, cycle) and every at in cycle { nodes.has((old edges)[at].from) })
+  }
+
+  links = links_between(edges, nodes)
+  graph = Digraph.new(nodes.size, links.map(link => link.arc))
+  positions = links.map(link => link.position)
+  prove every a in 0..positions.size {
+    every b in 0..positions.size {
+      compare_alike(edges[positions[a]], edges[positions[b]], graph.edges[a], graph.edges[b])
+    }
+  } by {
+    numbers_keep_order(
+      nodes,
+      edges[positions[a]],
+      edges[positions[b]],
+      graph.edges[a],
+      graph.edges[b],
+    )
+  }
+
+  prove every at, edge in edges { positions.has(at) == joins(nodes, edge) }
+  prove every cycle: List<Size> {
+    if is_cycle(edges, cycle) and every at in cycle { nodes.has(edges[at].from) } {
+      every at in cycle { positions.has(at) }
+    }
+  } by {
+    cycle_joins_its_nodes(edges, nodes, cycle)
+  }
+
+  Search { edges, positions, johnson: Johnson.new(graph) }
+}
+
+pub Search<Node: Ordered + Copy, Label: Copy> is Iterator {
   // Returns the next cycle. Once there are no more, it returns none every time.
   fn next(edit self) -> Cycle<Node, Label>? {
-    numbers = try @johnson.next()
+    claim identical(@graph_edges(), (old self).graph_edges())
+
+    // It returns one of the cycles that were left, and leaves all the others.
+    claim if result is some(found) {
+      (old self).has_left(found.positions)
+        and identical(found.edges, found.positions.map(at => @graph_edges()[at]))
+    }
+
+    claim every cycle: List<Size> {
+      @has_left(cycle) == ((old self).has_left(cycle) and result?.positions != cycle)
+    }
+
+    claim if result is none {
+      every cycle: List<Size> { not @has_left(cycle) }
+    }
+
+    next = @johnson.next()
+    prove every cycle: List<Size> {
+      if is_cycle_within(@edges, @positions, cycle) {
+        @johnson.graph.is_cycle(numbers_of(@positions, cycle))
+          and positions_of(@positions, numbers_of(@positions, cycle)) == cycle
+      }
+    } by {
+      cycle_has_numbers(@edges, @positions, @johnson.graph, cycle)
+    }
+
+    numbers = try next
     positions = numbers.map(number => @positions[number])
+    proof cycle_has_positions(@edges, @positions, @johnson.graph, numbers)
+    prove positions == positions_of(@positions, numbers)
     Cycle { edges: positions.map(position => @edges[position]), positions }
   }
 }
@@ -76,8 +157,13 @@ pub fn Search.next_up_to(edit self, limit: Size) -> List<Cycle<Node, Label>> {
 
 // Every node that an edge names, once each, in ascending order.
 fn sorted_nodes<Node: Ordered + Key + Copy, Label>(edges: [Edge<Node, Label>]) -> List<Node> {
+  claim is_ascending(result)
+  claim every edge in edges { result.has(edge.from) and result.has(edge.to) }
+
   var nodes = Set<Node>()
-  for edge in edges {
+  for at, edge in edges {
+    invariant every done in edges[..at] { nodes.has(done.from) and nodes.has(done.to) }
+
     nodes.add(edge.from)
     nodes.add(edge.to)
   }
@@ -90,22 +176,27 @@ data Link { position: Size, arc: Arc }
 
 // Returns the edges that join two of these nodes, which are numbered as they come. The result is in
 // order of source, and then of position.
-fn links_between<Node: Key + Copy, Label>(edges: [Edge<Node, Label>], nodes: [Node]) -> List<Link> {
-  claim every link in result { link.arc.from < nodes.size and link.arc.to < nodes.size }
+fn links_between<Node: Ordered + Key + Copy, Label>(
+  edges: [Edge<Node, Label>],
+  nodes: [Node],
+) -> List<Link> {
+  proved require is_ascending(nodes)
+  claim are_links(edges, nodes, result, edges.size)
   claim every j in 0..result.size {
     every i in 0..j { result[i].arc.from <= result[j].arc.from }
   }
 
   var numbers = Map<Node, Size>()
   for number, node in nodes {
-    invariant every _, known in numbers { known < number }
+    invariant every key, known in numbers { known < number and nodes[known] == key }
+    invariant every done in nodes[..number] { numbers.has(done) }
 
     numbers[node] = number
   }
 
   var links = List<Link>()
   for position, edge in edges {
-    invariant every link in links { link.arc.from < nodes.size and link.arc.to < nodes.size }
+    invariant are_links(edges, nodes, links, position)
 
     if numbers.get(edge.from) is some(from) and numbers.get(edge.to) is some(to) {
       links.push(Link { position, arc: Arc { from, to } })
@@ -114,4 +205,28 @@ fn links_between<Node: Key + Copy, Label>(edges: [Edge<Node, Label>], nodes: [No
 
   links.sort_by_int(link => link.arc.from)
   links
+}
+
+// The claims above are written in terms of these definitions, in which a cycle is a list of
+// positions.
+
+// Whether the edges at these positions make a simple cycle that begins at its least node.
+pub spec fn is_cycle<Node: Ordered, Label>(edges: [Edge<Node, Label>], cycle: [Size]) -> Bool {
+  cycle.size > 0
+    and (every at in cycle { at < edges.size })
+    and (every i in 1..cycle.size { edges[cycle[i - 1]].to == edges[cycle[i]].from })
+    and edges[cycle[cycle.size - 1]].to == edges[cycle[0]].from
+    and (every i in 1..cycle.size { edges[cycle[0]].from < edges[cycle[i]].from })
+    and every j in 0..cycle.size {
+      every i in 0..j { edges[cycle[i]].from != edges[cycle[j]].from }
+    }
+}
+
+// The edges that the search was started with.
+pub spec fn Search.graph_edges(self) -> [Edge<Node, Label>] { @edges }
+
+// Whether this is one of the cycles that the search has yet to return.
+pub spec fn Search.has_left(self, cycle: [Size]) -> Bool {
+  is_cycle_within(@edges, @positions, cycle)
+    and not @johnson.has_passed(numbers_of(@positions, cycle))
 }
