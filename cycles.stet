@@ -8,6 +8,8 @@
 
 pub module
 
+must only panic explicitly
+
 part proofs/cycles
 
 import ./search/digraph { Arc, Digraph }
@@ -46,6 +48,7 @@ pub type Search<Node: Ordered + Copy, Label: Copy> {
 pub fn find<Node: Ordered + Key + Copy, Label: Copy>(
   take edges: List<Edge<Node, Label>>,
 ) -> Search<Node, Label> {
+  claim terminates
   claim identical(result.graph_edges(), old edges)
   claim every cycle: List<Size> { result.has_left(cycle) == is_cycle(old edges, cycle) }
 
@@ -114,6 +117,7 @@ fn search_among<Node: Ordered + Key + Copy, Label: Copy>(
 pub Search<Node: Ordered + Copy, Label: Copy> is Iterator {
   // Returns the next cycle. Once there are no more, it returns none every time.
   fn next(edit self) -> Cycle<Node, Label>? {
+    claim terminates
     claim identical(@graph_edges(), (old self).graph_edges())
 
     // It returns one of the cycles that were left, and leaves all the others.

@@ -27,7 +27,11 @@ pub fn Blocks.new(graph: Digraph) -> Blocks {
   }
 }
 
-pub fn Blocks.has(self, node: Size) -> Bool { @blocked_in[node] == @round }
+pub fn Blocks.has(self, node: Size) -> Bool {
+  proved require node < @blocked_in.size
+
+  @blocked_in[node] == @round
+}
 
 pub fn Blocks.clear(edit self, graph: Digraph) {
   proved require @fits(graph)
@@ -76,6 +80,7 @@ pub fn Blocks.free_behind(edit self, graph: Digraph, node: Size) {
 
   var freed = List<Size>(), current = node
   loop {
+    decreases (@waiting.sum(edges => edges.size), freed.size)
     invariant @fits(graph)
     invariant current < graph.node_count and every other in freed { other < graph.node_count }
     invariant every other in 0..graph.node_count {

@@ -43,7 +43,11 @@ pub fn Components.new(graph: Digraph) -> Components {
   components
 }
 
-pub fn Components.are_together(self, a: Size, b: Size) -> Bool { @labels[a] == @labels[b] }
+pub fn Components.are_together(self, a: Size, b: Size) -> Bool {
+  proved require a < @labels.size and b < @labels.size
+
+  @labels[a] == @labels[b]
+}
 
 // Puts a node in a component of its own, and splits up the rest of the one that it was in.
 pub fn Components.remove(edit self, graph: Digraph, node: Size) {
@@ -79,6 +83,14 @@ fn Components.finish_order(edit self, first_root: Size, end_root: Size) -> List<
     @is_seen[root] = true
     visits.push(Visit { node: root, next_edge: @reversed.first_edge(root) })
     while visits.pop() is some(visit) {
+      decreases (
+        @is_seen.count(is_seen => not is_seen),
+        visits.sum(each => @reversed.edges.size + 1 - each.next_edge),
+      )
+      invariant every each in visits {
+        each.node < @labels.size and each.next_edge <= @reversed.edges.size
+      }
+
       @steps += 1
       if visit.next_edge >= @reversed.end_edge(visit.node) {
         order.push(visit.node)
@@ -121,13 +133,16 @@ fn Components.split_off(edit self, graph: Digraph, root: Size) {
   @labels[root] = @last_label
   var pending: List<Size> = [root]
   while pending.pop() is some(node) {
+    decreases @labels.count_of(label) + pending.size
     invariant is_relabeled(old @labels, @labels, label, @last_label) and label < @last_label
     invariant every other in pending { other < graph.node_count }
     invariant every arc in graph.edges {
       if @labels[arc.from] == @last_label and @labels[arc.to] == label { pending.has(arc.from) }
     }
 
+    spec work_left = @labels.count_of(label) + pending.size
     for edge in graph.first_edge(node)..graph.end_edge(node) {
+      invariant @labels.count_of(label) + pending.size == work_left
       invariant is_relabeled(old @labels, @labels, label, @last_label)
       invariant every other in pending { other < graph.node_count }
       invariant every number, arc in graph.edges {

@@ -49,9 +49,17 @@ pub fn Digraph.new(node_count: Size, take edges: List<Arc>) -> Digraph {
 }
 
 // The edges that leave a node are those in first_edge(node)..end_edge(node).
-pub fn Digraph.first_edge(self, node: Size) -> Size { @first_edges[node] }
+pub fn Digraph.first_edge(self, node: Size) -> Size {
+  proved require node < @node_count
 
-pub fn Digraph.end_edge(self, node: Size) -> Size { @first_edges[node + 1] }
+  @first_edges[node]
+}
+
+pub fn Digraph.end_edge(self, node: Size) -> Size {
+  proved require node < @node_count
+
+  @first_edges[node + 1]
+}
 
 // The graph with every edge turned around, and numbered anew.
 pub fn Digraph.reversed(self) -> Digraph {

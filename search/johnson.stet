@@ -73,6 +73,13 @@ pub fn Johnson.next(edit self) -> List<Size>? {
   }
 
   while @start < @graph.node_count {
+    decreases (
+      @graph.node_count - @start,
+      @fruitful_edges,
+      @free_count(),
+      @path.size,
+      @graph.edges.size - @next_edge,
+    )
     invariant passes_no_cycle(old self, self)
 
     @steps += 1
@@ -95,6 +102,8 @@ fn Johnson.tip(self) -> Size {
 }
 
 fn Johnson.can_enter(self, node: Size) -> Bool {
+  proved require node < @graph.node_count
+
   node > @start
     and @components.are_together(@start, node)
     and not @is_on_path[node]
@@ -120,13 +129,16 @@ fn Johnson.close_cycle(edit self) -> List<Size> {
 
 // Follows the next edge.
 fn Johnson.advance(edit self) {
-  proved require @has_edge_left() and @can_enter(@graph.edges[@next_edge].to)
+  proved require @has_edge_left()
+  proved require @graph.target(@next_edge) != @start and not @is_dead_end(@graph.target(@next_edge))
   claim passes_no_cycle(old self, self)
+  claim @free_count() < (old self).free_count()
 
   node = @graph.edges[@next_edge].to
   @path.push(@next_edge)
   @is_on_path[node] = true
   @next_edge = @graph.first_edge(node)
+  proof one_less_is_free(old self, self, node)
 }
 
 // Moves past an edge that no cycle takes from this path.
@@ -147,6 +159,7 @@ fn Johnson.skip_edge(edit self) {
 fn Johnson.retreat(edit self) {
   proved require not @path.is_empty() and not @has_edge_left()
   claim passes_no_cycle(old self, self)
+  claim @fruitful_edges < old @fruitful_edges or @free_count() == (old self).free_count()
 
   edge = @path.pop() else panic("the start has no edge to step back along")
   node = @graph.edges[edge].to
