@@ -70,6 +70,8 @@ pub fn find_among<Node: Ordered + Key + Copy, Label: Copy, E>(
   }
 
   nodes = sorted_nodes(edges).filter(keep)
+
+  // Every node of an edge was offered to the filter, so a node is missing only if it was rejected.
   prove every edge in edges { nodes.has(edge.from) == keep(edge.from) }
   search_among(edges, nodes)
 }
@@ -92,24 +94,9 @@ fn search_among<Node: Ordered + Key + Copy, Label: Copy>(
     every b in 0..positions.size {
       compare_alike(edges[positions[a]], edges[positions[b]], graph.edges[a], graph.edges[b])
     }
-  } by {
-    numbers_keep_order(
-      nodes,
-      edges[positions[a]],
-      edges[positions[b]],
-      graph.edges[a],
-      graph.edges[b],
-    )
   }
 
   prove every at, edge in edges { positions.has(at) == joins(nodes, edge) }
-  prove every cycle: List<Size> {
-    if is_cycle(edges, cycle) and every at in cycle { nodes.has(edges[at].from) } {
-      every at in cycle { positions.has(at) }
-    }
-  } by {
-    cycle_joins_its_nodes(edges, nodes, cycle)
-  }
 
   Search { edges, positions, johnson: Johnson.new(graph) }
 }
@@ -147,7 +134,6 @@ pub Search<Node: Ordered + Copy, Label: Copy> is Iterator {
     numbers = try next
     positions = numbers.map(number => @positions[number])
     proof cycle_has_positions(@edges, @positions, @johnson.graph, numbers)
-    prove positions == positions_of(@positions, numbers)
     Cycle { edges: positions.map(position => @edges[position]), positions }
   }
 }

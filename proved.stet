@@ -20,9 +20,6 @@ pub fn run_to_end<Node: Ordered + Key + Copy>(
     }
 
     invariant every cycle in listed { not search.has_left(cycle) }
-    invariant every j in 0..listed.size {
-      every i in 0..j { listed[i] != listed[j] }
-    }
 
     listed.push(found.positions)
   }

@@ -41,22 +41,6 @@ spec fn are_links<Node: Ordered, Label>(
     }
 }
 
-// If each of a cycle's edges begins at one of the nodes, then each ends at one too.
-proof fn cycle_joins_its_nodes<Node: Ordered, Label>(
-  edges: [Edge<Node, Label>],
-  nodes: [Node],
-  cycle: [Size],
-) {
-  require is_cycle(edges, cycle), every at in cycle { nodes.has(edges[at].from) }
-  claim every i in 0..cycle.size { joins(nodes, edges[cycle[i]]) } by {
-    if i + 1 < cycle.size {
-      prove nodes.has(edges[cycle[i + 1]].from)
-    } else {
-      prove nodes.has(edges[cycle[0]].from)
-    }
-  }
-}
-
 // Each of the graph's edges stands for a different one of the caller's, and their nodes compare
 // alike.
 spec fn is_numbering<Node: Ordered, Label>(
@@ -85,17 +69,6 @@ spec fn compare_alike<Node: Ordered, Label>(
   (a.from < b.from) == (arc_a.from < arc_b.from)
     and (a.from == b.from) == (arc_a.from == arc_b.from)
     and (a.to == b.from) == (arc_a.to == arc_b.from)
-}
-
-proof fn numbers_keep_order<Node: Ordered, Label>(
-  nodes: [Node],
-  a: Edge<Node, Label>,
-  b: Edge<Node, Label>,
-  arc_a: Arc,
-  arc_b: Arc,
-) {
-  require is_ascending(nodes), stands_for(nodes, arc_a, a), stands_for(nodes, arc_b, b)
-  claim compare_alike(a, b, arc_a, arc_b)
 }
 
 spec fn is_cycle_within<Node: Ordered, Label>(

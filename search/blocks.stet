@@ -49,9 +49,6 @@ pub fn Blocks.block(edit self, graph: Digraph, node: Size) {
   }
 
   for edge in graph.first_edge(node)..graph.end_edge(node) {
-    invariant @fits(graph)
-    invariant every done in graph.first_edge(node)..edge { @is_waiting[done] }
-
     @steps += 1
     if not @is_waiting[edge] {
       @is_waiting[edge] = true
@@ -82,10 +79,6 @@ pub fn Blocks.free_behind(edit self, graph: Digraph, node: Size) {
   loop {
     decreases (@waiting.sum(edges => edges.size), freed.size)
     invariant @fits(graph)
-    invariant current < graph.node_count and every other in freed { other < graph.node_count }
-    invariant every other in 0..graph.node_count {
-      if @is_blocked(other) { (old self).is_blocked(other) }
-    }
 
     invariant every arc in graph.edges {
       if @is_blocked(arc.from) and arc.to != current and not freed.has(arc.to) {

@@ -117,8 +117,6 @@ fn Components.split(edit self, graph: Digraph, label: Int, order: [Size]) {
   claim @fits(graph) and splits_no_cycle(graph, old self, self)
 
   for root in reverse order {
-    invariant @fits(graph) and splits_no_cycle(graph, old self, self)
-
     if @labels[root] == label { @split_off(graph, root) }
   }
 }
@@ -135,7 +133,6 @@ fn Components.split_off(edit self, graph: Digraph, root: Size) {
   while pending.pop() is some(node) {
     decreases @labels.count_of(label) + pending.size
     invariant is_relabeled(old @labels, @labels, label, @last_label) and label < @last_label
-    invariant every other in pending { other < graph.node_count }
     invariant every arc in graph.edges {
       if @labels[arc.from] == @last_label and @labels[arc.to] == label { pending.has(arc.from) }
     }
@@ -143,7 +140,6 @@ fn Components.split_off(edit self, graph: Digraph, root: Size) {
     spec work_left = @labels.count_of(label) + pending.size
     for edge in graph.first_edge(node)..graph.end_edge(node) {
       invariant @labels.count_of(label) + pending.size == work_left
-      invariant is_relabeled(old @labels, @labels, label, @last_label)
       invariant every other in pending { other < graph.node_count }
       invariant every number, arc in graph.edges {
         if @labels[arc.from] == @last_label and @labels[arc.to] == label {

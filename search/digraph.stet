@@ -30,17 +30,7 @@ pub fn Digraph.new(node_count: Size, take edges: List<Arc>) -> Digraph {
 
   var first_edges = List<Size>(), edge: Size = 0
   for node in 0..node_count + 1 {
-    invariant first_edges.size == node and edge <= edges.size
-    invariant every i in 0..edge { edges[i].from < node }
-    invariant every done, first in first_edges {
-      first <= edges.size and every i, arc in edges { (i < first) == (arc.from < done) }
-    }
-
-    while edge < edges.size and edges[edge].from < node {
-      invariant edge <= edges.size and every i in 0..edge { edges[i].from < node }
-
-      edge += 1
-    }
+    while edge < edges.size and edges[edge].from < node { edge += 1 }
 
     first_edges.push(edge)
   }

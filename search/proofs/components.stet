@@ -35,18 +35,8 @@ proof fn cycle_moves_together(
   require graph.is_cycle(cycle), before.keeps_whole(graph, cycle)
   claim after.keeps_whole(graph, cycle)
 
-  first = after.labels[graph.source(cycle[0])]
+  // The labels never fall along the cycle, which ends where it began, so they're all equal.
   prove every i in 0..cycle.size {
     after.labels[graph.source(cycle[i])] <= after.labels[graph.target(cycle[i])]
-  }
-
-  prove every i in 0..cycle.size { first <= after.labels[graph.target(cycle[i])] }
-  prove every i in 0..cycle.size {
-    after.labels[graph.target(cycle[cycle.size - 1 - i])] <= first
-  }
-
-  prove every i in 0..cycle.size { after.labels[graph.target(cycle[i])] <= first } by {
-    back = cycle.size - 1 - i
-    prove after.labels[graph.target(cycle[cycle.size - 1 - back])] <= first
   }
 }

@@ -85,8 +85,6 @@ proof fn no_cycle_through_dead_end(search: Johnson, cycle: [Size]) {
   claim not (search.path + [search.next_edge]).is_prefix_of(cycle)
 
   if (search.path + [search.next_edge]).is_prefix_of(cycle) {
-    prove search.graph.source(cycle[0]) == search.start
-    prove search.components.keeps_whole(search.graph, cycle)
     never_meets_dead_end(search, cycle, search.path.size)
   }
 }
@@ -105,9 +103,6 @@ proof fn never_meets_dead_end(search: Johnson, cycle: [Size], at: Int) {
     prove every i in 0..search.path.size {
       search.graph.target(search.path[i]) == search.graph.source(cycle[i + 1])
     }
-
-    prove not search.is_on_path[node]
-    prove not search.blocks.is_blocked(node)
   }
 }
 
