@@ -8,8 +8,6 @@
 
 pub module
 
-must only panic explicitly
-
 part proofs/cycles
 
 import ./search/digraph { Arc, Digraph }

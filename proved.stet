@@ -1,5 +1,11 @@
 // The laws that take several calls to state. This file has no `pub module` line, so the package's
 // users can't import it.
+
+// This covers the whole package. It mustn't move to cycles.stet: some guards there rest on claims
+// about generic code, which every user would then have to prove again for their own types and
+// filters.
+must only panic explicitly
+
 import ./cycles { Edge, is_cycle }
 
 // Run to the end, a search gives each cycle that avoids the rejected nodes once, and nothing else.
