@@ -37,7 +37,6 @@ pub type Search<Node: Ordered + Copy, Label: Copy> {
   positions: List<Size>,
   johnson: Johnson,
 }
-  claim is_numbering(@edges, @positions, @johnson.graph)
 
 // Starts a search of the graph that has these edges. This sorts the nodes, and finds no cycle yet.
 //
@@ -47,7 +46,7 @@ pub fn find<Node: Ordered + Key + Copy, Label: Copy>(
   take edges: List<Edge<Node, Label>>,
 ) -> Search<Node, Label> {
   claim terminates
-  claim identical(result.graph_edges(), old edges)
+  claim result.is_valid() and identical(result.graph_edges(), old edges)
   claim every cycle: List<Size> { result.has_left(cycle) == is_cycle(old edges, cycle) }
 
   find_among(edges, _ => true)
@@ -59,7 +58,10 @@ pub fn find_among<Node: Ordered + Key + Copy, Label: Copy, E>(
   take edges: List<Edge<Node, Label>>,
   keep: fn(Node) -> Bool fails E,
 ) -> Search<Node, Label> fails E {
-  claim if succeeds { identical(result.graph_edges(), old edges) }
+  claim if succeeds {
+    result.is_valid() and identical(result.graph_edges(), old edges)
+  }
+
   claim if succeeds {
     every cycle: List<Size> {
       result.has_left(cycle)
@@ -78,8 +80,8 @@ fn search_among<Node: Ordered + Key + Copy, Label: Copy>(
   take edges: List<Edge<Node, Label>>,
   nodes: [Node],
 ) -> Search<Node, Label> {
-  proved require is_ascending(nodes)
   claim identical(result.edges, old edges)
+  claim if is_ascending(nodes) { result.is_valid() }
   claim every cycle: List<Size> {
     result.has_left(cycle)
       == (is_cycle(old edges, cycle) and every at in cycle { nodes.has((old edges)[at].from) })
@@ -88,9 +90,11 @@ fn search_among<Node: Ordered + Key + Copy, Label: Copy>(
   links = links_between(edges, nodes)
   graph = Digraph.new(nodes.size, links.map(link => link.arc))
   positions = links.map(link => link.position)
-  prove every a in 0..positions.size {
-    every b in 0..positions.size {
-      compare_alike(edges[positions[a]], edges[positions[b]], graph.edges[a], graph.edges[b])
+  prove if is_ascending(nodes) {
+    every a in 0..positions.size {
+      every b in 0..positions.size {
+        compare_alike(edges[positions[a]], edges[positions[b]], graph.edges[a], graph.edges[b])
+      }
     }
   }
 
@@ -104,24 +108,27 @@ pub Search<Node: Ordered + Copy, Label: Copy> is Iterator {
   fn next(edit self) -> Cycle<Node, Label>? {
     claim terminates
     claim identical(@graph_edges(), (old self).graph_edges())
+    claim if (old self).is_valid() { @is_valid() }
 
     // It returns one of the cycles that were left, and leaves all the others.
-    claim if result is some(found) {
+    claim if (old self).is_valid() and result is some(found) {
       (old self).has_left(found.positions)
         and identical(found.edges, found.positions.map(at => @graph_edges()[at]))
     }
 
-    claim every cycle: List<Size> {
-      @has_left(cycle) == ((old self).has_left(cycle) and result?.positions != cycle)
+    claim if (old self).is_valid() {
+      every cycle: List<Size> {
+        @has_left(cycle) == ((old self).has_left(cycle) and result?.positions != cycle)
+      }
     }
 
-    claim if result is none {
+    claim if (old self).is_valid() and result is none {
       every cycle: List<Size> { not @has_left(cycle) }
     }
 
     next = @johnson.next()
     prove every cycle: List<Size> {
-      if is_cycle_within(@edges, @positions, cycle) {
+      if @is_valid() and is_cycle_within(@edges, @positions, cycle) {
         @johnson.graph.is_cycle(numbers_of(@positions, cycle))
           and positions_of(@positions, numbers_of(@positions, cycle)) == cycle
       }
@@ -130,9 +137,13 @@ pub Search<Node: Ordered + Copy, Label: Copy> is Iterator {
     }
 
     numbers = try next
-    positions = numbers.map(number => @positions[number])
-    proof cycle_has_positions(@edges, @positions, @johnson.graph, numbers)
-    Cycle { edges: positions.map(position => @edges[position]), positions }
+    proof if @is_valid() {
+      cycle_has_positions(@edges, @positions, @johnson.graph, numbers)
+    }
+
+    positions = numbers.map(number => @positions.get(number) else panic("each edge has a position"))
+    edges = positions.map(at => @edges.get(at) else panic("each position has an edge"))
+    Cycle { edges, positions }
   }
 }
 
@@ -168,7 +179,6 @@ fn links_between<Node: Ordered + Key + Copy, Label>(
   edges: [Edge<Node, Label>],
   nodes: [Node],
 ) -> List<Link> {
-  proved require is_ascending(nodes)
   claim are_links(edges, nodes, result, edges.size)
   claim every j in 0..result.size {
     every i in 0..j { result[i].arc.from <= result[j].arc.from }
@@ -209,6 +219,10 @@ pub spec fn is_cycle<Node: Ordered, Label>(edges: [Edge<Node, Label>], cycle: [S
       every i in 0..j { edges[cycle[i]].from != edges[cycle[j]].from }
     }
 }
+
+// This is true of every search that find or find_among starts. It isn't a claim on the type, since
+// each user's release would then have to prove it again for their own type of node.
+pub spec fn Search.is_valid(self) -> Bool { is_numbering(@edges, @positions, @johnson.graph) }
 
 // The edges that the search was started with.
 pub spec fn Search.graph_edges(self) -> [Edge<Node, Label>] { @edges }

@@ -1,9 +1,7 @@
 // The laws that take several calls to state. This file has no `pub module` line, so the package's
 // users can't import it.
 
-// This covers the whole package. It mustn't move to cycles.stet: some guards there rest on claims
-// about generic code, which every user would then have to prove again for their own types and
-// filters.
+// This covers the whole package. In cycles.stet, it could give users' releases proofs to redo.
 must only panic explicitly
 
 import ./cycles { Edge, is_cycle }
@@ -21,6 +19,7 @@ pub fn run_to_end<Node: Ordered + Key + Copy>(
   var search = cycles.find_among(edges, node => not rejected.has(node))
   var listed = List<List<Size>>()
   while search.next() is some(found) {
+    invariant search.is_valid()
     invariant every cycle: List<Size> {
       is_wanted(edges, rejected, cycle) == (listed.has(cycle) or search.has_left(cycle))
     }

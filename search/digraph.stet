@@ -21,10 +21,10 @@ pub type Digraph {
   }
 
 pub fn Digraph.new(node_count: Size, take edges: List<Arc>) -> Digraph {
-  proved require every arc in edges { arc.from < node_count and arc.to < node_count }
-  proved require every j in 0..edges.size {
-    every i in 0..j { edges[i].from <= edges[j].from }
-  }
+  // These are plain requires because generic code calls this. Each user of the package would have
+  // to meet a proved one again, for their own type of node.
+  require every arc in edges { arc.from < node_count and arc.to < node_count }
+  require every i in 1..edges.size { edges[i - 1].from <= edges[i].from }
 
   claim result.node_count == node_count and result.edges == edges
 
