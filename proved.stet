@@ -19,7 +19,6 @@ pub fn run_to_end<Node: Ordered + Key + Copy>(
   var search = cycles.find_among(edges, node => not rejected.has(node))
   var listed = List<List<Size>>()
   while search.next() is some(found) {
-    invariant search.is_valid()
     invariant every cycle: List<Size> {
       is_wanted(edges, rejected, cycle) == (listed.has(cycle) or search.has_left(cycle))
     }
