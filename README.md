@@ -1,2 +1,81 @@
 # cycles
-Lists the simple cycles of a directed graph, one at a time. It's being built: see SPEC.md.
+Lists the simple cycles of a directed graph one at a time, by Johnson's algorithm. There may be
+exponentially many, but the work between one and the next is linear in the graph's size, and so is
+the memory that a search holds. So you can take the first few and stop, or carry on later.
+
+Add it to your project with `stet add PATH_TO_THIS_FOLDER local/cycles`.
+
+```stet
+import local/cycles { Edge }
+
+fn main() {
+  edges = [
+    Edge { from: "b", to: "a", label: 1 },
+    Edge { from: "a", to: "b", label: 2 },
+    Edge { from: "a", to: "b", label: 3 },
+    Edge { from: "c", to: "c", label: 4 },
+  ]
+
+  for cycle in cycles.find(edges) { Console.print("{cycle.nodes()} by {cycle.labels()}") }
+
+  var search = cycles.find_among(edges, node => node != "c")
+  first_few = search.next_up_to(10)
+  Console.print("{first_few.size} without c")
+}
+```
+```text
+["a", "b"] by [2, 1]
+["a", "b"] by [3, 1]
+["c"] by [4]
+2 without c
+```
+demo/main.stet has two longer examples: circular imports, and loops of currency offers.
+
+| Call | What it does |
+|-|-|
+| `find(edges)` | Starts a search. This sorts the nodes, so it takes O(E + N log N), once. |
+| `find_among(edges, keep)` | The same, without the nodes that `keep` rejects. It asks about each node once, in ascending order, before it returns. If `keep` fails, so does the call. |
+| `search.next()` | Returns the next cycle, or none from then on. It takes O(N + E). |
+| `search.next_up_to(limit)` | Returns the next few. There are fewer than `limit` only at the end. |
+| `cycle.edges`, `cycle.nodes()`, `cycle.labels()` | What the cycle passes through, from its least node. That node isn't repeated at the end. |
+| `cycle.positions` | Where those edges were in your list. This tells equal edges apart. |
+
+- **A graph is its list of edges.** A node can be anything that's `Ordered` and a `Key`, such as a
+  number, a text or a tuple, but not a float. A label can be anything that can be copied, or `()`.
+  Each cycle has its own copies, so put a large label in a `Frozen`.
+- **A self-loop is a cycle,** and cycles that take different parallel edges are different, even if
+  those edges are equal.
+- **The order** is by least node, and then dictionary order of `positions`. So a node's edges are
+  tried in the order that you gave them. The shortest cycles don't come first.
+- **A search is a plain value,** which you can store or copy. It's an iterator too, but `first()`,
+  `list()` and the like work on a copy if you use the search again. To move it on, call `next` or
+  `next_up_to`.
+
+On one core, it lists the 1,112,073 cycles of a complete graph of ten nodes in about 0.2 s, and sets
+up a graph of a million edges in about 0.3 s.
+
+## What's proved
+These hold for every graph. The proofs are checked for Int and Text nodes, with no filter or one that
+rejects any given set of nodes. Other types and filters run the same code.
+- Each result is a simple cycle of your graph that begins at its least node, and its `edges` are the
+  ones at its `positions`.
+- Run to the end, a search misses no cycle and gives none twice (`run_to_end` in proved.stet).
+- With a filter, the results are exactly the cycles whose nodes were all kept.
+- Every call of `find` and `next` ends.
+
+No index can be out of range either, except that three lookups are checked on every call, and would
+panic if the package had a bug.
+
+## What's only tested
+- **Linear work between results.** The tests count the search's steps on random graphs and on ones
+  built to be slow, and allow 8 for each node and edge. test/large.stet runs graphs of up to a million
+  edges.
+- **Linear memory.** That script checks that three million cycles don't raise the peak by a megabyte.
+- **The order of the cycles,** and that filtering gives the same list as deleting the nodes first.
+  Both are compared with a brute-force search.
+- When the filter is called, `next_up_to`, `nodes()` and `labels()`.
+
+## The code
+cycles.stet numbers the caller's nodes and edges. In search/, johnson.stet walks the numbered graph,
+blocks.stet keeps it out of dead ends, and components.stet keeps it where there are cycles to find.
+The proofs/ folders have the lemmas.
