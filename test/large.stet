@@ -1,15 +1,20 @@
-// Runs the package at a size where a quadratic step or a recursive search would never finish, and
-// prints how long each graph took.
+// Runs the package at a size where a quadratic step or a recursive search would show. It prints how
+// long each graph took, and holds the waits for its first cycles to a limit.
 import cycles { Edge }
 import random
 import unix
 
 const size = 500_000
 
+// This is some twenty times what the slowest of these graphs takes. It's processor time, so a busy
+// machine doesn't add to it.
+const longest_wait_per_edge = 1us
+
 type Edges = List<Edge<Int, ()>>
 
 data WrongCount { graph: Text, expected: Int, found: Int }
 data MemoryGrew { bytes: Int }
+data SlowWait { graph: Text, wait: Duration, limit: Duration }
 
 fn edges_by(count: Size, ends: fn(Int) -> (Int, Int)) -> Edges {
   List.filled_by(count, i => {
@@ -30,6 +35,41 @@ fn check(graph: Str, take edges: Edges, expected: Int) {
   found = search.count()
   Console.print("{graph}: set up in {ready - began}, {found} cycles in {Clock.monotonic() - ready}")
   if found != expected { fail WrongCount { graph, expected, found } }
+}
+
+fn processor_time() -> Duration {
+  :ok(user, system, _) = Process.resource_usage() else panic("a process can read its own usage")
+  1us * (user + system)
+}
+
+fn check_first_waits(graph: Str, take edges: Edges) {
+  limit = longest_wait_per_edge * edges.size
+  var search = cycles.find(edges)
+  for _ in 0..3 {
+    began = processor_time()
+    _ = search.next()
+    wait = processor_time() - began
+    Console.print("{graph}: waited {wait} of the {limit} allowed")
+    if wait > limit { fail SlowWait { graph, wait, limit } }
+  }
+}
+
+// The first three graphs have dead ends inside a component, so their nodes are blocked and freed.
+fn check_waits() {
+  spokes = edges_by(size, i => (1, i + 2)) + edges_by(size, i => (i + 2, 1))
+  (out, back) = (edges_by(1, _ => (0, 1)), edges_by(1, _ => (1, 0)))
+  check_first_waits("dead ends around a hub", out + spokes + back)
+
+  forward = edges_by(size, i => (i, i + 1))
+  check_first_waits("a two-way chain", forward + edges_by(size, i => (i + 1, i)))
+
+  // Each node of the ring has an edge into the tail, which leads back only to the ring's second.
+  ring = edges_by(size, i => (i, (i + 1) % size))
+  exits = edges_by(size - 1, i => (i + 1, size))
+  tail = edges_by(size, i => (size + i, if i + 1 < size { size + i + 1 } else { 1 }))
+  check_first_waits("a ring with a tail", ring + exits + tail)
+
+  check_first_waits("starts that are on no cycle", forward + edges_by(1, _ => (size, size)))
 }
 
 fn peak_memory() -> Int {
@@ -54,6 +94,7 @@ fn check_steady_memory() {
 
 fn main() {
   check_steady_memory()  // This comes first, since the large graphs would hide any growth.
+  check_waits()
   check("ten nodes, all joined", complete(10), 1_112_073)
   check("one long ring", edges_by(size, i => (i, (i + 1) % size)), 1)
   check("no cycles", edges_by(2 * size, i => (i / 2, i / 2 + 1 + i % 2)), 0)
