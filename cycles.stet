@@ -11,7 +11,7 @@ pub module
 part proofs/cycles
 
 import ./search/digraph { Arc, Digraph }
-import ./search/johnson { Johnson }
+import ./search/johnson { Johnson, is_earlier }
 
 // The search never looks at a label. If you have no use for one, write `label: ()`.
 pub data Edge<Node, Label> { from: Node, to: Node, label: Label }
@@ -126,6 +126,13 @@ pub Search<Node: Ordered + Copy, Label: Copy> is Iterator {
       every cycle: List<Size> { not @has_left(cycle) }
     }
 
+    // Of those that were left, it returns the first in the documented order.
+    claim if (old self).is_valid() and result is some(found) {
+      every cycle: List<Size> {
+        if @has_left(cycle) { comes_before(@graph_edges(), found.positions, cycle) }
+      }
+    }
+
     next = @johnson.next()
     prove every cycle: List<Size> {
       if @is_valid() and is_cycle_within(@edges, @positions, cycle) {
@@ -139,6 +146,14 @@ pub Search<Node: Ordered + Copy, Label: Copy> is Iterator {
     numbers = try next
     proof if @is_valid() {
       cycle_has_positions(@edges, @positions, @johnson.graph, numbers)
+    }
+
+    prove every cycle: List<Size> {
+      if @is_valid() and @has_left(cycle) {
+        comes_before(@edges, positions_of(@positions, numbers), cycle)
+      }
+    } by {
+      orders_correspond(@edges, @positions, @johnson.graph, numbers, numbers_of(@positions, cycle))
     }
 
     positions = numbers.map(number => @positions.get(number) else panic("each edge has a position"))
@@ -181,7 +196,10 @@ fn links_between<Node: Ordered + Key + Copy, Label>(
 ) -> List<Link> {
   claim are_links(edges, nodes, result, edges.size)
   claim every j in 0..result.size {
-    every i in 0..j { result[i].arc.from <= result[j].arc.from }
+    every i in 0..j {
+      result[i].arc.from < result[j].arc.from
+        or (result[i].arc.from == result[j].arc.from and result[i].position < result[j].position)
+    }
   }
 
   var numbers = Map<Node, Size>()
@@ -195,6 +213,9 @@ fn links_between<Node: Ordered + Key + Copy, Label>(
   var links = List<Link>()
   for position, edge in edges {
     invariant are_links(edges, nodes, links, position)
+    invariant every j in 0..links.size {
+      every i in 0..j { links[i].position < links[j].position }
+    }
 
     if numbers.get(edge.from) is some(from) and numbers.get(edge.to) is some(to) {
       links.push(Link { position, arc: Arc { from, to } })
@@ -218,6 +239,18 @@ pub spec fn is_cycle<Node: Ordered, Label>(edges: [Edge<Node, Label>], cycle: [S
     and every j in 0..cycle.size {
       every i in 0..j { edges[cycle[i]].from != edges[cycle[j]].from }
     }
+}
+
+// The order of the results: by least node, and then in dictionary order of positions.
+pub spec fn comes_before<Node: Ordered, Label>(
+  edges: [Edge<Node, Label>],
+  a: [Size],
+  b: [Size],
+) -> Bool {
+  is_cycle(edges, a)
+    and is_cycle(edges, b)
+    and (edges[a[0]].from < edges[b[0]].from
+      or (edges[a[0]].from == edges[b[0]].from and is_earlier(a, b)))
 }
 
 // This is true of every search that find or find_among starts. It isn't a claim on the type, since

@@ -4,7 +4,7 @@
 // This covers the whole package. In cycles.stet, it could give users' releases proofs to redo.
 must only panic explicitly
 
-import ./cycles { Edge, is_cycle }
+import ./cycles { Edge, comes_before, is_cycle }
 
 // Run to the end, a search gives each cycle that avoids the rejected nodes once, and nothing else.
 pub fn run_to_end<Node: Ordered + Key + Copy>(
@@ -16,6 +16,11 @@ pub fn run_to_end<Node: Ordered + Key + Copy>(
     every i in 0..j { result[i] != result[j] }
   }
 
+  // They come by least node, and then in dictionary order of positions.
+  claim every j in 0..result.size {
+    every i in 0..j { comes_before(edges, result[i], result[j]) }
+  }
+
   var search = cycles.find_among(edges, node => not rejected.has(node))
   var listed = List<List<Size>>()
   while search.next() is some(found) {
@@ -24,6 +29,11 @@ pub fn run_to_end<Node: Ordered + Key + Copy>(
     }
 
     invariant every cycle in listed { not search.has_left(cycle) }
+    invariant every cycle: List<Size> {
+      if search.has_left(cycle) {
+        every earlier in listed { comes_before(edges, earlier, cycle) }
+      }
+    }
 
     listed.push(found.positions)
   }

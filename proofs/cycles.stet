@@ -42,7 +42,7 @@ spec fn are_links<Node: Ordered, Label>(
 }
 
 // Each of the graph's edges stands for a different one of the caller's, and their nodes compare
-// alike.
+// alike. Those that leave one node are in the caller's order.
 spec fn is_numbering<Node: Ordered, Label>(
   edges: [Edge<Node, Label>],
   positions: [Size],
@@ -52,6 +52,11 @@ spec fn is_numbering<Node: Ordered, Label>(
     and (every at in positions { at < edges.size })
     and (every j in 0..positions.size {
       every i in 0..j { positions[i] != positions[j] }
+    })
+    and (every j in 0..positions.size {
+      every i in 0..j {
+        if graph.edges[i].from == graph.edges[j].from { positions[i] < positions[j] }
+      }
     })
     and every a in 0..positions.size {
       every b in 0..positions.size {
@@ -134,4 +139,37 @@ proof fn cycle_has_numbers<Node: Ordered, Label>(
   claim positions_of(positions, numbers_of(positions, cycle)) == cycle
 
   cycles_correspond(edges, positions, graph, numbers_of(positions, cycle), cycle)
+}
+
+// Two cycles first differ either in their starts, or in which edge they take from the same node.
+proof fn orders_correspond<Node: Ordered, Label>(
+  edges: [Edge<Node, Label>],
+  positions: [Size],
+  graph: Digraph,
+  a: [Size],
+  b: [Size],
+) {
+  require is_numbering(edges, positions, graph), graph.is_cycle(a), graph.is_cycle(b)
+  require is_earlier(a, b)
+  claim comes_before(edges, positions_of(positions, a), positions_of(positions, b))
+
+  cycle_has_positions(edges, positions, graph, a)
+  cycle_has_positions(edges, positions, graph, b)
+  prove compare_alike(
+    edges[positions[a[0]]],
+    edges[positions[b[0]]],
+    graph.edges[a[0]],
+    graph.edges[b[0]],
+  )
+
+  prove every i in 0..min(a.size, b.size) {
+    if a[..i] == b[..i] and a[i] < b[i] and graph.source(a[0]) >= graph.source(b[0]) {
+      graph.source(a[0]) == graph.source(b[0])
+        and is_earlier(positions_of(positions, a), positions_of(positions, b))
+    }
+  } by {
+    prove graph.source(a[i]) == graph.source(b[i])
+    prove positions_of(positions, a)[..i] == positions_of(positions, b)[..i]
+    prove positions_of(positions, a)[i] < positions_of(positions, b)[i]
+  }
 }

@@ -72,6 +72,9 @@ pub fn Johnson.next(edit self) -> List<Size>? {
     }
   }
 
+  // What it returns comes before every cycle that's left.
+  claim if result is some(found) { @comes_before_the_rest(found) }
+
   while @start < @graph.node_count {
     decreases (
       @graph.node_count - @start,
@@ -121,9 +124,18 @@ fn Johnson.close_cycle(edit self) -> List<Size> {
     }
   }
 
+  claim @comes_before_the_rest(result)
+
   cycle = @path + [@next_edge]
   @fruitful_edges = @path.size
   @next_edge += 1
+  prove every other: List<Size> {
+    if @graph.is_cycle(other) and not @has_passed(other) { is_earlier(cycle, other) }
+  } by {
+    prove not other.is_prefix_of(@path)
+    is_after(other, @path, cycle[@path.size])
+  }
+
   cycle
 }
 
@@ -187,6 +199,17 @@ fn Johnson.move_start(edit self) {
 
 // Whether a cycle comes before the place that the search has reached, in dictionary order.
 pub spec fn Johnson.has_passed(self, cycle: [Size]) -> Bool { is_before(cycle, @path, @next_edge) }
+
+pub spec fn Johnson.comes_before_the_rest(self, found: [Size]) -> Bool {
+  every cycle: List<Size> {
+    if @graph.is_cycle(cycle) and not @has_passed(cycle) { is_earlier(found, cycle) }
+  }
+}
+
+// Dictionary order: where the lists first differ, a has the lesser item.
+pub spec fn is_earlier(a: [Size], b: [Size]) -> Bool {
+  any i in 0..min(a.size, b.size) { a[..i] == b[..i] and a[i] < b[i] }
+}
 
 // Whether a list comes before `front + [last]` in dictionary order, and isn't just a prefix of it.
 spec fn is_before(list: [Size], front: [Size], last: Int) -> Bool {

@@ -106,6 +106,18 @@ proof fn never_meets_dead_end(search: Johnson, cycle: [Size], at: Int) {
   }
 }
 
+proof fn is_after(list: [Size], front: [Size], last: Size) {
+  require not is_before(list, front, last + 1), not list.is_prefix_of(front)
+  decreases front.size
+  claim is_earlier(front + [last], list)
+
+  if front.is_prefix_of(list) {
+    prove (front + [last])[..front.size] == list[..front.size]
+  } else {
+    is_after(list, front[..front.size - 1], front[front.size - 1])
+  }
+}
+
 spec fn Johnson.is_free(self, node: Int) -> Bool {
   @is_on_path.get(node) == false and not @blocks.is_blocked(node)
 }
