@@ -4,7 +4,9 @@
 // This covers the whole package. In cycles.stet, it could give users' releases proofs to redo.
 must only panic explicitly
 
-import ./cycles { Edge, comes_before, is_cycle }
+part proofs/proved
+
+import ./cycles { Edge, Search, comes_before, is_cycle }
 
 // Run to the end, a search gives each cycle that avoids the rejected nodes once, and nothing else.
 pub fn run_to_end<Node: Ordered + Key + Copy>(
@@ -17,21 +19,45 @@ pub fn run_to_end<Node: Ordered + Key + Copy>(
   }
 
   // They come by least node, and then in dictionary order of positions.
-  claim every j in 0..result.size {
-    every i in 0..j { comes_before(edges, result[i], result[j]) }
-  }
+  claim is_in_order(edges, result)
 
-  var search = cycles.find_among(edges, node => not rejected.has(node))
+  list_the_rest(cycles.find_among(edges, node => not rejected.has(node)))
+}
+
+// Filtering gives the same cycles as deleting the rejected nodes' edges first, in the same order.
+pub fn filter_and_delete<Node: Ordered + Key + Copy>(
+  edges: [Edge<Node, Int>],
+  rejected: Set<Node>,
+) -> ProofOnly<Bool> {
+  claim result
+
+  left = edges.filter(edge => not rejected.has(edge.from) and not rejected.has(edge.to))
+  by_filtering = run_to_end(edges, rejected)
+  by_deleting = list_the_rest(cycles.find(copy left))
+  proof deleting_renumbers(edges, rejected, left, by_filtering, by_deleting)
+  proof_only(
+    by_filtering.size == by_deleting.size and every i in 0..by_filtering.size {
+      by_filtering[i].map(at => edges[at]) == by_deleting[i].map(at => left[at])
+    },
+  )
+}
+
+fn list_the_rest<Node: Ordered + Copy>(take search: Search<Node, Int>) -> List<List<Size>> {
+  proved require search.is_valid()
+  claim every cycle: List<Size> { result.has(cycle) == (old search).has_left(cycle) }
+  claim is_in_order((old search).graph_edges(), result)
+
   var listed = List<List<Size>>()
   while search.next() is some(found) {
+    invariant search.is_valid() and identical(search.graph_edges(), (old search).graph_edges())
     invariant every cycle: List<Size> {
-      is_wanted(edges, rejected, cycle) == (listed.has(cycle) or search.has_left(cycle))
+      (old search).has_left(cycle) == (listed.has(cycle) or search.has_left(cycle))
     }
 
-    invariant every cycle in listed { not search.has_left(cycle) }
+    invariant is_in_order(search.graph_edges(), listed)
     invariant every cycle: List<Size> {
       if search.has_left(cycle) {
-        every earlier in listed { comes_before(edges, earlier, cycle) }
+        every earlier in listed { comes_before(search.graph_edges(), earlier, cycle) }
       }
     }
 
@@ -39,6 +65,12 @@ pub fn run_to_end<Node: Ordered + Key + Copy>(
   }
 
   listed
+}
+
+spec fn is_in_order<Node: Ordered>(edges: [Edge<Node, Int>], listed: [List<Size>]) -> Bool {
+  every j in 0..listed.size {
+    every i in 0..j { comes_before(edges, listed[i], listed[j]) }
+  }
 }
 
 spec fn is_wanted<Node: Ordered + Key>(
@@ -50,12 +82,12 @@ spec fn is_wanted<Node: Ordered + Key>(
 }
 
 // A generic function is proved for the types that something calls it with.
-pub fn with_numbers(edges: [Edge<Int, Int>], rejected: Set<Int>) -> List<List<Size>> {
-  run_to_end(edges, rejected)
+pub fn with_numbers(edges: [Edge<Int, Int>], rejected: Set<Int>) {
+  _ = filter_and_delete(edges, rejected)
 }
 
-pub fn with_names(edges: [Edge<Text, Int>], rejected: Set<Text>) -> List<List<Size>> {
-  run_to_end(edges, rejected)
+pub fn with_names(edges: [Edge<Text, Int>], rejected: Set<Text>) {
+  _ = filter_and_delete(edges, rejected)
 }
 
 // The laws above would hold even if is_cycle left out cycles that a user cares about. These two say
