@@ -25,9 +25,18 @@ pub data Cycle<Node, Label> {
 }
 
 // The nodes in the order that the cycle visits them. The first isn't repeated at the end.
-pub fn Cycle.nodes<Node: Copy, Label>(self) -> List<Node> { @edges.map(edge => edge.from) }
+pub fn Cycle.nodes<Node: Copy, Label>(self) -> List<Node> {
+  claim result.size == @edges.size and every i, node in result { identical(node, @edges[i].from) }
 
-pub fn Cycle.labels<Node, Label: Copy>(self) -> List<Label> { @edges.map(edge => edge.label) }
+  @edges.map(edge => edge.from)
+}
+
+pub fn Cycle.labels<Node, Label: Copy>(self) -> List<Label> {
+  claim result.size == @edges.size
+    and every i, label in result { identical(label, @edges[i].label) }
+
+  @edges.map(edge => edge.label)
+}
 
 // A paused search. It has its own copy of the graph, so you can keep it for as long as you like,
 // and a copy of it carries on from the same place by itself.
@@ -164,8 +173,21 @@ pub Search<Node: Ordered + Copy, Label: Copy> is Iterator {
 
 // Returns the next few cycles. It returns fewer than limit only if there are no more.
 pub fn Search.next_up_to(edit self, limit: Size) -> List<Cycle<Node, Label>> {
+  claim terminates
+  claim result.size <= limit
+  claim if (old self).is_valid() { @follows(old self, result) }
+  claim if (old self).is_valid() and result.size < limit {
+    every cycle: List<Size> { not @has_left(cycle) }
+  }
+
   var found = List<Cycle<Node, Label>>()
-  while found.size < limit and @next() is some(cycle) { found.push(cycle) }
+  while found.size < limit and @next() is some(cycle) {
+    invariant found.size <= limit
+    invariant if (old self).is_valid() { @follows(old self, found) }
+
+    found.push(cycle)
+  }
+
   found
 }
 
@@ -264,4 +286,29 @@ pub spec fn Search.graph_edges(self) -> [Edge<Node, Label>] { @edges }
 pub spec fn Search.has_left(self, cycle: [Size]) -> Bool {
   is_cycle_within(@edges, @positions, cycle)
     and not @johnson.has_passed(numbers_of(@positions, cycle))
+}
+
+// Whether this is what's left of an earlier search, once its first few cycles have been taken.
+pub spec fn Search.follows(
+  self,
+  earlier: Search<Node, Label>,
+  taken: [Cycle<Node, Label>],
+) -> Bool {
+  @is_valid()
+    and identical(@edges, earlier.edges)
+    and (every cycle: List<Size> {
+      earlier.has_left(cycle) == (@has_left(cycle) or any each in taken { each.positions == cycle })
+    })
+    and (every each in taken {
+      is_cycle(@edges, each.positions)
+        and identical(each.edges, each.positions.map(at => @edges[at]))
+    })
+    and (every j in 0..taken.size {
+      every i in 0..j { comes_before(@edges, taken[i].positions, taken[j].positions) }
+    })
+    and every cycle: List<Size> {
+      if @has_left(cycle) {
+        every each in taken { comes_before(@edges, each.positions, cycle) }
+      }
+    }
 }

@@ -82,12 +82,22 @@ spec fn is_wanted<Node: Ordered + Key>(
 }
 
 // A generic function is proved for the types that something calls it with.
-pub fn with_numbers(edges: [Edge<Int, Int>], rejected: Set<Int>) {
-  _ = filter_and_delete(edges, rejected)
+pub fn with_numbers(edges: [Edge<Int, Int>], rejected: Set<Int>, limit: Size) {
+  make_each_call(edges, rejected, limit)
 }
 
-pub fn with_names(edges: [Edge<Text, Int>], rejected: Set<Text>) {
+pub fn with_names(edges: [Edge<Text, Int>], rejected: Set<Text>, limit: Size) {
+  make_each_call(edges, rejected, limit)
+}
+
+fn make_each_call<Node: Ordered + Key + Copy>(
+  edges: [Edge<Node, Int>],
+  rejected: Set<Node>,
+  limit: Size,
+) {
   _ = filter_and_delete(edges, rejected)
+  var search = cycles.find(edges)
+  for cycle in search.next_up_to(limit) { _ = (cycle.nodes(), cycle.labels()) }
 }
 
 // The laws above would hold even if is_cycle left out cycles that a user cares about. These two say
