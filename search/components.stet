@@ -5,7 +5,7 @@
 // They're found by Kosaraju's algorithm. A removal splits only the component that it's in, so many
 // small components take linear time in all.
 
-part proofs/components
+part proofs/components, proofs/finish_order
 
 import ./digraph { Digraph }
 
@@ -23,7 +23,12 @@ pub type Components {
   claim every label in @labels { label <= @last_label }
 
 // A node that a depth-first search has entered, and the next of its edges to try.
-data Visit { node: Size, next_edge: Size }
+data Visit {
+  node: Size,
+  next_edge: Size,
+  // How many nodes the search had finished with when it entered this one.
+  finished: ProofOnly<Size>,
+}
 
 pub fn Components.new(graph: Digraph) -> Components {
   claim result.fits(graph)
@@ -74,14 +79,29 @@ pub fn Components.remove(edit self, graph: Digraph, node: Size) {
 // component. Returns the nodes in the order that the search finished with them.
 fn Components.finish_order(edit self, first_root: Size, end_root: Size) -> List<Size> {
   proved require end_root <= @labels.size
-  claim @labels == old @labels
-  claim every node in result { node < @labels.size }
+  proved require @is_idle()
+  proved require every root in first_root..end_root { @labels[root] == @labels[first_root] }
+  claim @labels == old @labels and @is_idle()
+  claim every node in result { node < @labels.size and @label(node) == @label(first_root) }
+  claim result.all_distinct(node => node)
+  claim is_finish_order(@reversed, result) and is_closed(@reversed, @labels, result)
+  claim every root in first_root..end_root { result.has(root) }
+  claim if end_root == first_root + 1 { result.last() == first_root }
 
   var order = List<Size>(), visits = List<Visit>()
   for root in first_root..end_root {
+    invariant is_searched(@reversed, @labels, @is_seen, order, []) and visits.is_empty()
+    invariant is_finish_order(@reversed, order)
+    invariant every node in order { @label(node) == @label(first_root) }
+    invariant every done in first_root..root { @is_seen[done] }
+    invariant if root == first_root { order.is_empty() }
+    invariant if root == first_root + 1 { order.last() == first_root }
+
     if @is_seen[root] { continue }
+    prove every node in order { not @reversed.joins(node, root) }
+    proof entering(@reversed, order, visits, @first_visit(root, order))
     @is_seen[root] = true
-    visits.push(Visit { node: root, next_edge: @reversed.first_edge(root) })
+    visits.push(@first_visit(root, order))
     while visits.pop() is some(visit) {
       decreases (
         @is_seen.count(is_seen => not is_seen),
@@ -91,23 +111,53 @@ fn Components.finish_order(edit self, first_root: Size, end_root: Size) -> List<
         each.node < @labels.size and each.next_edge <= @reversed.edges.size
       }
 
+      invariant is_searched(@reversed, @labels, @is_seen, order, visits)
+      invariant is_nested(@reversed, order, visits) and is_finish_order(@reversed, order)
+      invariant every node in order { @label(node) == @label(first_root) }
+      invariant every each in visits { @label(each.node) == @label(first_root) }
+      invariant every done in first_root..root + 1 { @is_seen[done] }
+      invariant if visits.is_empty() { order.last() == root } else { visits[0].node == root }
+
       @steps += 1
       if visit.next_edge >= @reversed.end_edge(visit.node) {
+        proof finishing(@reversed, order, visits, visit)
         order.push(visit.node)
         continue
       }
 
-      visits.push(Visit { node: visit.node, next_edge: visit.next_edge + 1 })
+      proof moving_on(@reversed, order, visits, visit, Visit {
+        ..visit,
+        next_edge: visit.next_edge + 1,
+      })
+
+      visits.push(Visit { ..visit, next_edge: visit.next_edge + 1 })
       node = @reversed.edges[visit.next_edge].to
       if @are_together(root, node) and not @is_seen[node] {
+        prove every done in order { not @reversed.joins(done, node) }
+        proof entering(@reversed, order, visits, @first_visit(node, order))
         @is_seen[node] = true
-        visits.push(Visit { node, next_edge: @reversed.first_edge(node) })
+        visits.push(@first_visit(node, order))
       }
     }
   }
 
-  for node in order { @is_seen[node] = false }
+  prove is_closed(@reversed, @labels, order)
+  prove every root in first_root..end_root { order.has(root) }
+  for at, node in order {
+    invariant every other, is_seen in @is_seen {
+      if is_seen { order[at..].has(other) }
+    }
+
+    @is_seen[node] = false
+  }
+
   order
+}
+
+fn Components.first_visit(self, node: Size, order: [Size]) -> Visit {
+  proved require node < @labels.size
+
+  Visit { node, next_edge: @reversed.first_edge(node), finished: proof_only(order.size) }
 }
 
 // Gives a new label to each component among the nodes that have this label. Of those that still
@@ -163,7 +213,9 @@ fn Components.split_off(edit self, graph: Digraph, root: Size) {
   }
 }
 
-pub spec fn Components.fits(self, graph: Digraph) -> Bool { @labels.size == graph.node_count }
+pub spec fn Components.fits(self, graph: Digraph) -> Bool {
+  @reversed.is_reverse_of(graph) and @is_idle()
+}
 
 pub spec fn Components.label(self, node: Int) -> Int? { @labels.get(node) }
 

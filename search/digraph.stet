@@ -53,7 +53,7 @@ pub fn Digraph.end_edge(self, node: Size) -> Size {
 
 // The graph with every edge turned around, and numbered anew.
 pub fn Digraph.reversed(self) -> Digraph {
-  claim result.node_count == @node_count
+  claim result.is_reverse_of(self)
 
   var edges = @edges.map(arc => Arc { from: arc.to, to: arc.from })
   edges.sort_by_int(arc => arc.from)
@@ -68,6 +68,17 @@ pub spec fn Digraph.source(self, edge: Int) -> Int {
 
 pub spec fn Digraph.target(self, edge: Int) -> Int {
   if 0 <= edge < @edges.size { @edges[edge].to } else { -1 }
+}
+
+pub spec fn Digraph.joins(self, from: Int, to: Int) -> Bool {
+  any arc in @edges { arc.from == from and arc.to == to }
+}
+
+pub spec fn Digraph.is_reverse_of(self, graph: Digraph) -> Bool {
+  @node_count == graph.node_count
+    and @edges.size == graph.edges.size
+    and (every arc in @edges { graph.joins(arc.to, arc.from) })
+    and every arc in graph.edges { @joins(arc.to, arc.from) }
 }
 
 // Whether these edges make a simple cycle that begins at its least node.
