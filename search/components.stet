@@ -5,7 +5,7 @@
 // They're found by Kosaraju's algorithm. A removal splits only the component that it's in, so many
 // small components take linear time in all.
 
-part proofs/components, proofs/finish_order
+part proofs/components, proofs/finish_order, proofs/connected
 
 import ./digraph { Digraph }
 
@@ -31,7 +31,7 @@ data Visit {
 }
 
 pub fn Components.new(graph: Digraph) -> Components {
-  claim result.fits(graph)
+  claim result.fits(graph) and result.are_connected(graph)
   claim every cycle: List<Size> {
     if graph.is_cycle(cycle) { result.keeps_whole(graph, cycle) }
   }
@@ -59,6 +59,12 @@ pub fn Components.remove(edit self, graph: Digraph, node: Size) {
   proved require @fits(graph) and node < graph.node_count
   claim @fits(graph)
 
+  proved require @are_connected(graph)
+  claim @are_connected(graph) and @is_alone(node)
+  claim every other in 0..graph.node_count {
+    if (old self).is_alone(other) { @is_alone(other) }
+  }
+
   // No cycle of greater nodes is split.
   claim every cycle: List<Size> {
     if graph.is_cycle(cycle)
@@ -70,8 +76,11 @@ pub fn Components.remove(edit self, graph: Digraph, node: Size) {
 
   label = @labels[node]
   order = @finish_order(node, node + 1)  // All of its component can reach it, so one root will do.
+  proof closed_is_whole(graph, @reversed, @labels, order, node)
   @last_label += 1
   @labels[node] = @last_label
+  proof one_node_is_connected(graph, @labels, node)
+  proof others_stay_connected(graph, old @labels, @labels, label, @last_label)
   @split(graph, label, order)
 }
 
@@ -164,17 +173,47 @@ fn Components.first_visit(self, node: Size, order: [Size]) -> Visit {
 // have it, the last in finish order can reach only its own component.
 fn Components.split(edit self, graph: Digraph, label: Int, order: [Size]) {
   proved require @fits(graph) and every root in order { root < graph.node_count }
+  proved require is_finish_order(@reversed, order) and label <= @last_label
+  proved require every node in order[..max(order.size - 1, 0)] { @labels[node] == label }
+  proved require is_among(@labels, label, order) and others_are_connected(graph, @labels, label)
   claim @fits(graph) and splits_no_cycle(graph, old self, self)
+  claim @are_connected(graph)
+  claim every node, was in old @labels { was == label or @labels[node] == was }
+  claim every node, was in old @labels { was != label or @labels[node] > old @last_label }
 
-  for root in reverse order {
-    if @labels[root] == label { @split_off(graph, root) }
+  for at, root in reverse order {
+    invariant @fits(graph)
+      and identical(@reversed, old @reversed)
+      and @last_label >= old @last_label
+    invariant is_among(@labels, label, order[..at]) and others_are_connected(graph, @labels, label)
+    invariant every node, was in old @labels {
+      @labels[node] == was or (was == label and @labels[node] > old @last_label)
+    }
+
+    // What has been split off has no edge to what's left.
+    invariant every arc in graph.edges {
+      if (old @labels)[arc.from] == label and @labels[arc.to] == label {
+        @labels[arc.from] == label
+      }
+    }
+
+    if @labels[root] == label {
+      spec before = @labels
+      @split_off(graph, root)
+      proof split_off_is_connected(graph, @reversed, order[..at + 1], before, @labels, @last_label)
+      proof others_stay_connected(graph, before, @labels, label, @last_label)
+    }
   }
+
+  prove is_connected(graph, @labels, label)
 }
 
 // Gives a new label to all that the root can reach through nodes that share its label.
 fn Components.split_off(edit self, graph: Digraph, root: Size) {
   proved require @fits(graph) and root < graph.node_count
   claim @fits(graph) and splits_no_cycle(graph, old self, self)
+  claim @last_label == old @last_label + 1
+  claim is_split_off(graph, old @labels, @labels, root, @last_label)
 
   label = @labels[root]
   @last_label += 1
@@ -187,10 +226,17 @@ fn Components.split_off(edit self, graph: Digraph, root: Size) {
       if @labels[arc.from] == @last_label and @labels[arc.to] == label { pending.has(arc.from) }
     }
 
+    invariant @labels[root] == @last_label
+      and every other in pending { @label(other) == @last_label }
+    invariant is_reached(graph, @labels, root)
+
     spec work_left = @labels.count_of(label) + pending.size
     for edge in graph.first_edge(node)..graph.end_edge(node) {
       invariant @labels.count_of(label) + pending.size == work_left
       invariant every other in pending { other < graph.node_count }
+      invariant @labels[root] == @last_label and @labels[node] == @last_label
+      invariant every other in pending { @label(other) == @last_label }
+      invariant is_reached(graph, @labels, root)
       invariant every number, arc in graph.edges {
         if @labels[arc.from] == @last_label and @labels[arc.to] == label {
           pending.has(arc.from) or (arc.from == node and number >= edge)
@@ -200,7 +246,9 @@ fn Components.split_off(edit self, graph: Digraph, root: Size) {
       @steps += 1
       target = graph.edges[edge].to
       if @labels[target] == label {
+        spec before = @labels
         @labels[target] = @last_label
+        proof one_more_is_reached(graph, before, @labels, root, edge)
         pending.push(target)
       }
     }
@@ -222,4 +270,36 @@ pub spec fn Components.label(self, node: Int) -> Int? { @labels.get(node) }
 // Whether all of a cycle's nodes are in one component.
 pub spec fn Components.keeps_whole(self, graph: Digraph, cycle: [Size]) -> Bool {
   every edge in cycle { @label(graph.target(edge)) == @label(graph.source(cycle[0])) }
+}
+
+pub spec fn Components.is_alone(self, node: Int) -> Bool {
+  every other, label in @labels { other == node or @label(node) != label }
+}
+
+// Whether each component is strongly connected. The bound on work rests on this.
+pub spec fn Components.are_connected(self, graph: Digraph) -> Bool {
+  every label: Int { is_connected(graph, @labels, label) }
+}
+
+// Whether each node with this label can reach all the others, through such nodes. That's so if
+// there's no way to mark just some of them, so that no edge leads from those to the rest.
+spec fn is_connected(graph: Digraph, labels: [Int], label: Int) -> Bool {
+  every marks: List<Bool> {
+    if is_trap(graph, labels, label, marks) { marks_all_or_none(labels, label, marks) }
+  }
+}
+
+// No edge between nodes with this label leads out of the marked ones.
+spec fn is_trap(graph: Digraph, labels: [Int], label: Int, marks: [Bool]) -> Bool {
+  labels.size == graph.node_count and marks.size == labels.size and every arc in graph.edges {
+    if labels[arc.from] == label and labels[arc.to] == label and marks[arc.from] { marks[arc.to] }
+  }
+}
+
+spec fn marks_all_or_none(labels: [Int], label: Int, marks: [Bool]) -> Bool {
+  marks.size == labels.size and every a in 0..labels.size {
+    every b in 0..labels.size {
+      if labels[a] == label and labels[b] == label { marks[a] == marks[b] }
+    }
+  }
 }

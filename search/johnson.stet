@@ -30,7 +30,8 @@ pub type Johnson {
   claim is_path(@graph, @start, @path) and marks_path(@graph, @path, @is_on_path)
   claim is_next_edge(@graph, tip_of(@graph, @start, @path), @next_edge)
   claim @blocks.fits(@graph) and @components.fits(@graph)
-  claim keeps_cycles(@graph, @components, @start)
+  claim keeps_cycles(@graph, @components, @start) and @components.are_connected(@graph)
+  claim every node in 0..@start { @components.is_alone(node) }
   claim @blocks_only_dead_ends() and @tried_only_dead_ends()
 
 pub fn Johnson.new(take graph: Digraph) -> Johnson {
