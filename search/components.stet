@@ -7,10 +7,11 @@
 
 part proofs/components, proofs/finish_order, proofs/connected
 
+import cost
 import ./digraph { Digraph }
 
 pub type Components {
-  reversed: Digraph,
+  pub readonly reversed: Digraph,
   // Two nodes are in the same component if they have the same label.
   labels: List<Int>,
   last_label: Int,
@@ -65,6 +66,12 @@ pub fn Components.remove(edit self, graph: Digraph, node: Size) {
     if (old self).is_alone(other) { @is_alone(other) }
   }
 
+  claim identical(@reversed, old @reversed)
+
+  // Removing a node that's alone only looks at the edges into it.
+  claim cost.steps()
+    <= if (old self).is_alone(node) { 4 * @reversed.weight(node) } else { 5 * graph.size() }
+
   // No cycle of greater nodes is split.
   claim every cycle: List<Size> {
     if graph.is_cycle(cycle)
@@ -81,6 +88,9 @@ pub fn Components.remove(edit self, graph: Digraph, node: Size) {
   @labels[node] = @last_label
   proof one_node_is_connected(graph, @labels, node)
   proof others_stay_connected(graph, old @labels, @labels, label, @last_label)
+  proof digraph.distinct_nodes_fit(@reversed, order)
+  proof digraph.weight_is_within_size(graph, other => @label(other) == label)
+  prove if (old self).is_alone(node) { order == [node] and weight_of(graph, @labels, label) == 0 }
   @split(graph, label, order)
 }
 
@@ -96,6 +106,8 @@ fn Components.finish_order(edit self, first_root: Size, end_root: Size) -> List<
   claim is_finish_order(@reversed, result) and is_closed(@reversed, @labels, result)
   claim every root in first_root..end_root { result.has(root) }
   claim if end_root == first_root + 1 { result.last() == first_root }
+  claim cost.steps()
+    <= max(end_root - first_root, 0) + result.sum(node => @reversed.weight(node)) + result.size
 
   var order = List<Size>(), visits = List<Visit>()
   for root in first_root..end_root {
@@ -105,6 +117,7 @@ fn Components.finish_order(edit self, first_root: Size, end_root: Size) -> List<
     invariant every done in first_root..root { @is_seen[done] }
     invariant if root == first_root { order.is_empty() }
     invariant if root == first_root + 1 { order.last() == first_root }
+    invariant cost.steps() <= root - first_root + order.sum(node => @reversed.weight(node))
 
     if @is_seen[root] { continue }
     prove every node in order { not @reversed.joins(node, root) }
@@ -126,6 +139,12 @@ fn Components.finish_order(edit self, first_root: Size, end_root: Size) -> List<
       invariant every each in visits { @label(each.node) == @label(first_root) }
       invariant every done in first_root..root + 1 { @is_seen[done] }
       invariant if visits.is_empty() { order.last() == root } else { visits[0].node == root }
+      invariant cost.steps()
+        <= root
+          + 1
+          - first_root
+          + order.sum(node => @reversed.weight(node))
+          + visits.sum(each => tried_edges(@reversed, each))
 
       @steps += 1
       if visit.next_edge >= @reversed.end_edge(visit.node) {
@@ -180,6 +199,7 @@ fn Components.split(edit self, graph: Digraph, label: Int, order: [Size]) {
   claim @are_connected(graph)
   claim every node, was in old @labels { was == label or @labels[node] == was }
   claim every node, was in old @labels { was != label or @labels[node] > old @last_label }
+  claim cost.steps() <= order.size + weight_of(graph, old @labels, label)
 
   for at, root in reverse order {
     invariant @fits(graph)
@@ -189,6 +209,9 @@ fn Components.split(edit self, graph: Digraph, label: Int, order: [Size]) {
     invariant every node, was in old @labels {
       @labels[node] == was or (was == label and @labels[node] > old @last_label)
     }
+
+    invariant cost.steps() + weight_of(graph, @labels, label)
+      <= order.size - at + weight_of(graph, old @labels, label)
 
     // What has been split off has no edge to what's left.
     invariant every arc in graph.edges {
@@ -206,6 +229,7 @@ fn Components.split(edit self, graph: Digraph, label: Int, order: [Size]) {
   }
 
   prove is_connected(graph, @labels, label)
+  proof digraph.weight_is_within_size(graph, node => @label(node) == label)
 }
 
 // Gives a new label to all that the root can reach through nodes that share its label.
@@ -214,10 +238,14 @@ fn Components.split_off(edit self, graph: Digraph, root: Size) {
   claim @fits(graph) and splits_no_cycle(graph, old self, self)
   claim @last_label == old @last_label + 1
   claim is_split_off(graph, old @labels, @labels, root, @last_label)
+  claim cost.steps()
+    <= weight_of(graph, old @labels, (old @labels)[root])
+      - weight_of(graph, @labels, (old @labels)[root])
 
   label = @labels[root]
   @last_label += 1
   @labels[root] = @last_label
+  proof relabeling_weighs(graph, old @labels, @labels, root)
   var pending: List<Size> = [root]
   while pending.pop() is some(node) {
     decreases @labels.count_of(label) + pending.size
@@ -229,6 +257,8 @@ fn Components.split_off(edit self, graph: Digraph, root: Size) {
     invariant @labels[root] == @last_label
       and every other in pending { @label(other) == @last_label }
     invariant is_reached(graph, @labels, root)
+    invariant cost.steps() + work_to_split(graph, @labels, label, pending)
+      <= weight_of(graph, old @labels, label)
 
     spec work_left = @labels.count_of(label) + pending.size
     for edge in graph.first_edge(node)..graph.end_edge(node) {
@@ -237,6 +267,11 @@ fn Components.split_off(edit self, graph: Digraph, root: Size) {
       invariant @labels[root] == @last_label and @labels[node] == @last_label
       invariant every other in pending { @label(other) == @last_label }
       invariant is_reached(graph, @labels, root)
+      invariant cost.steps()
+          + work_to_split(graph, @labels, label, pending)
+          + graph.end_edge(node)
+          - edge
+        <= weight_of(graph, old @labels, label)
       invariant every number, arc in graph.edges {
         if @labels[arc.from] == @last_label and @labels[arc.to] == label {
           pending.has(arc.from) or (arc.from == node and number >= edge)
@@ -249,6 +284,7 @@ fn Components.split_off(edit self, graph: Digraph, root: Size) {
         spec before = @labels
         @labels[target] = @last_label
         proof one_more_is_reached(graph, before, @labels, root, edge)
+        proof relabeling_weighs(graph, before, @labels, target)
         pending.push(target)
       }
     }

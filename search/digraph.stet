@@ -1,6 +1,8 @@
 // A directed graph whose nodes and edges are numbered from 0. It may have self-loops and parallel
 // edges.
 
+part proofs/digraph
+
 pub data Arc { from: Size, to: Size }
 
 // The edges are in order of their sources, so those that leave a node have consecutive numbers.
@@ -68,6 +70,28 @@ pub spec fn Digraph.source(self, edge: Int) -> Int {
 
 pub spec fn Digraph.target(self, edge: Int) -> Int {
   if 0 <= edge < @edges.size { @edges[edge].to } else { -1 }
+}
+
+// The size that work and memory are linear in.
+pub spec fn Digraph.size(self) -> Int { @node_count + @edges.size }
+
+// A node's share of that size, which is itself and the edges that leave it.
+pub spec fn Digraph.weight(self, node: Int) -> Int {
+  claim result >= if 0 <= node < @node_count { 1 } else { 0 }
+
+  proof first_edges_ascend(self, node)
+
+  @weight_before(node + 1) - @weight_before(node)
+}
+
+pub spec fn Digraph.weight_before(self, node: Int) -> Int {
+  claim 0 <= result <= @size()
+
+  if node < 0 { 0 } else if node > @node_count { @size() } else { node + @first_edges[node] }
+}
+
+pub spec fn Digraph.weight_where(self, is_counted: fn(Int) -> Bool) -> Int {
+  range_list(0, @node_count).sum(node => if is_counted(node) { @weight(node) } else { 0 })
 }
 
 pub spec fn Digraph.joins(self, from: Int, to: Int) -> Bool {

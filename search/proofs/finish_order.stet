@@ -137,3 +137,7 @@ proof fn finishing(graph: Digraph, order: [Size], visits: [Visit], visit: Visit)
   prove ends_with_tree(graph, longer)
   prove every end in 1..order.size + 1 { longer[..end] == order[..end] }
 }
+
+spec fn tried_edges(graph: Digraph, visit: Visit) -> Int {
+  visit.next_edge + visit.node - graph.weight_before(visit.node)
+}

@@ -1,0 +1,73 @@
+// How the weights of nodes add up.
+
+part of digraph
+
+proof fn first_edges_ascend(graph: Digraph, node: Int) {
+  claim if 0 <= node < graph.node_count { graph.first_edges[node] <= graph.first_edges[node + 1] }
+
+  if 0 <= node < graph.node_count and graph.first_edges[node + 1] < graph.edges.size {
+    prove graph.edges[graph.first_edges[node + 1]].from > node
+  }
+}
+
+proof fn weights_add_up(graph: Digraph, end: Int) {
+  require 0 <= end <= graph.node_count
+  decreases end
+  claim range_list(0, end).sum(node => graph.weight(node)) <= graph.weight_before(end)
+
+  if end > 0 { weights_add_up(graph, end - 1) }
+}
+
+pub proof fn weight_is_within_size(graph: Digraph, is_counted: fn(Int) -> Bool) {
+  claim 0 <= graph.weight_where(is_counted) <= graph.size()
+
+  weights_add_up(graph, graph.node_count)
+  sum_le(
+    range_list(0, graph.node_count),
+    node => if is_counted(node) { graph.weight(node) } else { 0 },
+    node => graph.weight(node),
+  )
+}
+
+pub proof fn fewer_weigh_less(graph: Digraph, fewer: fn(Int) -> Bool, more: fn(Int) -> Bool) {
+  require every node in 0..graph.node_count { not fewer(node) or more(node) }
+  claim graph.weight_where(fewer) <= graph.weight_where(more)
+
+  sum_le(
+    range_list(0, graph.node_count),
+    node => if fewer(node) { graph.weight(node) } else { 0 },
+    node => if more(node) { graph.weight(node) } else { 0 },
+  )
+}
+
+pub proof fn one_less_weighs_less(
+  graph: Digraph,
+  fewer: fn(Int) -> Bool,
+  more: fn(Int) -> Bool,
+  taken: Int,
+) {
+  require 0 <= taken < graph.node_count, more(taken)
+  require every node in 0..graph.node_count { fewer(node) == (more(node) and node != taken) }
+  claim graph.weight_where(fewer) == graph.weight_where(more) - graph.weight(taken)
+
+  sum_differs_at(
+    range_list(0, graph.node_count),
+    taken,
+    node => if fewer(node) { graph.weight(node) } else { 0 },
+    node => if more(node) { graph.weight(node) } else { 0 },
+  )
+}
+
+pub proof fn distinct_nodes_fit(graph: Digraph, nodes: [Size]) {
+  require nodes.all_distinct(node => node), every node in nodes { node < graph.node_count }
+  decreases nodes.size
+  claim nodes.size <= nodes.sum(node => graph.weight(node)) <= graph.size()
+  claim nodes.sum(node => graph.weight(node)) == graph.weight_where(node => nodes.has(node))
+
+  weight_is_within_size(graph, node => nodes.has(node))
+  if nodes.last() is some(last) {
+    rest = nodes[..nodes.size - 1]
+    distinct_nodes_fit(graph, rest)
+    one_less_weighs_less(graph, node => rest.has(node), node => nodes.has(node), last)
+  }
+}
