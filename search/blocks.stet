@@ -1,6 +1,7 @@
 // Johnson's blocking. A node is blocked once the search has found no way from it back to the start
 // that avoids the current path. It stays blocked until one of its successors is freed, so the
 // search doesn't walk into the same dead end over and over.
+import cost
 import ./digraph { Digraph }
 
 pub type Blocks {
@@ -37,6 +38,7 @@ pub fn Blocks.clear(edit self, graph: Digraph) {
   proved require @fits(graph)
   claim @fits(graph)
   claim every node in 0..graph.node_count { not @is_blocked(node) }
+  claim @waiting_count() == (old self).waiting_count() and cost.steps() <= 0
 
   @round += 1
 }
@@ -48,7 +50,13 @@ pub fn Blocks.block(edit self, graph: Digraph, node: Size) {
     @is_blocked(other) == ((old self).is_blocked(other) or other == node)
   }
 
+  claim cost.steps() < graph.weight(node)
+  claim @waiting_count() < (old self).waiting_count() + graph.weight(node)
+
   for edge in graph.first_edge(node)..graph.end_edge(node) {
+    invariant @fits(graph)
+    invariant @waiting_count() <= (old self).waiting_count() + edge - graph.first_edge(node)
+
     @steps += 1
     if not @is_waiting[edge] {
       @is_waiting[edge] = true
@@ -75,6 +83,14 @@ pub fn Blocks.free_behind(edit self, graph: Digraph, node: Size) {
     }
   }
 
+  // Each node that's freed could reach this one through blocked nodes.
+  claim every trap: List<Bool> {
+    if (old self).is_cut_off(graph, node, trap) { @frees_none_of(old self, trap) }
+  }
+
+  // The work is paid for by the edges that stop waiting.
+  claim cost.steps() <= 1 + 2 * ((old self).waiting_count() - @waiting_count())
+
   var freed = List<Size>(), current = node
   loop {
     decreases (@waiting.sum(edges => edges.size), freed.size)
@@ -85,6 +101,14 @@ pub fn Blocks.free_behind(edit self, graph: Digraph, node: Size) {
         arc.to != node and @is_blocked(arc.to) == (old self).is_blocked(arc.to)
       }
     }
+
+    invariant every trap: List<Bool> {
+      if (old self).is_cut_off(graph, node, trap) { @frees_none_of(old self, trap) }
+    }
+
+    invariant current == node or ((old self).is_blocked(current) and not @is_blocked(current))
+    invariant every other in freed { (old self).is_blocked(other) and not @is_blocked(other) }
+    invariant cost.steps() + freed.size <= 2 * ((old self).waiting_count() - @waiting_count())
 
     @steps += 1
     if @waiting[current].pop() is some(edge) {
@@ -105,7 +129,24 @@ pub spec fn Blocks.is_blocked(self, node: Int) -> Bool {
   0 <= node < @blocked_in.size and @blocked_in[node] == @round
 }
 
-// Whether these are blocks for this graph, in which each blocked node waits on all of its edges.
+// How many edges the waiting lists hold.
+pub spec fn Blocks.waiting_count(self) -> Int { @waiting.sum(edges => edges.size) }
+
+// None of the marked nodes can reach this one through blocked nodes, since no such edge leads out.
+pub spec fn Blocks.is_cut_off(self, graph: Digraph, node: Size, marks: [Bool]) -> Bool {
+  marks.size == graph.node_count and marks.get(node) == false and every arc in graph.edges {
+    if marks[arc.from] and (arc.to == node or @is_blocked(arc.to)) { marks[arc.to] }
+  }
+}
+
+pub spec fn Blocks.frees_none_of(self, before: Blocks, marks: [Bool]) -> Bool {
+  every node, is_marked in marks {
+    if is_marked and before.is_blocked(node) { @is_blocked(node) }
+  }
+}
+
+// Whether these are blocks for this graph, in which each blocked node waits on all of its edges,
+// and no edge waits twice.
 pub spec fn Blocks.fits(self, graph: Digraph) -> Bool {
   @blocked_in.size == graph.node_count
     and @waiting.size == graph.node_count
@@ -114,8 +155,10 @@ pub spec fn Blocks.fits(self, graph: Digraph) -> Bool {
       if stamp is some(round) { round <= @round }
     })
     and (every node, edges in @waiting {
-      every edge in edges { graph.target(edge) == node }
+      edges.all_distinct(edge => edge)
+        and every edge in edges { graph.target(edge) == node and @is_waiting[edge] }
     })
+    and @waiting_count() == @is_waiting.count_of(true)
     and (every edge, arc in graph.edges {
       if @is_waiting[edge] { @waiting[arc.to].has(edge) }
     })
