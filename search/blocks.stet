@@ -38,7 +38,7 @@ pub fn Blocks.clear(edit self, graph: Digraph) {
   proved require @fits(graph)
   claim @fits(graph)
   claim every node in 0..graph.node_count { not @is_blocked(node) }
-  claim @waiting_count() == (old self).waiting_count() and cost.steps() <= 0
+  claim @waiting_count() == (old self).waiting_count()
 
   @round += 1
 }
@@ -89,6 +89,7 @@ pub fn Blocks.free_behind(edit self, graph: Digraph, node: Size) {
   }
 
   // The work is paid for by the edges that stop waiting.
+  claim @waiting_count() <= (old self).waiting_count()
   claim cost.steps() <= 1 + 2 * ((old self).waiting_count() - @waiting_count())
 
   var freed = List<Size>(), current = node

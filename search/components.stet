@@ -317,6 +317,27 @@ pub spec fn Components.are_connected(self, graph: Digraph) -> Bool {
   every label: Int { is_connected(graph, @labels, label) }
 }
 
+// If no edge inside a node's component leads out of some marked nodes, it has all or none of them.
+pub proof fn no_part_is_a_trap(components: Components, graph: Digraph, node: Size, marks: [Bool]) {
+  require components.fits(graph), components.are_connected(graph)
+  require node < graph.node_count, marks.size == graph.node_count
+  require every arc in graph.edges {
+    if marks[arc.from]
+        and components.label(arc.from) == components.label(node)
+        and components.label(arc.to) == components.label(node) {
+      marks[arc.to]
+    }
+  }
+
+  claim every other, is_marked in marks {
+    if components.label(other) == components.label(node) { is_marked == marks[node] }
+  }
+
+  prove is_connected(graph, components.labels, components.labels[node])
+  prove is_trap(graph, components.labels, components.labels[node], marks)
+  prove marks_all_or_none(components.labels, components.labels[node], marks)
+}
+
 // Whether each node with this label can reach all the others, through such nodes. That's so if
 // there's no way to mark just some of them, so that no edge leads from those to the rest.
 spec fn is_connected(graph: Digraph, labels: [Int], label: Int) -> Bool {

@@ -2,8 +2,9 @@
 // depth-first walk through greater nodes finds the cycles that begin there. The walk keeps its own
 // stack, so it can pause after any cycle, and a long path can't overflow the call stack.
 
-part proofs/johnson
+part proofs/johnson, proofs/work
 
+import cost
 import ./blocks { Blocks }
 import ./components { Components }
 import ./digraph { Digraph }
@@ -33,6 +34,7 @@ pub type Johnson {
   claim keeps_cycles(@graph, @components, @start) and @components.are_connected(@graph)
   claim every node in 0..@start { @components.is_alone(node) }
   claim @blocks_only_dead_ends() and @tried_only_dead_ends()
+  claim @blocks_only_off_path() and @has_way_back()
 
 pub fn Johnson.new(take graph: Digraph) -> Johnson {
   claim identical(result.graph, graph)
@@ -58,6 +60,8 @@ pub fn Johnson.new(take graph: Digraph) -> Johnson {
 pub fn Johnson.next(edit self) -> List<Size>? {
   claim identical(@graph, old @graph)
 
+  claim cost.steps() <= 24 * @graph.size()
+
   // The search passes one new cycle, and returns it. It returns none only if it has passed them
   // all.
   claim if result is some(cycle) { @graph.is_cycle(cycle) and not (old self).has_passed(cycle) }
@@ -76,16 +80,14 @@ pub fn Johnson.next(edit self) -> List<Size>? {
   // What it returns comes before every cycle that's left.
   claim if result is some(found) { @comes_before_the_rest(found) }
 
+  proof work_is_linear(self)
   while @start < @graph.node_count {
-    decreases (
-      @graph.node_count - @start,
-      @fruitful_edges,
-      @free_count(),
-      @path.size,
-      @graph.edges.size - @next_edge,
-    )
+    decreases @work_left()
+    invariant @work_left() >= 0
     invariant passes_no_cycle(old self, self)
+    invariant cost.steps() + @work_left() <= (old self).work_left()
 
+    proof path_is_short(self)
     @steps += 1
     if @next_edge < @graph.end_edge(@tip()) {
       target = @graph.edges[@next_edge].to
@@ -96,6 +98,8 @@ pub fn Johnson.next(edit self) -> List<Size>? {
     } else {
       @retreat()
     }
+
+    proof work_is_linear(self)
   }
 
   none
@@ -126,6 +130,7 @@ fn Johnson.close_cycle(edit self) -> List<Size> {
   }
 
   claim @comes_before_the_rest(result)
+  claim cost.steps() <= @path.size
 
   cycle = @path + [@next_edge]
   @fruitful_edges = @path.size
@@ -145,20 +150,25 @@ fn Johnson.advance(edit self) {
   proved require @has_edge_left()
   proved require @graph.target(@next_edge) != @start and not @is_dead_end(@graph.target(@next_edge))
   claim passes_no_cycle(old self, self)
-  claim @free_count() < (old self).free_count()
+  claim @work_left() < (old self).work_left()
+  claim cost.steps() + @work_left() < (old self).work_left()
 
   node = @graph.edges[@next_edge].to
   @path.push(@next_edge)
   @is_on_path[node] = true
   @next_edge = @graph.first_edge(node)
-  proof one_less_is_free(old self, self, node)
+  prove @path[..@fruitful_edges] == (old @path)[..@fruitful_edges]
+  proof same_credit(old self, self)
 }
 
 // Moves past an edge that no cycle takes from this path.
 fn Johnson.skip_edge(edit self) {
   proved require @has_edge_left() and @is_dead_end(@graph.target(@next_edge))
   claim passes_no_cycle(old self, self)
+  claim @work_left() < (old self).work_left()
+  claim cost.steps() + @work_left() < (old self).work_left()
 
+  proof if @path.is_empty() { none_is_blocked(self) }
   prove every cycle: List<Size> {
     if @graph.is_cycle(cycle) { not (@path + [@next_edge]).is_prefix_of(cycle) }
   } by {
@@ -166,24 +176,36 @@ fn Johnson.skip_edge(edit self) {
   }
 
   @next_edge += 1
+  proof same_credit(old self, self)
 }
 
 // Steps back from a tip whose edges have all been tried.
 fn Johnson.retreat(edit self) {
   proved require not @path.is_empty() and not @has_edge_left()
   claim passes_no_cycle(old self, self)
-  claim @fruitful_edges < old @fruitful_edges or @free_count() == (old self).free_count()
+  claim @work_left() < (old self).work_left()
+  claim cost.steps() + @work_left() < (old self).work_left()
 
   edge = @path.pop() else panic("the start has no edge to step back along")
   node = @graph.edges[edge].to
   @is_on_path[node] = false
   @next_edge = edge + 1
+  proof digraph.edges_end_at(@graph, node, old @next_edge)
+  prove old @next_edge == @graph.end_edge(node) and old @path == @path + [edge]
+  prove progress(@graph, @path, @next_edge)
+    == progress(@graph, old @path, old @next_edge) + 1 - @graph.weight(node)
   if @fruitful_edges > @path.size {
     // This node has a way back to the start, and so do those that were blocked behind it.
     @fruitful_edges = @path.size
     @blocks.free_behind(@graph, node)
+    proof way_back_grows(old self, @path, node)
+    proof freeing_spends_credit(old self, self, node)
+    prove (old self).may_split()
   } else {
     @blocks.block(@graph, node)
+    prove @path[..@fruitful_edges] == (old @path)[..@fruitful_edges]
+    proof credit_falls(old self, self, node)
+    proof if @path.is_empty() { none_is_blocked(self) }
   }
 }
 
@@ -192,10 +214,15 @@ fn Johnson.retreat(edit self) {
 fn Johnson.move_start(edit self) {
   proved require @start < @graph.node_count and @path.is_empty() and not @has_edge_left()
   claim passes_no_cycle(old self, self)
+  claim @work_left() < (old self).work_left()
+  claim cost.steps() + @work_left() < (old self).work_left()
 
+  proof none_is_blocked(self)
+  proof if not @may_split() { start_is_alone(self) }
   @blocks.clear(@graph)
   @components.remove(@graph, @start)
   @start += 1
+  proof same_credit(old self, self)
 }
 
 // Whether a cycle comes before the place that the search has reached, in dictionary order.

@@ -10,6 +10,19 @@ proof fn first_edges_ascend(graph: Digraph, node: Int) {
   }
 }
 
+// A number that parts the edges of lesser nodes from those of greater ones is in this node's range.
+pub proof fn edges_end_at(graph: Digraph, node: Size, next_edge: Int) {
+  require node < graph.node_count, 0 <= next_edge <= graph.edges.size
+  require every edge, arc in graph.edges {
+    if edge < next_edge { arc.from <= node } else { arc.from >= node }
+  }
+
+  claim graph.first_edge(node) <= next_edge <= graph.end_edge(node)
+
+  prove next_edge == 0 or graph.edges[next_edge - 1].from <= node
+  prove next_edge == graph.edges.size or graph.edges[next_edge].from >= node
+}
+
 proof fn weights_add_up(graph: Digraph, end: Int) {
   require 0 <= end <= graph.node_count
   decreases end

@@ -117,28 +117,3 @@ proof fn is_after(list: [Size], front: [Size], last: Size) {
     is_after(list, front[..front.size - 1], front[front.size - 1])
   }
 }
-
-spec fn Johnson.is_free(self, node: Int) -> Bool {
-  @is_on_path.get(node) == false and not @blocks.is_blocked(node)
-}
-
-// Only a step back along a fruitful edge, or a new start, adds to the free nodes.
-spec fn Johnson.free_count(self) -> Int {
-  range_list(0, @graph.node_count).count(node => @is_free(node))
-}
-
-proof fn one_less_is_free(before: Johnson, after: Johnson, taken: Size) {
-  require after.graph.node_count == before.graph.node_count, before.is_free(taken)
-  require every node in 0..after.graph.node_count {
-    after.is_free(node) == (before.is_free(node) and node != taken)
-  }
-
-  claim after.free_count() == before.free_count() - 1
-
-  count_differs_at(
-    range_list(0, after.graph.node_count),
-    taken,
-    node => after.is_free(node),
-    node => before.is_free(node),
-  )
-}
