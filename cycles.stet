@@ -90,7 +90,7 @@ fn search_among<Node: Ordered + Key + Copy, Label: Copy>(
   nodes: [Node],
 ) -> Search<Node, Label> {
   claim identical(result.edges, old edges)
-  claim if is_ascending(nodes) { result.is_valid() }
+  claim if is_ascending(nodes) and nodes.size <= 2 * (old edges).size { result.is_valid() }
   claim every cycle: List<Size> {
     result.has_left(cycle)
       == (is_cycle(old edges, cycle) and every at in cycle { nodes.has((old edges)[at].from) })
@@ -193,7 +193,7 @@ pub fn Search.next_up_to(edit self, limit: Size) -> List<Cycle<Node, Label>> {
 
 // Every node that an edge names, once each, in ascending order.
 fn sorted_nodes<Node: Ordered + Key + Copy, Label>(edges: [Edge<Node, Label>]) -> List<Node> {
-  claim is_ascending(result)
+  claim is_ascending(result) and result.size <= 2 * edges.size
   claim every edge in edges { result.has(edge.from) and result.has(edge.to) }
 
   var nodes = Set<Node>()
@@ -216,7 +216,7 @@ fn links_between<Node: Ordered + Key + Copy, Label>(
   edges: [Edge<Node, Label>],
   nodes: [Node],
 ) -> List<Link> {
-  claim are_links(edges, nodes, result, edges.size)
+  claim are_links(edges, nodes, result, edges.size) and result.size <= edges.size
   claim every j in 0..result.size {
     every i in 0..j {
       result[i].arc.from < result[j].arc.from
@@ -277,7 +277,11 @@ pub spec fn comes_before<Node: Ordered, Label>(
 
 // This is true of every search that find or find_among starts. It isn't a claim on the type, since
 // each user's release would then have to prove it again for their own type of node.
-pub spec fn Search.is_valid(self) -> Bool { is_numbering(@edges, @positions, @johnson.graph) }
+pub spec fn Search.is_valid(self) -> Bool {
+  is_numbering(@edges, @positions, @johnson.graph)
+    and @johnson.graph.edges.size <= @edges.size
+    and @johnson.graph.node_count <= 2 * @edges.size
+}
 
 // The edges that the search was started with.
 pub spec fn Search.graph_edges(self) -> [Edge<Node, Label>] { @edges }

@@ -62,6 +62,8 @@ pub fn Johnson.next(edit self) -> List<Size>? {
 
   claim cost.steps() <= 24 * @graph.size()
 
+  claim if result is some(cycle) { cycle.size <= @graph.node_count + 1 }
+
   // The search passes one new cycle, and returns it. It returns none only if it has passed them
   // all.
   claim if result is some(cycle) { @graph.is_cycle(cycle) and not (old self).has_passed(cycle) }
