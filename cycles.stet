@@ -283,6 +283,13 @@ pub spec fn Search.is_valid(self) -> Bool {
     and @johnson.graph.node_count <= 2 * @edges.size
 }
 
+// How many items the search's lists hold. This and the counts that it adds up each name every
+// field, so that a new one can't be added without being counted.
+pub spec fn Search.item_count(self) -> Int {
+  Search { edges, positions, johnson: walk } = self
+  edges.size + positions.size + walk.item_count()
+}
+
 // The edges that the search was started with.
 pub spec fn Search.graph_edges(self) -> [Edge<Node, Label>] { @edges }
 

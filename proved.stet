@@ -63,6 +63,24 @@ pub fn wait_with_names(edit search: Search<Text, Int>) -> Cycle<Text, Int>? {
   search.next()
 }
 
+// However long a search has run, what it holds is linear in the number of edges.
+pub fn held_after<Node: Ordered + Key + Copy>(
+  edges: [Edge<Node, Int>],
+  rejected: Set<Node>,
+  calls: Size,
+) -> Search<Node, Int> {
+  claim result.item_count() <= 22 * edges.size + 2
+
+  var search = cycles.find_among(edges, node => not rejected.has(node))
+  for _ in 0..calls {
+    invariant search.is_valid() and search.graph_edges().size == edges.size
+
+    _ = search.next()
+  }
+
+  search
+}
+
 fn list_the_rest<Node: Ordered + Copy>(take search: Search<Node, Int>) -> List<List<Size>> {
   proved require search.is_valid()
   claim every cycle: List<Size> { result.has(cycle) == (old search).has_left(cycle) }
@@ -117,6 +135,7 @@ fn make_each_call<Node: Ordered + Key + Copy>(
   limit: Size,
 ) {
   _ = filter_and_delete(edges, rejected)
+  _ = held_after(edges, rejected, limit)
   var search = cycles.find(edges)
   for cycle in search.next_up_to(limit) { _ = (cycle.nodes(), cycle.labels()) }
 }

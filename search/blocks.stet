@@ -133,6 +133,12 @@ pub spec fn Blocks.is_blocked(self, node: Int) -> Bool {
 // How many edges the waiting lists hold.
 pub spec fn Blocks.waiting_count(self) -> Int { @waiting.sum(edges => edges.size) }
 
+// How many items its lists hold.
+pub spec fn Blocks.item_count(self) -> Int {
+  Blocks { round: _, blocked_in, waiting, is_waiting, steps: _ } = self
+  blocked_in.size + waiting.size + @waiting_count() + is_waiting.size
+}
+
 // None of the marked nodes can reach this one through blocked nodes, since no such edge leads out.
 pub spec fn Blocks.is_cut_off(self, graph: Digraph, node: Size, marks: [Bool]) -> Bool {
   marks.size == graph.node_count and marks.get(node) == false and every arc in graph.edges {

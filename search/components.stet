@@ -301,6 +301,12 @@ pub spec fn Components.fits(self, graph: Digraph) -> Bool {
   @reversed.is_reverse_of(graph) and @is_idle()
 }
 
+// How many items its lists hold.
+pub spec fn Components.item_count(self) -> Int {
+  Components { reversed, labels, last_label: _, is_seen, steps: _ } = self
+  reversed.item_count() + labels.size + is_seen.size
+}
+
 pub spec fn Components.label(self, node: Int) -> Int? { @labels.get(node) }
 
 // Whether all of a cycle's nodes are in one component.

@@ -116,3 +116,9 @@ pub spec fn Digraph.is_cycle(self, cycle: [Size]) -> Bool {
       every i in 0..j { @source(cycle[i]) != @source(cycle[j]) }
     }
 }
+
+// How many items its lists hold.
+pub spec fn Digraph.item_count(self) -> Int {
+  Digraph { node_count: _, edges, first_edges } = self
+  edges.size + first_edges.size
+}

@@ -227,6 +227,27 @@ fn Johnson.move_start(edit self) {
   proof same_credit(old self, self)
 }
 
+// How many items its lists hold.
+pub spec fn Johnson.item_count(self) -> Int {
+  claim result <= 4 * @graph.edges.size + 8 * @graph.node_count + 2
+
+  proof path_is_short(self)
+
+  Johnson {
+    graph,
+    start: _,
+    path,
+    is_on_path,
+    next_edge: _,
+    fruitful_edges: _,
+    blocks,
+    components: parts,
+    steps: _,
+  } = self
+
+  graph.item_count() + path.size + is_on_path.size + blocks.item_count() + parts.item_count()
+}
+
 // Whether a cycle comes before the place that the search has reached, in dictionary order.
 pub spec fn Johnson.has_passed(self, cycle: [Size]) -> Bool { is_before(cycle, @path, @next_edge) }
 
