@@ -181,12 +181,7 @@ pub fn Search.next_up_to(edit self, limit: Size) -> List<Cycle<Node, Label>> {
   }
 
   var found = List<Cycle<Node, Label>>()
-  while found.size < limit and @next() is some(cycle) {
-    invariant found.size <= limit
-    invariant if (old self).is_valid() { @follows(old self, found) }
-
-    found.push(cycle)
-  }
+  while found.size < limit and @next() is some(cycle) { found.push(cycle) }
 
   found
 }

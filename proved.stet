@@ -72,11 +72,7 @@ pub fn held_after<Node: Ordered + Key + Copy>(
   claim result.item_count() <= 22 * edges.size + 2
 
   var search = cycles.find_among(edges, node => not rejected.has(node))
-  for _ in 0..calls {
-    invariant search.is_valid() and search.graph_edges().size == edges.size
-
-    _ = search.next()
-  }
+  for _ in 0..calls { _ = search.next() }
 
   search
 }
@@ -88,12 +84,10 @@ fn list_the_rest<Node: Ordered + Copy>(take search: Search<Node, Int>) -> List<L
 
   var listed = List<List<Size>>()
   while search.next() is some(found) {
-    invariant search.is_valid() and identical(search.graph_edges(), (old search).graph_edges())
     invariant every cycle: List<Size> {
       (old search).has_left(cycle) == (listed.has(cycle) or search.has_left(cycle))
     }
 
-    invariant is_in_order(search.graph_edges(), listed)
     invariant every cycle: List<Size> {
       if search.has_left(cycle) {
         every earlier in listed { comes_before(search.graph_edges(), earlier, cycle) }

@@ -66,7 +66,6 @@ proof fn order_is_restored<Node: Ordered>(
   claim comes_before(edges, restored(kept, a), restored(kept, b))
 
   cycle_is_restored(edges, kept, left, a)
-  cycle_is_restored(edges, kept, left, b)
   prove every i in 0..min(a.size, b.size) {
     if a[..i] == b[..i] and a[i] < b[i] {
       restored(kept, a)[..i] == restored(kept, b)[..i]
@@ -118,7 +117,6 @@ proof fn deleting_renumbers<Node: Ordered + Key>(
   }
 
   kept = kept_positions(edges, rejected, edges.size)
-  prove is_selection(edges, kept, left)
   prove every at, edge in edges { kept.has(at) == is_kept(edge, rejected) }
   all = by_deleting.map(cycle => restored(kept, cycle))
   prove every j in 0..all.size {

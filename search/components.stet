@@ -263,9 +263,7 @@ fn Components.split_off(edit self, graph: Digraph, root: Size) {
     spec work_left = @labels.count_of(label) + pending.size
     for edge in graph.first_edge(node)..graph.end_edge(node) {
       invariant @labels.count_of(label) + pending.size == work_left
-      invariant every other in pending { other < graph.node_count }
       invariant @labels[root] == @last_label and @labels[node] == @last_label
-      invariant every other in pending { @label(other) == @last_label }
       invariant is_reached(graph, @labels, root)
       invariant cost.steps()
           + work_to_split(graph, @labels, label, pending)
@@ -340,8 +338,6 @@ pub proof fn no_part_is_a_trap(components: Components, graph: Digraph, node: Siz
   }
 
   prove is_connected(graph, components.labels, components.labels[node])
-  prove is_trap(graph, components.labels, components.labels[node], marks)
-  prove marks_all_or_none(components.labels, components.labels[node], marks)
 }
 
 // Whether each node with this label can reach all the others, through such nodes. That's so if

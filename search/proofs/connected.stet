@@ -43,10 +43,6 @@ proof fn one_more_is_reached(graph: Digraph, before: [Int], after: [Int], root: 
   require edge < graph.edges.size, before[graph.edges[edge].from] == before[root]
   require after == before.with_item_at(graph.edges[edge].to, before[root])
   claim is_reached(graph, after, root)
-
-  prove every marks: List<Bool> {
-    if is_trap(graph, after, after[root], marks) { is_trap(graph, before, before[root], marks) }
-  }
 }
 
 proof fn one_node_is_connected(graph: Digraph, labels: [Int], node: Size) {
@@ -65,17 +61,6 @@ proof fn others_stay_connected(
   require is_relabeled(before, after, label, fresh)
   require others_are_connected(graph, before, label), is_connected(graph, after, fresh)
   claim others_are_connected(graph, after, label)
-
-  prove every other: Int {
-    if other != label and other != fresh { is_connected(graph, after, other) }
-  } by {
-    prove is_connected(graph, before, other)
-    prove every marks: List<Bool> {
-      if is_trap(graph, after, other, marks) { marks_all_or_none(after, other, marks) }
-    } by {
-      prove is_trap(graph, before, other, marks)
-    }
-  }
 }
 
 // A backward search from one node finds all of its component, since what it missed would be a trap.
@@ -116,10 +101,9 @@ proof fn split_off_is_connected(
     tree = range_list(0, before.size).map(node => order[first..].has(node))
     prove every arc in graph.edges {
       if after[arc.from] == fresh and after[arc.to] == fresh and tree[arc.from] { tree[arc.to] }
-    } by {
-      prove reversed.joins(arc.to, arc.from) and order.has(arc.to)
     }
 
+    // The tree is a trap that has the root, so it has all that was split off.
     prove is_trap(graph, after, fresh, tree) and tree[root]
     prove every node, label in after {
       if label == fresh { order[first..].has(node) }
@@ -168,7 +152,6 @@ proof fn climbs_to_root(
 
   root = order[order.size - 1]
   if at < order.size - 1 {
-    prove has_later_parent(reversed, order, at)
     prove every parent in at + 1..order.size {
       if reversed.joins(order[parent], order[at]) {
         before[order[at]] == before[root]
@@ -176,7 +159,6 @@ proof fn climbs_to_root(
       }
     } by {
       climbs_to_root(graph, reversed, order, before, after, fresh, marks, first, parent)
-      prove graph.joins(order[at], order[parent])
     }
   }
 }

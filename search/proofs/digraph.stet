@@ -4,10 +4,6 @@ part of digraph
 
 proof fn first_edges_ascend(graph: Digraph, node: Int) {
   claim if 0 <= node < graph.node_count { graph.first_edges[node] <= graph.first_edges[node + 1] }
-
-  if 0 <= node < graph.node_count and graph.first_edges[node + 1] < graph.edges.size {
-    prove graph.edges[graph.first_edges[node + 1]].from > node
-  }
 }
 
 // A number that parts the edges of lesser nodes from those of greater ones is in this node's range.
@@ -18,9 +14,6 @@ pub proof fn edges_end_at(graph: Digraph, node: Size, next_edge: Int) {
   }
 
   claim graph.first_edge(node) <= next_edge <= graph.end_edge(node)
-
-  prove next_edge == 0 or graph.edges[next_edge - 1].from <= node
-  prove next_edge == graph.edges.size or graph.edges[next_edge].from >= node
 }
 
 proof fn weights_add_up(graph: Digraph, end: Int) {
@@ -35,22 +28,6 @@ pub proof fn weight_is_within_size(graph: Digraph, is_counted: fn(Int) -> Bool) 
   claim 0 <= graph.weight_where(is_counted) <= graph.size()
 
   weights_add_up(graph, graph.node_count)
-  sum_le(
-    range_list(0, graph.node_count),
-    node => if is_counted(node) { graph.weight(node) } else { 0 },
-    node => graph.weight(node),
-  )
-}
-
-pub proof fn fewer_weigh_less(graph: Digraph, fewer: fn(Int) -> Bool, more: fn(Int) -> Bool) {
-  require every node in 0..graph.node_count { not fewer(node) or more(node) }
-  claim graph.weight_where(fewer) <= graph.weight_where(more)
-
-  sum_le(
-    range_list(0, graph.node_count),
-    node => if fewer(node) { graph.weight(node) } else { 0 },
-    node => if more(node) { graph.weight(node) } else { 0 },
-  )
 }
 
 pub proof fn one_less_weighs_less(

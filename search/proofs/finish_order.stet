@@ -110,11 +110,6 @@ proof fn moving_on(graph: Digraph, order: [Size], visits: [Visit], visit: Visit,
   require is_nested(graph, order, visits + [visit])
   require next.node == visit.node, next.finished == visit.finished
   claim is_nested(graph, order, visits + [next])
-
-  prove every k in 0..visits.size + 1 {
-    (visits + [next])[k].node == (visits + [visit])[k].node
-      and (visits + [next])[k].finished == (visits + [visit])[k].finished
-  }
 }
 
 proof fn finishing(graph: Digraph, order: [Size], visits: [Visit], visit: Visit) {
@@ -124,18 +119,12 @@ proof fn finishing(graph: Digraph, order: [Size], visits: [Visit], visit: Visit)
 
   all = visits + [visit]
   longer = order + [visit.node]
-  prove identical(all[visits.size], visit) and longer[order.size] == visit.node
-  prove every k in 0..visits.size { identical(all[k], visits[k]) }
-  prove every i in 0..order.size {
-    if has_later_parent(graph, order, i) or graph.joins(visit.node, order[i]) {
-      has_later_parent(graph, longer, i)
-    }
-  }
 
   prove every k in 0..all.size { is_cut(graph, longer, all[k].finished) }
+
+  // The new tree is all that has been finished since this node was entered.
   prove is_tree(graph, longer, visit.finished)
   prove ends_with_tree(graph, longer)
-  prove every end in 1..order.size + 1 { longer[..end] == order[..end] }
 }
 
 spec fn tried_edges(graph: Digraph, visit: Visit) -> Int {

@@ -98,22 +98,19 @@ proof fn never_meets_dead_end(search: Johnson, cycle: [Size], at: Int) {
 
   if at + 1 < cycle.size {
     never_meets_dead_end(search, cycle, at + 1)
-    node = search.graph.target(cycle[at])
-    prove node == search.graph.source(cycle[at + 1])
     prove every i in 0..search.path.size {
       search.graph.target(search.path[i]) == search.graph.source(cycle[i + 1])
     }
   }
 }
 
+// A list that isn't before `front + [last + 1]` comes after `front + [last]`.
 proof fn is_after(list: [Size], front: [Size], last: Size) {
   require not is_before(list, front, last + 1), not list.is_prefix_of(front)
   decreases front.size
   claim is_earlier(front + [last], list)
 
-  if front.is_prefix_of(list) {
-    prove (front + [last])[..front.size] == list[..front.size]
-  } else {
+  if not front.is_prefix_of(list) {
     is_after(list, front[..front.size - 1], front[front.size - 1])
   }
 }

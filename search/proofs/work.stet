@@ -131,12 +131,6 @@ proof fn same_credit(before: Johnson, after: Johnson) {
   }
 
   claim after.credit() == before.credit()
-
-  sum_same(
-    range_list(0, after.graph.node_count),
-    node => after.credit_of(node),
-    node => before.credit_of(node),
-  )
 }
 
 proof fn credit_falls(before: Johnson, after: Johnson, spent: Size) {
@@ -155,11 +149,6 @@ proof fn credit_falls(before: Johnson, after: Johnson, spent: Size) {
     node => before.credit_of(node),
     node => if node == spent { after.credit_of(node) } else { before.credit_of(node) },
   )
-  sum_le(
-    nodes,
-    node => after.credit_of(node),
-    node => if node == spent { after.credit_of(node) } else { before.credit_of(node) },
-  )
 }
 
 // A step back from a fruitful tip leaves a larger region, in which every way back is still one.
@@ -174,14 +163,6 @@ proof fn way_back_grows(search: Johnson, shorter: [Size], tip: Size) {
   claim search.region(shorter).has(tip) and search.region(shorter).leads_back(tip)
   claim shorter.size == 0
     or search.region(shorter).leads_back(tip_of(search.graph, search.start, shorter))
-
-  prove every marks: List<Bool> {
-    if search.region(shorter).is_trap(marks) { search.fruitful_region().is_trap(marks) }
-  }
-
-  prove search.region(shorter).has(tip) and search.region(shorter).leads_back(tip)
-  prove search.graph.edges[search.path[shorter.size]].from
-    == tip_of(search.graph, search.start, shorter)
 }
 
 // The nodes that are freed had no way back, and now have one. So does the tip.
@@ -199,6 +180,8 @@ proof fn freeing_spends_credit(before: Johnson, after: Johnson, tip: Size) {
   claim after.credit() <= before.credit() - after.graph.weight(tip)
 
   way_back_grows(before, before.path[..before.path.size - 1], tip)
+
+  // The blocked nodes are a trap, so none of them had a way back.
   prove before.fruitful_region().is_trap(before.blocked_marks())
   prove every node in 0..before.graph.node_count {
     if before.blocks.is_blocked(node) {
@@ -256,7 +239,5 @@ proof fn work_is_linear(search: Johnson) {
   digraph.weight_is_within_size(search.graph, _ => true)
   nodes = range_list(0, search.graph.node_count)
   sum_scaled(nodes, 2, node => search.graph.weight(node), node => 2 * search.graph.weight(node))
-  sum_le(nodes, node => search.credit_of(node), node => 2 * search.graph.weight(node))
   prove 0 <= search.credit() <= 2 * search.graph.size()
-  prove 0 <= search.blocks.waiting_count() <= search.graph.edges.size
 }
