@@ -107,6 +107,10 @@ pub fn Blocks.free_behind(edit self, graph: Digraph, node: Size) {
       if (old self).is_cut_off(graph, node, trap) { @frees_none_of(old self, trap) }
     }
 
+    invariant every other in 0..graph.node_count {
+      if @is_blocked(other) { (old self).is_blocked(other) }
+    }
+
     invariant current == node or ((old self).is_blocked(current) and not @is_blocked(current))
     invariant every other in freed { (old self).is_blocked(other) and not @is_blocked(other) }
     invariant cost.steps() + freed.size <= 2 * ((old self).waiting_count() - @waiting_count())
@@ -116,6 +120,8 @@ pub fn Blocks.free_behind(edit self, graph: Digraph, node: Size) {
       @is_waiting[edge] = false
       source = graph.edges[edge].from
       if @has(source) {
+        // This step only saves time, in users' releases too.
+        prove (old self).is_blocked(source)
         @blocked_in[source] = none
         freed.push(source)
       }

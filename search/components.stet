@@ -57,16 +57,12 @@ pub fn Components.are_together(self, a: Size, b: Size) -> Bool {
 
 // Puts a node in a component of its own, and splits up the rest of the one that it was in.
 pub fn Components.remove(edit self, graph: Digraph, node: Size) {
-  proved require @fits(graph) and node < graph.node_count
-  claim @fits(graph)
-
-  proved require @are_connected(graph)
+  proved require @fits(graph) and @are_connected(graph) and node < graph.node_count
+  claim @fits(graph) and identical(@reversed, old @reversed)
   claim @are_connected(graph) and @is_alone(node)
   claim every other in 0..graph.node_count {
     if (old self).is_alone(other) { @is_alone(other) }
   }
-
-  claim identical(@reversed, old @reversed)
 
   // Removing a node that's alone only looks at the edges into it.
   claim cost.steps()

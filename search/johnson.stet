@@ -60,8 +60,8 @@ pub fn Johnson.new(take graph: Digraph) -> Johnson {
 pub fn Johnson.next(edit self) -> List<Size>? {
   claim identical(@graph, old @graph)
 
+  // proofs/work.stet says why the work is linear.
   claim cost.steps() <= 24 * @graph.size()
-
   claim if result is some(cycle) { cycle.size <= @graph.node_count + 1 }
 
   // The search passes one new cycle, and returns it. It returns none only if it has passed them
@@ -207,7 +207,10 @@ fn Johnson.retreat(edit self) {
     @blocks.block(@graph, node)
     prove @path[..@fruitful_edges] == (old @path)[..@fruitful_edges]
     proof credit_falls(old self, self, node)
+
+    // With no path, no node is blocked. So this can't have been a step back to the start.
     proof if @path.is_empty() { none_is_blocked(self) }
+    prove not @path.is_empty() and @may_split() == (old self).may_split()
   }
 }
 
