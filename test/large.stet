@@ -10,10 +10,16 @@ const size = 500_000
 // machine doesn't add to it.
 const longest_wait_per_edge = 1us
 
+// The proof counts the items in a search's lists. This also covers their spare room, the setup and
+// the edges that the script builds. It's about twice what they take.
+const most_bytes_per_edge = 320
+const most_edges = 3 * size
+
 type Edges = List<Edge<Int, ()>>
 
 data WrongCount { graph: Text, expected: Int, found: Int }
 data MemoryGrew { bytes: Int }
+data TooMuchMemory { bytes_per_edge: Int }
 data SlowWait { graph: Text, wait: Duration, limit: Duration }
 
 fn edges_by(count: Size, ends: fn(Int) -> (Int, Int)) -> Edges {
@@ -92,6 +98,12 @@ fn check_steady_memory() {
   if bytes > 1_000_000 { fail MemoryGrew { bytes } }
 }
 
+fn check_peak_memory() {
+  bytes_per_edge = peak_memory() / most_edges
+  Console.print("the peak memory was {bytes_per_edge} bytes for each edge of the largest graph")
+  if bytes_per_edge > most_bytes_per_edge { fail TooMuchMemory { bytes_per_edge } }
+}
+
 fn main() {
   check_steady_memory()  // This comes first, since the large graphs would hide any growth.
   check_waits()
@@ -101,4 +113,5 @@ fn main() {
   check("separate pairs", edges_by(size, i => (i, i ^ 1)), size / 2)
   check("self-loops on one node", edges_by(size, _ => (0, 0)), size)
   check("a star", edges_by(size, i => (0, i + 1)) + edges_by(size, i => (i + 1, 0)), size)
+  check_peak_memory()
 }
