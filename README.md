@@ -55,27 +55,47 @@ On one core, it lists the 1,112,073 cycles of a complete graph of ten nodes in a
 up a graph of a million edges in about 0.3 s.
 
 ## What's proved
-These hold for every graph. The proofs are checked for Int and Text nodes, with no filter or one that
-rejects any given set of nodes. Other types and filters run the same code.
+These hold for every graph. The proofs are checked for Int and Text nodes with Int labels, and with no
+filter or one that rejects any given set of nodes. Other types and filters run the same code. The
+names in brackets are in proved.stet.
 - Each result is a simple cycle of your graph that begins at its least node, and its `edges` are the
-  ones at its `positions`.
-- Run to the end, a search misses no cycle and gives none twice (`run_to_end` in proved.stet).
-- With a filter, the results are exactly the cycles whose nodes were all kept.
-- Every call of `find` and `next` ends.
+  ones at its `positions`. `nodes()` and `labels()` are those edges' sources and labels, in order.
+- Run to the end, a search misses no cycle and gives none twice (`run_to_end`).
+- The results come in the order given above, so the same edges always give the same list.
+- With a filter, the results are exactly the cycles whose nodes were all kept. Deleting the other
+  nodes first gives the same edges in the same order (`filter_and_delete`).
+- `next_up_to` returns the first cycles that are left, in order, and leaves all the others. It returns
+  fewer than `limit` only if there are no more.
+- Every call of `find`, `next` and `next_up_to` ends.
+- **Linear work between results.** A call of `next` takes at most 90 steps for each edge that you
+  gave, counting those that a filter rejects (`wait_with_numbers`, `wait_with_names`).
+  - A step is about one pass of a loop, or 16 bytes copied. Stet counts them from the code itself, so
+    the bound covers any loop or copy that's added later. It isn't a limit on time, and it leaves out
+    what a list does to grow.
+  - It's proved for Int nodes, and for Text nodes of up to 256 bytes. Larger nodes and labels add the
+    work of copying them into the result.
+  - It doesn't cover the setup in `find` and `find_among`.
+- **Linear memory.** However long a search has run, its lists hold at most 22 items for each edge that
+  you gave, plus 2 (`held_after`). One of your edges counts as one item, whatever its size. That's
+  between calls, and leaves out the lists' spare room.
 
-No index can be out of range either, except that three lookups are checked on every call, and would
-panic if the package had a bug.
+## What's checked at run time
+No index can be out of range, except that `next` checks three lookups on every call, and would panic
+if the package had a bug. The setup also checks that its numbered edges are in range and in order.
 
 ## What's only tested
-- **Linear work between results.** The tests count the search's steps on random graphs and on ones
-  built to be slow, and allow 8 for each node and edge. test/large.stet runs graphs of up to a million
-  edges.
-- **Linear memory.** That script checks that three million cycles don't raise the peak by a megabyte.
-- **The order of the cycles,** and that filtering gives the same list as deleting the nodes first.
-  Both are compared with a brute-force search.
-- When the filter is called, `next_up_to`, `nodes()` and `labels()`.
+- **Real time.** test/large.stet runs graphs of up to 1.5 million edges. On four that have long runs
+  of dead ends or of starts with no cycle, it allows each of the first three waits 1 µs for each edge.
+  The tests also hold the search's own step counters to 8 for each node and edge. The time of the
+  setup is only printed.
+- **Real memory.** That script checks that three million cycles don't raise the peak by a megabyte,
+  and that the peak on the large graphs is under 320 bytes for each edge of the largest.
+- **When the filter is called,** and that its failure reaches you.
+- **That a program with its own types can be released.** test/user-release.sh adds the package to a
+  new project, and releases and runs it with eight kinds of node. Such a release proves the search's
+  invariants again, which takes about 20 s on four cores the first time.
 
 ## The code
 cycles.stet numbers the caller's nodes and edges. In search/, johnson.stet walks the numbered graph,
 blocks.stet keeps it out of dead ends, and components.stet keeps it where there are cycles to find.
-The proofs/ folders have the lemmas.
+The proofs/ folders have the lemmas, and search/proofs/work.stet says why the work is linear.
