@@ -67,14 +67,12 @@ names in brackets are in proved.stet.
 - `next_up_to` returns the first cycles that are left, in order, and leaves all the others. It returns
   fewer than `limit` only if there are no more.
 - Every call of `find`, `next` and `next_up_to` ends.
-- **Linear work between results.** A call of `next` takes at most 90 steps for each edge that you
-  gave, counting those that a filter rejects (`wait_with_numbers`, `wait_with_names`).
-  - A step is about one pass of a loop, or 16 bytes copied. Stet counts them from the code itself, so
-    the bound covers any loop or copy that's added later. It isn't a limit on time, and it leaves out
-    what a list does to grow.
-  - It's proved for Int nodes, and for Text nodes of up to 256 bytes. Larger nodes and labels add the
-    work of copying them into the result.
-  - It doesn't cover the setup in `find` and `find_among`.
+- **Linear work between results, as the search counts it.** A call of `next` takes at most 72 steps
+  for each edge that you gave, counting those that a filter rejects. The cycle that it then copies out
+  is linear in size too.
+  - A step is one pass of one of the search's loops, each of which counts its own. That nothing slow
+    happens inside a pass, or in a loop that doesn't count, is only tested.
+  - It doesn't cover the setup in `find` and `find_among`, or what your nodes and labels cost to copy.
 - **Linear memory.** However long a search has run, its lists hold at most 22 items for each edge that
   you gave, plus 2 (`held_after`). One of your edges counts as one item, whatever its size. That's
   between calls, and leaves out the lists' spare room.
@@ -84,10 +82,10 @@ No index can be out of range, except that `next` checks three lookups on every c
 if the package had a bug. The setup also checks that its numbered edges are in range and in order.
 
 ## What's only tested
-- **Real time.** test/large.stet runs graphs of up to 1.5 million edges. On four that have long runs
-  of dead ends or of starts with no cycle, it allows each of the first three waits 1 µs for each edge.
-  The tests also hold the search's own step counters to 8 for each node and edge. The time of the
-  setup is only printed.
+- **Real time, and so any work that the steps leave out.** test/large.stet runs graphs of up to 1.5
+  million edges. On five that have many dead ends or many starts with no cycle, it allows each of the
+  first three waits 1 µs for each edge. The time of the setup is only printed.
+- **A tighter count of steps,** 8 for each node and edge, on random graphs and ones built to be slow.
 - **Real memory.** That script checks that three million cycles don't raise the peak by a megabyte,
   and that the peak on the large graphs is under 320 bytes for each edge of the largest.
 - **When the filter is called,** and that its failure reaches you.

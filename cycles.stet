@@ -142,6 +142,15 @@ pub Search<Node: Ordered + Copy, Label: Copy> is Iterator {
       }
     }
 
+    // The search's work is linear in the number of edges, and so is the cycle that's copied out.
+    claim if (old self).is_valid() {
+      @steps_taken() - (old self).steps_taken() <= 72 * @graph_edges().size
+    }
+
+    claim if (old self).is_valid() and result is some(found) {
+      found.edges.size <= 2 * @graph_edges().size + 1
+    }
+
     next = @johnson.next()
     prove every cycle: List<Size> {
       if @is_valid() and is_cycle_within(@edges, @positions, cycle) {
@@ -277,6 +286,9 @@ pub spec fn Search.is_valid(self) -> Bool {
     and @johnson.graph.edges.size <= @edges.size
     and @johnson.graph.node_count <= 2 * @edges.size
 }
+
+// The passes that the search's loops have made, as they count them.
+pub spec fn Search.steps_taken(self) -> Int { @johnson.steps_taken() }
 
 // How many items the search's lists hold. This and the counts that it adds up each name every
 // field, so that a new one can't be added without being counted.

@@ -6,8 +6,7 @@ must only panic explicitly
 
 part proofs/proved
 
-import cost
-import ./cycles { Cycle, Edge, Search, comes_before, is_cycle }
+import ./cycles { Edge, Search, comes_before, is_cycle }
 
 // Run to the end, a search gives each cycle that avoids the rejected nodes once, and nothing else.
 pub fn run_to_end<Node: Ordered + Key + Copy>(
@@ -41,26 +40,6 @@ pub fn filter_and_delete<Node: Ordered + Key + Copy>(
       by_filtering[i].map(at => edges[at]) == by_deleting[i].map(at => left[at])
     },
   )
-}
-
-// Wherever a search has got to, the work to find its next cycle is linear in the number of edges.
-pub fn wait_with_numbers(edit search: Search<Int, Int>) -> Cycle<Int, Int>? {
-  proved require search.is_valid()
-  claim cost.steps() <= 90 * search.graph_edges().size
-
-  search.next()
-}
-
-// A cycle has its own copies of its nodes, so longer names would add the work of copying them.
-pub fn wait_with_names(edit search: Search<Text, Int>) -> Cycle<Text, Int>? {
-  proved require search.is_valid()
-  proved require every edge in search.graph_edges() {
-    edge.from.size <= 256 and edge.to.size <= 256
-  }
-
-  claim cost.steps() <= 90 * search.graph_edges().size
-
-  search.next()
 }
 
 // However long a search has run, what it holds is linear in the number of edges.

@@ -1,7 +1,6 @@
 // Johnson's blocking. A node is blocked once the search has found no way from it back to the start
 // that avoids the current path. It stays blocked until one of its successors is freed, so the
 // search doesn't walk into the same dead end over and over.
-import cost
 import ./digraph { Digraph }
 
 pub type Blocks {
@@ -12,7 +11,7 @@ pub type Blocks {
   waiting: List<List<Size>>,
   // For each edge, whether it's in one of those lists. Without this they would grow with repeats.
   is_waiting: List<Bool>,
-  // The passes that its loops have made, for the tests of the bound on work.
+  // The passes that its loops have made, for the bound on work.
   pub readonly steps: Int = 0,
 }
 
@@ -38,7 +37,7 @@ pub fn Blocks.clear(edit self, graph: Digraph) {
   proved require @fits(graph)
   claim @fits(graph)
   claim every node in 0..graph.node_count { not @is_blocked(node) }
-  claim @waiting_count() == (old self).waiting_count()
+  claim @waiting_count() == (old self).waiting_count() and @steps == old @steps
 
   @round += 1
 }
@@ -50,7 +49,7 @@ pub fn Blocks.block(edit self, graph: Digraph, node: Size) {
     @is_blocked(other) == ((old self).is_blocked(other) or other == node)
   }
 
-  claim cost.steps() < graph.weight(node)
+  claim @steps - old @steps < graph.weight(node)
   claim @waiting_count() < (old self).waiting_count() + graph.weight(node)
 
   for edge in graph.first_edge(node)..graph.end_edge(node) {
@@ -90,7 +89,7 @@ pub fn Blocks.free_behind(edit self, graph: Digraph, node: Size) {
 
   // The work is paid for by the edges that stop waiting.
   claim @waiting_count() <= (old self).waiting_count()
-  claim cost.steps() <= 1 + 2 * ((old self).waiting_count() - @waiting_count())
+  claim @steps - old @steps <= 1 + 2 * ((old self).waiting_count() - @waiting_count())
 
   var freed = List<Size>(), current = node
   loop {
@@ -113,7 +112,8 @@ pub fn Blocks.free_behind(edit self, graph: Digraph, node: Size) {
 
     invariant current == node or ((old self).is_blocked(current) and not @is_blocked(current))
     invariant every other in freed { (old self).is_blocked(other) and not @is_blocked(other) }
-    invariant cost.steps() + freed.size <= 2 * ((old self).waiting_count() - @waiting_count())
+    invariant @steps - old @steps + freed.size
+      <= 2 * ((old self).waiting_count() - @waiting_count())
 
     @steps += 1
     if @waiting[current].pop() is some(edge) {

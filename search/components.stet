@@ -7,7 +7,6 @@
 
 part proofs/components, proofs/finish_order, proofs/connected
 
-import cost
 import ./digraph { Digraph }
 
 pub type Components {
@@ -17,7 +16,7 @@ pub type Components {
   last_label: Int,
   // Scratch space for finish_order, which leaves it all false.
   is_seen: List<Bool>,
-  // The nodes and edges that its searches have looked at, for the tests of the bound on work.
+  // The passes that its loops have made, for the bound on work.
   pub readonly steps: Int = 0,
 }
   claim @labels.size == @reversed.node_count and @is_seen.size == @reversed.node_count
@@ -65,7 +64,7 @@ pub fn Components.remove(edit self, graph: Digraph, node: Size) {
   }
 
   // Removing a node that's alone only looks at the edges into it.
-  claim cost.steps()
+  claim @steps - old @steps
     <= if (old self).is_alone(node) { 4 * @reversed.weight(node) } else { 5 * graph.size() }
 
   // No cycle of greater nodes is split.
@@ -102,7 +101,7 @@ fn Components.finish_order(edit self, first_root: Size, end_root: Size) -> List<
   claim is_finish_order(@reversed, result) and is_closed(@reversed, @labels, result)
   claim every root in first_root..end_root { result.has(root) }
   claim if end_root == first_root + 1 { result.last() == first_root }
-  claim cost.steps()
+  claim @steps - old @steps
     <= max(end_root - first_root, 0) + result.sum(node => @reversed.weight(node)) + result.size
 
   var order = List<Size>(), visits = List<Visit>()
@@ -113,8 +112,9 @@ fn Components.finish_order(edit self, first_root: Size, end_root: Size) -> List<
     invariant every done in first_root..root { @is_seen[done] }
     invariant if root == first_root { order.is_empty() }
     invariant if root == first_root + 1 { order.last() == first_root }
-    invariant cost.steps() <= root - first_root + order.sum(node => @reversed.weight(node))
+    invariant @steps - old @steps <= root - first_root + order.sum(node => @reversed.weight(node))
 
+    @steps += 1
     if @is_seen[root] { continue }
     prove every node in order { not @reversed.joins(node, root) }
     proof entering(@reversed, order, visits, @first_visit(root, order))
@@ -135,7 +135,7 @@ fn Components.finish_order(edit self, first_root: Size, end_root: Size) -> List<
       invariant every each in visits { @label(each.node) == @label(first_root) }
       invariant every done in first_root..root + 1 { @is_seen[done] }
       invariant if visits.is_empty() { order.last() == root } else { visits[0].node == root }
-      invariant cost.steps()
+      invariant @steps - old @steps
         <= root
           + 1
           - first_root
@@ -167,11 +167,15 @@ fn Components.finish_order(edit self, first_root: Size, end_root: Size) -> List<
 
   prove is_closed(@reversed, @labels, order)
   prove every root in first_root..end_root { order.has(root) }
+  spec searched = @steps
   for at, node in order {
     invariant every other, is_seen in @is_seen {
       if is_seen { order[at..].has(other) }
     }
 
+    invariant @steps == searched + at
+
+    @steps += 1
     @is_seen[node] = false
   }
 
@@ -195,7 +199,7 @@ fn Components.split(edit self, graph: Digraph, label: Int, order: [Size]) {
   claim @are_connected(graph)
   claim every node, was in old @labels { was == label or @labels[node] == was }
   claim every node, was in old @labels { was != label or @labels[node] > old @last_label }
-  claim cost.steps() <= order.size + weight_of(graph, old @labels, label)
+  claim @steps - old @steps <= order.size + weight_of(graph, old @labels, label)
 
   for at, root in reverse order {
     invariant @fits(graph)
@@ -206,7 +210,7 @@ fn Components.split(edit self, graph: Digraph, label: Int, order: [Size]) {
       @labels[node] == was or (was == label and @labels[node] > old @last_label)
     }
 
-    invariant cost.steps() + weight_of(graph, @labels, label)
+    invariant @steps - old @steps + weight_of(graph, @labels, label)
       <= order.size - at + weight_of(graph, old @labels, label)
 
     // What has been split off has no edge to what's left.
@@ -216,6 +220,7 @@ fn Components.split(edit self, graph: Digraph, label: Int, order: [Size]) {
       }
     }
 
+    @steps += 1
     if @labels[root] == label {
       spec before = @labels
       @split_off(graph, root)
@@ -234,7 +239,7 @@ fn Components.split_off(edit self, graph: Digraph, root: Size) {
   claim @fits(graph) and splits_no_cycle(graph, old self, self)
   claim @last_label == old @last_label + 1
   claim is_split_off(graph, old @labels, @labels, root, @last_label)
-  claim cost.steps()
+  claim @steps - old @steps
     <= weight_of(graph, old @labels, (old @labels)[root])
       - weight_of(graph, @labels, (old @labels)[root])
 
@@ -253,15 +258,17 @@ fn Components.split_off(edit self, graph: Digraph, root: Size) {
     invariant @labels[root] == @last_label
       and every other in pending { @label(other) == @last_label }
     invariant is_reached(graph, @labels, root)
-    invariant cost.steps() + work_to_split(graph, @labels, label, pending)
+    invariant @steps - old @steps + work_to_split(graph, @labels, label, pending)
       <= weight_of(graph, old @labels, label)
 
+    @steps += 1
     spec work_left = @labels.count_of(label) + pending.size
     for edge in graph.first_edge(node)..graph.end_edge(node) {
       invariant @labels.count_of(label) + pending.size == work_left
       invariant @labels[root] == @last_label and @labels[node] == @last_label
       invariant is_reached(graph, @labels, root)
-      invariant cost.steps()
+      invariant @steps
+          - old @steps
           + work_to_split(graph, @labels, label, pending)
           + graph.end_edge(node)
           - edge

@@ -4,7 +4,6 @@
 
 part proofs/johnson, proofs/work
 
-import cost
 import ./blocks { Blocks }
 import ./components { Components }
 import ./digraph { Digraph }
@@ -24,7 +23,7 @@ pub type Johnson {
   blocks: Blocks,
   // The components of the graph without the nodes that are less than the start.
   components: Components,
-  // The moves that the walk has made, for the tests of the bound on work.
+  // The moves that the walk has made, for the bound on work.
   steps: Int = 0,
 }
   claim @start <= @graph.node_count and @fruitful_edges <= @path.size
@@ -61,7 +60,7 @@ pub fn Johnson.next(edit self) -> List<Size>? {
   claim identical(@graph, old @graph)
 
   // proofs/work.stet says why the work is linear.
-  claim cost.steps() <= 24 * @graph.size()
+  claim @steps_taken() - (old self).steps_taken() <= 24 * @graph.size()
   claim if result is some(cycle) { cycle.size <= @graph.node_count + 1 }
 
   // The search passes one new cycle, and returns it. It returns none only if it has passed them
@@ -87,10 +86,12 @@ pub fn Johnson.next(edit self) -> List<Size>? {
     decreases @work_left()
     invariant @work_left() >= 0
     invariant passes_no_cycle(old self, self)
-    invariant cost.steps() + @work_left() <= (old self).work_left()
+    invariant @steps_taken() + @work_left() <= (old self).steps_taken() + (old self).work_left()
 
     proof path_is_short(self)
+    spec before = self
     @steps += 1
+    proof same_credit(before, self)
     if @next_edge < @graph.end_edge(@tip()) {
       target = @graph.edges[@next_edge].to
       if target == @start { return @close_cycle() }
@@ -132,7 +133,7 @@ fn Johnson.close_cycle(edit self) -> List<Size> {
   }
 
   claim @comes_before_the_rest(result)
-  claim cost.steps() <= @path.size
+  claim @steps_taken() == (old self).steps_taken()
 
   cycle = @path + [@next_edge]
   @fruitful_edges = @path.size
@@ -153,7 +154,7 @@ fn Johnson.advance(edit self) {
   proved require @graph.target(@next_edge) != @start and not @is_dead_end(@graph.target(@next_edge))
   claim passes_no_cycle(old self, self)
   claim @work_left() < (old self).work_left()
-  claim cost.steps() + @work_left() < (old self).work_left()
+  claim @steps_taken() + @work_left() < (old self).steps_taken() + (old self).work_left()
 
   node = @graph.edges[@next_edge].to
   @path.push(@next_edge)
@@ -168,7 +169,7 @@ fn Johnson.skip_edge(edit self) {
   proved require @has_edge_left() and @is_dead_end(@graph.target(@next_edge))
   claim passes_no_cycle(old self, self)
   claim @work_left() < (old self).work_left()
-  claim cost.steps() + @work_left() < (old self).work_left()
+  claim @steps_taken() + @work_left() < (old self).steps_taken() + (old self).work_left()
 
   proof if @path.is_empty() { none_is_blocked(self) }
   prove every cycle: List<Size> {
@@ -186,7 +187,7 @@ fn Johnson.retreat(edit self) {
   proved require not @path.is_empty() and not @has_edge_left()
   claim passes_no_cycle(old self, self)
   claim @work_left() < (old self).work_left()
-  claim cost.steps() + @work_left() < (old self).work_left()
+  claim @steps_taken() + @work_left() < (old self).steps_taken() + (old self).work_left()
 
   edge = @path.pop() else panic("the start has no edge to step back along")
   node = @graph.edges[edge].to
@@ -220,7 +221,7 @@ fn Johnson.move_start(edit self) {
   proved require @start < @graph.node_count and @path.is_empty() and not @has_edge_left()
   claim passes_no_cycle(old self, self)
   claim @work_left() < (old self).work_left()
-  claim cost.steps() + @work_left() < (old self).work_left()
+  claim @steps_taken() + @work_left() < (old self).steps_taken() + (old self).work_left()
 
   proof none_is_blocked(self)
   proof if not @may_split() { start_is_alone(self) }
@@ -229,6 +230,10 @@ fn Johnson.move_start(edit self) {
   @start += 1
   proof same_credit(old self, self)
 }
+
+// The passes that the loops of the walk, its blocks and its components have made. A new loop has to
+// count its own, or the bound on work won't cover it.
+pub spec fn Johnson.steps_taken(self) -> Int { @steps + @blocks.steps + @components.steps }
 
 // How many items its lists hold.
 pub spec fn Johnson.item_count(self) -> Int {

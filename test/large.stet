@@ -75,6 +75,7 @@ fn check_waits() {
   tail = edges_by(size, i => (size + i, if i + 1 < size { size + i + 1 } else { 1 }))
   check_first_waits("a ring with a tail", ring + exits + tail)
 
+  check_first_waits("a ring that falls apart", ring)
   check_first_waits("starts that are on no cycle", forward + edges_by(1, _ => (size, size)))
 }
 
