@@ -102,6 +102,7 @@ pub fn Blocks.free_behind(edit self, graph: Digraph, node: Size) {
       }
     }
 
+    // Each node is freed by an edge to one that can reach the first, so it can too.
     invariant every trap: List<Bool> {
       if (old self).is_cut_off(graph, node, trap) { @frees_none_of(old self, trap) }
     }

@@ -81,8 +81,6 @@ pub fn Components.remove(edit self, graph: Digraph, node: Size) {
   proof closed_is_whole(graph, @reversed, @labels, order, node)
   @last_label += 1
   @labels[node] = @last_label
-  proof one_node_is_connected(graph, @labels, node)
-  proof others_stay_connected(graph, old @labels, @labels, label, @last_label)
   proof digraph.distinct_nodes_fit(@reversed, order)
   proof digraph.weight_is_within_size(graph, other => @label(other) == label)
   prove if (old self).is_alone(node) { order == [node] and weight_of(graph, @labels, label) == 0 }
@@ -225,12 +223,10 @@ fn Components.split(edit self, graph: Digraph, label: Int, order: [Size]) {
       spec before = @labels
       @split_off(graph, root)
       proof split_off_is_connected(graph, @reversed, order[..at + 1], before, @labels, @last_label)
-      proof others_stay_connected(graph, before, @labels, label, @last_label)
     }
   }
 
   prove is_connected(graph, @labels, label)
-  proof digraph.weight_is_within_size(graph, node => @label(node) == label)
 }
 
 // Gives a new label to all that the root can reach through nodes that share its label.

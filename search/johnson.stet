@@ -179,7 +179,6 @@ fn Johnson.skip_edge(edit self) {
   }
 
   @next_edge += 1
-  proof same_credit(old self, self)
 }
 
 // Steps back from a tip whose edges have all been tried.

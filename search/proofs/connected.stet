@@ -45,24 +45,6 @@ proof fn one_more_is_reached(graph: Digraph, before: [Int], after: [Int], root: 
   claim is_reached(graph, after, root)
 }
 
-proof fn one_node_is_connected(graph: Digraph, labels: [Int], node: Size) {
-  require node < labels.size,
-    every other, label in labels { other == node or label != labels[node] }
-  claim is_connected(graph, labels, labels[node])
-}
-
-proof fn others_stay_connected(
-  graph: Digraph,
-  before: [Int],
-  after: [Int],
-  label: Int,
-  fresh: Int,
-) {
-  require is_relabeled(before, after, label, fresh)
-  require others_are_connected(graph, before, label), is_connected(graph, after, fresh)
-  claim others_are_connected(graph, after, label)
-}
-
 // A backward search from one node finds all of its component, since what it missed would be a trap.
 proof fn closed_is_whole(
   graph: Digraph,
@@ -99,9 +81,6 @@ proof fn split_off_is_connected(
     if is_tree(reversed, order, first) { is_connected(graph, after, fresh) }
   } by {
     tree = range_list(0, before.size).map(node => order[first..].has(node))
-    prove every arc in graph.edges {
-      if after[arc.from] == fresh and after[arc.to] == fresh and tree[arc.from] { tree[arc.to] }
-    }
 
     // The tree is a trap that has the root, so it has all that was split off.
     prove is_trap(graph, after, fresh, tree) and tree[root]

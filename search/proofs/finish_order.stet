@@ -117,10 +117,7 @@ proof fn finishing(graph: Digraph, order: [Size], visits: [Visit], visit: Visit)
   claim is_nested(graph, order + [visit.node], visits)
   claim is_finish_order(graph, order + [visit.node])
 
-  all = visits + [visit]
   longer = order + [visit.node]
-
-  prove every k in 0..all.size { is_cut(graph, longer, all[k].finished) }
 
   // The new tree is all that has been finished since this node was entered.
   prove is_tree(graph, longer, visit.finished)

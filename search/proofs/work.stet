@@ -237,7 +237,5 @@ proof fn work_is_linear(search: Johnson) {
   progress_is_within(search.graph, search.start, search.path, search.next_edge)
   digraph.distinct_nodes_fit(search.graph, path_nodes(search.graph, search.path))
   digraph.weight_is_within_size(search.graph, _ => true)
-  nodes = range_list(0, search.graph.node_count)
-  sum_scaled(nodes, 2, node => search.graph.weight(node), node => 2 * search.graph.weight(node))
   prove 0 <= search.credit() <= 2 * search.graph.size()
 }
