@@ -116,6 +116,9 @@ fn Components.finish_order(edit self, first_root: Size, end_root: Size) -> List<
     if @is_seen[root] { continue }
     prove every node in order { not @reversed.joins(node, root) }
     proof entering(@reversed, order, visits, @first_visit(root, order))
+
+    // The prover finds this by itself here, but not always in a user's release.
+    proof digraph.first_edges_ascend(@reversed, root)
     @is_seen[root] = true
     visits.push(@first_visit(root, order))
     while visits.pop() is some(visit) {
@@ -157,6 +160,9 @@ fn Components.finish_order(edit self, first_root: Size, end_root: Size) -> List<
       if @are_together(root, node) and not @is_seen[node] {
         prove every done in order { not @reversed.joins(done, node) }
         proof entering(@reversed, order, visits, @first_visit(node, order))
+
+        // As for the root.
+        proof digraph.first_edges_ascend(@reversed, node)
         @is_seen[node] = true
         visits.push(@first_visit(node, order))
       }

@@ -2,7 +2,7 @@
 
 part of digraph
 
-proof fn first_edges_ascend(graph: Digraph, node: Int) {
+pub proof fn first_edges_ascend(graph: Digraph, node: Int) {
   claim if 0 <= node < graph.node_count { graph.first_edges[node] <= graph.first_edges[node + 1] }
 }
 
