@@ -90,8 +90,9 @@ if the package had a bug. The setup also checks that its numbered edges are in r
   and that the peak on the large graphs is under 320 bytes for each edge of the largest.
 - **When the filter is called,** and that its failure reaches you.
 - **That a program with its own types can be released.** test/user-release.sh adds the package to a
-  new project, and releases and runs it with eight kinds of node. Such a release proves the search's
-  invariants again, which takes about 20 s on four cores the first time.
+  new project, and releases and runs it with eight kinds of node, and then with the example above.
+  Such a release proves the search's invariants again, which takes about 20 s on four cores the first
+  time.
 
 ## The code
 cycles.stet numbers the caller's nodes and edges. In search/, johnson.stet walks the numbered graph,

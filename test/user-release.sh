@@ -73,3 +73,11 @@ END
 stet release
 out/main >printed
 printf '%s\n' Int u8 range Text Str tuple list record 'refused b' | diff - printed
+
+# What a release proves depends on what the program calls, so the README's example is tried too.
+readme_block() { sed -n "/^\`\`\`$1\$/,/^\`\`\`\$/p" "$package/README.md" | sed '1d;$d'; }
+
+readme_block stet >src/main.stet
+stet release
+out/main >printed
+readme_block text | diff - printed
