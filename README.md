@@ -83,8 +83,8 @@ if the package had a bug. The setup also checks that its numbered edges are in r
 
 ## What's only tested
 - **Real time, and so any work that the steps leave out.** test/large.stet runs graphs of up to 1.5
-  million edges. On five that have many dead ends or many starts with no cycle, it allows each of the
-  first three waits 1 µs for each edge. The time of the setup is only printed.
+  million edges. On six that have many dead ends, many starts with no cycle or many rejected nodes, it
+  allows the setup 5 µs for each edge, and each of the first three waits 1 µs for each edge.
 - **A tighter count of steps,** 8 for each node and edge, on random graphs and ones built to be slow.
 - **Real memory.** That script checks that three million cycles don't raise the peak by a megabyte,
   and that the peak on the large graphs is under 320 bytes for each edge of the largest.

@@ -1,6 +1,6 @@
 // Runs the package at a size where a quadratic step or a recursive search would show. It prints how
-// long each graph took, and holds the waits for its first cycles to a limit.
-import cycles { Edge }
+// long each graph took, and holds its setup and the waits for its first cycles to limits.
+import cycles { Edge, Search }
 import random
 import unix
 
@@ -9,6 +9,9 @@ const size = 500_000
 // This is some twenty times what the slowest of these graphs takes. It's processor time, so a busy
 // machine doesn't add to it.
 const longest_wait_per_edge = 1us
+
+// This is also some twenty times the slowest.
+const longest_setup_per_edge = 5us
 
 // The proof counts the items in a search's lists. This also covers their spare room, the setup and
 // the edges that the script builds. It's about twice what they take.
@@ -21,6 +24,7 @@ data WrongCount { graph: Text, expected: Int, found: Int }
 data MemoryGrew { bytes: Int }
 data TooMuchMemory { bytes_per_edge: Int }
 data SlowWait { graph: Text, wait: Duration, limit: Duration }
+data SlowSetup { graph: Text, setup: Duration, limit: Duration }
 
 fn edges_by(count: Size, ends: fn(Int) -> (Int, Int)) -> Edges {
   List.filled_by(count, i => {
@@ -49,8 +53,23 @@ fn processor_time() -> Duration {
 }
 
 fn check_first_waits(graph: Str, take edges: Edges) {
-  limit = longest_wait_per_edge * edges.size
-  var search = cycles.find(edges)
+  edge_count = edges.size
+  began = processor_time()
+  search = cycles.find(edges)
+  check_times(graph, edge_count, processor_time() - began, search)
+}
+
+fn check_times<Node: Ordered + Copy>(
+  graph: Str,
+  edge_count: Size,
+  setup: Duration,
+  take search: Search<Node, ()>,
+) {
+  setup_limit = longest_setup_per_edge * edge_count
+  Console.print("{graph}: set up in {setup} of the {setup_limit} allowed")
+  if setup > setup_limit { fail SlowSetup { graph, setup, limit: setup_limit } }
+
+  limit = longest_wait_per_edge * edge_count
   for _ in 0..3 {
     began = processor_time()
     _ = search.next()
@@ -77,6 +96,22 @@ fn check_waits() {
 
   check_first_waits("a ring that falls apart", ring)
   check_first_waits("starts that are on no cycle", forward + edges_by(1, _ => (size, size)))
+}
+
+// Each node of a ring also has edges to and from a node that the filter rejects.
+fn check_filtered_names() {
+  length = size / 3
+  var edges = List<Edge<Text, ()>>()
+  for i in 0..length {
+    edges.push(Edge { from: "src/{i}", to: "vendor/{i}", label: () })
+    edges.push(Edge { from: "vendor/{i}", to: "src/{i}", label: () })
+    edges.push(Edge { from: "src/{i}", to: "src/{(i + 1) % length}", label: () })
+  }
+
+  edge_count = edges.size
+  began = processor_time()
+  search = cycles.find_among(edges, name => name.starts_with("src/"))
+  check_times("names, half of them rejected", edge_count, processor_time() - began, search)
 }
 
 fn peak_memory() -> Int {
@@ -108,6 +143,7 @@ fn check_peak_memory() {
 fn main() {
   check_steady_memory()  // This comes first, since the large graphs would hide any growth.
   check_waits()
+  check_filtered_names()
   check("ten nodes, all joined", complete(10), 1_112_073)
   check("one long ring", edges_by(size, i => (i, (i + 1) % size)), 1)
   check("no cycles", edges_by(2 * size, i => (i / 2, i / 2 + 1 + i % 2)), 0)
