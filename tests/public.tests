@@ -130,3 +130,8 @@ test "batches follow on from each other, and skip nothing" (sample: Sample) {
   for batch in all.chunks(3) { expect search.next_up_to(3) == batch }
   expect search.next_up_to(3).is_empty()
 }
+
+test "the largest limit gives all the cycles that there are" (sample: Sample) {
+  var search = cycles.find(edges_of(sample))
+  expect search.next_up_to(Size.largest()) == cycles.find(edges_of(sample)).list()
+}
