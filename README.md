@@ -36,7 +36,7 @@ demo/main.stet has two longer examples: circular imports, and loops of currency 
 | `find(edges)` | Starts a search. This sorts the nodes, so it takes O(E + N log N), once. |
 | `find_among(edges, keep)` | The same, without the nodes that `keep` rejects. It asks about each node once, in ascending order, before it returns. If `keep` fails, so does the call. |
 | `search.next()` | Returns the next cycle, or none from then on. It takes O(N + E). |
-| `search.next_up_to(limit)` | Returns the next few. There are fewer than `limit` only at the end. |
+| `search.next_up_to(limit)` | Returns the next few. There are fewer than `limit` only at the end. For no limit, pass `Size.largest()`. |
 | `cycle.edges`, `cycle.nodes()`, `cycle.labels()` | What the cycle passes through, from its least node. That node isn't repeated at the end. |
 | `cycle.positions` | Where those edges were in your list. This tells equal edges apart. |
 
@@ -47,17 +47,22 @@ demo/main.stet has two longer examples: circular imports, and loops of currency 
   those edges are equal.
 - **The order** is by least node, and then dictionary order of `positions`. So a node's edges are
   tried in the order that you gave them. The shortest cycles don't come first.
-- **A search is a plain value,** which you can store or copy. It's an iterator too, but `first()`,
-  `list()` and the like work on a copy if you use the search again. To move it on, call `next` or
-  `next_up_to`.
+- **A search is a value,** which you can keep in a field or copy, but can't save as bytes or JSON.
+  To move it on, call `next` or `next_up_to`. It's an iterator too, but `for`, `first()`, `list()`
+  and the like use it up. To keep the search where it is, write `(copy search).list()`.
 
 On one core, it lists the 1,112,073 cycles of a complete graph of ten nodes in about 0.2 s, and sets
 up a graph of a million edges in about 0.3 s.
 
+The linear bound is on each wait, so a whole run can be quadratic even if its cycles are short. A hub
+with edges to and from 100,000 other nodes takes 0.05 s in all if it's the least node, and nearly
+four minutes if it's the greatest.
+
 ## What's proved
 These hold for every graph. The proofs are checked for Int and Text nodes with Int labels, and with no
 filter or one that rejects any given set of nodes. Other types and filters run the same code. The
-names in brackets are in proved.stet.
+names in brackets are in proved.stet. The proofs don't rule out a panic from one of the checks in the
+next section.
 - Each result is a simple cycle of your graph that begins at its least node, and its `edges` are the
   ones at its `positions`. `nodes()` and `labels()` are those edges' sources and labels, in order.
 - Run to the end, a search misses no cycle and gives none twice (`run_to_end`).
@@ -66,7 +71,7 @@ names in brackets are in proved.stet.
   nodes first gives the same edges in the same order (`filter_and_delete`).
 - `next_up_to` returns the first cycles that are left, in order, and leaves all the others. It returns
   fewer than `limit` only if there are no more.
-- Every call of `find`, `next` and `next_up_to` ends.
+- Every call of `find`, `next` and `next_up_to` ends, and no index is out of range.
 - **Linear work between results, as the search counts it.** A call of `next` takes at most 72 steps
   for each edge that you gave, counting those that a filter rejects. The cycle that it then copies out
   is linear in size too.
@@ -78,8 +83,9 @@ names in brackets are in proved.stet.
   between calls, and leaves out the lists' spare room.
 
 ## What's checked at run time
-No index can be out of range, except that `next` checks three lookups on every call, and would panic
-if the package had a bug. The setup also checks that its numbered edges are in range and in order.
+`next` checks three lookups, and would panic if the package had a bug. The setup checks that its
+numbered edges are in range and in order, and the counts of steps are checked for overflow. So a
+program that says `must not panic` can't use this package, though `must only panic explicitly` is fine.
 
 ## What's only tested
 - **Real time, and so any work that the steps leave out.** test/large.stet runs graphs of up to 1.5
