@@ -5,6 +5,12 @@
   order takes a sort, so starting a search costs O(E + N log N), once. Is that acceptable?
 - "Ordered node identifiers" is read as identifiers that `<` compares, and not as a list that gives
   their order. So the least node is the least by `<`.
+- The spec bounds each wait, and not the whole run. On a large graph of two-way edges, such as a star
+  or a chain, each short cycle can take a pass over the whole graph, so a run can take minutes
+  (README.md has figures). Is that acceptable? Avoiding it would take more than Johnson's algorithm,
+  such as splitting components where one node joins them, and new proofs of the bound on work.
+- A program that says `must not panic` can't use the package. Does one need to? The three checked
+  lookups would have to be proved in each user's release, and the counts kept from overflowing.
 
 ## Rules that must always hold
 1. Whatever I'm handed is a real cycle of my graph, and visits no node twice.
