@@ -20,6 +20,10 @@ pub fn Distances.new(node_count: Size) -> Distances {
 
 pub fn Distances.of(self, node: Size) -> Size? { @by_node[node] }
 
+pub fn Distances.is_no_further(self, node: Size, other: Size) -> Bool {
+  @of(node) is some(distance) and @of(other) is some(others) and distance <= others
+}
+
 // Finds the nodes that are within this range of the start. A way back may only go through greater
 // nodes of the start's component that aren't on the path.
 pub fn Distances.measure(

@@ -1,5 +1,5 @@
 import ./brute_force
-import ./samples { Sample, graph_of }
+import ./samples { Sample, diamonds, graph_of }
 
 fn all_cycles(take graph: Digraph) -> List<List<Int>> {
   var search = Johnson.new(graph), cycles = List<List<Int>>()
@@ -73,13 +73,6 @@ fn count_with_linear_delay(graph: Digraph, limit: Int) -> Int {
   }
 
   count
-}
-
-// A chain of diamonds from first to first + 3 * count, which has 2^count paths.
-fn diamonds(first: Int, count: Size) -> List<(Int, Int)> {
-  List.filled_by(count, i => first + 3 * i).flat_map(top => {
-    [(top, top + 1), (top, top + 2), (top + 1, top + 3), (top + 2, top + 3)]
-  })
 }
 
 test "the delay is linear on random graphs, sparse or dense" (seed: u64) {

@@ -27,3 +27,10 @@ pub fn complete(node_count: Size) -> Digraph {
   pairs = List.filled_by(node_count * node_count, i => (i / node_count, i % node_count))
   graph_of(node_count, pairs.filter(((from, to)) => from != to))
 }
+
+// A chain of diamonds from first to first + 3 * count, which has 2^count paths.
+pub fn diamonds(first: Int, count: Size) -> List<(Int, Int)> {
+  List.filled_by(count, i => first + 3 * i).flat_map(top => {
+    [(top, top + 1), (top, top + 2), (top + 1, top + 3), (top + 2, top + 3)]
+  })
+}
