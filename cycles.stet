@@ -11,7 +11,8 @@ pub module
 part proofs/cycles
 
 import ./search/digraph { Arc, Digraph }
-import ./search/johnson { Johnson, is_earlier }
+import ./search/engine { Engine }
+import ./search/johnson { is_earlier }
 
 // The search never looks at a label. If you have no use for one, write `label: ()`.
 pub data Edge<Node, Label> { from: Node, to: Node, label: Label }
@@ -44,7 +45,7 @@ pub type Search<Node: Ordered + Copy, Label: Copy> {
   edges: List<Edge<Node, Label>>,
   // For each edge of the numbered graph, its position in edges.
   positions: List<Size>,
-  johnson: Johnson,
+  engine: Engine,
 }
 
 // Starts a search of the graph that has these edges. This sorts the nodes, and finds no cycle yet.
@@ -82,12 +83,26 @@ pub fn find_among<Node: Ordered + Key + Copy, Label: Copy, E>(
 
   // Every node of an edge was offered to the filter, so a node is missing only if it was rejected.
   prove every edge in edges { nodes.has(edge.from) == keep(edge.from) }
-  search_among(edges, nodes)
+  search_among(edges, nodes, Size.largest())
 }
+
+// Like find_among, but it gives only the cycles of at most max_edges edges, in the same order.
+pub fn find_narrowed<Node: Ordered + Key + Copy, Label: Copy, E>(
+  take edges: List<Edge<Node, Label>>,
+  max_edges: Size = Size.largest(),
+  keep: fn(Node) -> Bool fails E = keep_all,
+) -> Search<Node, Label> fails E {
+  nodes = sorted_nodes(edges).filter(keep)
+  search_among(edges, nodes, max_edges)
+}
+
+// The filter that rejects nothing.
+pub fn keep_all<Node>(_node: Node) -> Bool { true }
 
 fn search_among<Node: Ordered + Key + Copy, Label: Copy>(
   take edges: List<Edge<Node, Label>>,
   nodes: [Node],
+  max_edges: Size,
 ) -> Search<Node, Label> {
   claim identical(result.edges, old edges)
   claim if is_ascending(nodes) and nodes.size <= 2 * (old edges).size { result.is_valid() }
@@ -109,7 +124,7 @@ fn search_among<Node: Ordered + Key + Copy, Label: Copy>(
 
   prove every at, edge in edges { positions.has(at) == joins(nodes, edge) }
 
-  Search { edges, positions, johnson: Johnson.new(graph) }
+  Search { edges, positions, engine: Engine.new(graph, max_edges) }
 }
 
 pub Search<Node: Ordered + Copy, Label: Copy> is Iterator {
@@ -151,19 +166,19 @@ pub Search<Node: Ordered + Copy, Label: Copy> is Iterator {
       found.edges.size <= 2 * @graph_edges().size + 1
     }
 
-    next = @johnson.next()
+    next = @engine.next()
     prove every cycle: List<Size> {
       if @is_valid() and is_cycle_within(@edges, @positions, cycle) {
-        @johnson.graph.is_cycle(numbers_of(@positions, cycle))
+        @engine.graph().is_cycle(numbers_of(@positions, cycle))
           and positions_of(@positions, numbers_of(@positions, cycle)) == cycle
       }
     } by {
-      cycle_has_numbers(@edges, @positions, @johnson.graph, cycle)
+      cycle_has_numbers(@edges, @positions, @engine.graph(), cycle)
     }
 
     numbers = try next
     proof if @is_valid() {
-      cycle_has_positions(@edges, @positions, @johnson.graph, numbers)
+      cycle_has_positions(@edges, @positions, @engine.graph(), numbers)
     }
 
     prove every cycle: List<Size> {
@@ -171,7 +186,7 @@ pub Search<Node: Ordered + Copy, Label: Copy> is Iterator {
         comes_before(@edges, positions_of(@positions, numbers), cycle)
       }
     } by {
-      orders_correspond(@edges, @positions, @johnson.graph, numbers, numbers_of(@positions, cycle))
+      orders_correspond(@edges, @positions, @engine.graph(), numbers, numbers_of(@positions, cycle))
     }
 
     positions = numbers.map(number => @positions.get(number) else panic("each edge has a position"))
@@ -282,18 +297,18 @@ pub spec fn comes_before<Node: Ordered, Label>(
 // This is true of every search that find or find_among starts. It isn't a claim on the type, since
 // each user's release would then have to prove it again for their own type of node.
 pub spec fn Search.is_valid(self) -> Bool {
-  is_numbering(@edges, @positions, @johnson.graph)
-    and @johnson.graph.edges.size <= @edges.size
-    and @johnson.graph.node_count <= 2 * @edges.size
+  is_numbering(@edges, @positions, @engine.graph())
+    and @engine.graph().edges.size <= @edges.size
+    and @engine.graph().node_count <= 2 * @edges.size
 }
 
 // The passes that the search's loops have made, as they count them.
-pub spec fn Search.steps_taken(self) -> Int { @johnson.steps_taken() }
+pub spec fn Search.steps_taken(self) -> Int { @engine.steps_taken() }
 
 // How many items the search's lists hold. This and the counts that it adds up each name every
 // field, so that a new one can't be added without being counted.
 pub spec fn Search.item_count(self) -> Int {
-  Search { edges, positions, johnson: walk } = self
+  Search { edges, positions, engine: walk } = self
   edges.size + positions.size + walk.item_count()
 }
 
@@ -302,8 +317,7 @@ pub spec fn Search.graph_edges(self) -> [Edge<Node, Label>] { @edges }
 
 // Whether this is one of the cycles that the search has yet to return.
 pub spec fn Search.has_left(self, cycle: [Size]) -> Bool {
-  is_cycle_within(@edges, @positions, cycle)
-    and not @johnson.has_passed(numbers_of(@positions, cycle))
+  is_cycle_within(@edges, @positions, cycle) and @engine.has_left(numbers_of(@positions, cycle))
 }
 
 // Whether this is what's left of an earlier search, once its first few cycles have been taken.

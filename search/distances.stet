@@ -69,3 +69,9 @@ fn Distances.clear(edit self) {
 pub fn can_cross(components: Components, start: Size, is_on_path: [Bool], node: Size) -> Bool {
   node > start and components.are_together(start, node) and not is_on_path[node]
 }
+
+// How many items its lists hold.
+pub spec fn Distances.item_count(self) -> Int {
+  Distances { by_node, reached, steps: _ } = self
+  by_node.size + reached.size
+}

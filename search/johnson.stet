@@ -270,7 +270,7 @@ pub spec fn is_earlier(a: [Size], b: [Size]) -> Bool {
 }
 
 // Whether a list comes before `front + [last]` in dictionary order, and isn't just a prefix of it.
-spec fn is_before(list: [Size], front: [Size], last: Int) -> Bool {
+pub spec fn is_before(list: [Size], front: [Size], last: Int) -> Bool {
   decreases front.size
   claim if front.is_prefix_of(list) and list.size > front.size {
     result == (list[front.size] < last)

@@ -9,6 +9,7 @@
 import ./components { Components }
 import ./digraph { Digraph }
 import ./distances { Distances, can_cross }
+import ./johnson { is_before }
 
 pub type Limited {
   pub readonly graph: Digraph,
@@ -142,4 +143,37 @@ fn Limited.retreat(edit self) {
 fn Limited.move_start(edit self) {
   @start += 1
   @measured_at = none
+}
+
+// Whether this is one of the cycles that the search is for.
+pub spec fn Limited.wants(self, cycle: [Size]) -> Bool {
+  @graph.is_cycle(cycle) and cycle.size <= @max_edges and @graph.source(cycle[0]) < @end_start
+}
+
+// Whether it's one of those, and the search has yet to return it.
+pub spec fn Limited.has_left(self, cycle: [Size]) -> Bool {
+  @wants(cycle) and not is_before(cycle, @path, @next_edge)
+}
+
+// The passes that the loops of the walk and its distances have made. A new loop has to count its
+// own, or the bound on work won't cover it.
+pub spec fn Limited.steps_taken(self) -> Int { @steps + @distances.steps }
+
+// How many items its lists hold.
+pub spec fn Limited.item_count(self) -> Int {
+  Limited {
+    graph,
+    max_edges: _,
+    end_start: _,
+    start: _,
+    path,
+    is_on_path,
+    next_edge: _,
+    components: parts,
+    distances: measured,
+    measured_at: _,
+    steps: _,
+  } = self
+
+  graph.item_count() + path.size + is_on_path.size + parts.item_count() + measured.item_count()
 }

@@ -1,0 +1,67 @@
+// Tests of narrowed searches, as the package's users see them. A cycle is written as its positions.
+import cycles { Edge, Search }
+import ../search/brute_force
+import ../search/samples { Sample, SampleNode }
+
+fn edges_of<Node: Copy>(ends: [(Node, Node)]) -> List<Edge<Node, ()>> {
+  ends.map(((from, to)) => Edge { from, to, label: () })
+}
+
+// Each word is an edge, from its first letter to its second.
+fn lettered(words: Str) -> List<Edge<Text, ()>> {
+  words.words().map(word => Edge { from: word[..1], to: word[1..], label: () })
+}
+
+fn listed<Node: Ordered + Copy>(take search: Search<Node, ()>) -> List<List<Int>> {
+  (take search).map(cycle => cycle.positions.map(position => Int(position)))
+}
+
+fn example() -> List<Edge<Text, ()>> { lettered("ba ab bc ca cc cd db ca da") }
+
+test "a limit leaves out the longer cycles" {
+  all: List<List<Int>> = [[1, 0], [1, 2, 3], [1, 2, 5, 8], [1, 2, 7], [2, 5, 6], [4]]
+  expect listed(cycles.find(example())) == all
+  expect listed(cycles.find_narrowed(example(), max_edges: 0)) == []
+  expect listed(cycles.find_narrowed(example(), max_edges: 1)) == [[4]]
+  expect listed(cycles.find_narrowed(example(), max_edges: 2)) == [[1, 0], [4]]
+  expect listed(cycles.find_narrowed(example(), max_edges: 3))
+    == [[1, 0], [1, 2, 3], [1, 2, 7], [2, 5, 6], [4]]
+  expect listed(cycles.find_narrowed(example(), max_edges: each(4, Size.largest()))) == all
+}
+
+test "a node that was too far out along one path is tried along a shorter one" {
+  expect listed(cycles.find_narrowed(lettered("ab bc cd da ac"), max_edges: 3)) == [[4, 2, 3]]
+}
+
+// Nodes 1 to 40 make a ring with 2^40 cycles, and 0 is on one cycle of two edges.
+fn doubled_ring() -> List<Edge<Int, ()>> {
+  edges_of(List.filled_by(80, i => (i / 2 + 1, (i / 2 + 1) % 40 + 1)) + [(1, 0), (0, 1)])
+}
+
+test "a limit passes over a vast number of long cycles at once" {
+  expect listed(cycles.find_narrowed(doubled_ring(), max_edges: 39)) == [[81, 80]]
+}
+
+// The nodes are spread out, and some are negative, so that they differ from the numbers that the
+// search gives them.
+fn name_of(node: SampleNode) -> Int { 20 - 7 * node }
+
+fn ends_of(sample: Sample) -> List<(Int, Int)> {
+  sample.ends.map(((from, to)) => (name_of(from), name_of(to)))
+}
+
+// What brute force finds, without the cycles that are too long or have a rejected node.
+fn allowed_cycles(ends: [(Int, Int)], max_edges: Size, rejected: [Int]) -> List<List<Int>> {
+  brute_force.cycles_of(ends).filter(cycle => {
+    cycle.size <= max_edges and not cycle.any(at => rejected.has(ends[at].0))
+  })
+}
+
+test "a limit and a filter give what brute force does" (sample: Sample, reject: SampleNode?) {
+  ends = ends_of(sample)
+  rejected: List<Int> = if reject is some(node) { [name_of(node)] } else { [] }
+  for max_edges in 0..8 {
+    search = cycles.find_narrowed(edges_of(ends), max_edges, keep: node => not rejected.has(node))
+    expect listed(search) == allowed_cycles(ends, max_edges, rejected)
+  }
+}
