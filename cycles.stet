@@ -39,6 +39,22 @@ pub fn Cycle.labels<Node, Label: Copy>(self) -> List<Label> {
   @edges.map(edge => edge.label)
 }
 
+fn Cycle.rotate_to_least_node<Node: Ordered, Label>(edit self) {
+  require @positions.size == @edges.size
+
+  var least: Size = 0
+  for at, edge in @edges {
+    if edge.from < @edges[least].from { least = at }
+  }
+
+  @edges.rotate_left(least)
+  @positions.rotate_left(least)
+}
+
+// What a narrowed search's cycles have to pass through: at least one of the chosen nodes. Repeats
+// and the order of the choices don't matter.
+pub type Through<Node> = anything | nodes(List<Node>)
+
 // A paused search. It has its own copy of the graph, so you can keep it for as long as you like,
 // and a copy of it carries on from the same place by itself.
 pub type Search<Node: Ordered + Copy, Label: Copy> {
@@ -46,6 +62,8 @@ pub type Search<Node: Ordered + Copy, Label: Copy> {
   // For each edge of the numbered graph, its position in edges.
   positions: List<Size>,
   engine: Engine,
+  // With a choice, a cycle is found from what was chosen, and has to be rotated to its least node.
+  has_choice: Bool,
 }
 
 // Starts a search of the graph that has these edges. This sorts the nodes, and finds no cycle yet.
@@ -86,14 +104,22 @@ pub fn find_among<Node: Ordered + Key + Copy, Label: Copy, E>(
   search_among(edges, nodes, Size.largest())
 }
 
-// Like find_among, but it gives only the cycles of at most max_edges edges, in the same order.
+// Like find_among, but it gives only the cycles that have at most max_edges edges, and pass through
+// something that's chosen. Choosing a node that's rejected, or that no edge names, adds nothing.
+//
+// With chosen nodes, the cycles come in order of their least chosen node, and then in dictionary
+// order of positions, read from that node onward. A limit never changes the order.
 pub fn find_narrowed<Node: Ordered + Key + Copy, Label: Copy, E>(
   take edges: List<Edge<Node, Label>>,
   max_edges: Size = Size.largest(),
+  through: Through<Node> = :anything,
   keep: fn(Node) -> Bool fails E = keep_all,
 ) -> Search<Node, Label> fails E {
   nodes = sorted_nodes(edges).filter(keep)
-  search_among(edges, nodes, max_edges)
+  match through {
+    :anything => search_among(edges, nodes, max_edges)
+    :nodes(chosen) => search_through_nodes(edges, nodes, Set.of(chosen), max_edges)
+  }
 }
 
 // The filter that rejects nothing.
@@ -111,20 +137,21 @@ fn search_among<Node: Ordered + Key + Copy, Label: Copy>(
       == (is_cycle(old edges, cycle) and every at in cycle { nodes.has((old edges)[at].from) })
   }
 
-  links = links_between(edges, nodes)
-  graph = Digraph.new(nodes.size, links.map(link => link.arc))
-  positions = links.map(link => link.position)
-  prove if is_ascending(nodes) {
-    every a in 0..positions.size {
-      every b in 0..positions.size {
-        compare_alike(edges[positions[a]], edges[positions[b]], graph.edges[a], graph.edges[b])
-      }
-    }
-  }
+  Numbered { graph, positions } = numbered(edges, nodes)
+  Search { edges, positions, engine: Engine.new(graph, nodes.size, max_edges), has_choice: false }
+}
 
-  prove every at, edge in edges { positions.has(at) == joins(nodes, edge) }
-
-  Search { edges, positions, engine: Engine.new(graph, max_edges) }
+// The chosen nodes are numbered first, so a cycle's least number is that of its least chosen node.
+fn search_through_nodes<Node: Ordered + Key + Copy, Label: Copy>(
+  take edges: List<Edge<Node, Label>>,
+  nodes: [Node],
+  chosen: Set<Node>,
+  max_edges: Size,
+) -> Search<Node, Label> {
+  starts = nodes.filter(node => chosen.has(node))
+  others = nodes.filter(node => not chosen.has(node))
+  Numbered { graph, positions } = numbered(edges, starts + others)
+  Search { edges, positions, engine: Engine.new(graph, starts.size, max_edges), has_choice: true }
 }
 
 pub Search<Node: Ordered + Copy, Label: Copy> is Iterator {
@@ -191,7 +218,9 @@ pub Search<Node: Ordered + Copy, Label: Copy> is Iterator {
 
     positions = numbers.map(number => @positions.get(number) else panic("each edge has a position"))
     edges = positions.map(at => @edges.get(at) else panic("each position has an edge"))
-    Cycle { edges, positions }
+    var found = Cycle { edges, positions }
+    if @has_choice { found.rotate_to_least_node() }
+    found
   }
 }
 
@@ -224,6 +253,30 @@ fn sorted_nodes<Node: Ordered + Key + Copy, Label>(edges: [Edge<Node, Label>]) -
   }
 
   nodes.keys().sorted()
+}
+
+// A graph of numbers, and where each of its edges is in the caller's list.
+data Numbered { graph: Digraph, positions: List<Size> }
+
+// Returns the graph of these nodes, which are numbered as they come.
+fn numbered<Node: Ordered + Key + Copy, Label>(
+  edges: [Edge<Node, Label>],
+  nodes: [Node],
+) -> Numbered {
+  links = links_between(edges, nodes)
+  graph = Digraph.new(nodes.size, links.map(link => link.arc))
+  positions = links.map(link => link.position)
+  prove if is_ascending(nodes) {
+    every a in 0..positions.size {
+      every b in 0..positions.size {
+        compare_alike(edges[positions[a]], edges[positions[b]], graph.edges[a], graph.edges[b])
+      }
+    }
+  }
+
+  prove every at, edge in edges { positions.has(at) == joins(nodes, edge) }
+
+  Numbered { graph, positions }
 }
 
 // One of the caller's edges, with its nodes replaced by their numbers.
@@ -308,7 +361,7 @@ pub spec fn Search.steps_taken(self) -> Int { @engine.steps_taken() }
 // How many items the search's lists hold. This and the counts that it adds up each name every
 // field, so that a new one can't be added without being counted.
 pub spec fn Search.item_count(self) -> Int {
-  Search { edges, positions, engine: walk } = self
+  Search { edges, positions, engine: walk, has_choice: _ } = self
   edges.size + positions.size + walk.item_count()
 }
 

@@ -5,13 +5,16 @@ import ./limited { Limited }
 
 pub type Engine = unlimited(Johnson) | limited(Limited)
 
-// No cycle has more edges than the graph has nodes, so a limit that large gets Johnson's search.
-pub fn Engine.new(take graph: Digraph, max_edges: Size) -> Engine {
-  node_count = graph.node_count
-  if max_edges >= node_count {
-    :unlimited(Johnson.new(graph))
+// Starts a search for the cycles within the limit whose least node is before end_start. No cycle
+// has more edges than the graph has nodes, so a limit that large gets Johnson's search.
+pub fn Engine.new(take graph: Digraph, end_start: Size, max_edges: Size) -> Engine {
+  // This is a plain require for the same reason as those of Digraph.new.
+  require end_start <= graph.node_count
+
+  if max_edges >= graph.node_count {
+    :unlimited(Johnson.new(graph, end_start))
   } else {
-    :limited(Limited.new(graph, node_count, max_edges))
+    :limited(Limited.new(graph, end_start, max_edges))
   }
 }
 

@@ -10,7 +10,9 @@ import ./digraph { Digraph }
 
 pub type Johnson {
   pub readonly graph: Digraph,
-  // The search is over when this reaches the number of nodes.
+  // Only the nodes before this one are starts.
+  pub readonly end_start: Size,
+  // The search is over when this reaches end_start.
   start: Size,
   // The edges that lead from the start to the node being explored, which is called the tip.
   path: List<Size>,
@@ -26,7 +28,7 @@ pub type Johnson {
   // The moves that the walk has made, for the bound on work.
   steps: Int = 0,
 }
-  claim @start <= @graph.node_count and @fruitful_edges <= @path.size
+  claim @start <= @end_start <= @graph.node_count and @fruitful_edges <= @path.size
   claim is_path(@graph, @start, @path) and marks_path(@graph, @path, @is_on_path)
   claim is_next_edge(@graph, tip_of(@graph, @start, @path), @next_edge)
   claim @blocks.fits(@graph) and @components.fits(@graph)
@@ -35,8 +37,9 @@ pub type Johnson {
   claim @blocks_only_dead_ends() and @tried_only_dead_ends()
   claim @blocks_only_off_path() and @has_way_back()
 
-pub fn Johnson.new(take graph: Digraph) -> Johnson {
-  claim identical(result.graph, graph)
+pub fn Johnson.new(take graph: Digraph, end_start: Size) -> Johnson {
+  proved require end_start <= graph.node_count
+  claim identical(result.graph, graph) and result.end_start == end_start
   claim every cycle: List<Size> { not result.has_passed(cycle) }
 
   is_on_path = List.filled(graph.node_count, false)
@@ -44,6 +47,7 @@ pub fn Johnson.new(take graph: Digraph) -> Johnson {
   components = Components.new(graph)
   Johnson {
     graph,
+    end_start,
     start: 0,
     path: [],
     is_on_path,
@@ -82,7 +86,7 @@ pub fn Johnson.next(edit self) -> List<Size>? {
   claim if result is some(found) { @comes_before_the_rest(found) }
 
   proof work_is_linear(self)
-  while @start < @graph.node_count {
+  while @start < @end_start {
     decreases @work_left()
     invariant @work_left() >= 0
     invariant passes_no_cycle(old self, self)
@@ -217,7 +221,7 @@ fn Johnson.retreat(edit self) {
 // Moves on from a start whose edges have all been tried. The next start's edges follow its own, so
 // next_edge is already right.
 fn Johnson.move_start(edit self) {
-  proved require @start < @graph.node_count and @path.is_empty() and not @has_edge_left()
+  proved require @start < @end_start and @path.is_empty() and not @has_edge_left()
   claim passes_no_cycle(old self, self)
   claim @work_left() < (old self).work_left()
   claim @steps_taken() + @work_left() < (old self).steps_taken() + (old self).work_left()
@@ -242,6 +246,7 @@ pub spec fn Johnson.item_count(self) -> Int {
 
   Johnson {
     graph,
+    end_start: _,
     start: _,
     path,
     is_on_path,

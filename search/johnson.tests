@@ -1,8 +1,8 @@
 import ./brute_force
 import ./samples { Sample, diamonds, graph_of }
 
-fn all_cycles(take graph: Digraph) -> List<List<Int>> {
-  var search = Johnson.new(graph), cycles = List<List<Int>>()
+fn all_cycles(graph: Digraph) -> List<List<Int>> {
+  var search = Johnson.new(graph, graph.node_count), cycles = List<List<Int>>()
   while search.next() is some(cycle) { cycles.push(cycle.map(edge => Int(edge))) }
   cycles
 }
@@ -46,9 +46,14 @@ test "complete graphs have the known numbers of cycles" {
 }
 
 test "a finished search stays finished" {
-  var search = Johnson.new(graph_of(1, [(0, 0)]))
+  var search = Johnson.new(graph_of(1, [(0, 0)]), 1)
   expect search.next() == [0]
   expect search.next() is none and search.next() is none
+}
+
+test "it stops at the last of its starts" {
+  var search = Johnson.new(graph_of(3, [(0, 2), (1, 1), (2, 0), (2, 2)]), 2)
+  expect search.next() == [0, 2] and search.next() == [1] and search.next() is none
 }
 
 // The tests from here on are of the bound on work. Between two cycles, the search may finish one
@@ -62,7 +67,7 @@ fn size_of(graph: Digraph) -> Int { graph.node_count + graph.edges.size }
 
 // Asks for up to this many cycles, holds each call to the bound, and returns how many there were.
 fn count_with_linear_delay(graph: Digraph, limit: Int) -> Int {
-  var search = Johnson.new(graph), count = 0
+  var search = Johnson.new(graph, graph.node_count), count = 0
   while count < limit {
     before = search.total_steps()
     cycle = search.next()
@@ -111,7 +116,7 @@ test "many small components take linear time in all" {
   ends =
     List.filled_by(999, node => (node, node + 1)) + List.filled_by(500, i => (2 * i + 1, 2 * i))
   graph = graph_of(1000, ends)
-  var search = Johnson.new(graph), count = 0
+  var search = Johnson.new(graph, graph.node_count), count = 0
   while search.next() is not none { count += 1 }
   expect count == 500 and search.total_steps() <= 2 * steps_per_item * size_of(graph)
 }

@@ -1,5 +1,5 @@
 // Tests of narrowed searches, as the package's users see them. A cycle is written as its positions.
-import cycles { Edge, Search }
+import cycles { Edge, Search, Through }
 import ../search/brute_force
 import ../search/samples { Sample, SampleNode }
 
@@ -33,6 +33,39 @@ test "a node that was too far out along one path is tried along a shorter one" {
   expect listed(cycles.find_narrowed(lettered("ab bc cd da ac"), max_edges: 3)) == [[4, 2, 3]]
 }
 
+test "chosen nodes keep the cycles through them, grouped by the least that's chosen" {
+  expect listed(cycles.find_narrowed(example(), through: :nodes(["c"])))
+    == [[1, 2, 3], [4], [2, 5, 6], [1, 2, 5, 8], [1, 2, 7]]
+  expect listed(cycles.find_narrowed(example(), through: :nodes(["d", "z", "a", "d"])))
+    == [[1, 0], [1, 2, 3], [1, 2, 5, 8], [1, 2, 7], [2, 5, 6]]
+  expect cycles.find_narrowed(example(), through: :nodes(["d", "c", "b", "a"])).list()
+    == cycles.find(example()).list()
+  expect listed(cycles.find_narrowed(example(), through: :nodes([]))) == []
+}
+
+test "a cycle begins at its least node, even if that isn't chosen" {
+  search = cycles.find_narrowed(lettered("ca bc ab"), through: :nodes(["c"]))
+  expect search.map(cycle => (cycle.nodes().join(""), cycle.positions)) == [("abc", [2, 1, 0])]
+}
+
+// Searches the example without a, and checks what the filter is asked.
+fn without_a(max_edges: Size, through: Through<Text>) -> List<List<Int>> {
+  var asked = List<Text>()
+  search = cycles.find_narrowed(example(), max_edges, through, node => {
+    asked.push(node)
+    node != "a"
+  })
+
+  expect asked == ["a", "b", "c", "d"]
+  listed(search)
+}
+
+test "the filter is asked as ever, and wins over a chosen node" {
+  expect without_a(Size.largest(), :nodes(["a"])) == []
+  expect without_a(3, :nodes(["c"])) == [[4], [2, 5, 6]]
+  expect without_a(0, :nodes([])) == []
+}
+
 // Nodes 1 to 40 make a ring with 2^40 cycles, and 0 is on one cycle of two edges.
 fn doubled_ring() -> List<Edge<Int, ()>> {
   edges_of(List.filled_by(80, i => (i / 2 + 1, (i / 2 + 1) % 40 + 1)) + [(1, 0), (0, 1)])
@@ -40,6 +73,11 @@ fn doubled_ring() -> List<Edge<Int, ()>> {
 
 test "a limit passes over a vast number of long cycles at once" {
   expect listed(cycles.find_narrowed(doubled_ring(), max_edges: 39)) == [[81, 80]]
+}
+
+test "so does a chosen node" {
+  search = cycles.find_narrowed(doubled_ring(), each(40, Size.largest()), :nodes([0]))
+  expect listed(search) == [[81, 80]]
 }
 
 // The nodes are spread out, and some are negative, so that they differ from the numbers that the
@@ -63,5 +101,37 @@ test "a limit and a filter give what brute force does" (sample: Sample, reject: 
   for max_edges in 0..8 {
     search = cycles.find_narrowed(edges_of(ends), max_edges, keep: node => not rejected.has(node))
     expect listed(search) == allowed_cycles(ends, max_edges, rejected)
+  }
+}
+
+// Keeps the cycles that have an edge in some group, and sorts them by the least such group, and
+// then by their positions from that edge onward.
+fn in_groups(all: [List<Int>], group_of: fn(Int) -> Int?) -> List<List<Int>> {
+  var keyed = List<(Int, List<Int>, List<Int>)>()
+  for cycle in all {
+    group = cycle.filter_map(at => group_of(at)).min() else continue
+    first = cycle.find_where(at => group_of(at) == group) else panic("an edge is in that group")
+    keyed.push((group, cycle[first..] + cycle[..first], cycle))
+  }
+
+  keyed.sorted().map(each => each.2)
+}
+
+test "chosen nodes give what brute force does, with any limit and filter" (
+  sample: Sample,
+  choices: List<SampleNode>,
+  reject: SampleNode?,
+) {
+  ends = ends_of(sample)
+  chosen = choices.first_items(4).map(name_of)
+  rejected: List<Int> = if reject is some(node) { [name_of(node)] } else { [] }
+  for max_edges in 0..8 {
+    search = cycles.find_narrowed(edges_of(ends), max_edges, :nodes(chosen), node => {
+      not rejected.has(node)
+    })
+
+    allowed = allowed_cycles(ends, max_edges, rejected)
+    expect listed(search)
+      == in_groups(allowed, at => chosen.first_where(node => node == ends[at].0))
   }
 }
