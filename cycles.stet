@@ -11,7 +11,7 @@ pub module
 part proofs/cycles
 
 import ./search/digraph { Arc, Digraph }
-import ./search/engine { Engine }
+import ./search/groups { Groups }
 import ./search/johnson { is_earlier }
 
 // The search never looks at a label. If you have no use for one, write `label: ()`.
@@ -51,9 +51,12 @@ fn Cycle.rotate_to_least_node<Node: Ordered, Label>(edit self) {
   @positions.rotate_left(least)
 }
 
-// What a narrowed search's cycles have to pass through: at least one of the chosen nodes. Repeats
-// and the order of the choices don't matter.
-pub type Through<Node> = anything | nodes(List<Node>)
+// What a narrowed search's cycles have to pass through: at least one of these nodes, or of the
+// edges at these positions in your list. Repeats and the order of the choices don't matter.
+pub type Through<Node> = anything | nodes(List<Node>) | edges(List<Size>)
+
+// A chosen position is outside the list of edges.
+pub data NoSuchEdge { position: Size }
 
 // A paused search. It has its own copy of the graph, so you can keep it for as long as you like,
 // and a copy of it carries on from the same place by itself.
@@ -61,7 +64,7 @@ pub type Search<Node: Ordered + Copy, Label: Copy> {
   edges: List<Edge<Node, Label>>,
   // For each edge of the numbered graph, its position in edges.
   positions: List<Size>,
-  engine: Engine,
+  groups: Groups,
   // With a choice, a cycle is found from what was chosen, and has to be rotated to its least node.
   has_choice: Bool,
 }
@@ -105,20 +108,29 @@ pub fn find_among<Node: Ordered + Key + Copy, Label: Copy, E>(
 }
 
 // Like find_among, but it gives only the cycles that have at most max_edges edges, and pass through
-// something that's chosen. Choosing a node that's rejected, or that no edge names, adds nothing.
+// something that's chosen. The filter wins over a choice. If a chosen position is outside the list,
+// this fails before it asks the filter anything.
 //
-// With chosen nodes, the cycles come in order of their least chosen node, and then in dictionary
-// order of positions, read from that node onward. A limit never changes the order.
+// With a choice, the cycles come in order of their least chosen node or lowest chosen position, and
+// then in dictionary order of positions, read from there onward. A limit never changes the order.
+//
+// With no limit, each wait is linear. With one, it takes a number of linear passes in proportion to
+// max_edges, plus one for each node or chosen edge that turns out to have no more cycles.
 pub fn find_narrowed<Node: Ordered + Key + Copy, Label: Copy, E>(
   take edges: List<Edge<Node, Label>>,
   max_edges: Size = Size.largest(),
   through: Through<Node> = :anything,
   keep: fn(Node) -> Bool fails E = keep_all,
-) -> Search<Node, Label> fails E {
+) -> Search<Node, Label> fails E | NoSuchEdge {
+  if through is :edges(chosen) and chosen.first_where(at => at >= edges.size) is some(position) {
+    fail NoSuchEdge { position }
+  }
+
   nodes = sorted_nodes(edges).filter(keep)
   match through {
     :anything => search_among(edges, nodes, max_edges)
     :nodes(chosen) => search_through_nodes(edges, nodes, Set.of(chosen), max_edges)
+    :edges(chosen) => search_through_edges(edges, nodes, Set.of(chosen), max_edges)
   }
 }
 
@@ -138,7 +150,12 @@ fn search_among<Node: Ordered + Key + Copy, Label: Copy>(
   }
 
   Numbered { graph, positions } = numbered(edges, nodes)
-  Search { edges, positions, engine: Engine.new(graph, nodes.size, max_edges), has_choice: false }
+  Search {
+    edges,
+    positions,
+    groups: Groups.by_node(graph, nodes.size, max_edges),
+    has_choice: false,
+  }
 }
 
 // The chosen nodes are numbered first, so a cycle's least number is that of its least chosen node.
@@ -151,7 +168,23 @@ fn search_through_nodes<Node: Ordered + Key + Copy, Label: Copy>(
   starts = nodes.filter(node => chosen.has(node))
   others = nodes.filter(node => not chosen.has(node))
   Numbered { graph, positions } = numbered(edges, starts + others)
-  Search { edges, positions, engine: Engine.new(graph, starts.size, max_edges), has_choice: true }
+  Search {
+    edges,
+    positions,
+    groups: Groups.by_node(graph, starts.size, max_edges),
+    has_choice: true,
+  }
+}
+
+fn search_through_edges<Node: Ordered + Key + Copy, Label: Copy>(
+  take edges: List<Edge<Node, Label>>,
+  nodes: [Node],
+  chosen: Set<Size>,
+  max_edges: Size,
+) -> Search<Node, Label> {
+  Numbered { graph, positions } = numbered(edges, nodes)
+  keys: List<Size?> = positions.map(at => if chosen.has(at) { at } else { none })
+  Search { edges, positions, groups: Groups.by_edge(graph, keys, max_edges), has_choice: true }
 }
 
 pub Search<Node: Ordered + Copy, Label: Copy> is Iterator {
@@ -193,19 +226,19 @@ pub Search<Node: Ordered + Copy, Label: Copy> is Iterator {
       found.edges.size <= 2 * @graph_edges().size + 1
     }
 
-    next = @engine.next()
+    next = @groups.next()
     prove every cycle: List<Size> {
       if @is_valid() and is_cycle_within(@edges, @positions, cycle) {
-        @engine.graph().is_cycle(numbers_of(@positions, cycle))
+        @groups.graph().is_cycle(numbers_of(@positions, cycle))
           and positions_of(@positions, numbers_of(@positions, cycle)) == cycle
       }
     } by {
-      cycle_has_numbers(@edges, @positions, @engine.graph(), cycle)
+      cycle_has_numbers(@edges, @positions, @groups.graph(), cycle)
     }
 
     numbers = try next
     proof if @is_valid() {
-      cycle_has_positions(@edges, @positions, @engine.graph(), numbers)
+      cycle_has_positions(@edges, @positions, @groups.graph(), numbers)
     }
 
     prove every cycle: List<Size> {
@@ -213,7 +246,7 @@ pub Search<Node: Ordered + Copy, Label: Copy> is Iterator {
         comes_before(@edges, positions_of(@positions, numbers), cycle)
       }
     } by {
-      orders_correspond(@edges, @positions, @engine.graph(), numbers, numbers_of(@positions, cycle))
+      orders_correspond(@edges, @positions, @groups.graph(), numbers, numbers_of(@positions, cycle))
     }
 
     positions = numbers.map(number => @positions.get(number) else panic("each edge has a position"))
@@ -350,18 +383,18 @@ pub spec fn comes_before<Node: Ordered, Label>(
 // This is true of every search that find or find_among starts. It isn't a claim on the type, since
 // each user's release would then have to prove it again for their own type of node.
 pub spec fn Search.is_valid(self) -> Bool {
-  is_numbering(@edges, @positions, @engine.graph())
-    and @engine.graph().edges.size <= @edges.size
-    and @engine.graph().node_count <= 2 * @edges.size
+  is_numbering(@edges, @positions, @groups.graph())
+    and @groups.graph().edges.size <= @edges.size
+    and @groups.graph().node_count <= 2 * @edges.size
 }
 
 // The passes that the search's loops have made, as they count them.
-pub spec fn Search.steps_taken(self) -> Int { @engine.steps_taken() }
+pub spec fn Search.steps_taken(self) -> Int { @groups.steps_taken() }
 
 // How many items the search's lists hold. This and the counts that it adds up each name every
 // field, so that a new one can't be added without being counted.
 pub spec fn Search.item_count(self) -> Int {
-  Search { edges, positions, engine: walk, has_choice: _ } = self
+  Search { edges, positions, groups: walk, has_choice: _ } = self
   edges.size + positions.size + walk.item_count()
 }
 
@@ -370,7 +403,7 @@ pub spec fn Search.graph_edges(self) -> [Edge<Node, Label>] { @edges }
 
 // Whether this is one of the cycles that the search has yet to return.
 pub spec fn Search.has_left(self, cycle: [Size]) -> Bool {
-  is_cycle_within(@edges, @positions, cycle) and @engine.has_left(numbers_of(@positions, cycle))
+  is_cycle_within(@edges, @positions, cycle) and @groups.has_left(numbers_of(@positions, cycle))
 }
 
 // Whether this is what's left of an earlier search, once its first few cycles have been taken.

@@ -1,5 +1,5 @@
 // Tests of narrowed searches, as the package's users see them. A cycle is written as its positions.
-import cycles { Edge, Search, Through }
+import cycles { Edge, NoSuchEdge, Search, Through }
 import ../search/brute_force
 import ../search/samples { Sample, SampleNode }
 
@@ -43,6 +43,26 @@ test "chosen nodes keep the cycles through them, grouped by the least that's cho
   expect listed(cycles.find_narrowed(example(), through: :nodes([]))) == []
 }
 
+test "chosen edges keep the cycles through them, grouped by the lowest that's chosen" {
+  expect listed(cycles.find_narrowed(example(), through: :edges([7]))) == [[1, 2, 7]]
+  expect listed(cycles.find_narrowed(example(), through: :edges([5, 2, 5])))
+    == [[1, 2, 3], [2, 5, 6], [1, 2, 5, 8], [1, 2, 7]]
+  expect listed(cycles.find_narrowed(example(), through: :edges([8, 4, 6, 0])))
+    == [[1, 0], [4], [2, 5, 6], [1, 2, 5, 8]]
+  expect listed(cycles.find_narrowed(example(), through: :edges([]))) == []
+}
+
+test "a position outside the list is refused, whatever else is asked for" {
+  expect cycles.find_narrowed(example(), through: :edges([7, 9])) fails NoSuchEdge { position: 9 }
+  expect cycles.find_narrowed(lettered(""), through: :edges([0])) fails NoSuchEdge { position: 0 }
+  expect cycles.find_narrowed(
+    example(),
+    0,
+    :edges([12, 9]),
+    _ => panic("the filter isn't asked"),
+  ) fails NoSuchEdge { position: 12 }
+}
+
 test "a cycle begins at its least node, even if that isn't chosen" {
   search = cycles.find_narrowed(lettered("ca bc ab"), through: :nodes(["c"]))
   expect search.map(cycle => (cycle.nodes().join(""), cycle.positions)) == [("abc", [2, 1, 0])]
@@ -60,10 +80,25 @@ fn without_a(max_edges: Size, through: Through<Text>) -> List<List<Int>> {
   listed(search)
 }
 
-test "the filter is asked as ever, and wins over a chosen node" {
+test "the filter is asked as ever, and wins over a choice" {
   expect without_a(Size.largest(), :nodes(["a"])) == []
   expect without_a(3, :nodes(["c"])) == [[4], [2, 5, 6]]
+  expect without_a(3, :edges([3, 6])) == [[2, 5, 6]]
+  expect without_a(2, :edges([3, 6])) == []
   expect without_a(0, :nodes([])) == []
+}
+
+data Unknown { node: Text }
+
+fn is_known(node: Str) -> Bool {
+  if node == "c" { fail Unknown { node } }
+  true
+}
+
+test "the filter's failure reaches the caller" {
+  expect cycles.find_narrowed(example(), 2, :edges([0]), node => is_known(node)) fails Unknown {
+    node: "c",
+  }
 }
 
 // Nodes 1 to 40 make a ring with 2^40 cycles, and 0 is on one cycle of two edges.
@@ -75,9 +110,10 @@ test "a limit passes over a vast number of long cycles at once" {
   expect listed(cycles.find_narrowed(doubled_ring(), max_edges: 39)) == [[81, 80]]
 }
 
-test "so does a chosen node" {
-  search = cycles.find_narrowed(doubled_ring(), each(40, Size.largest()), :nodes([0]))
-  expect listed(search) == [[81, 80]]
+test "so does a chosen node or edge" {
+  max_edges = each(40, Size.largest())
+  expect listed(cycles.find_narrowed(doubled_ring(), max_edges, :nodes([0]))) == [[81, 80]]
+  expect listed(cycles.find_narrowed(doubled_ring(), max_edges, :edges([81]))) == [[81, 80]]
 }
 
 // The nodes are spread out, and some are negative, so that they differ from the numbers that the
@@ -134,4 +170,42 @@ test "chosen nodes give what brute force does, with any limit and filter" (
     expect listed(search)
       == in_groups(allowed, at => chosen.first_where(node => node == ends[at].0))
   }
+}
+
+test "so do chosen edges" (sample: Sample, choices: List<u8>, reject: SampleNode?) {
+  ends = ends_of(sample)
+  chosen: List<Size> = choices.filter_map(choice => {
+    if ends.is_empty() { none } else { Size.of(Int(choice) % ends.size) }
+  })
+
+  rejected: List<Int> = if reject is some(node) { [name_of(node)] } else { [] }
+  for max_edges in 0..8 {
+    search = cycles.find_narrowed(edges_of(ends), max_edges, :edges(chosen), node => {
+      not rejected.has(node)
+    })
+
+    allowed = allowed_cycles(ends, max_edges, rejected)
+    expect listed(search) == in_groups(allowed, at => if chosen.has(at) { at } else { none })
+  }
+}
+
+test "a narrowed search pauses, copies and gives batches" (sample: Sample) {
+  edges = edges_of(ends_of(sample))
+  through: Through<Int> = each(
+    :anything,
+    :nodes([name_of(1), name_of(4)]),
+    :edges(List.filled_by(edges.size / 2, i => 2 * i)),
+  )
+
+  var search = cycles.find_narrowed(edges, each(3, Size.largest()), through)
+  all = (copy search).list()
+  var taken = 0
+  for batch in all.chunks(2) {
+    expect (copy search).list() == all[taken..]
+    expect search.next_up_to(2) == batch
+    taken += batch.size
+  }
+
+  expect search.next() is none and search.next() is none
+  expect all.all(cycle => cycle.edges == cycle.positions.map(at => edges[at]))
 }
