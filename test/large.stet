@@ -1,6 +1,6 @@
 // Runs the package at a size where a quadratic step or a recursive search would show. It prints how
 // long each graph took, and holds its setup and the waits for its first cycles to limits.
-import cycles { Edge, Search }
+import cycles { Edge, Search, Through }
 import random
 import unix
 
@@ -13,17 +13,25 @@ const longest_wait_per_edge = 1us
 // This is also some twenty times the slowest.
 const longest_setup_per_edge = 5us
 
+// A whole narrowed run, with its setup, has to take a few seconds at most.
+const longest_narrowed_run = 5s
+
 // The proof counts the items in a search's lists. This also covers their spare room, the setup and
 // the edges that the script builds. It's about twice what they take.
 const most_bytes_per_edge = 320
 const most_edges = 3 * size
 
+// Choosing edges makes the search halve each edge, which about doubles the graph.
+const most_bytes_per_halved_edge = 2 * most_bytes_per_edge
+
 type Edges = List<Edge<Int, ()>>
+type Choice = no_choice | odd_nodes | odd_edges
 
 data WrongCount { graph: Text, expected: Int, found: Int }
 data MemoryGrew { bytes: Int }
 data TooMuchMemory { bytes_per_edge: Int }
 data SlowWait { graph: Text, wait: Duration, limit: Duration }
+data SlowRun { graph: Text, run: Duration }
 data SlowSetup { graph: Text, setup: Duration, limit: Duration }
 
 fn edges_by(count: Size, ends: fn(Int) -> (Int, Int)) -> Edges {
@@ -52,11 +60,17 @@ fn processor_time() -> Duration {
   1us * (user + system)
 }
 
-fn check_first_waits(graph: Str, take edges: Edges) {
+fn check_first_waits(graph: Str, take edges: Edges, choice: Choice) {
   edge_count = edges.size
   began = processor_time()
-  search = cycles.find(edges)
-  check_times(graph, edge_count, processor_time() - began, search)
+  search = match choice {
+    :no_choice => cycles.find(edges)
+    :odd_nodes => cycles.find_narrowed(edges, through: :nodes(List.filled_by(size, i => 2 * i + 1)))
+    :odd_edges =>
+      cycles.find_narrowed(edges, through: :edges(List.filled_by(edge_count / 2, i => 2 * i + 1)))
+  }
+
+  check_times("{graph}, {choice}", edge_count, processor_time() - began, search)
 }
 
 fn check_times<Node: Ordered + Copy>(
@@ -80,22 +94,22 @@ fn check_times<Node: Ordered + Copy>(
 }
 
 // The first three graphs have dead ends inside a component, so their nodes are blocked and freed.
-fn check_waits() {
+fn check_waits(choice: Choice) {
   spokes = edges_by(size, i => (1, i + 2)) + edges_by(size, i => (i + 2, 1))
   (out, back) = (edges_by(1, _ => (0, 1)), edges_by(1, _ => (1, 0)))
-  check_first_waits("dead ends around a hub", out + spokes + back)
+  check_first_waits("dead ends around a hub", out + spokes + back, choice)
 
   forward = edges_by(size, i => (i, i + 1))
-  check_first_waits("a two-way chain", forward + edges_by(size, i => (i + 1, i)))
+  check_first_waits("a two-way chain", forward + edges_by(size, i => (i + 1, i)), choice)
 
   // Each node of the ring has an edge into the tail, which leads back only to the ring's second.
   ring = edges_by(size, i => (i, (i + 1) % size))
   exits = edges_by(size - 1, i => (i + 1, size))
   tail = edges_by(size, i => (size + i, if i + 1 < size { size + i + 1 } else { 1 }))
-  check_first_waits("a ring with a tail", ring + exits + tail)
+  check_first_waits("a ring with a tail", ring + exits + tail, choice)
 
-  check_first_waits("a ring that falls apart", ring)
-  check_first_waits("starts that are on no cycle", forward + edges_by(1, _ => (size, size)))
+  check_first_waits("a ring that falls apart", ring, choice)
+  check_first_waits("starts that are on no cycle", forward + edges_by(1, _ => (size, size)), choice)
 }
 
 // Each node of a ring also has edges to and from a node that the filter rejects.
@@ -114,15 +128,52 @@ fn check_filtered_names() {
   check_times("names, half of them rejected", edge_count, processor_time() - began, search)
 }
 
+fn check_run(graph: Str, edges: Edges, max_edges: Size, through: Through<Int>, expected: Int) {
+  began = processor_time()
+  found = cycles.find_narrowed(edges, max_edges, through).count()
+  run = processor_time() - began
+  Console.print("{graph}: {found} cycles in {run} of the {longest_narrowed_run} allowed")
+  if found != expected { fail WrongCount { graph, expected, found } }
+  if run > longest_narrowed_run { fail SlowRun { graph, run } }
+}
+
+fn every_edge(edges: Edges) -> Through<Int> { :edges(List.filled_by(edges.size, at => at)) }
+
+fn check_narrowed_runs() {
+  offers = complete(20) + complete(20)
+  check_run("20 currencies, limit 4", offers, 4, :anything, 484_120)
+  check_run("20 currencies, limit 4, the greatest chosen", offers, 4, :nodes([19]), 95_836)
+  check_run("20 currencies, limit 4, every edge chosen", offers, 4, every_edge(offers), 484_120)
+
+  side = 500
+  right = edges_by(side * side, i => (i, i - i % side + (i + 1) % side))
+  grid = right + edges_by(side * side, i => (i, (i + side) % (side * side)))
+  check_run("a grid, limit 5", grid, 5, :anything, 0)
+  check_run("a grid, limit 5, every edge chosen", grid, 5, every_edge(grid), 0)
+
+  ring = edges_by(size, i => (i, (i + 1) % size))
+  check_run("a ring, limit its length", ring, size, :anything, 1)
+  check_run("a ring, limit one less", ring, size - 1, :anything, 0)
+  check_run("a ring, every edge chosen", ring, Size.largest(), every_edge(ring), 1)
+  check_run("a ring, every edge chosen, limit its length", ring, size, every_edge(ring), 1)
+  check_run("a ring and one more node", ring + edges_by(1, _ => (0, size)), size, :anything, 1)
+
+  chain = edges_by(size, i => (i, i + 1)) + edges_by(size, i => (i + 1, i))
+  check_run("a two-way chain, limit 5", chain, 5, :anything, size)
+
+  star = edges_by(size, i => (i, size)) + edges_by(size, i => (size, i))
+  check_run("a star, its hub chosen", star, 3, :nodes([size]), size)
+}
+
 fn peak_memory() -> Int {
   :ok(_, _, bytes) = Process.resource_usage() else panic("a process can read its own usage")
   bytes
 }
 
 // Keeping even one byte for each cycle would show.
-fn check_steady_memory() {
+fn check_steady_memory(max_edges: Size) {
   var rng = random.new(1)
-  var search = cycles.find(edges_by(240, _ => (rng.below(60), rng.below(60))))
+  var search = cycles.find_narrowed(edges_by(240, _ => (rng.below(60), rng.below(60))), max_edges)
   _ = search.next_up_to(10)
   before = peak_memory()
   for _ in 0..3_000_000 {
@@ -134,15 +185,17 @@ fn check_steady_memory() {
   if bytes > 1_000_000 { fail MemoryGrew { bytes } }
 }
 
-fn check_peak_memory() {
+fn check_peak_memory(most_bytes: Int) {
   bytes_per_edge = peak_memory() / most_edges
   Console.print("the peak memory was {bytes_per_edge} bytes for each edge of the largest graph")
-  if bytes_per_edge > most_bytes_per_edge { fail TooMuchMemory { bytes_per_edge } }
+  if bytes_per_edge > most_bytes { fail TooMuchMemory { bytes_per_edge } }
 }
 
 fn main() {
-  check_steady_memory()  // This comes first, since the large graphs would hide any growth.
-  check_waits()
+  // These come first, since the large graphs would hide any growth.
+  check_steady_memory(Size.largest())
+  check_steady_memory(20)
+  check_waits(:no_choice)
   check_filtered_names()
   check("ten nodes, all joined", complete(10), 1_112_073)
   check("one long ring", edges_by(size, i => (i, (i + 1) % size)), 1)
@@ -150,5 +203,9 @@ fn main() {
   check("separate pairs", edges_by(size, i => (i, i ^ 1)), size / 2)
   check("self-loops on one node", edges_by(size, _ => (0, 0)), size)
   check("a star", edges_by(size, i => (0, i + 1)) + edges_by(size, i => (i + 1, 0)), size)
-  check_peak_memory()
+  check_waits(:odd_nodes)
+  check_peak_memory(most_bytes_per_edge)
+  check_waits(:odd_edges)
+  check_narrowed_runs()
+  check_peak_memory(most_bytes_per_halved_edge)
 }
