@@ -12,7 +12,7 @@ part proofs/cycles
 
 import ./search/digraph { Arc, Digraph }
 import ./search/groups { Groups }
-import ./search/johnson { is_earlier }
+import ./search/paths { is_earlier }
 
 // The search never looks at a label. If you have no use for one, write `label: ()`.
 pub data Edge<Node, Label> { from: Node, to: Node, label: Label }

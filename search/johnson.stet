@@ -7,6 +7,7 @@ part proofs/johnson, proofs/work
 import ./blocks { Blocks }
 import ./components { Components }
 import ./digraph { Digraph }
+import ./paths { is_after, is_before, is_earlier, is_next_edge, is_path, marks_path, tip_of }
 
 pub type Johnson {
   pub readonly graph: Digraph,
@@ -61,15 +62,16 @@ pub fn Johnson.new(take graph: Digraph, end_start: Size) -> Johnson {
 // Returns the edges of the next cycle, or none if there are no more. The cycles come in dictionary
 // order of their edges' numbers.
 pub fn Johnson.next(edit self) -> List<Size>? {
-  claim identical(@graph, old @graph)
+  claim identical(@graph, old @graph) and @end_start == old @end_start
 
   // proofs/work.stet says why the work is linear.
   claim @steps_taken() - (old self).steps_taken() <= 24 * @graph.size()
   claim if result is some(cycle) { cycle.size <= @graph.node_count + 1 }
 
-  // The search passes one new cycle, and returns it. It returns none only if it has passed them
-  // all.
+  // The search passes one new cycle, and returns it. It returns none only if it has passed all
+  // those that begin at its starts.
   claim if result is some(cycle) { @graph.is_cycle(cycle) and not (old self).has_passed(cycle) }
+  claim if result is some(cycle) { @graph.source(cycle[0]) < @end_start }
   claim every cycle: List<Size> {
     if @graph.is_cycle(cycle) {
       @has_passed(cycle) == ((old self).has_passed(cycle) or result == cycle)
@@ -78,7 +80,7 @@ pub fn Johnson.next(edit self) -> List<Size>? {
 
   claim if result is none {
     every cycle: List<Size> {
-      if @graph.is_cycle(cycle) { @has_passed(cycle) }
+      if @graph.is_cycle(cycle) and @graph.source(cycle[0]) < @end_start { @has_passed(cycle) }
     }
   }
 
@@ -109,6 +111,7 @@ pub fn Johnson.next(edit self) -> List<Size>? {
     proof work_is_linear(self)
   }
 
+  proof paths.earlier_starts_are_passed(@graph, @start, @path, @next_edge)
   none
 }
 
@@ -137,6 +140,7 @@ fn Johnson.close_cycle(edit self) -> List<Size> {
   }
 
   claim @comes_before_the_rest(result)
+  claim result.size == @path.size + 1 and @graph.source(result[0]) == @start
   claim @steps_taken() == (old self).steps_taken()
 
   cycle = @path + [@next_edge]
@@ -267,20 +271,4 @@ pub spec fn Johnson.comes_before_the_rest(self, found: [Size]) -> Bool {
   every cycle: List<Size> {
     if @graph.is_cycle(cycle) and not @has_passed(cycle) { is_earlier(found, cycle) }
   }
-}
-
-// Dictionary order: where the lists first differ, a has the lesser item.
-pub spec fn is_earlier(a: [Size], b: [Size]) -> Bool {
-  any i in 0..min(a.size, b.size) { a[..i] == b[..i] and a[i] < b[i] }
-}
-
-// Whether a list comes before `front + [last]` in dictionary order, and isn't just a prefix of it.
-pub spec fn is_before(list: [Size], front: [Size], last: Int) -> Bool {
-  decreases front.size
-  claim if front.is_prefix_of(list) and list.size > front.size {
-    result == (list[front.size] < last)
-  }
-
-  (front.is_prefix_of(list) and list.size > front.size and list[front.size] < last)
-    or (front.size > 0 and is_before(list, front[..front.size - 1], front[front.size - 1]))
 }

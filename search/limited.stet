@@ -9,7 +9,7 @@
 import ./components { Components }
 import ./digraph { Digraph }
 import ./distances { Distances, can_cross }
-import ./johnson { is_before }
+import ./paths { is_before }
 
 pub type Limited {
   pub readonly graph: Digraph,

@@ -2,33 +2,6 @@
 
 part of johnson
 
-// These edges lead on from the start, through greater nodes, and visit none twice.
-spec fn is_path(graph: Digraph, start: Int, path: [Size]) -> Bool {
-  (every edge in path { edge < graph.edges.size and graph.target(edge) > start })
-    and (path.size == 0 or graph.source(path[0]) == start)
-    and (every i in 1..path.size { graph.target(path[i - 1]) == graph.source(path[i]) })
-    and every j in 0..path.size {
-      every i in 0..j { graph.target(path[i]) != graph.target(path[j]) }
-    }
-}
-
-spec fn marks_path(graph: Digraph, path: [Size], marks: [Bool]) -> Bool {
-  marks.size == graph.node_count and every node, is_marked in marks {
-    is_marked == any edge in path { graph.target(edge) == node }
-  }
-}
-
-spec fn tip_of(graph: Digraph, start: Int, path: [Size]) -> Int {
-  if path.size == 0 { start } else { graph.target(path[path.size - 1]) }
-}
-
-// This is one of the node's edges, or comes just after them.
-spec fn is_next_edge(graph: Digraph, node: Int, next_edge: Int) -> Bool {
-  0 <= next_edge <= graph.edges.size and every edge, arc in graph.edges {
-    if edge < next_edge { arc.from <= node } else { arc.from >= node }
-  }
-}
-
 spec fn Johnson.has_edge_left(self) -> Bool {
   @graph.source(@next_edge) == tip_of(@graph, @start, @path)
 }
@@ -85,6 +58,8 @@ proof fn no_cycle_through_dead_end(search: Johnson, cycle: [Size]) {
   claim not (search.path + [search.next_edge]).is_prefix_of(cycle)
 
   if (search.path + [search.next_edge]).is_prefix_of(cycle) {
+    // This step only saves time, in users' releases too.
+    prove search.graph.source(cycle[0]) == search.start
     never_meets_dead_end(search, cycle, search.path.size)
   }
 }
@@ -101,16 +76,5 @@ proof fn never_meets_dead_end(search: Johnson, cycle: [Size], at: Int) {
     prove every i in 0..search.path.size {
       search.graph.target(search.path[i]) == search.graph.source(cycle[i + 1])
     }
-  }
-}
-
-// A list that isn't before `front + [last + 1]` comes after `front + [last]`.
-proof fn is_after(list: [Size], front: [Size], last: Size) {
-  require not is_before(list, front, last + 1), not list.is_prefix_of(front)
-  decreases front.size
-  claim is_earlier(front + [last], list)
-
-  if not front.is_prefix_of(list) {
-    is_after(list, front[..front.size - 1], front[front.size - 1])
   }
 }
