@@ -6,10 +6,13 @@
 // path. Every edge that it follows then leads to a cycle. Between two cycles, it steps back at most
 // max_edges times, passes over any starts that have none, and steps forward at most max_edges
 // times. Each of those moves measures the distances at most once.
+
+part proofs/limited
+
 import ./components { Components }
 import ./digraph { Digraph }
-import ./distances { Distances, can_cross }
-import ./paths { is_before }
+import ./distances { Distances, can_cross, is_open }
+import ./paths { is_after, is_before, is_earlier, is_next_edge, is_path, marks_path, tip_of }
 
 pub type Limited {
   pub readonly graph: Digraph,
@@ -17,7 +20,7 @@ pub type Limited {
   // Only the nodes before this one are starts.
   pub readonly end_start: Size,
   // The search is over when this reaches end_start.
-  start: Size,
+  pub readonly start: Size,
   // The edges that lead from the start to the node being explored, which is called the tip.
   path: List<Size>,
   // Whether one of those edges leads to a node.
@@ -34,8 +37,23 @@ pub type Limited {
   // The passes that its loops have made, for the bound on work.
   steps: Int = 0,
 }
+  claim @start <= @end_start <= @graph.node_count and @max_edges <= @graph.node_count
+  claim @path.is_empty() or @path.size < @max_edges
+  claim is_path(@graph, @start, @path) and marks_path(@graph, @path, @is_on_path)
+  claim is_next_edge(@graph, tip_of(@graph, @start, @path), @next_edge)
+  claim @components.fits(@graph) and @distances.fits(@graph.node_count)
+  claim every cycle: List<Size> {
+    if @graph.is_cycle(cycle) { @components.keeps_whole(@graph, cycle) }
+  }
+  claim if @measured_at is some(size) { @was_measured_at(size) }
 
 pub fn Limited.new(take graph: Digraph, end_start: Size, max_edges: Size) -> Limited {
+  proved require end_start <= graph.node_count and max_edges <= graph.node_count
+  claim identical(result.graph, graph)
+    and result.end_start == end_start
+    and result.max_edges == max_edges
+  claim every cycle: List<Size> { result.has_left(cycle) == result.wants(cycle) }
+
   is_on_path = List.filled(graph.node_count, false)
   components = Components.new(graph)
   distances = Distances.new(graph.node_count)
@@ -56,18 +74,48 @@ pub fn Limited.new(take graph: Digraph, end_start: Size, max_edges: Size) -> Lim
 // Returns the edges of the next cycle, or none if there are no more. The cycles come in dictionary
 // order of their edges' numbers.
 pub fn Limited.next(edit self) -> List<Size>? {
+  claim @has_same_task(old self)
+
+  // It returns the first of the cycles that were left, and leaves all the others.
+  claim if result is some(cycle) { (old self).has_left(cycle) and @comes_before_the_rest(cycle) }
+  claim every cycle: List<Size> {
+    @has_left(cycle) == ((old self).has_left(cycle) and result != cycle)
+  }
+
+  claim if result is none {
+    every cycle: List<Size> { not @has_left(cycle) }
+  }
+
+  // It makes at most two moves for each edge of the limit, and one for each start that it's done
+  // with.
+  claim @start >= old @start
+  claim @steps_taken() - (old self).steps_taken()
+    <= 3 * @graph.size() * (2 * @max_edges + @start - old @start)
+
+  spec var moves = 0
+  spec var has_advanced = false
   while @start < @end_start {
+    decreases (@end_start - @start, @moves_left(has_advanced))
+    invariant passes_no_cycle(old self, self) and @start >= old @start
+    invariant if has_advanced { @is_on_a_cycle() }
+    invariant moves + @moves_left(has_advanced) <= 2 * @max_edges + @start - old @start
+    invariant @steps_taken() - (old self).steps_taken() <= 3 * @graph.size() * moves
+
+    spec moves += 1
     @steps += 1
     if @find_edge() {
       if @graph.edges[@next_edge].to == @start { return @close_cycle() }
       @advance()
+      spec has_advanced = true
     } else if @path.is_empty() {
       @move_start()
     } else {
+      proof no_cycle_is_left_here(self)
       @retreat()
     }
   }
 
+  proof paths.earlier_starts_are_passed(@graph, @start, @path, @next_edge)
   none
 }
 
@@ -80,10 +128,29 @@ fn Limited.room(self) -> Int { @max_edges - @path.size - 1 }
 
 // Moves on to the first of the tip's edges that leads to a cycle, and returns whether there is one.
 fn Limited.find_edge(edit self) -> Bool {
+  proved require @start < @end_start
+  claim passes_no_cycle(old self, self) and @start == old @start and @path == old @path
+  claim result == @has_edge_left()
+  claim if result { @is_worth_taking(@graph.target(@next_edge)) }
+  claim @steps_taken() - (old self).steps_taken() <= @graph.edges.size + 2 * @graph.size()
+
   end = @graph.end_edge(@tip())
   while @next_edge < end {
+    invariant passes_no_cycle(old self, self) and @start == old @start and @path == old @path
+    invariant @next_edge >= old @next_edge
+    invariant @steps_taken() - (old self).steps_taken()
+      <= @next_edge
+        - old @next_edge
+        + if @measured_at == @path.size { 2 * @graph.size() } else { 0 }
+
     @steps += 1
     if @leads_to_cycle(@graph.edges[@next_edge].to) { return true }
+    prove every cycle: List<Size> {
+      if @wants(cycle) { not (@path + [@next_edge]).is_prefix_of(cycle) }
+    } by {
+      no_cycle_takes_edge(self, cycle)
+    }
+
     @next_edge += 1
   }
 
@@ -92,6 +159,19 @@ fn Limited.find_edge(edit self) -> Bool {
 
 // Whether a cycle can go from the tip to this node, and still be short enough.
 fn Limited.leads_to_cycle(edit self, node: Size) -> Bool {
+  proved require @start < @end_start and node < @graph.node_count
+  claim @has_same_task(old self)
+    and @start == old @start
+    and @path == old @path
+    and @next_edge == old @next_edge
+  claim if result { @is_worth_taking(node) } else { @is_ruled_out(node) }
+
+  // It measures only if it hasn't yet at this tip.
+  claim (@steps_taken() == (old self).steps_taken() and @measured_at == old @measured_at)
+    or (old @measured_at != @path.size
+      and @measured_at == @path.size
+      and @steps_taken() - (old self).steps_taken() <= 2 * @graph.size())
+
   if node == @start { return @room() >= 0 }
   if not can_cross(@components, @start, @is_on_path, node) { return false }
   if not @distances_decide(node) {
@@ -103,6 +183,8 @@ fn Limited.leads_to_cycle(edit self, node: Size) -> Bool {
 }
 
 fn Limited.seems_near(self, node: Size) -> Bool {
+  proved require node < @graph.node_count
+
   @distances.of(node) is some(distance) and distance <= @room()
 }
 
@@ -111,36 +193,77 @@ fn Limited.seems_near(self, node: Size) -> Bool {
 // further than the tip can't cross the path's newer nodes, which are all at least that far. Without
 // this, one long cycle would take a measurement for each of its edges.
 fn Limited.distances_decide(self, node: Size) -> Bool {
+  proved require @start < @end_start and node < @graph.node_count
+
   measured_at = @measured_at else return false
   measured_at == @path.size or not @seems_near(node) or @distances.is_no_further(node, @tip())
 }
 
 // Returns the cycle that the next edge completes, and moves past that edge.
 fn Limited.close_cycle(edit self) -> List<Size> {
+  proved require @start < @end_start and @has_edge_left()
+  proved require @graph.target(@next_edge) == @start and @path.size < @max_edges
+  claim @has_same_task(old self) and @start == old @start
+  claim (old self).has_left(result) and @comes_before_the_rest(result)
+  claim every cycle: List<Size> {
+    @has_left(cycle) == ((old self).has_left(cycle) and result != cycle)
+  }
+
+  claim @steps_taken() == (old self).steps_taken()
+
   cycle = @path + [@next_edge]
   @next_edge += 1
+  prove every other: List<Size> {
+    if @has_left(other) { is_earlier(cycle, other) }
+  } by {
+    prove not other.is_prefix_of(@path)
+    is_after(other, @path, cycle[@path.size])
+  }
+
   cycle
 }
 
 // Follows the next edge.
 fn Limited.advance(edit self) {
+  proved require @start < @end_start and @has_edge_left()
+  proved require @graph.target(@next_edge) != @start and @is_worth_taking(@graph.target(@next_edge))
+  claim passes_no_cycle(old self, self)
+    and @start == old @start
+    and @path.size == (old @path).size + 1
+  claim @is_on_a_cycle()
+  claim @steps_taken() == (old self).steps_taken()
+
   node = @graph.edges[@next_edge].to
   @path.push(@next_edge)
   @is_on_path[node] = true
   @next_edge = @graph.first_edge(node)
+  prove if @measured_at is some(size) { @path[..size] == (old @path)[..size] }
+  proof path_leads_to_cycle(self)
 }
 
 // Steps back from a tip whose edges have all been tried.
 fn Limited.retreat(edit self) {
+  proved require not @path.is_empty() and not @has_edge_left()
+  claim passes_no_cycle(old self, self)
+    and @start == old @start
+    and @path.size == (old @path).size - 1
+  claim @steps_taken() == (old self).steps_taken()
+
   edge = @path.pop() else panic("the start has no edge to step back along")
   @is_on_path[@graph.edges[edge].to] = false
   @next_edge = edge + 1
   if @measured_at == @path.size + 1 { @measured_at = none }
+  prove old @path == @path + [edge]
+  prove if @measured_at is some(size) { @path[..size] == (old @path)[..size] }
 }
 
 // Moves on from a start whose edges have all been tried. The next start's edges follow its own, so
 // next_edge is already right.
 fn Limited.move_start(edit self) {
+  proved require @start < @end_start and @path.is_empty() and not @has_edge_left()
+  claim passes_no_cycle(old self, self) and @start == old @start + 1 and @path.is_empty()
+  claim @steps_taken() == (old self).steps_taken()
+
   @start += 1
   @measured_at = none
 }
@@ -155,12 +278,24 @@ pub spec fn Limited.has_left(self, cycle: [Size]) -> Bool {
   @wants(cycle) and not is_before(cycle, @path, @next_edge)
 }
 
+pub spec fn Limited.comes_before_the_rest(self, found: [Size]) -> Bool {
+  every cycle: List<Size> {
+    if @has_left(cycle) { is_earlier(found, cycle) }
+  }
+}
+
+pub spec fn Limited.has_same_task(self, other: Limited) -> Bool {
+  identical(@graph, other.graph) and @max_edges == other.max_edges and @end_start == other.end_start
+}
+
 // The passes that the loops of the walk and its distances have made. A new loop has to count its
 // own, or the bound on work won't cover it.
 pub spec fn Limited.steps_taken(self) -> Int { @steps + @distances.steps }
 
 // How many items its lists hold.
 pub spec fn Limited.item_count(self) -> Int {
+  claim result <= 2 * @graph.edges.size + 8 * @graph.node_count + 2
+
   Limited {
     graph,
     max_edges: _,

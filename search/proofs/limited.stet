@@ -1,0 +1,182 @@
+// Why the limited search follows an edge just when it leads to a cycle that's short enough.
+
+part of limited
+
+// The distances are exact for the path as it was at this size. Each node that the path has reached
+// since then is no further from the start than the one before.
+spec fn Limited.was_measured_at(self, size: Size) -> Bool {
+  size <= @path.size
+    and marks_path(@graph, @path[..size], @distances.avoided)
+    and @distances.are_exact(@components, @start, @max_edges - size - 1)
+    and every j in size..@path.size {
+      every i in size..j + 1 {
+        @distances.is_within(@graph.target(@path[j]), @distances.at(@graph.target(@path[i])))
+      }
+    }
+}
+
+spec fn Limited.has_edge_left(self) -> Bool {
+  @graph.source(@next_edge) == tip_of(@graph, @start, @path)
+}
+
+spec fn passes_no_cycle(before: Limited, after: Limited) -> Bool {
+  after.has_same_task(before)
+    and every cycle: List<Size> { after.has_left(cycle) == before.has_left(cycle) }
+}
+
+// An edge to this node closes a cycle that's short enough, or the distances show that it leads to
+// one.
+spec fn Limited.is_worth_taking(self, node: Int) -> Bool {
+  if node == @start { return @path.size < @max_edges }
+  @measured_at is some(size)
+    and is_open(@components, @start, @is_on_path, node)
+    and @distances.is_within(node, @max_edges - @path.size - 1)
+    and (size == @path.size
+      or @distances.is_within(node, @distances.at(tip_of(@graph, @start, @path))))
+}
+
+// An edge to this node closes a cycle that's too long, or may not be followed, or leads too far.
+spec fn Limited.is_ruled_out(self, node: Int) -> Bool {
+  if node == @start { return @path.size >= @max_edges }
+  not is_open(@components, @start, @is_on_path, node)
+    or (@measured_at is not none and not @distances.is_within(node, @max_edges - @path.size - 1))
+}
+
+// Whether a cycle that's left begins with the path.
+spec fn Limited.is_on_a_cycle(self) -> Bool {
+  @path.size > 0 and any cycle: List<Size> { @has_left(cycle) and @path.is_prefix_of(cycle) }
+}
+
+// The most moves that it can take to reach a cycle, apart from those to a new start. Once the walk
+// has stepped forward, it never steps back.
+spec fn Limited.moves_left(self, has_advanced: Bool) -> Int {
+  if has_advanced { @max_edges - @path.size } else { @max_edges + @path.size }
+}
+
+// A cycle is itself a way back from each of its nodes, so their distances are no longer than that.
+proof fn cycle_stays_near(search: Limited, size: Size, cycle: [Size], at: Int) {
+  require search.was_measured_at(size), search.graph.is_cycle(cycle), cycle.size <= search.max_edges
+  require search.components.keeps_whole(search.graph, cycle)
+  require search.graph.source(cycle[0]) == search.start
+  require search.path.is_prefix_of(cycle), search.path.size <= at < cycle.size
+  decreases cycle.size - at
+  claim search.distances.is_within(search.graph.target(cycle[at]), cycle.size - at - 1)
+
+  if at + 1 < cycle.size {
+    cycle_stays_near(search, size, cycle, at + 1)
+    (node, next) = (search.graph.source(cycle[at + 1]), search.graph.target(cycle[at + 1]))
+    prove every i in 0..size {
+      search.graph.target(search.path[i]) == search.graph.source(cycle[i + 1])
+    }
+
+    prove is_open(search.components, search.start, search.distances.avoided, node)
+    prove search.components.reversed.joins(next, node)
+  }
+}
+
+proof fn no_cycle_takes_edge(search: Limited, cycle: [Size]) {
+  require search.has_edge_left(), search.is_ruled_out(search.graph.target(search.next_edge))
+  require search.wants(cycle), search.components.keeps_whole(search.graph, cycle)
+  claim not (search.path + [search.next_edge]).is_prefix_of(cycle)
+
+  if (search.path + [search.next_edge]).is_prefix_of(cycle) {
+    at = search.path.size
+    prove search.graph.source(cycle[0]) == search.start and cycle[at] == search.next_edge
+    if search.measured_at is some(size) { cycle_stays_near(search, size, cycle, at) }
+    if at + 1 < cycle.size {
+      prove every i in 0..at {
+        search.graph.target(search.path[i]) == search.graph.source(cycle[i + 1])
+      }
+
+      prove is_open(
+        search.components,
+        search.start,
+        search.is_on_path,
+        search.graph.source(cycle[at + 1]),
+      )
+    }
+  }
+}
+
+proof fn no_cycle_is_left_here(search: Limited) {
+  require not search.has_edge_left()
+  claim not search.is_on_a_cycle()
+
+  prove every cycle: List<Size> {
+    if search.path.size > 0 and search.wants(cycle) and search.path.is_prefix_of(cycle) {
+      is_before(cycle, search.path, search.next_edge)
+    }
+  } by {
+    prove search.graph.source(cycle[0]) == search.start
+    prove cycle.size > search.path.size
+    prove search.graph.source(cycle[search.path.size])
+      == tip_of(search.graph, search.start, search.path)
+  }
+}
+
+// This walk goes on from the measured path, and its last node is the nearest that it has reached
+// since.
+spec fn Limited.can_complete(self, size: Size, walk: [Size]) -> Bool {
+  size < walk.size
+    and is_path(@graph, @start, walk)
+    and marks_path(@graph, walk[..size], @distances.avoided)
+    and @distances.are_real(@components, @start)
+    and @distances.is_within(tip_of(@graph, @start, walk), @max_edges - walk.size)
+    and every i in size..walk.size {
+      @distances.at(@graph.target(walk[i])) >= @distances.at(tip_of(@graph, @start, walk))
+    }
+}
+
+// Edges to ever nearer nodes lead to the start, and can't meet the walk.
+proof fn walk_completes(search: Limited, size: Size, walk: [Size]) {
+  require search.can_complete(size, walk), search.start < search.end_start
+  decreases search.max_edges - walk.size
+  claim any cycle: List<Size> { search.wants(cycle) and walk.is_prefix_of(cycle) }
+
+  (graph, distances) = (search.graph, search.distances)
+  tip = tip_of(graph, search.start, walk)
+  nearer = graph.edges.find_where(
+    arc => arc.from == tip and distances.is_within(arc.to, distances.at(tip) - 1)
+  )
+  prove nearer is not none
+  if nearer is some(edge) {
+    longer = walk + [Size(edge)]
+    if graph.target(edge) == search.start {
+      prove search.wants(longer) and walk.is_prefix_of(longer) and longer.size <= 1 << 48
+    } else {
+      prove longer[..size] == walk[..size]
+      prove is_open(search.components, search.start, distances.avoided, graph.target(edge))
+      prove every i in 0..walk.size { graph.target(walk[i]) != graph.target(edge) } by {
+        if i < size { prove walk[..size][i] == walk[i] }
+      }
+
+      prove is_path(graph, search.start, longer)
+      walk_completes(search, size, longer)
+    }
+  }
+}
+
+// A walk that has just stepped to a node that's near enough has a cycle ahead of it.
+proof fn path_leads_to_cycle(search: Limited) {
+  require search.start < search.end_start,
+    search.measured_at is some(size) and size < search.path.size
+  require search.distances.is_within(
+    tip_of(search.graph, search.start, search.path),
+    search.max_edges - search.path.size,
+  )
+  require every edge in 0..search.next_edge {
+    search.graph.source(edge) != tip_of(search.graph, search.start, search.path)
+  }
+
+  claim search.is_on_a_cycle()
+
+  if search.measured_at is some(size) { walk_completes(search, size, search.path) }
+  prove every cycle: List<Size> {
+    if search.wants(cycle) and search.path.is_prefix_of(cycle) { search.has_left(cycle) }
+  } by {
+    prove search.graph.source(cycle[0]) == search.start
+    prove cycle.size > search.path.size
+    prove search.graph.source(cycle[search.path.size])
+      == tip_of(search.graph, search.start, search.path)
+  }
+}
