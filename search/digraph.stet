@@ -105,6 +105,17 @@ pub spec fn Digraph.is_reverse_of(self, graph: Digraph) -> Bool {
     and every arc in graph.edges { @joins(arc.to, arc.from) }
 }
 
+// Whether these edges make a simple cycle, wherever it begins.
+pub spec fn Digraph.is_loop(self, cycle: [Size]) -> Bool {
+  cycle.size > 0
+    and (every edge in cycle { edge < @edges.size })
+    and (every i in 1..cycle.size { @target(cycle[i - 1]) == @source(cycle[i]) })
+    and @target(cycle[cycle.size - 1]) == @source(cycle[0])
+    and every j in 0..cycle.size {
+      every i in 0..j { @source(cycle[i]) != @source(cycle[j]) }
+    }
+}
+
 // Whether these edges make a simple cycle that begins at its least node.
 pub spec fn Digraph.is_cycle(self, cycle: [Size]) -> Bool {
   cycle.size > 0

@@ -2,6 +2,7 @@
 import ./digraph { Digraph }
 import ./johnson { Johnson }
 import ./limited { Limited }
+import ./paths { is_earlier }
 
 pub type Engine = unlimited(Johnson) | limited(Limited)
 
@@ -11,6 +12,19 @@ pub fn Engine.new(take graph: Digraph, end_start: Size, max_edges: Size) -> Engi
   // This is a plain require for the same reason as those of Digraph.new.
   require end_start <= graph.node_count
 
+  claim identical(result.graph(), graph) and result.end_start() == end_start
+  claim result.limit() == if max_edges < graph.node_count { max_edges } else { none }
+  claim every cycle: List<Size> {
+    result.has_left(cycle)
+      == (graph.is_cycle(cycle) and graph.source(cycle[0]) < end_start and cycle.size <= max_edges)
+  }
+
+  prove every cycle: List<Size> {
+    if graph.is_cycle(cycle) { cycle.size <= graph.node_count }
+  } by {
+    digraph.loop_is_short(graph, cycle)
+  }
+
   if max_edges >= graph.node_count {
     :unlimited(Johnson.new(graph, end_start))
   } else {
@@ -19,6 +33,34 @@ pub fn Engine.new(take graph: Digraph, end_start: Size, max_edges: Size) -> Engi
 }
 
 pub fn Engine.next(edit self) -> List<Size>? {
+  claim identical(@graph(), (old self).graph())
+  claim @end_start() == (old self).end_start() and @limit() == (old self).limit()
+
+  // It returns the first of the cycles that were left, and leaves all the others.
+  claim if result is some(found) {
+    (old self).has_left(found) and every cycle: List<Size> {
+      if @has_left(cycle) { is_earlier(found, cycle) }
+    }
+  }
+
+  claim every cycle: List<Size> {
+    @has_left(cycle) == ((old self).has_left(cycle) and result != cycle)
+  }
+
+  claim if result is none {
+    every cycle: List<Size> { not @has_left(cycle) }
+  }
+
+  claim if @limit() is none {
+    @steps_taken() - (old self).steps_taken() <= 24 * @graph().size()
+  }
+
+  claim if @limit() is some(limit) {
+    @start() >= (old self).start()
+      and @steps_taken() - (old self).steps_taken()
+        <= 3 * @graph().size() * (2 * limit + @start() - (old self).start())
+  }
+
   match edit self {
     :unlimited(search) => search.next()
     :limited(search) => search.next()
@@ -32,10 +74,29 @@ pub spec fn Engine.graph(self) -> Digraph {
   }
 }
 
+// The limit, unless it's too large to leave out any cycle.
+pub spec fn Engine.limit(self) -> Size? {
+  if self is :limited(search) { search.max_edges } else { none }
+}
+
+pub spec fn Engine.start(self) -> Int {
+  match self {
+    :unlimited(search) => search.start
+    :limited(search) => search.start
+  }
+}
+
+pub spec fn Engine.end_start(self) -> Int {
+  match self {
+    :unlimited(search) => search.end_start
+    :limited(search) => search.end_start
+  }
+}
+
 // Whether this is one of the cycles that it has yet to return.
 pub spec fn Engine.has_left(self, cycle: [Size]) -> Bool {
-  match self {
-    :unlimited(search) => search.graph.is_cycle(cycle) and not search.has_passed(cycle)
+  @graph().is_cycle(cycle) and @graph().source(cycle[0]) < @end_start() and match self {
+    :unlimited(search) => not search.has_passed(cycle)
     :limited(search) => search.has_left(cycle)
   }
 }
@@ -49,6 +110,8 @@ pub spec fn Engine.steps_taken(self) -> Int {
 
 // How many items its lists hold.
 pub spec fn Engine.item_count(self) -> Int {
+  claim result <= 4 * @graph().edges.size + 8 * @graph().node_count + 2
+
   match self {
     :unlimited(search) => search.item_count()
     :limited(search) => search.item_count()

@@ -3,10 +3,16 @@
 //
 // An engine already does that for nodes. To do it for edges, this puts a new node in the middle of
 // each edge, and numbers those first. The engine's bounds on work then hold for edges too.
+
+part proofs/groups
+
 import ./digraph { Arc, Digraph }
 import ./engine { Engine }
+import ./paths { is_earlier }
 
 pub type Groups {
+  // The graph that it was given, whose edges' numbers it returns.
+  pub readonly graph: ProofOnly<Digraph>,
   engine: Engine,
   // If the groups are by edge, the edge that each of the new nodes is in the middle of.
   edge_order: List<Size>?,
@@ -16,12 +22,24 @@ pub type Groups {
 pub fn Groups.by_node(take graph: Digraph, count: Size, max_edges: Size) -> Groups {
   require count <= graph.node_count
 
-  Groups { engine: Engine.new(graph, count, max_edges), edge_order: none }
+  claim result.is_start_of(graph, max_edges) and not result.is_by_edge() and result.count() == count
+
+  Groups { graph: proof_only(graph), engine: Engine.new(graph, count, max_edges), edge_order: none }
 }
 
 // There's a group for each edge that has a key, in ascending order of those.
 pub fn Groups.by_edge(graph: Digraph, keys: [Size?], max_edges: Size) -> Groups {
   require keys.size == graph.edges.size
+
+  claim result.is_start_of(graph, max_edges) and result.is_by_edge()
+  claim every edge, key in keys { (result.rank(edge) < result.count()) == (key is not none) }
+  claim every a, key in keys {
+    every b, other in keys {
+      if key is some(least) and least < (other else Int.max_value()) {
+        result.rank(a) < result.rank(b)
+      }
+    }
+  }
 
   var order: List<Size> = List.filled_by(keys.size, edge => edge)
   order.sort_by_int(edge => keys[edge] else Int.max_value())
@@ -29,22 +47,103 @@ pub fn Groups.by_edge(graph: Digraph, keys: [Size?], max_edges: Size) -> Groups 
 
   // Halving doubles each cycle. A limit that leaves none out has to stay as cheap as no limit.
   max_halves = if max_edges < graph.node_count { 2 * max_edges } else { Size.largest() }
-  Groups { engine: Engine.new(halved(graph, order), count, max_halves), edge_order: order }
+  prove is_order_of(graph, order)
+  engine = Engine.new(halved(graph, order), count, max_halves)
+  spec edges = order
+  groups = Groups { graph: proof_only(graph), engine, edge_order: order }
+  prove every cycle: List<Size> {
+    if groups.begins_at_least_rank(cycle) {
+      groups.has_left(cycle) == (groups.rank(cycle[0]) < count and cycle.size <= max_edges)
+    }
+  } by {
+    loop_has_halves(graph, edges, groups.engine.graph(), cycle)
+    digraph.loop_is_short(graph, cycle)
+  }
+
+  groups
 }
 
 // Returns the edges of the next cycle, or none if there are no more.
 pub fn Groups.next(edit self) -> List<Size>? {
-  cycle = try @engine.next()
-  order = @edge_order else return cycle
-  List.filled_by(cycle.size / 2, i => order.get(cycle[2 * i]) else panic("a cycle begins mid-edge"))
+  claim @has_same_task(old self)
+  claim if (old self).is_valid() { @is_valid() }
+
+  // It returns the first of the cycles that were left, and leaves all the others.
+  claim if (old self).is_valid() and result is some(found) {
+    (old self).has_left(found) and @rank(found[0]) < @count() and every cycle: List<Size> {
+      if @has_left(cycle) { @comes_before(found, cycle) }
+    }
+  }
+
+  claim if (old self).is_valid() {
+    every cycle: List<Size> {
+      @has_left(cycle) == ((old self).has_left(cycle) and result != cycle)
+    }
+  }
+
+  claim if (old self).is_valid() and result is none {
+    every cycle: List<Size> { not @has_left(cycle) }
+  }
+
+  claim if @limit() is none {
+    @steps_taken() - (old self).steps_taken() <= 24 * @searched_size()
+  }
+
+  claim if (old self).is_valid() and @limit() is some(limit) {
+    @done() >= (old self).done()
+      and @steps_taken() - (old self).steps_taken()
+        <= 3 * @searched_size() * (4 * limit + @done() - (old self).done())
+  }
+
+  next = @engine.next()
+  prove every cycle: List<Size> {
+    if @is_valid() and @edge_order is some(order) and @begins_at_least_rank(cycle) {
+      are_halves(order, cycle, halves_of(order, cycle)) and halves_of(order, cycle).size <= 1 << 48
+    }
+  } by {
+    if @edge_order is some(order) { loop_has_halves(@graph, order, @engine.graph(), cycle) }
+  }
+
+  found = try next
+  order = @edge_order else return found
+  whole = List.filled_by(
+    found.size / 2,
+    i => order.get(found[2 * i]) else panic("a cycle begins mid-edge"),
+  )
+  proof if @is_valid() {
+    halves_make_loop(@graph, order, @engine.graph(), found, whole)
+  }
+
+  prove every cycle: List<Size> {
+    if @is_valid() and @begins_at_least_rank(cycle) and halves_of(order, cycle) == found {
+      cycle == whole
+    }
+  } by {
+    prove every i in 0..cycle.size { cycle[i] == order[found[2 * i]] }
+  }
+
+  prove every cycle: List<Size> {
+    if @is_valid() and @has_left(cycle) { @comes_before(whole, cycle) }
+  } by {
+    halves_keep_order(@graph, order, whole, cycle, found, halves_of(order, cycle))
+  }
+
+  whole
 }
 
 // The graph with a node in the middle of each edge. Those come first, in this order, and so do the
 // halves that leave them. The graph's own nodes follow, and then the halves that leave those.
 fn halved(graph: Digraph, order: [Size]) -> Digraph {
+  proved require is_order_of(graph, order)
+  claim is_halving(graph, order, result)
+
   count = order.size
   var middles: List<Size> = List.filled(count, 0)
-  for middle, edge in order { middles[edge] = middle }
+  for middle, edge in order {
+    invariant every done in 0..middle { middles[order[done]] == done }
+
+    middles[edge] = middle
+  }
 
   from_middles = List.filled_by(count, middle => {
     Arc { from: middle, to: count + graph.edges[order[middle]].to }
@@ -57,14 +156,88 @@ fn halved(graph: Digraph, order: [Size]) -> Digraph {
   Digraph.new(count + graph.node_count, from_middles + to_middles)
 }
 
-pub spec fn Groups.graph(self) -> Digraph { @engine.graph() }
+// This is true of all that by_node and by_edge return.
+pub spec fn Groups.is_valid(self) -> Bool {
+  order = @edge_order else return identical(@engine.graph(), @graph)
+  is_halving(@graph, order, @engine.graph())
+    and @count() <= order.size
+    and (@engine.limit() else 0) % 2 == 0
+}
 
-pub spec fn Groups.has_left(self, cycle: [Size]) -> Bool { @engine.has_left(cycle) }
+pub spec fn Groups.is_by_edge(self) -> Bool { @edge_order is not none }
+
+// How many groups there are, and how many of those it's done with.
+pub spec fn Groups.count(self) -> Int { @engine.end_start() }
+
+pub spec fn Groups.done(self) -> Int { @engine.start() }
+
+// The first group that may have cycles through this edge. If there's none, it's no less than count.
+pub spec fn Groups.rank(self, edge: Int) -> Int {
+  if @edge_order is some(order) { middle_of(order, edge) } else { @graph.source(edge) }
+}
+
+// The limit, unless it's too large to leave out any cycle.
+pub spec fn Groups.limit(self) -> Int? {
+  limit = try @engine.limit()
+  if @is_by_edge() { limit / 2 } else { limit }
+}
+
+// Whether these edges make a simple cycle that's read from its group's node or edge.
+pub spec fn Groups.begins_at_least_rank(self, cycle: [Size]) -> Bool {
+  @graph.is_loop(cycle) and every i in 1..cycle.size { @rank(cycle[0]) < @rank(cycle[i]) }
+}
+
+// Whether this is one of the cycles that it has yet to return.
+pub spec fn Groups.has_left(self, cycle: [Size]) -> Bool {
+  @begins_at_least_rank(cycle)
+    and @engine.has_left(if @edge_order is some(order) { halves_of(order, cycle) } else { cycle })
+}
+
+pub spec fn Groups.comes_before(self, a: [Size], b: [Size]) -> Bool {
+  a.size > 0
+    and b.size > 0
+    and (@rank(a[0]) < @rank(b[0])
+      or (@rank(a[0]) == @rank(b[0])
+        and @graph.source(a[0]) == @graph.source(b[0])
+        and is_earlier(a, b)))
+}
+
+// Whether it has yet to return all the cycles of its groups that are within this limit, and no
+// others.
+pub spec fn Groups.is_start_of(self, graph: Digraph, max_edges: Size) -> Bool {
+  @is_valid()
+    and identical(@graph, graph)
+    and (if @limit() is some(limit) { limit == max_edges and max_edges < graph.node_count })
+    and every cycle: List<Size> {
+      @has_left(cycle)
+        == (@begins_at_least_rank(cycle) and @rank(cycle[0]) < @count() and cycle.size <= max_edges)
+    }
+}
+
+pub spec fn Groups.has_same_task(self, other: Groups) -> Bool {
+  identical(@graph, other.graph)
+    and @edge_order == other.edge_order
+    and @count() == other.count()
+    and @limit() == other.limit()
+}
+
+// The size of the graph that the engine searches.
+pub spec fn Groups.searched_size(self) -> Int {
+  claim if @is_valid() {
+    result == @graph.size() + if @is_by_edge() { 2 * @graph.edges.size } else { 0 }
+  }
+
+  @engine.graph().size()
+}
 
 pub spec fn Groups.steps_taken(self) -> Int { @engine.steps_taken() }
 
 // How many items its lists hold.
 pub spec fn Groups.item_count(self) -> Int {
-  Groups { engine: search, edge_order } = self
+  claim if @is_valid() {
+    result <= (if @is_by_edge() { 17 } else { 4 }) * @graph.edges.size + 8 * @graph.node_count + 2
+  }
+
+  Groups { graph: _, engine: search, edge_order } = self
   search.item_count() + (edge_order?.size else 0)
 }

@@ -14,7 +14,7 @@ pub type Johnson {
   // Only the nodes before this one are starts.
   pub readonly end_start: Size,
   // The search is over when this reaches end_start.
-  start: Size,
+  pub readonly start: Size,
   // The edges that lead from the start to the node being explored, which is called the tip.
   path: List<Size>,
   // Whether one of those edges leads to a node.

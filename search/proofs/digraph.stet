@@ -61,3 +61,10 @@ pub proof fn distinct_nodes_fit(graph: Digraph, nodes: [Size]) {
     one_less_weighs_less(graph, node => rest.has(node), node => nodes.has(node), last)
   }
 }
+
+pub proof fn loop_is_short(graph: Digraph, cycle: [Size]) {
+  require graph.is_loop(cycle)
+  claim cycle.size <= graph.node_count
+
+  pigeonhole_in_range(cycle, edge => graph.source(edge), 0, graph.node_count)
+}
