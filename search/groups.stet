@@ -27,6 +27,11 @@ pub fn Groups.by_node(take graph: Digraph, count: Size, max_edges: Size) -> Grou
   Groups { graph: proof_only(graph), engine: Engine.new(graph, count, max_edges), edge_order: none }
 }
 
+// An edge that has no key sorts after all those that do.
+const no_key = Int.max_value()
+
+data Keyed { key: Int, edge: Size }
+
 // There's a group for each edge that has a key, in ascending order of those.
 pub fn Groups.by_edge(graph: Digraph, keys: [Size?], max_edges: Size) -> Groups {
   require keys.size == graph.edges.size
@@ -35,15 +40,14 @@ pub fn Groups.by_edge(graph: Digraph, keys: [Size?], max_edges: Size) -> Groups 
   claim every edge, key in keys { (result.rank(edge) < result.count()) == (key is not none) }
   claim every a, key in keys {
     every b, other in keys {
-      if key is some(least) and least < (other else Int.max_value()) {
-        result.rank(a) < result.rank(b)
-      }
+      if key is some(least) and least < (other else no_key) { result.rank(a) < result.rank(b) }
     }
   }
 
-  var order: List<Size> = List.filled_by(keys.size, edge => edge)
-  order.sort_by_int(edge => keys[edge] else Int.max_value())
-  count = order.partition_point(edge => keys[edge] is not none)
+  var keyed = List.filled_by(keys.size, edge => Keyed { key: keys[edge] else no_key, edge })
+  keyed.sort_by_int(each => each.key)
+  order = keyed.map(each => each.edge)
+  count = keyed.partition_point(each => each.key != no_key)
 
   // Halving doubles each cycle. A limit that leaves none out has to stay as cheap as no limit.
   max_halves = if max_edges < graph.node_count { 2 * max_edges } else { Size.largest() }
