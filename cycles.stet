@@ -8,7 +8,7 @@
 
 pub module
 
-part proofs/cycles
+part proofs/cycles, proofs/readings
 
 import ./search/digraph { Arc, Digraph }
 import ./search/groups { Groups }
@@ -39,18 +39,6 @@ pub fn Cycle.labels<Node, Label: Copy>(self) -> List<Label> {
   @edges.map(edge => edge.label)
 }
 
-fn Cycle.rotate_to_least_node<Node: Ordered, Label>(edit self) {
-  require @positions.size == @edges.size
-
-  var least: Size = 0
-  for at, edge in @edges {
-    if edge.from < @edges[least].from { least = at }
-  }
-
-  @edges.rotate_left(least)
-  @positions.rotate_left(least)
-}
-
 // What a narrowed search's cycles have to pass through: at least one of these nodes, or of the
 // edges at these positions in your list. Repeats and the order of the choices don't matter.
 pub type Through<Node> = anything | nodes(List<Node>) | edges(List<Size>)
@@ -65,6 +53,7 @@ pub type Search<Node: Ordered + Copy, Label: Copy> {
   // For each edge of the numbered graph, its position in edges.
   positions: List<Size>,
   groups: Groups,
+  through: ProofOnly<Through<Node>>,
   // With a choice, a cycle is found from what was chosen, and has to be rotated to its least node.
   has_choice: Bool,
 }
@@ -77,7 +66,9 @@ pub fn find<Node: Ordered + Key + Copy, Label: Copy>(
   take edges: List<Edge<Node, Label>>,
 ) -> Search<Node, Label> {
   claim terminates
-  claim result.is_valid() and identical(result.graph_edges(), old edges)
+  claim result.is_valid()
+    and identical(result.graph_edges(), old edges)
+    and not result.is_narrowed()
   claim every cycle: List<Size> { result.has_left(cycle) == is_cycle(old edges, cycle) }
 
   find_among(edges, _ => true)
@@ -90,7 +81,7 @@ pub fn find_among<Node: Ordered + Key + Copy, Label: Copy, E>(
   keep: fn(Node) -> Bool fails E,
 ) -> Search<Node, Label> fails E {
   claim if succeeds {
-    result.is_valid() and identical(result.graph_edges(), old edges)
+    result.is_valid() and identical(result.graph_edges(), old edges) and not result.is_narrowed()
   }
 
   claim if succeeds {
@@ -104,6 +95,9 @@ pub fn find_among<Node: Ordered + Key + Copy, Label: Copy, E>(
 
   // Every node of an edge was offered to the filter, so a node is missing only if it was rejected.
   prove every edge in edges { nodes.has(edge.from) == keep(edge.from) }
+
+  // This step only saves time.
+  prove are_nodes_for(edges, nodes)
   search_among(edges, nodes, Size.largest())
 }
 
@@ -122,15 +116,39 @@ pub fn find_narrowed<Node: Ordered + Key + Copy, Label: Copy, E>(
   through: Through<Node> = :anything,
   keep: fn(Node) -> Bool fails E = keep_all,
 ) -> Search<Node, Label> fails E | NoSuchEdge {
+  claim if through.is_outside(old edges) { fails NoSuchEdge }
+  claim if succeeds {
+    result.is_valid()
+      and identical(result.graph_edges(), old edges)
+      and identical(result.choice(), through)
+  }
+
+  claim if succeeds and result.limit() is some(limit) {
+    limit == max_edges and limit < 2 * (old edges).size
+  }
+
+  claim if succeeds {
+    every cycle: List<Size> {
+      result.has_left(cycle)
+        == (is_cycle(old edges, cycle)
+          and cycle.size <= max_edges
+          and through.is_met_by(old edges, cycle)
+          and every at in cycle { keep((old edges)[at].from) })
+    }
+  }
+
   if through is :edges(chosen) and chosen.first_where(at => at >= edges.size) is some(position) {
     fail NoSuchEdge { position }
   }
 
   nodes = sorted_nodes(edges).filter(keep)
+
+  // As in find_among.
+  prove every edge in edges { nodes.has(edge.from) == keep(edge.from) }
   match through {
     :anything => search_among(edges, nodes, max_edges)
-    :nodes(chosen) => search_through_nodes(edges, nodes, Set.of(chosen), max_edges)
-    :edges(chosen) => search_through_edges(edges, nodes, Set.of(chosen), max_edges)
+    :nodes(chosen) => search_through_nodes(edges, nodes, chosen, max_edges)
+    :edges(chosen) => search_through_edges(edges, nodes, chosen, max_edges)
   }
 }
 
@@ -142,56 +160,87 @@ fn search_among<Node: Ordered + Key + Copy, Label: Copy>(
   nodes: [Node],
   max_edges: Size,
 ) -> Search<Node, Label> {
-  claim identical(result.edges, old edges)
-  claim if is_ascending(nodes) and nodes.size <= 2 * (old edges).size { result.is_valid() }
-  claim every cycle: List<Size> {
-    result.has_left(cycle)
-      == (is_cycle(old edges, cycle) and every at in cycle { nodes.has((old edges)[at].from) })
+  claim if are_nodes_for(old edges, nodes) {
+    result.is_start_of(old edges, nodes, max_edges, :anything)
   }
 
   Numbered { graph, positions } = numbered(edges, nodes)
-  Search {
-    edges,
-    positions,
-    groups: Groups.by_node(graph, nodes.size, max_edges),
-    has_choice: false,
-  }
+  groups = Groups.by_node(graph, nodes.size, max_edges)
+  search = Search { edges, positions, groups, through: proof_only(:anything), has_choice: false }
+  proof if are_nodes_for(old edges, nodes) { all_are_left(search, nodes, max_edges) }
+  search
 }
 
 // The chosen nodes are numbered first, so a cycle's least number is that of its least chosen node.
 fn search_through_nodes<Node: Ordered + Key + Copy, Label: Copy>(
   take edges: List<Edge<Node, Label>>,
   nodes: [Node],
-  chosen: Set<Node>,
+  chosen: List<Node>,
   max_edges: Size,
 ) -> Search<Node, Label> {
-  starts = nodes.filter(node => chosen.has(node))
-  others = nodes.filter(node => not chosen.has(node))
-  Numbered { graph, positions } = numbered(edges, starts + others)
-  Search {
+  claim if are_nodes_for(old edges, nodes) {
+    result.is_start_of(old edges, nodes, max_edges, :nodes(chosen))
+  }
+
+  is_chosen = Set.of(chosen)
+  starts = nodes.filter(node => is_chosen.has(node))
+  others = nodes.filter(node => not is_chosen.has(node))
+  proof if is_ascending(nodes) { chosen_come_first(nodes, chosen, starts, others) }
+  prove starts.size + others.size == nodes.size
+  reordered = starts + others
+  Numbered { graph, positions } = numbered(edges, reordered)
+  groups = Groups.by_node(graph, starts.size, max_edges)
+  proof if is_ascending(nodes) {
+    chosen_nodes_rank(edges, chosen, reordered, positions, groups)
+  }
+
+  search = Search {
     edges,
     positions,
-    groups: Groups.by_node(graph, starts.size, max_edges),
+    groups,
+    through: proof_only(:nodes(chosen)),
     has_choice: true,
   }
+
+  proof if are_nodes_for(old edges, nodes) { all_are_left(search, nodes, max_edges) }
+  search
 }
 
 fn search_through_edges<Node: Ordered + Key + Copy, Label: Copy>(
   take edges: List<Edge<Node, Label>>,
   nodes: [Node],
-  chosen: Set<Size>,
+  chosen: List<Size>,
   max_edges: Size,
 ) -> Search<Node, Label> {
+  claim if are_nodes_for(old edges, nodes) {
+    result.is_start_of(old edges, nodes, max_edges, :edges(chosen))
+  }
+
+  is_chosen = Set.of(chosen)
   Numbered { graph, positions } = numbered(edges, nodes)
-  keys: List<Size?> = positions.map(at => if chosen.has(at) { at } else { none })
-  Search { edges, positions, groups: Groups.by_edge(graph, keys, max_edges), has_choice: true }
+  keys: List<Size?> = positions.map(at => if is_chosen.has(at) { at } else { none })
+  groups = Groups.by_edge(graph, keys, max_edges)
+  prove every number, at in positions {
+    keys[number] == if chosen.has(at) { at } else { none }
+  }
+
+  search = Search {
+    edges,
+    positions,
+    groups,
+    through: proof_only(:edges(chosen)),
+    has_choice: true,
+  }
+
+  proof if are_nodes_for(old edges, nodes) { all_are_left(search, nodes, max_edges) }
+  search
 }
 
 pub Search<Node: Ordered + Copy, Label: Copy> is Iterator {
   // Returns the next cycle. Once there are no more, it returns none every time.
   fn next(edit self) -> Cycle<Node, Label>? {
     claim terminates
-    claim identical(@graph_edges(), (old self).graph_edges())
+    claim @has_same_task(old self)
     claim if (old self).is_valid() { @is_valid() }
 
     // It returns one of the cycles that were left, and leaves all the others.
@@ -213,48 +262,85 @@ pub Search<Node: Ordered + Copy, Label: Copy> is Iterator {
     // Of those that were left, it returns the first in the documented order.
     claim if (old self).is_valid() and result is some(found) {
       every cycle: List<Size> {
-        if @has_left(cycle) { comes_before(@graph_edges(), found.positions, cycle) }
+        if @has_left(cycle) {
+          @choice().comes_before(@graph_edges(), found.positions, cycle)
+        }
       }
     }
 
-    // The search's work is linear in the number of edges, and so is the cycle that's copied out.
-    claim if (old self).is_valid() {
-      @steps_taken() - (old self).steps_taken() <= 72 * @graph_edges().size
+    // With no limit, the search's work is linear in the number of edges.
+    claim if (old self).is_valid() and @limit() is none {
+      @steps_taken() - (old self).steps_taken()
+        <= (if @choice() is :edges(_) { 120 } else { 72 }) * @graph_edges().size
     }
 
+    // With one, it's linear for each edge of the limit, and for each group that it gets to the end
+    // of.
+    claim if (old self).is_valid() and @limit() is some(limit) {
+      @steps_taken() - (old self).steps_taken()
+        <= 15 * @graph_edges().size * (4 * limit + @groups_done() - (old self).groups_done())
+    }
+
+    // The cycle that's copied out is linear in size too.
     claim if (old self).is_valid() and result is some(found) {
       found.edges.size <= 2 * @graph_edges().size + 1
     }
 
     next = @groups.next()
-    prove every cycle: List<Size> {
-      if @is_valid() and is_cycle_within(@edges, @positions, cycle) {
-        @groups.graph().is_cycle(numbers_of(@positions, cycle))
-          and positions_of(@positions, numbers_of(@positions, cycle)) == cycle
-      }
-    } by {
-      cycle_has_numbers(@edges, @positions, @groups.graph(), cycle)
-    }
-
+    prove if (old self).is_valid() { @is_valid() }
+    prove if (old self).is_valid() { @groups.searched_size() <= 5 * @edges.size }
     numbers = try next
-    proof if @is_valid() {
-      cycle_has_positions(@edges, @positions, @groups.graph(), numbers)
+    found = @cycle_of(numbers)
+    proof if (old self).is_valid() {
+      one_is_taken(old self, self, numbers, found.positions)
+      digraph.loop_is_short(@groups.graph, numbers)
     }
 
-    prove every cycle: List<Size> {
-      if @is_valid() and @has_left(cycle) {
-        comes_before(@edges, positions_of(@positions, numbers), cycle)
-      }
-    } by {
-      orders_correspond(@edges, @positions, @groups.graph(), numbers, numbers_of(@positions, cycle))
-    }
-
-    positions = numbers.map(number => @positions.get(number) else panic("each edge has a position"))
-    edges = positions.map(at => @edges.get(at) else panic("each position has an edge"))
-    var found = Cycle { edges, positions }
-    if @has_choice { found.rotate_to_least_node() }
     found
   }
+}
+
+// Returns the caller's cycle for one of the numbered graph.
+fn Search.cycle_of(self, numbers: [Size]) -> Cycle<Node, Label> {
+  claim identical(result.edges, result.positions.map(at => @edges[at]))
+  claim if @is_valid() and @is_in_a_group(numbers) {
+    @is_candidate(result.positions) and @numbers_for(result.positions) == numbers
+  }
+
+  var positions =
+    numbers.map(number => @positions.get(number) else panic("each edge has a position"))
+  var edges = positions.map(at => @edges.get(at) else panic("each position has an edge"))
+  spec reading = positions
+  least = if @has_choice { least_source(edges) } else { 0 }
+  if least > 0 {
+    positions.rotate_left(least)
+    edges.rotate_left(least)
+  }
+
+  prove positions == rotated(reading, least)
+  proof if @is_valid() and @is_in_a_group(numbers) {
+    numbers_are_reading(self, numbers, reading)
+    prove every at in reading { @edges[reading[least]].from <= @edges[at].from }
+    reading_has_cycle(self, numbers, reading, least)
+  }
+
+  Cycle { edges, positions }
+}
+
+// Where the edge that leaves the least node is.
+fn least_source<Node: Ordered, Label>(edges: [Edge<Node, Label>]) -> Size {
+  claim result == 0 or result < edges.size
+  claim every edge in edges { edges[result].from <= edge.from }
+
+  var least: Size = 0
+  for at, edge in edges {
+    invariant (least == 0 or least < at)
+      and every done in edges[..at] { edges[least].from <= done.from }
+
+    if edge.from < edges[least].from { least = at }
+  }
+
+  least
 }
 
 // Returns the next few cycles. It returns fewer than limit only if there are no more.
@@ -296,13 +382,22 @@ fn numbered<Node: Ordered + Key + Copy, Label>(
   edges: [Edge<Node, Label>],
   nodes: [Node],
 ) -> Numbered {
+  claim result.graph.node_count == nodes.size and result.graph.edges.size <= edges.size
+  claim result.positions.size == result.graph.edges.size
+  claim every number, at in result.positions {
+    at < edges.size and stands_for(nodes, result.graph.edges[number], edges[at])
+  }
+
+  claim every at, edge in edges { result.positions.has(at) == joins(nodes, edge) }
+  claim if are_distinct(nodes) { is_numbering(edges, result.positions, result.graph) }
+
   links = links_between(edges, nodes)
   graph = Digraph.new(nodes.size, links.map(link => link.arc))
   positions = links.map(link => link.position)
-  prove if is_ascending(nodes) {
+  prove if are_distinct(nodes) {
     every a in 0..positions.size {
       every b in 0..positions.size {
-        compare_alike(edges[positions[a]], edges[positions[b]], graph.edges[a], graph.edges[b])
+        meet_alike(edges[positions[a]], edges[positions[b]], graph.edges[a], graph.edges[b])
       }
     }
   }
@@ -380,12 +475,102 @@ pub spec fn comes_before<Node: Ordered, Label>(
       or (edges[a[0]].from == edges[b[0]].from and is_earlier(a, b)))
 }
 
-// This is true of every search that find or find_among starts. It isn't a claim on the type, since
+// Whether a chosen position is outside the list.
+pub spec fn Through.is_outside<Node, Label>(self, edges: [Edge<Node, Label>]) -> Bool {
+  self is :edges(chosen) and any at in chosen { at >= edges.size }
+}
+
+// Whether the edge at this position is chosen, or leaves a chosen node. With no choice, they all
+// are.
+pub spec fn Through.has<Node: Ordered, Label>(self, edges: [Edge<Node, Label>], at: Size) -> Bool {
+  at < edges.size and match self {
+    :anything => true
+    :nodes(chosen) => chosen.has(edges[at].from)
+    :edges(chosen) => chosen.has(at)
+  }
+}
+
+pub spec fn Through.is_met_by<Node: Ordered, Label>(
+  self,
+  edges: [Edge<Node, Label>],
+  cycle: [Size],
+) -> Bool {
+  claim if self is :anything and cycle.size > 0 and cycle[0] < edges.size { result }
+
+  any at in cycle { @has(edges, at) }
+}
+
+// Whether the edge at a begins a group, and the one at b begins a later group or none.
+pub spec fn Through.leads<Node: Ordered, Label>(
+  self,
+  edges: [Edge<Node, Label>],
+  a: Size,
+  b: Size,
+) -> Bool {
+  @has(edges, a)
+    and b < edges.size
+    and (not @has(edges, b)
+      or if self is :edges(_) { a < b } else { edges[a].from < edges[b].from })
+}
+
+// Where a cycle has the edge that begins its group: one that none of its others leads.
+pub spec fn Through.lead_in<Node: Ordered, Label>(
+  self,
+  edges: [Edge<Node, Label>],
+  cycle: [Size],
+) -> Int {
+  decreases cycle.size
+  claim 0 <= result < max(cycle.size, 1)
+  claim if every at in cycle { at < edges.size } {
+    every at in cycle { not @leads(edges, at, cycle[result]) }
+  }
+
+  if cycle.size <= 1 { return 0 }
+  last = cycle.size - 1
+  best = @lead_in(edges, cycle[..last])
+  if @leads(edges, cycle[last], cycle[best]) { last } else { best }
+}
+
+// A cycle's positions, read from its least chosen node or lowest chosen position onward.
+pub spec fn Through.reading<Node: Ordered, Label>(
+  self,
+  edges: [Edge<Node, Label>],
+  cycle: [Size],
+) -> [Size] {
+  rotated(cycle, @lead_in(edges, cycle))
+}
+
+// The order of a narrowed search's results: by group, and then in dictionary order of their
+// readings.
+pub spec fn Through.comes_before<Node: Ordered, Label>(
+  self,
+  edges: [Edge<Node, Label>],
+  a: [Size],
+  b: [Size],
+) -> Bool {
+  claim if self is :anything { result == comes_before(edges, a, b) }
+
+  (first, second) = (@reading(edges, a), @reading(edges, b))
+  proof if self is :anything and is_cycle(edges, a) and is_cycle(edges, b) {
+    prove @lead_in(edges, a) == 0 and @lead_in(edges, b) == 0
+  }
+
+  is_cycle(edges, a)
+    and is_cycle(edges, b)
+    and (@leads(edges, first[0], second[0])
+      or (not @leads(edges, second[0], first[0]) and is_earlier(first, second)))
+}
+
+// This is true of every search that the package starts. It isn't a claim on the type, since
 // each user's release would then have to prove it again for their own type of node.
 pub spec fn Search.is_valid(self) -> Bool {
-  is_numbering(@edges, @positions, @groups.graph())
-    and @groups.graph().edges.size <= @edges.size
-    and @groups.graph().node_count <= 2 * @edges.size
+  is_numbering(@edges, @positions, @groups.graph)
+    and is_ranking(@edges, @positions, @through, @groups)
+    and @groups.is_valid()
+    and @groups.is_by_edge() == (@through is :edges(_))
+    and @has_choice == (@through is not :anything)
+    and @groups.graph.edges.size <= @edges.size
+    and @groups.graph.node_count <= 2 * @edges.size
 }
 
 // The passes that the search's loops have made, as they count them.
@@ -394,16 +579,33 @@ pub spec fn Search.steps_taken(self) -> Int { @groups.steps_taken() }
 // How many items the search's lists hold. This and the counts that it adds up each name every
 // field, so that a new one can't be added without being counted.
 pub spec fn Search.item_count(self) -> Int {
-  Search { edges, positions, groups: walk, has_choice: _ } = self
+  Search { edges, positions, groups: walk, through: _, has_choice: _ } = self
   edges.size + positions.size + walk.item_count()
 }
 
 // The edges that the search was started with.
 pub spec fn Search.graph_edges(self) -> [Edge<Node, Label>] { @edges }
 
+// What it was told that its cycles have to pass through.
+pub spec fn Search.choice(self) -> Through<Node> { @through }
+
+// Its limit, unless that's no less than the number of nodes, and so leaves no cycle out.
+pub spec fn Search.limit(self) -> Int? { @groups.limit() }
+
+pub spec fn Search.is_narrowed(self) -> Bool { @choice() is not :anything or @limit() is not none }
+
+// How many groups it has got to the end of. With no choice, each node has one.
+pub spec fn Search.groups_done(self) -> Int { @groups.done() }
+
+pub spec fn Search.has_same_task(self, other: Search<Node, Label>) -> Bool {
+  identical(@graph_edges(), other.graph_edges())
+    and identical(@choice(), other.choice())
+    and @limit() == other.limit()
+}
+
 // Whether this is one of the cycles that the search has yet to return.
 pub spec fn Search.has_left(self, cycle: [Size]) -> Bool {
-  is_cycle_within(@edges, @positions, cycle) and @groups.has_left(numbers_of(@positions, cycle))
+  @is_candidate(cycle) and @groups.has_left(@numbers_for(cycle))
 }
 
 // Whether this is what's left of an earlier search, once its first few cycles have been taken.
@@ -413,7 +615,7 @@ pub spec fn Search.follows(
   taken: [Cycle<Node, Label>],
 ) -> Bool {
   @is_valid()
-    and identical(@edges, earlier.edges)
+    and @has_same_task(earlier)
     and (every cycle: List<Size> {
       earlier.has_left(cycle) == (@has_left(cycle) or any each in taken { each.positions == cycle })
     })
@@ -422,11 +624,13 @@ pub spec fn Search.follows(
         and identical(each.edges, each.positions.map(at => @edges[at]))
     })
     and (every j in 0..taken.size {
-      every i in 0..j { comes_before(@edges, taken[i].positions, taken[j].positions) }
+      every i in 0..j {
+        @through.comes_before(@edges, taken[i].positions, taken[j].positions)
+      }
     })
     and every cycle: List<Size> {
       if @has_left(cycle) {
-        every each in taken { comes_before(@edges, each.positions, cycle) }
+        every each in taken { @through.comes_before(@edges, each.positions, cycle) }
       }
     }
 }

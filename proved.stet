@@ -6,7 +6,7 @@ must only panic explicitly
 
 part proofs/proved
 
-import ./cycles { Edge, Search, comes_before, is_cycle }
+import ./cycles { Edge, Search, Through, comes_before, is_cycle }
 
 // Run to the end, a search gives each cycle that avoids the rejected nodes once, and nothing else.
 pub fn run_to_end<Node: Ordered + Key + Copy>(
@@ -42,6 +42,36 @@ pub fn filter_and_delete<Node: Ordered + Key + Copy>(
   )
 }
 
+// Run to the end, a narrowed search gives each of those cycles that meets its limit and its choice
+// once, and nothing else. It's refused just when a chosen position is outside the list.
+pub fn run_narrowed<Node: Ordered + Key + Copy>(
+  edges: [Edge<Node, Int>],
+  rejected: Set<Node>,
+  max_edges: Size,
+  through: Through<Node>,
+) -> List<List<Size>> {
+  claim fails == (through is :edges(chosen) and not chosen.all(at => at < edges.size))
+  claim if succeeds {
+    every cycle: List<Size> {
+      result.has(cycle)
+        == (is_wanted(edges, rejected, cycle)
+          and cycle.size <= max_edges
+          and passes_through(edges, through, cycle))
+    }
+  }
+
+  claim if succeeds {
+    every j in 0..result.size {
+      every i in 0..j { result[i] != result[j] }
+    }
+  }
+
+  // They come in groups, in an order that the limit has no part in.
+  claim if succeeds { is_in_groups(edges, through, result) }
+
+  list_the_rest(cycles.find_narrowed(edges, max_edges, through, node => not rejected.has(node)))
+}
+
 // However long a search has run, what it holds is linear in the number of edges.
 pub fn held_after<Node: Ordered + Key + Copy>(
   edges: [Edge<Node, Int>],
@@ -56,10 +86,28 @@ pub fn held_after<Node: Ordered + Key + Copy>(
   search
 }
 
+// That's so of a narrowed one too, whatever its limit and however much is chosen.
+pub fn held_after_narrowed<Node: Ordered + Key + Copy>(
+  edges: [Edge<Node, Int>],
+  rejected: Set<Node>,
+  max_edges: Size,
+  through: Through<Node>,
+  calls: Size,
+) -> Search<Node, Int> {
+  claim if succeeds {
+    result.item_count() <= (if through is :edges(_) { 35 } else { 22 }) * edges.size + 2
+  }
+
+  var search = cycles.find_narrowed(edges, max_edges, through, node => not rejected.has(node))
+  for _ in 0..calls { _ = search.next() }
+
+  search
+}
+
 fn list_the_rest<Node: Ordered + Copy>(take search: Search<Node, Int>) -> List<List<Size>> {
   proved require search.is_valid()
   claim every cycle: List<Size> { result.has(cycle) == (old search).has_left(cycle) }
-  claim is_in_order((old search).graph_edges(), result)
+  claim is_in_groups((old search).graph_edges(), (old search).choice(), result)
 
   var listed = List<List<Size>>()
   while search.next() is some(found) {
@@ -69,7 +117,9 @@ fn list_the_rest<Node: Ordered + Copy>(take search: Search<Node, Int>) -> List<L
 
     invariant every cycle: List<Size> {
       if search.has_left(cycle) {
-        every earlier in listed { comes_before(search.graph_edges(), earlier, cycle) }
+        every earlier in listed {
+          search.choice().comes_before(search.graph_edges(), earlier, cycle)
+        }
       }
     }
 
@@ -85,6 +135,29 @@ spec fn is_in_order<Node: Ordered>(edges: [Edge<Node, Int>], listed: [List<Size>
   }
 }
 
+spec fn is_in_groups<Node: Ordered>(
+  edges: [Edge<Node, Int>],
+  through: Through<Node>,
+  listed: [List<Size>],
+) -> Bool {
+  every j in 0..listed.size {
+    every i in 0..j { through.comes_before(edges, listed[i], listed[j]) }
+  }
+}
+
+// A cycle passes through a node if one of its edges leaves it.
+spec fn passes_through<Node: Ordered>(
+  edges: [Edge<Node, Int>],
+  through: Through<Node>,
+  cycle: [Size],
+) -> Bool {
+  match through {
+    :anything => true
+    :nodes(chosen) => any at in cycle { at < edges.size and chosen.has(edges[at].from) }
+    :edges(chosen) => any at in chosen { cycle.has(at) }
+  }
+}
+
 spec fn is_wanted<Node: Ordered + Key>(
   edges: [Edge<Node, Int>],
   rejected: Set<Node>,
@@ -94,23 +167,37 @@ spec fn is_wanted<Node: Ordered + Key>(
 }
 
 // A generic function is proved for the types that something calls it with.
-pub fn with_numbers(edges: [Edge<Int, Int>], rejected: Set<Int>, limit: Size) {
-  make_each_call(edges, rejected, limit)
+pub fn with_numbers(
+  edges: [Edge<Int, Int>],
+  rejected: Set<Int>,
+  limit: Size,
+  through: Through<Int>,
+) {
+  make_each_call(edges, rejected, limit, through)
 }
 
-pub fn with_names(edges: [Edge<Text, Int>], rejected: Set<Text>, limit: Size) {
-  make_each_call(edges, rejected, limit)
+pub fn with_names(
+  edges: [Edge<Text, Int>],
+  rejected: Set<Text>,
+  limit: Size,
+  through: Through<Text>,
+) {
+  make_each_call(edges, rejected, limit, through)
 }
 
 fn make_each_call<Node: Ordered + Key + Copy>(
   edges: [Edge<Node, Int>],
   rejected: Set<Node>,
   limit: Size,
+  through: Through<Node>,
 ) {
   _ = filter_and_delete(edges, rejected)
   _ = held_after(edges, rejected, limit)
   var search = cycles.find(edges)
   for cycle in search.next_up_to(limit) { _ = (cycle.nodes(), cycle.labels()) }
+  _ = run_narrowed(edges, rejected, limit, through)
+  _ = held_after_narrowed(edges, rejected, limit, through, limit)
+  _ = cycles.find_narrowed(edges, limit, through)
 }
 
 // The laws above would hold even if is_cycle left out cycles that a user cares about. These two say
