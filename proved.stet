@@ -220,3 +220,42 @@ pub proof fn every_loop_counts(edges: [Edge<Int, Int>], walk: [Size], least: Siz
   require every at in walk { edges[walk[least]].from <= edges[at].from }
   claim is_cycle(edges, walk[least..] + walk[..least])
 }
+
+// The order of a narrowed search is defined by a cycle's reading, which is easy to get wrong. These
+// say without it that the groups ascend, and that no limit could put two cycles the other way
+// round.
+
+pub proof fn chosen_nodes_ascend(edges: [Edge<Int, Int>], chosen: List<Int>, a: [Size], b: [Size]) {
+  require Through<Int>.nodes(chosen).comes_before(edges, a, b)
+  claim every later in b {
+    if chosen.has(edges[later].from) {
+      any at in a {
+        chosen.has(edges[at].from) and edges[at].from <= edges[later].from
+      }
+    }
+  }
+}
+
+pub proof fn chosen_edges_ascend(
+  edges: [Edge<Int, Int>],
+  chosen: List<Size>,
+  a: [Size],
+  b: [Size],
+) {
+  require Through<Int>.edges(chosen).comes_before(edges, a, b)
+  claim every later in b {
+    if chosen.has(later) {
+      any at in a { chosen.has(at) and at <= later }
+    }
+  }
+}
+
+pub proof fn narrowed_order_is_one_way(
+  edges: [Edge<Int, Int>],
+  through: Through<Int>,
+  a: [Size],
+  b: [Size],
+) {
+  require through.comes_before(edges, a, b)
+  claim not through.comes_before(edges, b, a)
+}

@@ -58,8 +58,6 @@ proof fn no_cycle_through_dead_end(search: Johnson, cycle: [Size]) {
   claim not (search.path + [search.next_edge]).is_prefix_of(cycle)
 
   if (search.path + [search.next_edge]).is_prefix_of(cycle) {
-    // This step only saves time, in users' releases too.
-    prove search.graph.source(cycle[0]) == search.start
     never_meets_dead_end(search, cycle, search.path.size)
   }
 }
