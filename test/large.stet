@@ -25,7 +25,7 @@ const most_edges = 3 * size
 const most_bytes_per_halved_edge = 2 * most_bytes_per_edge
 
 type Edges = List<Edge<Int, ()>>
-type Choice = no_choice | odd_nodes | odd_edges
+type Narrowing = not_narrowed | limit_5 | odd_nodes | odd_edges
 
 data WrongCount { graph: Text, expected: Int, found: Int }
 data MemoryGrew { bytes: Int }
@@ -60,17 +60,18 @@ fn processor_time() -> Duration {
   1us * (user + system)
 }
 
-fn check_first_waits(graph: Str, take edges: Edges, choice: Choice) {
+fn check_first_waits(graph: Str, take edges: Edges, narrowing: Narrowing) {
   edge_count = edges.size
   began = processor_time()
-  search = match choice {
-    :no_choice => cycles.find(edges)
+  search = match narrowing {
+    :not_narrowed => cycles.find(edges)
+    :limit_5 => cycles.find_narrowed(edges, max_edges: 5)
     :odd_nodes => cycles.find_narrowed(edges, through: :nodes(List.filled_by(size, i => 2 * i + 1)))
     :odd_edges =>
       cycles.find_narrowed(edges, through: :edges(List.filled_by(edge_count / 2, i => 2 * i + 1)))
   }
 
-  check_times("{graph}, {choice}", edge_count, processor_time() - began, search)
+  check_times("{graph}, {narrowing}", edge_count, processor_time() - began, search)
 }
 
 fn check_times<Node: Ordered + Copy>(
@@ -94,22 +95,26 @@ fn check_times<Node: Ordered + Copy>(
 }
 
 // The first three graphs have dead ends inside a component, so their nodes are blocked and freed.
-fn check_waits(choice: Choice) {
+fn check_waits(narrowing: Narrowing) {
   spokes = edges_by(size, i => (1, i + 2)) + edges_by(size, i => (i + 2, 1))
   (out, back) = (edges_by(1, _ => (0, 1)), edges_by(1, _ => (1, 0)))
-  check_first_waits("dead ends around a hub", out + spokes + back, choice)
+  check_first_waits("dead ends around a hub", out + spokes + back, narrowing)
 
   forward = edges_by(size, i => (i, i + 1))
-  check_first_waits("a two-way chain", forward + edges_by(size, i => (i + 1, i)), choice)
+  check_first_waits("a two-way chain", forward + edges_by(size, i => (i + 1, i)), narrowing)
 
   // Each node of the ring has an edge into the tail, which leads back only to the ring's second.
   ring = edges_by(size, i => (i, (i + 1) % size))
   exits = edges_by(size - 1, i => (i + 1, size))
   tail = edges_by(size, i => (size + i, if i + 1 < size { size + i + 1 } else { 1 }))
-  check_first_waits("a ring with a tail", ring + exits + tail, choice)
+  check_first_waits("a ring with a tail", ring + exits + tail, narrowing)
 
-  check_first_waits("a ring that falls apart", ring, choice)
-  check_first_waits("starts that are on no cycle", forward + edges_by(1, _ => (size, size)), choice)
+  check_first_waits("a ring that falls apart", ring, narrowing)
+  check_first_waits(
+    "starts that are on no cycle",
+    forward + edges_by(1, _ => (size, size)),
+    narrowing,
+  )
 }
 
 // Each node of a ring also has edges to and from a node that the filter rejects.
@@ -195,7 +200,7 @@ fn main() {
   // These come first, since the large graphs would hide any growth.
   check_steady_memory(Size.largest())
   check_steady_memory(20)
-  check_waits(:no_choice)
+  check_waits(:not_narrowed)
   check_filtered_names()
   check("ten nodes, all joined", complete(10), 1_112_073)
   check("one long ring", edges_by(size, i => (i, (i + 1) % size)), 1)
@@ -203,6 +208,7 @@ fn main() {
   check("separate pairs", edges_by(size, i => (i, i ^ 1)), size / 2)
   check("self-loops on one node", edges_by(size, _ => (0, 0)), size)
   check("a star", edges_by(size, i => (0, i + 1)) + edges_by(size, i => (i + 1, 0)), size)
+  check_waits(:limit_5)
   check_waits(:odd_nodes)
   check_peak_memory(most_bytes_per_edge)
   check_waits(:odd_edges)

@@ -37,11 +37,17 @@ fn try_out<Node: Ordered + Key + Copy, Label: Copy>(kind: Str, low: Node, high: 
   first = search.next() else panic("the graph has a cycle")
   rest = search.next_up_to(5)
   filtered = cycles.find_among(edges, node => node != low).map(cycle => cycle.positions)
+  short = cycles.find_narrowed(edges, max_edges: 1).map(cycle => cycle.positions)
+  by_node = cycles.find_narrowed(edges, through: :nodes([high])).map(cycle => cycle.positions)
+  by_edge = cycles.find_narrowed(edges, 2, :edges([1]), _ => true).map(cycle => cycle.positions)
   is_right =
     first.nodes() == [low, high]
       and first.labels().size == 2
       and rest.map(cycle => cycle.positions) == [[0]]
       and filtered == [[0]]
+      and short == [[0]]
+      and by_node == [[0], [2, 1]]
+      and by_edge == [[2, 1]]
   if not is_right { panic("the cycles are wrong") }
   Console.print(kind)
 }
