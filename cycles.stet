@@ -116,6 +116,7 @@ pub fn find_narrowed<Node: Ordered + Key + Copy, Label: Copy, E>(
   through: Through<Node> = :anything,
   keep: fn(Node) -> Bool fails E = keep_all,
 ) -> Search<Node, Label> fails E | NoSuchEdge {
+  claim terminates
   claim if through.is_outside(old edges) { fails NoSuchEdge }
   claim if succeeds {
     result.is_valid()
