@@ -1,7 +1,8 @@
 # cycles
 Lists the simple cycles of a directed graph one at a time, by Johnson's algorithm. There may be
 exponentially many, but the work between one and the next is linear in the graph's size, and so is
-the memory that a search holds. So you can take the first few and stop, or carry on later.
+the memory that a search holds. So you can take the first few and stop, or carry on later. You can
+also narrow a search to short cycles, or to those through chosen nodes or edges.
 
 Add it to your project with `stet add PATH_TO_THIS_FOLDER local/cycles`.
 
@@ -21,6 +22,10 @@ fn main() {
   var search = cycles.find_among(edges, node => node != "c")
   first_few = search.next_up_to(10)
   Console.print("{first_few.size} without c")
+
+  for cycle in cycles.find_narrowed(edges, max_edges: 2, through: :edges([2])) {
+    Console.print("{cycle.labels()} is short, and takes the edge at position 2")
+  }
 }
 ```
 ```text
@@ -28,14 +33,17 @@ fn main() {
 ["a", "b"] by [3, 1]
 ["c"] by [4]
 2 without c
+[3, 1] is short, and takes the edge at position 2
 ```
-demo/main.stet has two longer examples: circular imports, and loops of currency offers.
+demo/main.stet has two longer examples, each with a narrowed search too: circular imports, and loops
+of currency offers.
 
 | Call | What it does |
 |-|-|
 | `find(edges)` | Starts a search. This sorts the nodes, so it takes O(E + N log N), once. |
 | `find_among(edges, keep)` | The same, without the nodes that `keep` rejects. It asks about each node once, in ascending order, before it returns. If `keep` fails, so does the call. |
-| `search.next()` | Returns the next cycle, or none from then on. It takes O(N + E). |
+| `find_narrowed(edges, max_edges: …, through: …, keep: …)` | The same, for only some of the cycles. Give any of the three, as described below. |
+| `search.next()` | Returns the next cycle, or none from then on. With no limit, it takes O(N + E). |
 | `search.next_up_to(limit)` | Returns the next few. There are fewer than `limit` only at the end. For no limit, pass `Size.largest()`. |
 | `cycle.edges`, `cycle.nodes()`, `cycle.labels()` | What the cycle passes through, from its least node. That node isn't repeated at the end. |
 | `cycle.positions` | Where those edges were in your list. This tells equal edges apart. |
@@ -58,6 +66,34 @@ The linear bound is on each wait, so a whole run can be quadratic even if its cy
 with edges to and from 100,000 other nodes takes 0.05 s in all if it's the least node, and nearly
 four minutes if it's the greatest.
 
+## Narrowing a search
+| Argument | The cycles that it keeps | Their groups, in ascending order |
+|-|-|-|
+| `max_edges: 4` | Those of at most four edges. A self-loop has one, and 0 keeps nothing. | Their least node, if there's no choice |
+| `through: :nodes(["EUR", "USD"])` | Those through at least one of these nodes | Their least chosen node |
+| `through: :edges([7, 2])` | Those through at least one of the edges at these positions in your list, and not their parallel twins | Their lowest chosen position |
+
+- Within a group, cycles are in dictionary order of positions, read from that node or edge onward.
+  Each still begins at its least node. A limit only leaves cycles out, and never reorders them.
+- Repeats and the order of the choices don't matter. An empty choice keeps nothing, and a node that no
+  edge names adds nothing.
+- A position outside the list makes the call fail with `NoSuchEdge`.
+- `keep` is asked as `find_among` asks it, and wins over a choice.
+
+| The search | Each wait |
+|-|-|
+| No limit, however much is chosen | O(N + E) |
+| A limit no less than the number of nodes | The same, since it's the same search |
+| A smaller limit K | O(K) passes of O(N + E), plus one for each group that it finds empty |
+
+Those passes only look at what's within K edges of the group's node or edge. So where every node has
+few edges, a whole run with a small limit takes about linear time. A large limit that's still less
+than the number of nodes can make it quadratic, even if there are no cycles to give. Memory is linear
+whatever the limit. Choosing edges about doubles it and the setup, and makes waits a few times longer.
+
+With a limit of 4, the 484,120 loops among 20 currencies with two dealers take about 0.1 s. So does
+finding that a wrapped grid of 500 by 500 nodes has no cycle of five edges or fewer.
+
 ## What's proved
 These hold for every graph. The proofs are checked for Int and Text nodes with Int labels, and with no
 filter or one that rejects any given set of nodes. Other types and filters run the same code. The
@@ -69,31 +105,43 @@ next section.
 - The results come in the order given above, so the same edges always give the same list.
 - With a filter, the results are exactly the cycles whose nodes were all kept. Deleting the other
   nodes first gives the same edges in the same order (`filter_and_delete`).
+- A narrowed search gives exactly those of these cycles that meet its limit and its choice, each once,
+  in its own order as given above. With a filter that can't fail, it's refused just when a chosen
+  position is outside the list (`run_narrowed`).
 - `next_up_to` returns the first cycles that are left, in order, and leaves all the others. It returns
   fewer than `limit` only if there are no more.
-- Every call of `find`, `next` and `next_up_to` ends, and no index is out of range.
+- Every call of `find`, `find_narrowed`, `next` and `next_up_to` ends, and no index is out of range.
 - **Linear work between results, as the search counts it.** A call of `next` takes at most 72 steps
-  for each edge that you gave, counting those that a filter rejects. The cycle that it then copies out
-  is linear in size too.
+  for each edge that you gave, counting those that a filter rejects, or 120 if edges are chosen. The
+  cycle that it then copies out is linear in size too.
+  - With a limit K, it takes at most 15 × (4K + G) steps for each edge instead. G is the number of
+    groups that it gets to the end of, by its own count. A limit of twice the number of edges or more
+    counts as none. That the number of nodes is enough for that is only tested.
   - A step is one pass of one of the search's loops, each of which counts its own. That nothing slow
     happens inside a pass, or in a loop that doesn't count, is only tested.
-  - It doesn't cover the setup in `find` and `find_among`, or what your nodes and labels cost to copy.
+  - It doesn't cover the setup, or what your nodes and labels cost to copy and compare.
 - **Linear memory.** However long a search has run, its lists hold at most 22 items for each edge that
-  you gave, plus 2 (`held_after`). One of your edges counts as one item, whatever its size. That's
-  between calls, and leaves out the lists' spare room.
+  you gave, plus 2 (`held_after`). That's so whatever its limit, and with chosen edges it's 35 for each
+  (`held_after_narrowed`). One of your edges counts as one item, whatever its size. That's between
+  calls, and leaves out the lists' spare room.
 
 ## What's checked at run time
-`next` checks three lookups, and would panic if the package had a bug. The setup checks that its
+`next` checks a few lookups, and would panic if the package had a bug. The setup checks that its
 numbered edges are in range and in order, and the counts of steps are checked for overflow. So a
 program that says `must not panic` can't use this package, though `must only panic explicitly` is fine.
 
 ## What's only tested
 - **Real time, and so any work that the steps leave out.** test/large.stet runs graphs of up to 1.5
   million edges. On six that have many dead ends, many starts with no cycle or many rejected nodes, it
-  allows the setup 5 µs for each edge, and each of the first three waits 1 µs for each edge.
+  allows the setup 5 µs for each edge, and each of the first three waits 1 µs for each edge. Five of
+  them are also searched with a limit of 5, with chosen nodes, and with chosen edges.
+- **That a whole run with a small limit is about linear.** That script allows 5 s for each of twelve
+  narrowed runs, on graphs of up to a million edges.
 - **A tighter count of steps,** 8 for each node and edge, on random graphs and ones built to be slow.
+  With a limit K, it's 2 × (2K + G) for each.
 - **Real memory.** That script checks that three million cycles don't raise the peak by a megabyte,
-  and that the peak on the large graphs is under 320 bytes for each edge of the largest.
+  and that the peak on the large graphs is under 320 bytes for each edge of the largest, or 640 with
+  chosen edges.
 - **When the filter is called,** and that its failure reaches you.
 - **That a program with its own types can be released.** test/user-release.sh adds the package to a
   new project, and releases and runs it with eight kinds of node, and then with the example above.
@@ -103,4 +151,6 @@ program that says `must not panic` can't use this package, though `must only pan
 ## The code
 cycles.stet numbers the caller's nodes and edges. In search/, johnson.stet walks the numbered graph,
 blocks.stet keeps it out of dead ends, and components.stet keeps it where there are cycles to find.
+With a limit, limited.stet does the walking, and distances.stet tells it which edges are worth taking.
+engine.stet picks between the two, and groups.stet turns chosen edges into chosen nodes for them.
 The proofs/ folders have the lemmas, and search/proofs/work.stet says why the work is linear.
