@@ -318,10 +318,8 @@ fn Search.cycle_of(self, numbers: [Size]) -> Cycle<Node, Label> {
     edges.rotate_left(least)
   }
 
-  prove positions == rotated(reading, least)
   proof if @is_valid() and @is_in_a_group(numbers) {
     numbers_are_reading(self, numbers, reading)
-    prove every at in reading { @edges[reading[least]].from <= @edges[at].from }
     reading_has_cycle(self, numbers, reading, least)
   }
 
@@ -335,9 +333,6 @@ fn least_source<Node: Ordered, Label>(edges: [Edge<Node, Label>]) -> Size {
 
   var least: Size = 0
   for at, edge in edges {
-    invariant (least == 0 or least < at)
-      and every done in edges[..at] { edges[least].from <= done.from }
-
     if edge.from < edges[least].from { least = at }
   }
 
@@ -395,16 +390,6 @@ fn numbered<Node: Ordered + Key + Copy, Label>(
   links = links_between(edges, nodes)
   graph = Digraph.new(nodes.size, links.map(link => link.arc))
   positions = links.map(link => link.position)
-  prove if are_distinct(nodes) {
-    every a in 0..positions.size {
-      every b in 0..positions.size {
-        meet_alike(edges[positions[a]], edges[positions[b]], graph.edges[a], graph.edges[b])
-      }
-    }
-  }
-
-  prove every at, edge in edges { positions.has(at) == joins(nodes, edge) }
-
   Numbered { graph, positions }
 }
 

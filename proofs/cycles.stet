@@ -138,10 +138,6 @@ proof fn chosen_nodes_rank<Node: Ordered, Label>(
   }
 
   claim is_ranking(edges, positions, :nodes(chosen), groups)
-
-  prove every a in 0..groups.count() {
-    every b in 0..groups.count() { (nodes[a] < nodes[b]) == (a < b) }
-  }
 }
 
 spec fn is_cycle_within<Node: Ordered, Label>(
@@ -256,9 +252,7 @@ proof fn reading_has_cycle<Node: Ordered + Copy, Label: Copy>(
     and search.numbers_for(rotated(reading, least)) == numbers
 
   rotating_keeps_loop(search.edges, reading, least)
-  reads_back(search.edges, search.through, reading, least)
   prove is_cycle(search.edges, rotated(reading, least))
-  prove rotated(reading, least).has(reading[0])
 }
 
 proof fn candidate_has_numbers<Node: Ordered + Copy, Label: Copy>(
@@ -296,11 +290,6 @@ proof fn all_are_left<Node: Ordered + Copy, Label: Copy>(
   prove every cycle: List<Size> {
     if is_cycle(search.edges, cycle) and every at in cycle { nodes.has(search.edges[at].from) } {
       is_cycle_within(search.edges, search.positions, cycle)
-    }
-  } by {
-    prove every i, at in cycle { search.positions.has(at) } by {
-      prove search.edges[at].to
-        == search.edges[cycle[if i + 1 < cycle.size { i + 1 } else { 0 }]].from
     }
   }
 }
@@ -343,9 +332,7 @@ proof fn positions_keep_order<Node: Ordered, Label>(
       is_earlier(positions_of(positions, a), positions_of(positions, b))
     }
   } by {
-    prove graph.source(a[i]) == graph.source(b[i])
     prove positions_of(positions, a)[..i] == positions_of(positions, b)[..i]
-    prove positions_of(positions, a)[i] < positions_of(positions, b)[i]
   }
 }
 

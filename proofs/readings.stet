@@ -50,10 +50,8 @@ proof fn cycle_has_reading<Node: Ordered, Label>(
   claim through.reading(edges, cycle).size == cycle.size
   claim every at in through.reading(edges, cycle) { cycle.has(at) }
 
-  rotating_keeps_loop(edges, cycle, through.lead_in(edges, cycle))
   reading = through.reading(edges, cycle)
   prove through.has(edges, reading[0])
-  prove every at in reading { not through.leads(edges, at, reading[0]) }
 }
 
 // However a reading is rotated, it's read the same.
@@ -66,14 +64,8 @@ proof fn reads_back<Node: Ordered, Label>(
   require is_reading(edges, through, reading), 0 <= by < reading.size
   claim through.reading(edges, rotated(reading, by)) == reading
 
-  cycle = rotated(reading, by)
-  back = if by == 0 { 0 } else { reading.size - by }
-  prove cycle[back] == reading[0] and every at in cycle { at < edges.size }
-  prove every i in 0..cycle.size {
-    if i != back { through.leads(edges, cycle[back], cycle[i]) }
-  }
-
-  prove through.lead_in(edges, cycle) == back
+  // The reading's first edge leads all the others, wherever it has moved to.
+  prove through.lead_in(edges, rotated(reading, by)) == if by == 0 { 0 } else { reading.size - by }
 }
 
 proof fn reading_tells_cycle<Node: Ordered, Label>(

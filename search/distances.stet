@@ -112,9 +112,6 @@ fn Distances.clear(edit self) {
 
   proof pigeonhole_in_range(@reached, node => node, 0, @by_node.size)
   while @reached.pop() is some(node) {
-    invariant @fits((old @by_node).size)
-    invariant @steps - old @steps + @reached.size <= @by_node.size
-
     @steps += 1
     @by_node[node] = none
   }

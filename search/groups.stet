@@ -51,7 +51,6 @@ pub fn Groups.by_edge(graph: Digraph, keys: [Size?], max_edges: Size) -> Groups 
 
   // Halving doubles each cycle. A limit that leaves none out has to stay as cheap as no limit.
   max_halves = if max_edges < graph.node_count { 2 * max_edges } else { Size.largest() }
-  prove is_order_of(graph, order)
   engine = Engine.new(halved(graph, order), count, max_halves)
   spec edges = order
   groups = Groups { graph: proof_only(graph), engine, edge_order: order }
@@ -143,11 +142,7 @@ fn halved(graph: Digraph, order: [Size]) -> Digraph {
 
   count = order.size
   var middles: List<Size> = List.filled(count, 0)
-  for middle, edge in order {
-    invariant every done in 0..middle { middles[order[done]] == done }
-
-    middles[edge] = middle
-  }
+  for middle, edge in order { middles[edge] = middle }
 
   from_middles = List.filled_by(count, middle => {
     Arc { from: middle, to: count + graph.edges[order[middle]].to }

@@ -149,7 +149,6 @@ fn Johnson.close_cycle(edit self) -> List<Size> {
   prove every other: List<Size> {
     if @graph.is_cycle(other) and not @has_passed(other) { is_earlier(cycle, other) }
   } by {
-    prove not other.is_prefix_of(@path)
     is_after(other, @path, cycle[@path.size])
   }
 

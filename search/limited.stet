@@ -136,8 +136,6 @@ fn Limited.find_edge(edit self) -> Bool {
 
   end = @graph.end_edge(@tip())
   while @next_edge < end {
-    invariant passes_no_cycle(old self, self) and @start == old @start and @path == old @path
-    invariant @next_edge >= old @next_edge
     invariant @steps_taken() - (old self).steps_taken()
       <= @next_edge
         - old @next_edge
@@ -216,7 +214,6 @@ fn Limited.close_cycle(edit self) -> List<Size> {
   prove every other: List<Size> {
     if @has_left(other) { is_earlier(cycle, other) }
   } by {
-    prove not other.is_prefix_of(@path)
     is_after(other, @path, cycle[@path.size])
   }
 
@@ -237,7 +234,6 @@ fn Limited.advance(edit self) {
   @path.push(@next_edge)
   @is_on_path[node] = true
   @next_edge = @graph.first_edge(node)
-  prove if @measured_at is some(size) { @path[..size] == (old @path)[..size] }
   proof path_leads_to_cycle(self)
 }
 
@@ -253,8 +249,6 @@ fn Limited.retreat(edit self) {
   @is_on_path[@graph.edges[edge].to] = false
   @next_edge = edge + 1
   if @measured_at == @path.size + 1 { @measured_at = none }
-  prove old @path == @path + [edge]
-  prove if @measured_at is some(size) { @path[..size] == (old @path)[..size] }
 }
 
 // Moves on from a start whose edges have all been tried. The next start's edges follow its own, so

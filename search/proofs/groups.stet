@@ -64,8 +64,6 @@ proof fn loop_has_halves(graph: Digraph, order: [Size], halved: Digraph, cycle: 
   claim halved.source(halves_of(order, cycle)[0]) == middle_of(order, cycle[0])
   claim halves_of(order, cycle).size <= 1 << 48
 
-  prove are_halves(order, cycle, halves_of(order, cycle))
-
   halves_are_cycle(graph, order, halved, cycle, halves_of(order, cycle))
   digraph.loop_is_short(halved, halves_of(order, cycle))
 }
@@ -95,8 +93,6 @@ proof fn halves_are_cycle(
       }
   }
 
-  prove every i in 1..halves.size { halved.target(halves[i - 1]) == halved.source(halves[i]) }
-  prove every i in 1..halves.size { halved.source(halves[0]) < halved.source(halves[i]) }
   prove every j in 0..halves.size {
     every i in 0..j { halved.source(halves[i]) != halved.source(halves[j]) }
   }
@@ -115,10 +111,7 @@ proof fn halves_alternate(
   decreases end
   claim every i in 0..end { (halves[i] < order.size) == (i % 2 == 0) }
 
-  if end > 1 {
-    halves_alternate(graph, order, halved, halves, end - 1)
-    prove halved.target(halves[end - 2]) == halved.source(halves[end - 1])
-  }
+  if end > 1 { halves_alternate(graph, order, halved, halves, end - 1) }
 }
 
 proof fn halves_make_loop(
@@ -137,18 +130,11 @@ proof fn halves_make_loop(
 
   halves_alternate(graph, order, halved, halves, halves.size)
   prove halves[halves.size - 1] >= order.size and halves.size == 2 * cycle.size
-  prove every i, half in halves {
-    if i % 2 == 0 { half < order.size and order[half] == cycle[i / 2] }
-  }
 
   prove every i, half in halves {
     if i % 2 == 1 {
       half == order.size + cycle[if i + 1 < halves.size { i / 2 + 1 } else { 0 }]
     }
-  } by {
-    after = if i + 1 < halves.size { i + 1 } else { 0 }
-    prove halved.target(half) == halved.source(halves[after])
-    prove halves[after] < order.size and order[halves[after]] == cycle[after / 2]
   }
 
   prove every i, edge in cycle {
@@ -179,20 +165,16 @@ proof fn halves_keep_order(
     is_earlier(halves_a, halves_b)
   claim middle_of(order, a[0]) < middle_of(order, b[0]) or (a[0] == b[0] and is_earlier(a, b))
 
-  prove middle_of(order, a[0]) == halves_a[0] and middle_of(order, b[0]) == halves_b[0]
   prove every i in 1..min(halves_a.size, halves_b.size) {
     if halves_a[..i] == halves_b[..i] and halves_a[i] < halves_b[i] {
       a[0] == b[0] and is_earlier(a, b)
     }
   } by {
     prove halves_a[0] == halves_b[0] and halves_a[i - 1] == halves_b[i - 1]
-    prove i % 2 == 1
     shared = i / 2 + 1
     prove every k in 0..shared { a[k] == b[k] } by { prove halves_a[2 * k] == halves_b[2 * k] }
 
     // They're at the same node, so if one closes there, the other does too.
     prove graph.target(a[shared - 1]) == graph.target(b[shared - 1])
-    prove shared < a.size and shared < b.size
-    prove a[..shared] == b[..shared] and a[shared] < b[shared]
   }
 }

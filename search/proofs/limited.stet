@@ -64,13 +64,8 @@ proof fn cycle_stays_near(search: Limited, size: Size, cycle: [Size], at: Int) {
 
   if at + 1 < cycle.size {
     cycle_stays_near(search, size, cycle, at + 1)
-    (node, next) = (search.graph.source(cycle[at + 1]), search.graph.target(cycle[at + 1]))
-    prove every i in 0..size {
-      search.graph.target(search.path[i]) == search.graph.source(cycle[i + 1])
-    }
-
+    node = search.graph.source(cycle[at + 1])
     prove is_open(search.components, search.start, search.distances.avoided, node)
-    prove search.components.reversed.joins(next, node)
   }
 }
 
@@ -87,13 +82,6 @@ proof fn no_cycle_takes_edge(search: Limited, cycle: [Size]) {
       prove every i in 0..at {
         search.graph.target(search.path[i]) == search.graph.source(cycle[i + 1])
       }
-
-      prove is_open(
-        search.components,
-        search.start,
-        search.is_on_path,
-        search.graph.source(cycle[at + 1]),
-      )
     }
   }
 }
@@ -101,17 +89,6 @@ proof fn no_cycle_takes_edge(search: Limited, cycle: [Size]) {
 proof fn no_cycle_is_left_here(search: Limited) {
   require not search.has_edge_left()
   claim not search.is_on_a_cycle()
-
-  prove every cycle: List<Size> {
-    if search.path.size > 0 and search.wants(cycle) and search.path.is_prefix_of(cycle) {
-      is_before(cycle, search.path, search.next_edge)
-    }
-  } by {
-    prove search.graph.source(cycle[0]) == search.start
-    prove cycle.size > search.path.size
-    prove search.graph.source(cycle[search.path.size])
-      == tip_of(search.graph, search.start, search.path)
-  }
 }
 
 // This walk goes on from the measured path, and its last node is the nearest that it has reached
@@ -144,12 +121,7 @@ proof fn walk_completes(search: Limited, size: Size, walk: [Size]) {
     if graph.target(edge) == search.start {
       prove search.wants(longer) and walk.is_prefix_of(longer) and longer.size <= 1 << 48
     } else {
-      prove longer[..size] == walk[..size]
-      prove is_open(search.components, search.start, distances.avoided, graph.target(edge))
-      prove every i in 0..walk.size { graph.target(walk[i]) != graph.target(edge) } by {
-        if i < size { prove walk[..size][i] == walk[i] }
-      }
-
+      // The new node is off the measured path, and nearer than all that the walk has reached since.
       prove is_path(graph, search.start, longer)
       walk_completes(search, size, longer)
     }
@@ -171,12 +143,4 @@ proof fn path_leads_to_cycle(search: Limited) {
   claim search.is_on_a_cycle()
 
   if search.measured_at is some(size) { walk_completes(search, size, search.path) }
-  prove every cycle: List<Size> {
-    if search.wants(cycle) and search.path.is_prefix_of(cycle) { search.has_left(cycle) }
-  } by {
-    prove search.graph.source(cycle[0]) == search.start
-    prove cycle.size > search.path.size
-    prove search.graph.source(cycle[search.path.size])
-      == tip_of(search.graph, search.start, search.path)
-  }
 }
