@@ -7,7 +7,9 @@ part proofs/johnson, proofs/work
 import ./blocks { Blocks }
 import ./components { Components }
 import ./digraph { Digraph }
-import ./paths { is_after, is_before, is_earlier, is_next_edge, is_path, marks_path, tip_of }
+import ./paths {
+  closed_by, is_after, is_before, is_earlier, is_next_edge, is_path, marks_path, tip_of,
+}
 
 pub type Johnson {
   pub readonly graph: Digraph,
@@ -143,7 +145,7 @@ fn Johnson.close_cycle(edit self) -> List<Size> {
   claim result.size == @path.size + 1 and @graph.source(result[0]) == @start
   claim @steps_taken() == (old self).steps_taken()
 
-  cycle = @path + [@next_edge]
+  cycle = closed_by(@path, @next_edge)
   @fruitful_edges = @path.size
   @next_edge += 1
   prove every other: List<Size> {

@@ -12,7 +12,9 @@ part proofs/limited
 import ./components { Components }
 import ./digraph { Digraph }
 import ./distances { Distances, can_cross, is_open }
-import ./paths { is_after, is_before, is_earlier, is_next_edge, is_path, marks_path, tip_of }
+import ./paths {
+  closed_by, is_after, is_before, is_earlier, is_next_edge, is_path, marks_path, tip_of,
+}
 
 pub type Limited {
   pub readonly graph: Digraph,
@@ -209,7 +211,7 @@ fn Limited.close_cycle(edit self) -> List<Size> {
 
   claim @steps_taken() == (old self).steps_taken()
 
-  cycle = @path + [@next_edge]
+  cycle = closed_by(@path, @next_edge)
   @next_edge += 1
   prove every other: List<Size> {
     if @has_left(other) { is_earlier(cycle, other) }

@@ -1,5 +1,17 @@
-// The terms in which both searches say where their walk is, and which cycles it has passed.
+// What both searches share: how a path becomes a cycle, and the terms in which they say where their
+// walk is and which cycles it has passed.
 import ./digraph { Digraph }
+
+// The same as `path + [edge]`, which would copy the path and then move it to make room.
+pub fn closed_by(path: [Size], edge: Size) -> List<Size> {
+  claim result == path + [edge]
+
+  var cycle = List<Size>()
+  cycle.reserve(path.size + 1)
+  cycle.extend(path)
+  cycle.push(edge)
+  cycle
+}
 
 // These edges lead on from the start, through greater nodes, and visit none twice.
 pub spec fn is_path(graph: Digraph, start: Int, path: [Size]) -> Bool {
