@@ -32,9 +32,12 @@ pub fn Engine.new(take graph: Digraph, end_start: Size, max_edges: Size) -> Engi
   }
 }
 
-pub fn Engine.next(edit self) -> List<Size>? {
+// Returns the next cycle, unless its least node is stop_at or later.
+pub fn Engine.next(edit self, stop_at: Size) -> List<Size>? {
   claim identical(@graph(), (old self).graph())
   claim @end_start() == (old self).end_start() and @limit() == (old self).limit()
+  claim (old self).start() <= @start() <= max((old self).start(), stop_at)
+  claim if result is some(found) { @graph().source(found[0]) == @start() and @start() < stop_at }
 
   // It returns the first of the cycles that were left, and leaves all the others.
   claim if result is some(found) {
@@ -48,7 +51,9 @@ pub fn Engine.next(edit self) -> List<Size>? {
   }
 
   claim if result is none {
-    every cycle: List<Size> { not @has_left(cycle) }
+    every cycle: List<Size> {
+      if @has_left(cycle) { @graph().source(cycle[0]) >= stop_at }
+    }
   }
 
   claim if @limit() is none {
@@ -56,14 +61,13 @@ pub fn Engine.next(edit self) -> List<Size>? {
   }
 
   claim if @limit() is some(limit) {
-    @start() >= (old self).start()
-      and @steps_taken() - (old self).steps_taken()
-        <= 3 * @graph().size() * (2 * limit + @start() - (old self).start())
+    @steps_taken() - (old self).steps_taken()
+      <= 3 * @graph().size() * (2 * limit + @start() - (old self).start())
   }
 
   match edit self {
-    :unlimited(search) => search.next()
-    :limited(search) => search.next()
+    :unlimited(search) => search.next(stop_at)
+    :limited(search) => search.next(stop_at)
   }
 }
 

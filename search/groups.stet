@@ -66,10 +66,14 @@ pub fn Groups.by_edge(graph: Digraph, keys: [Size?], max_edges: Size) -> Groups 
   groups
 }
 
-// Returns the edges of the next cycle, or none if there are no more.
-pub fn Groups.next(edit self) -> List<Size>? {
+// Returns the edges of the next cycle, or none if there are no more in the groups before stop_at.
+pub fn Groups.next(edit self, stop_at: Size = Size.largest()) -> List<Size>? {
   claim @has_same_task(old self)
   claim if (old self).is_valid() { @is_valid() }
+  claim (old self).done() <= @done() <= max((old self).done(), stop_at)
+  claim if (old self).is_valid() and result is some(found) {
+    @rank(found[0]) == @done() and @done() < stop_at
+  }
 
   // It returns the first of the cycles that were left, and leaves all the others.
   claim if (old self).is_valid() and result is some(found) {
@@ -85,7 +89,9 @@ pub fn Groups.next(edit self) -> List<Size>? {
   }
 
   claim if (old self).is_valid() and result is none {
-    every cycle: List<Size> { not @has_left(cycle) }
+    every cycle: List<Size> {
+      if @has_left(cycle) { stop_at <= @rank(cycle[0]) < @count() }
+    }
   }
 
   claim if @limit() is none {
@@ -93,12 +99,11 @@ pub fn Groups.next(edit self) -> List<Size>? {
   }
 
   claim if (old self).is_valid() and @limit() is some(limit) {
-    @done() >= (old self).done()
-      and @steps_taken() - (old self).steps_taken()
-        <= 3 * @searched_size() * (4 * limit + @done() - (old self).done())
+    @steps_taken() - (old self).steps_taken()
+      <= 3 * @searched_size() * (4 * limit + @done() - (old self).done())
   }
 
-  next = @engine.next()
+  next = @engine.next(stop_at)
   prove every cycle: List<Size> {
     if @is_valid() and @edge_order is some(order) and @begins_at_least_rank(cycle) {
       are_halves(order, cycle, halves_of(order, cycle)) and halves_of(order, cycle).size <= 1 << 48

@@ -26,3 +26,12 @@ test "a limit that's no less than the number of nodes gets Johnson's search" {
   expect Groups.by_node(small_graph(), 2, max_edges).engine is :unlimited(_)
   expect Groups.by_edge(small_graph(), keys, max_edges).engine is :unlimited(_)
 }
+
+test "a search stops before a given group, and can carry on from there" {
+  graph = graph_of(3, [(0, 1), (0, 1), (1, 0), (1, 1), (2, 2)])
+  var groups = Groups.by_node(graph, 3, each(2, Size.largest()))
+  expect groups.next(stop_at: 0) is none
+  expect groups.next(stop_at: 1) == [0, 2] and groups.next(stop_at: 1) == [1, 2]
+  expect groups.next(stop_at: 1) is none and groups.next(stop_at: 1) is none
+  expect listed(groups) == [[3], [4]]
+}

@@ -62,9 +62,11 @@ pub fn Johnson.new(take graph: Digraph, end_start: Size) -> Johnson {
 }
 
 // Returns the edges of the next cycle, or none if there are no more. The cycles come in dictionary
-// order of their edges' numbers.
-pub fn Johnson.next(edit self) -> List<Size>? {
+// order of their edges' numbers. It also returns none if it gets to the start stop_at, and a later
+// call can carry on from there.
+pub fn Johnson.next(edit self, stop_at: Size = Size.largest()) -> List<Size>? {
   claim identical(@graph, old @graph) and @end_start == old @end_start
+  claim old @start <= @start <= max(old @start, stop_at)
 
   // proofs/work.stet says why the work is linear.
   claim @steps_taken() - (old self).steps_taken() <= 24 * @graph.size()
@@ -73,7 +75,10 @@ pub fn Johnson.next(edit self) -> List<Size>? {
   // The search passes one new cycle, and returns it. It returns none only if it has passed all
   // those that begin at its starts.
   claim if result is some(cycle) { @graph.is_cycle(cycle) and not (old self).has_passed(cycle) }
-  claim if result is some(cycle) { @graph.source(cycle[0]) < @end_start }
+  claim if result is some(cycle) {
+    @graph.source(cycle[0]) == @start and @start < min(@end_start, stop_at)
+  }
+
   claim every cycle: List<Size> {
     if @graph.is_cycle(cycle) {
       @has_passed(cycle) == ((old self).has_passed(cycle) or result == cycle)
@@ -82,7 +87,9 @@ pub fn Johnson.next(edit self) -> List<Size>? {
 
   claim if result is none {
     every cycle: List<Size> {
-      if @graph.is_cycle(cycle) and @graph.source(cycle[0]) < @end_start { @has_passed(cycle) }
+      if @graph.is_cycle(cycle) and @graph.source(cycle[0]) < min(@end_start, stop_at) {
+        @has_passed(cycle)
+      }
     }
   }
 
@@ -90,10 +97,11 @@ pub fn Johnson.next(edit self) -> List<Size>? {
   claim if result is some(found) { @comes_before_the_rest(found) }
 
   proof work_is_linear(self)
-  while @start < @end_start {
+  end = min(@end_start, stop_at)
+  while @start < end {
     decreases @work_left()
     invariant @work_left() >= 0
-    invariant passes_no_cycle(old self, self)
+    invariant passes_no_cycle(old self, self) and old @start <= @start <= max(old @start, stop_at)
     invariant @steps_taken() + @work_left() <= (old self).steps_taken() + (old self).work_left()
 
     proof path_is_short(self)

@@ -74,9 +74,11 @@ pub fn Limited.new(take graph: Digraph, end_start: Size, max_edges: Size) -> Lim
 }
 
 // Returns the edges of the next cycle, or none if there are no more. The cycles come in dictionary
-// order of their edges' numbers.
-pub fn Limited.next(edit self) -> List<Size>? {
+// order of their edges' numbers. It also returns none if it gets to the start stop_at, and a later
+// call can carry on from there.
+pub fn Limited.next(edit self, stop_at: Size = Size.largest()) -> List<Size>? {
   claim @has_same_task(old self)
+  claim if result is some(cycle) { @graph.source(cycle[0]) == @start and @start < stop_at }
 
   // It returns the first of the cycles that were left, and leaves all the others.
   claim if result is some(cycle) { (old self).has_left(cycle) and @comes_before_the_rest(cycle) }
@@ -85,20 +87,23 @@ pub fn Limited.next(edit self) -> List<Size>? {
   }
 
   claim if result is none {
-    every cycle: List<Size> { not @has_left(cycle) }
+    every cycle: List<Size> {
+      if @has_left(cycle) { @graph.source(cycle[0]) >= stop_at }
+    }
   }
 
   // It makes at most two moves for each edge of the limit, and one for each start that it's done
   // with.
-  claim @start >= old @start
+  claim old @start <= @start <= max(old @start, stop_at)
   claim @steps_taken() - (old self).steps_taken()
     <= 3 * @graph.size() * (2 * @max_edges + @start - old @start)
 
   spec var moves = 0
   spec var has_advanced = false
-  while @start < @end_start {
+  end = min(@end_start, stop_at)
+  while @start < end {
     decreases (@end_start - @start, @moves_left(has_advanced))
-    invariant passes_no_cycle(old self, self) and @start >= old @start
+    invariant passes_no_cycle(old self, self) and old @start <= @start <= max(old @start, stop_at)
     invariant if has_advanced { @is_on_a_cycle() }
     invariant moves + @moves_left(has_advanced) <= 2 * @max_edges + @start - old @start
     invariant @steps_taken() - (old self).steps_taken() <= 3 * @graph.size() * moves
