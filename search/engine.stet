@@ -33,7 +33,7 @@ pub fn Engine.new(take graph: Digraph, end_start: Size, max_edges: Size) -> Engi
 }
 
 // Returns the next cycle, unless its least node is stop_at or later.
-pub fn Engine.next(edit self, stop_at: Size) -> List<Size>? {
+pub fn Engine.next(edit self, stop_at: Size = Size.largest()) -> List<Size>? {
   claim identical(@graph(), (old self).graph())
   claim @end_start() == (old self).end_start() and @limit() == (old self).limit()
   claim (old self).start() <= @start() <= max((old self).start(), stop_at)
@@ -68,6 +68,25 @@ pub fn Engine.next(edit self, stop_at: Size) -> List<Size>? {
   match edit self {
     :unlimited(search) => search.next(stop_at)
     :limited(search) => search.next(stop_at)
+  }
+}
+
+// Passes over the rest of this start's cycles, without looking for them.
+pub fn Engine.skip_start(edit self) {
+  proved require @start() < @end_start()
+  claim identical(@graph(), (old self).graph()) and @start() == (old self).start() + 1
+  claim @end_start() == (old self).end_start() and @limit() == (old self).limit()
+  claim every cycle: List<Size> {
+    @has_left(cycle)
+      == ((old self).has_left(cycle) and @graph().source(cycle[0]) != (old self).start())
+  }
+
+  claim @steps_taken() - (old self).steps_taken()
+    <= (if @limit() is none { 24 } else { 1 }) * @graph().size()
+
+  match edit self {
+    :unlimited(search) => search.skip_start()
+    :limited(search) => search.skip_start()
   }
 }
 

@@ -125,6 +125,36 @@ pub fn Johnson.next(edit self, stop_at: Size = Size.largest()) -> List<Size>? {
   none
 }
 
+// Passes over the rest of this start's cycles, without looking for them.
+pub fn Johnson.skip_start(edit self) {
+  proved require @start < @end_start
+  claim identical(@graph, old @graph) and @end_start == old @end_start and @start == old @start + 1
+  claim every cycle: List<Size> {
+    if @graph.is_cycle(cycle) {
+      @has_passed(cycle) == ((old self).has_passed(cycle) or @graph.source(cycle[0]) == old @start)
+    }
+  }
+
+  claim @steps_taken() - (old self).steps_taken() <= 24 * @graph.size()
+
+  proof path_is_short(self)
+  proof paths.earlier_starts_are_passed(@graph, @start, @path, @next_edge)
+  proof paths.later_starts_are_left(@graph, @start, @path, @next_edge)
+  for edge in @path {
+    @steps += 1
+    @is_on_path[@graph.edges[edge].to] = false
+  }
+
+  // This leaves the walk as if it had tried all of the start's edges.
+  @path.clear()
+  @fruitful_edges = 0
+  @next_edge = @graph.end_edge(@start)
+  @blocks.clear(@graph)
+  proof work_is_linear(self)
+  @move_start()
+  proof work_is_linear(self)
+}
+
 fn Johnson.tip(self) -> Size {
   if @path.last() is some(edge) { @graph.edges[edge].to } else { @start }
 }

@@ -126,6 +126,30 @@ pub fn Limited.next(edit self, stop_at: Size = Size.largest()) -> List<Size>? {
   none
 }
 
+// Passes over the rest of this start's cycles, without looking for them.
+pub fn Limited.skip_start(edit self) {
+  proved require @start < @end_start
+  claim @has_same_task(old self) and @start == old @start + 1
+  claim every cycle: List<Size> {
+    @has_left(cycle) == ((old self).has_left(cycle) and @graph.source(cycle[0]) != old @start)
+  }
+
+  claim @steps_taken() - (old self).steps_taken() <= @graph.size()
+
+  proof paths.earlier_starts_are_passed(@graph, @start, @path, @next_edge)
+  proof paths.later_starts_are_left(@graph, @start, @path, @next_edge)
+  for edge in @path {
+    @steps += 1
+    @is_on_path[@graph.edges[edge].to] = false
+  }
+
+  // This leaves the walk as if it had tried all of the start's edges.
+  @path.clear()
+  @next_edge = @graph.end_edge(@start)
+  @measured_at = none
+  @move_start()
+}
+
 fn Limited.tip(self) -> Size {
   if @path.last() is some(edge) { @graph.edges[edge].to } else { @start }
 }

@@ -81,3 +81,18 @@ pub proof fn earlier_starts_are_passed(graph: Digraph, start: Int, path: [Size],
     earlier_starts_are_passed(graph, start, path[..path.size - 1], edge)
   }
 }
+
+// It has passed none that begins at a later one.
+pub proof fn later_starts_are_left(graph: Digraph, start: Int, path: [Size], next_edge: Int) {
+  require is_path(graph, start, path), is_next_edge(graph, tip_of(graph, start, path), next_edge)
+  decreases path.size
+  claim every cycle: List<Size> {
+    if graph.is_cycle(cycle) and graph.source(cycle[0]) > start {
+      not is_before(cycle, path, next_edge)
+    }
+  }
+
+  if path.last() is some(edge) {
+    later_starts_are_left(graph, start, path[..path.size - 1], edge)
+  }
+}
