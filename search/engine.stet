@@ -102,7 +102,7 @@ pub spec fn Engine.limit(self) -> Size? {
   if self is :limited(search) { search.max_edges } else { none }
 }
 
-pub spec fn Engine.start(self) -> Int {
+pub fn Engine.start(self) -> Size {
   match self {
     :unlimited(search) => search.start
     :limited(search) => search.start
@@ -124,7 +124,7 @@ pub spec fn Engine.has_left(self, cycle: [Size]) -> Bool {
   }
 }
 
-pub spec fn Engine.steps_taken(self) -> Int {
+pub fn Engine.steps_taken(self) -> i128 {
   match self {
     :unlimited(search) => search.steps_taken()
     :limited(search) => search.steps_taken()

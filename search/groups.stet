@@ -16,7 +16,12 @@ pub type Groups {
   engine: Engine,
   // If the groups are by edge, the edge that each of the new nodes is in the middle of.
   edge_order: List<Size>?,
+  // Whether the engine is still in the group of the last cycle that was returned.
+  is_mid_group: Bool = false,
 }
+
+// How many cycles a search passed over when it moved on.
+pub type PassedOver = exactly(Size) | at_least(Size)
 
 // There's a group for each of the first few nodes.
 pub fn Groups.by_node(take graph: Digraph, count: Size, max_edges: Size) -> Groups {
@@ -71,6 +76,8 @@ pub fn Groups.next(edit self, stop_at: Size = Size.largest()) -> List<Size>? {
   claim @has_same_task(old self)
   claim if (old self).is_valid() { @is_valid() }
   claim (old self).done() <= @done() <= max((old self).done(), stop_at)
+  claim @is_mid_group == (result is not none)
+  claim if result is not none { @done() < @count() }
   claim if (old self).is_valid() and result is some(found) {
     @rank(found[0]) == @done() and @done() < stop_at
   }
@@ -104,6 +111,7 @@ pub fn Groups.next(edit self, stop_at: Size = Size.largest()) -> List<Size>? {
   }
 
   next = @engine.next(stop_at)
+  @is_mid_group = next is not none
   prove every cycle: List<Size> {
     if @is_valid() and @edge_order is some(order) and @begins_at_least_rank(cycle) {
       are_halves(order, cycle, halves_of(order, cycle)) and halves_of(order, cycle).size <= 1 << 48
@@ -137,6 +145,35 @@ pub fn Groups.next(edit self, stop_at: Size = Size.largest()) -> List<Size>? {
   }
 
   whole
+}
+
+// Passes over what's left of the last cycle's group. That may be exponentially many cycles, so it
+// stops counting once it has found more than exact_up_to, and has also done more than max_work.
+pub fn Groups.move_on(edit self, exact_up_to: Size, max_work: Size) -> PassedOver {
+  if not @is_mid_group { return :exactly(0) }
+
+  next_group = @done() + 1
+  steps_before = @steps_taken()
+  var count: Size = 0, edges_copied = 0
+  while @next(stop_at: next_group) is some(cycle) {
+    count += 1
+
+    // A long cycle may take just one step to find, so copying it has to count as work too.
+    edges_copied += cycle.size
+    if count > exact_up_to and @steps_taken() - steps_before + edges_copied > max_work {
+      @skip_group()
+      return :at_least(count)
+    }
+  }
+
+  :exactly(count)
+}
+
+fn Groups.skip_group(edit self) {
+  proved require @done() < @count()
+
+  @engine.skip_start()
+  @is_mid_group = false
 }
 
 // The graph with a node in the middle of each edge. Those come first, in this order, and so do the
@@ -173,7 +210,7 @@ pub spec fn Groups.is_by_edge(self) -> Bool { @edge_order is not none }
 // How many groups there are, and how many of those it's done with.
 pub spec fn Groups.count(self) -> Int { @engine.end_start() }
 
-pub spec fn Groups.done(self) -> Int { @engine.start() }
+pub fn Groups.done(self) -> Size { @engine.start() }
 
 // The first group that may have cycles through this edge. If there's none, it's no less than count.
 pub spec fn Groups.rank(self, edge: Int) -> Int {
@@ -234,7 +271,7 @@ pub spec fn Groups.searched_size(self) -> Int {
   @engine.graph().size()
 }
 
-pub spec fn Groups.steps_taken(self) -> Int { @engine.steps_taken() }
+pub fn Groups.steps_taken(self) -> i128 { @engine.steps_taken() }
 
 // How many items its lists hold.
 pub spec fn Groups.item_count(self) -> Int {
@@ -242,6 +279,6 @@ pub spec fn Groups.item_count(self) -> Int {
     result <= (if @is_by_edge() { 17 } else { 4 }) * @graph.edges.size + 8 * @graph.node_count + 2
   }
 
-  Groups { graph: _, engine: search, edge_order } = self
+  Groups { graph: _, engine: search, edge_order, is_mid_group: _ } = self
   search.item_count() + (edge_order?.size else 0)
 }

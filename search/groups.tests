@@ -1,4 +1,4 @@
-import ./samples { graph_of }
+import ./samples { Sample, graph_of }
 
 fn listed(take groups: Groups) -> List<List<Size>> {
   var cycles = List<List<Size>>()
@@ -34,4 +34,44 @@ test "a search stops before a given group, and can carry on from there" {
   expect groups.next(stop_at: 1) == [0, 2] and groups.next(stop_at: 1) == [1, 2]
   expect groups.next(stop_at: 1) is none and groups.next(stop_at: 1) is none
   expect listed(groups) == [[3], [4]]
+}
+
+test "moving on stops counting only when it's past both of its limits" {
+  var groups = Groups.by_node(graph_of(2, List.filled(10, (0, 0)) + [(1, 1)]), 2, 2)
+  expect groups.next() == [0]
+  for (exact_up_to, max_work, report) in [
+    (3, 0, PassedOver.at_least(4)),
+    (0, 10, PassedOver.at_least(6)),
+    (9, 0, PassedOver.exactly(9)),
+    (0, 100, PassedOver.exactly(9)),
+  ] {
+    var moved = copy groups
+    expect moved.move_on(exact_up_to, max_work) == report
+    expect moved.move_on(exact_up_to, max_work) == :exactly(0)
+    expect listed(moved) == [[10]]
+  }
+}
+
+test "cutting a count short drops just the rest of the group" (sample: Sample) {
+  graph = sample.graph()
+  (is_by_edge, max_edges) = (each(false, true), each(3, Size.largest()))
+  var groups = if is_by_edge {
+    keys: List<Size?> = List.filled_by(graph.edges.size, i => if i % 2 == 0 { i } else { none })
+    Groups.by_edge(graph, keys, max_edges)
+  } else {
+    Groups.by_node(graph, graph.node_count, max_edges)
+  }
+
+  all = listed(copy groups)
+  for group in all.chunks_by(cycle => if is_by_edge {
+    cycle[0]
+  } else {
+    graph.edges[cycle[0]].from
+  }) {
+    expect groups.next() == group[0]
+    expect groups.move_on(1, 0)
+      == if group.size > 2 { :at_least(2) } else { :exactly(group.size - 1) }
+  }
+
+  expect groups.next() is none
 }

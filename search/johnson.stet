@@ -279,7 +279,7 @@ fn Johnson.move_start(edit self) {
 
 // The passes that the loops of the walk, its blocks and its components have made. A new loop has to
 // count its own, or the bound on work won't cover it.
-pub spec fn Johnson.steps_taken(self) -> Int { @steps + @blocks.steps + @components.steps }
+pub fn Johnson.steps_taken(self) -> i128 { i128(@steps) + @blocks.steps + @components.steps }
 
 // How many items its lists hold.
 pub spec fn Johnson.item_count(self) -> Int {

@@ -315,7 +315,7 @@ pub spec fn Limited.has_same_task(self, other: Limited) -> Bool {
 
 // The passes that the loops of the walk and its distances have made. A new loop has to count its
 // own, or the bound on work won't cover it.
-pub spec fn Limited.steps_taken(self) -> Int { @steps + @distances.steps }
+pub fn Limited.steps_taken(self) -> i128 { i128(@steps) + @distances.steps }
 
 // How many items its lists hold.
 pub spec fn Limited.item_count(self) -> Int {
