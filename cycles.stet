@@ -46,6 +46,10 @@ pub type Through<Node> = anything | nodes(List<Node>) | edges(List<Size>)
 // A chosen position is outside the list of edges.
 pub data NoSuchEdge { position: Size }
 
+// How many cycles move_on passed over: `:exactly(count)`, or `:at_least(count)` if it stopped
+// counting. It prints as "3" or "at least 3".
+pub type PassedOver = groups.PassedOver
+
 // A paused search. It has its own copy of the graph, so you can keep it for as long as you like,
 // and a copy of it carries on from the same place by itself.
 pub type Search<Node: Ordered + Copy, Label: Copy> {
@@ -352,6 +356,21 @@ pub fn Search.next_up_to(edit self, limit: Size) -> List<Cycle<Node, Label>> {
   while found.size < limit and @next() is some(cycle) { found.push(cycle) }
 
   found
+}
+
+// The work that move_on may spend on counting is a few passes over the graph, and about a
+// millisecond more, so that a small graph's count isn't cut short for no gain.
+const counting_work_per_edge = 16
+const least_counting_work = 100_000
+
+// Passes over what's left of the group of the last cycle that was returned, and says how many
+// cycles that was. The next result is then the first of a later group.
+//
+// A group may have exponentially many cycles, so this can't always count them all. The count is
+// exact if it's at most exact_up_to, which may take a wait for each cycle, or if it takes only a
+// few linear passes. To have it exact however long that takes, pass `Size.largest()`.
+pub fn Search.move_on(edit self, exact_up_to: Size = 10) -> PassedOver {
+  @groups.move_on(exact_up_to, least_counting_work + counting_work_per_edge * @positions.size)
 }
 
 // Every node that an edge names, once each, in ascending order.

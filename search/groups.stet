@@ -23,6 +23,15 @@ pub type Groups {
 // How many cycles a search passed over when it moved on.
 pub type PassedOver = exactly(Size) | at_least(Size)
 
+pub PassedOver is Shown {
+  fn text(self) -> Text {
+    match self {
+      :exactly(count) => "{count}"
+      :at_least(count) => "at least {count}"
+    }
+  }
+}
+
 // There's a group for each of the first few nodes.
 pub fn Groups.by_node(take graph: Digraph, count: Size, max_edges: Size) -> Groups {
   require count <= graph.node_count

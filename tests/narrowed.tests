@@ -3,20 +3,20 @@ import cycles { Edge, NoSuchEdge, Search, Through }
 import ../search/brute_force
 import ../search/samples { Sample, SampleNode }
 
-fn edges_of<Node: Copy>(ends: [(Node, Node)]) -> List<Edge<Node, ()>> {
+pub fn edges_of<Node: Copy>(ends: [(Node, Node)]) -> List<Edge<Node, ()>> {
   ends.map(((from, to)) => Edge { from, to, label: () })
 }
 
 // Each word is an edge, from its first letter to its second.
-fn lettered(words: Str) -> List<Edge<Text, ()>> {
+pub fn lettered(words: Str) -> List<Edge<Text, ()>> {
   words.words().map(word => Edge { from: word[..1], to: word[1..], label: () })
 }
 
-fn listed<Node: Ordered + Copy>(take search: Search<Node, ()>) -> List<List<Int>> {
+pub fn listed<Node: Ordered + Copy>(take search: Search<Node, ()>) -> List<List<Int>> {
   (take search).map(cycle => cycle.positions.map(position => Int(position)))
 }
 
-fn example() -> List<Edge<Text, ()>> { lettered("ba ab bc ca cc cd db ca da") }
+pub fn example() -> List<Edge<Text, ()>> { lettered("ba ab bc ca cc cd db ca da") }
 
 test "a limit leaves out the longer cycles" {
   all: List<List<Int>> = [[1, 0], [1, 2, 3], [1, 2, 5, 8], [1, 2, 7], [2, 5, 6], [4]]
@@ -102,7 +102,7 @@ test "the filter's failure reaches the caller" {
 }
 
 // Nodes 1 to 40 make a ring with 2^40 cycles, and 0 is on one cycle of two edges.
-fn doubled_ring() -> List<Edge<Int, ()>> {
+pub fn doubled_ring() -> List<Edge<Int, ()>> {
   edges_of(List.filled_by(80, i => (i / 2 + 1, (i / 2 + 1) % 40 + 1)) + [(1, 0), (0, 1)])
 }
 
@@ -118,14 +118,14 @@ test "so does a chosen node or edge" {
 
 // The nodes are spread out, and some are negative, so that they differ from the numbers that the
 // search gives them.
-fn name_of(node: SampleNode) -> Int { 20 - 7 * node }
+pub fn name_of(node: SampleNode) -> Int { 20 - 7 * node }
 
-fn ends_of(sample: Sample) -> List<(Int, Int)> {
+pub fn ends_of(sample: Sample) -> List<(Int, Int)> {
   sample.ends.map(((from, to)) => (name_of(from), name_of(to)))
 }
 
 // What brute force finds, without the cycles that are too long or have a rejected node.
-fn allowed_cycles(ends: [(Int, Int)], max_edges: Size, rejected: [Int]) -> List<List<Int>> {
+pub fn allowed_cycles(ends: [(Int, Int)], max_edges: Size, rejected: [Int]) -> List<List<Int>> {
   brute_force.cycles_of(ends).filter(cycle => {
     cycle.size <= max_edges and not cycle.any(at => rejected.has(ends[at].0))
   })
@@ -142,7 +142,7 @@ test "a limit and a filter give what brute force does" (sample: Sample, reject: 
 
 // Keeps the cycles that have an edge in some group, and sorts them by the least such group, and
 // then by their positions from that edge onward.
-fn in_groups(all: [List<Int>], group_of: fn(Int) -> Int?) -> List<List<Int>> {
+pub fn in_groups(all: [List<Int>], group_of: fn(Int) -> Int?) -> List<List<Int>> {
   var keyed = List<(Int, List<Int>, List<Int>)>()
   for cycle in all {
     group = cycle.filter_map(at => group_of(at)).min() else continue
