@@ -30,13 +30,18 @@ fn report_circular_imports() {
   if search.next() is not none { Console.print("and there are more") }
 }
 
-// Choosing the new imports leaves out the cycles that were already there.
+// Choosing the new imports leaves out the cycles that were already there. Each has its own group,
+// so this shows one cycle for each. A cycle through several counts toward the first of them.
 fn report_what_new_imports_close(added: Imports) {
   before = project_imports()
   positions: List<Size> = List.filled_by(added.size, i => before.size + i)
-  search =
+  var search =
     cycles.find_narrowed(before + added, through: :edges(positions), keep: name => is_ours(name))
-  for cycle in search { Console.print("a new import closes: {route(cycle)}") }
+  while search.next() is some(cycle) {
+    Console.print("a new import closes: {route(cycle)}")
+    others = search.move_on()
+    if others != :exactly(0) { Console.print("  and {others} more") }
+  }
 }
 
 data Offer { dealer: Text, rate: F64 }
@@ -79,7 +84,10 @@ fn report_short_loops(held: List<Text>, most_trades: Size) {
 
 fn main() {
   report_circular_imports()
-  report_what_new_imports_close([Edge { from: "lexer", to: "main", label: 2 }])
+  report_what_new_imports_close([
+    Edge { from: "lexer", to: "main", label: 2 },
+    Edge { from: "main", to: "errors", label: 2 },
+  ])
   report_profitable_loops()
   report_short_loops(["USD"], 2)
 }

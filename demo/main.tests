@@ -8,6 +8,8 @@ test "it shows the first two circular imports, the one loop that gains, and the 
     "circular import: errors:4 -> parser:3 -> errors",
     "and there are more",
     "a new import closes: lexer:2 -> main:1 -> parser:2 -> lexer",
+    "  and 1 more",
+    "a new import closes: errors:5 -> main:2 -> errors",
     "gain 1.65%: EUR to GBP with Bo, GBP to USD with Cy, USD to EUR with Ada",
     "short loop, -0.64%: EUR to USD with Ada, USD to EUR with Ada",
   ]
