@@ -1,6 +1,6 @@
 // Runs the package at a size where a quadratic step or a recursive search would show. It prints how
 // long each graph took, and holds its setup and the waits for its first cycles to limits.
-import cycles { Edge, Search, Through }
+import cycles { Edge, PassedOver, Search, Through }
 import random
 import unix
 
@@ -28,6 +28,7 @@ type Edges = List<Edge<Int, ()>>
 type Narrowing = not_narrowed | limit_5 | odd_nodes | odd_edges
 
 data WrongCount { graph: Text, expected: Int, found: Int }
+data WrongReport { graph: Text, report: PassedOver }
 data MemoryGrew { bytes: Int }
 data TooMuchMemory { bytes_per_edge: Int }
 data SlowWait { graph: Text, wait: Duration, limit: Duration }
@@ -136,7 +137,10 @@ fn check_filtered_names() {
 fn check_run(graph: Str, edges: Edges, max_edges: Size, through: Through<Int>, expected: Int) {
   began = processor_time()
   found = cycles.find_narrowed(edges, max_edges, through).count()
-  run = processor_time() - began
+  check_outcome(graph, processor_time() - began, expected, found)
+}
+
+fn check_outcome(graph: Str, run: Duration, expected: Int, found: Int) {
   Console.print("{graph}: {found} cycles in {run} of the {longest_narrowed_run} allowed")
   if found != expected { fail WrongCount { graph, expected, found } }
   if run > longest_narrowed_run { fail SlowRun { graph, run } }
@@ -168,6 +172,65 @@ fn check_narrowed_runs() {
 
   star = edges_by(size, i => (i, size)) + edges_by(size, i => (size, i))
   check_run("a star, its hub chosen", star, 3, :nodes([size]), size)
+}
+
+// Takes the first cycle and moves on, which has to be quick, and exact just if that's expected.
+fn check_move_on(graph: Str, edges: Edges, max_edges: Size, exact_count: Size?) {
+  var search = cycles.find_narrowed(edges, max_edges)
+  _ = search.next()
+  began = processor_time()
+  report = search.move_on()
+  (wait, limit) = (processor_time() - began, longest_wait_per_edge * edges.size)
+  Console.print("{graph}: passed over {report} in {wait} of the {limit} allowed")
+  if wait > limit { fail SlowWait { graph, wait, limit } }
+  is_right = if exact_count is some(count) {
+    report == :exactly(count)
+  } else {
+    report is :at_least(_)
+  }
+
+  if not is_right { fail WrongReport { graph, report } }
+}
+
+// Times a whole run that moves on after each cycle.
+fn check_group_run(
+  graph: Str,
+  edges: Edges,
+  max_edges: Size,
+  through: Through<Int>,
+  expected: Int,
+) {
+  began = processor_time()
+  var search = cycles.find_narrowed(edges, max_edges, through), found = 0
+  while search.next() is not none {
+    found += 1
+    _ = search.move_on()
+  }
+
+  check_outcome(graph, processor_time() - began, expected, found)
+}
+
+fn check_moving_on() {
+  doubled_ring = edges_by(2 * size, i => (i / 2, (i / 2 + 1) % size)) + edges_by(1, _ => (0, size))
+  check_move_on("a doubled ring", doubled_ring, Size.largest(), none)
+  check_move_on("a doubled ring, limit its length", doubled_ring, size, none)
+
+  // Each of these cycles takes one step to find, and a pass to copy.
+  ways_back = edges_by(size, i => (i, i + 1)) + edges_by(size, _ => (size, 0))
+  check_move_on("a chain with many ways back", ways_back, Size.largest(), none)
+
+  star = edges_by(size, i => (0, i + 1)) + edges_by(size, i => (i + 1, 0))
+  check_move_on("a star", star, Size.largest(), size - 1)
+  check_move_on("a star, limit 3", star, 3, size - 1)
+
+  // Each module imports the next three, and each bad import leads 200 modules back.
+  bad = edges_by(12, i => (250 * i + 200, 250 * i))
+  imports = bad + edges_by(3 * 2997, i => (i / 3, i / 3 + 1 + i % 3))
+  check_group_run("12 bad imports, one cycle each", imports, Size.largest(), every_edge(bad), 12)
+  check_group_run("12 bad imports, limit 100, one cycle each", imports, 100, every_edge(bad), 12)
+
+  chain = edges_by(size, i => (i / 2, i / 2 + 1)) + edges_by(size, i => (i / 2 + 1, i / 2))
+  check_group_run("a doubled two-way chain, limit 5, one cycle each", chain, 5, :anything, size / 2)
 }
 
 fn peak_memory() -> Int {
@@ -213,5 +276,6 @@ fn main() {
   check_peak_memory(most_bytes_per_edge)
   check_waits(:odd_edges)
   check_narrowed_runs()
+  check_moving_on()
   check_peak_memory(most_bytes_per_halved_edge)
 }

@@ -40,6 +40,9 @@ fn try_out<Node: Ordered + Key + Copy, Label: Copy>(kind: Str, low: Node, high: 
   short = cycles.find_narrowed(edges, max_edges: 1).map(cycle => cycle.positions)
   by_node = cycles.find_narrowed(edges, through: :nodes([high])).map(cycle => cycle.positions)
   by_edge = cycles.find_narrowed(edges, 2, :edges([1]), _ => true).map(cycle => cycle.positions)
+  var moved = cycles.find_narrowed(edges, through: :nodes([high]))
+  _ = moved.next()
+  passed = moved.move_on()
   is_right =
     first.nodes() == [low, high]
       and first.labels().size == 2
@@ -48,6 +51,7 @@ fn try_out<Node: Ordered + Key + Copy, Label: Copy>(kind: Str, low: Node, high: 
       and short == [[0]]
       and by_node == [[0], [2, 1]]
       and by_edge == [[2, 1]]
+      and "{passed}" == "1"
   if not is_right { panic("the cycles are wrong") }
   Console.print(kind)
 }
