@@ -163,7 +163,7 @@ pub fn Groups.move_on(edit self, exact_up_to: Size, max_work: Size) -> PassedOve
 
   next_group = @done() + 1
   steps_before = @steps_taken()
-  var count: Size = 0, edges_copied = 0
+  var count: Size = 0, edges_copied: i128 = 0
   while @next(stop_at: next_group) is some(cycle) {
     count += 1
 

@@ -140,13 +140,9 @@ pub fn Johnson.skip_start(edit self) {
   proof path_is_short(self)
   proof paths.earlier_starts_are_passed(@graph, @start, @path, @next_edge)
   proof paths.later_starts_are_left(@graph, @start, @path, @next_edge)
-  for edge in @path {
-    @steps += 1
-    @is_on_path[@graph.edges[edge].to] = false
-  }
 
   // This leaves the walk as if it had tried all of the start's edges.
-  @path.clear()
+  paths.clear_path(@graph, edit @path, edit @is_on_path, edit @steps)
   @fruitful_edges = 0
   @next_edge = @graph.end_edge(@start)
   @blocks.clear(@graph)

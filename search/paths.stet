@@ -1,5 +1,5 @@
-// What both searches share: how a path becomes a cycle, and the terms in which they say where their
-// walk is and which cycles it has passed.
+// What both searches share: how a path is closed or cleared, and the terms in which they say where
+// their walk is and which cycles it has passed.
 import ./digraph { Digraph }
 
 // The same as `path + [edge]`, which would copy the path and then move it to make room.
@@ -11,6 +11,26 @@ pub fn closed_by(path: [Size], edge: Size) -> List<Size> {
   cycle.extend(path)
   cycle.push(edge)
   cycle
+}
+
+// Empties a path and unmarks its nodes, in a step for each of its edges.
+pub fn clear_path(graph: Digraph, edit path: List<Size>, edit marks: List<Bool>, edit steps: Int) {
+  proved require marks_path(graph, path, marks) and every edge in path { edge < graph.edges.size }
+  claim path.is_empty() and marks_path(graph, path, marks)
+  claim steps == old steps + (old path).size
+
+  for at, edge in path {
+    invariant every node, is_marked in marks {
+      if is_marked {
+        (old marks)[node] and every i in 0..at { graph.target(path[i]) != node }
+      }
+    }
+
+    steps += 1
+    marks[graph.edges[edge].to] = false
+  }
+
+  path.clear()
 }
 
 // These edges lead on from the start, through greater nodes, and visit none twice.
