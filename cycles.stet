@@ -8,10 +8,10 @@
 
 pub module
 
-part proofs/cycles, proofs/readings
+part proofs/cycles, proofs/moving_on, proofs/readings
 
 import ./search/digraph { Arc, Digraph }
-import ./search/groups { Groups }
+import ./search/groups { Groups, Tally }
 import ./search/paths { is_earlier }
 
 // The search never looks at a label. If you have no use for one, write `label: ()`.
@@ -73,6 +73,7 @@ pub fn find<Node: Ordered + Key + Copy, Label: Copy>(
   claim result.is_valid()
     and identical(result.graph_edges(), old edges)
     and not result.is_narrowed()
+    and not result.is_mid_group()
   claim every cycle: List<Size> { result.has_left(cycle) == is_cycle(old edges, cycle) }
 
   find_among(edges, _ => true)
@@ -85,7 +86,10 @@ pub fn find_among<Node: Ordered + Key + Copy, Label: Copy, E>(
   keep: fn(Node) -> Bool fails E,
 ) -> Search<Node, Label> fails E {
   claim if succeeds {
-    result.is_valid() and identical(result.graph_edges(), old edges) and not result.is_narrowed()
+    result.is_valid()
+      and identical(result.graph_edges(), old edges)
+      and not result.is_narrowed()
+      and not result.is_mid_group()
   }
 
   claim if succeeds {
@@ -126,6 +130,7 @@ pub fn find_narrowed<Node: Ordered + Key + Copy, Label: Copy, E>(
     result.is_valid()
       and identical(result.graph_edges(), old edges)
       and identical(result.choice(), through)
+      and not result.is_mid_group()
   }
 
   claim if succeeds and result.limit() is some(limit) {
@@ -273,6 +278,10 @@ pub Search<Node: Ordered + Copy, Label: Copy> is Iterator {
       }
     }
 
+    // That cycle's group is then the one that move_on passes over.
+    claim @is_mid_group() == (result is not none)
+    claim if (old self).is_valid() and result is some(found) { @is_in_group_of(found.positions) }
+
     // With no limit, the search's work is linear in the number of edges.
     claim if (old self).is_valid() and @limit() is none {
       @steps_taken() - (old self).steps_taken()
@@ -298,6 +307,7 @@ pub Search<Node: Ordered + Copy, Label: Copy> is Iterator {
     found = @cycle_of(numbers)
     proof if (old self).is_valid() {
       one_is_taken(old self, self, numbers, found.positions)
+      groups_correspond(self, found.positions)
       digraph.loop_is_short(@groups.graph, numbers)
     }
 
@@ -352,6 +362,9 @@ pub fn Search.next_up_to(edit self, limit: Size) -> List<Cycle<Node, Label>> {
     every cycle: List<Size> { not @has_left(cycle) }
   }
 
+  claim if limit == 0 { identical(self, old self) }
+  claim if (old self).is_valid() and result.last() is some(last) { @is_in_group_of(last.positions) }
+
   var found = List<Cycle<Node, Label>>()
   while found.size < limit and @next() is some(cycle) { found.push(cycle) }
 
@@ -370,7 +383,40 @@ const least_counting_work = 100_000
 // exact if it's at most exact_up_to, which may take a wait for each cycle, or if it takes only a
 // few linear passes. To have it exact however long that takes, pass `Size.largest()`.
 pub fn Search.move_on(edit self, exact_up_to: Size = 10) -> PassedOver {
-  @groups.move_on(exact_up_to, least_counting_work + counting_work_per_edge * @positions.size)
+  claim terminates
+  claim @has_same_task(old self) and not @is_mid_group()
+  claim if (old self).is_valid() { @is_valid() }
+
+  // It drops the rest of the group, and leaves all the others.
+  claim if (old self).is_valid() {
+    every cycle: List<Size> {
+      @has_left(cycle) == ((old self).has_left(cycle) and not (old self).has_left_in_group(cycle))
+    }
+  }
+
+  // The report is true of the cycles that it dropped, and is exact if they were few.
+  claim if (old self).is_valid() {
+    result.is_true_of(cycle => (old self).has_left_in_group(cycle))
+  }
+
+  claim if result is :at_least(count) { count > exact_up_to }
+
+  // Its work is that of a few passes, and of a wait for each cycle that it has to count.
+  claim if (old self).is_valid() {
+    @steps_taken() - (old self).steps_taken()
+      <= 100_000 + 16 * @graph_edges().size + (exact_up_to + 2) * @wait_in_group()
+  }
+
+  passed =
+    @groups.move_on(exact_up_to, least_counting_work + counting_work_per_edge * @positions.size)
+  prove if (old self).is_valid() { @is_valid() }
+  prove if (old self).is_valid() { @groups.wait_in_group() <= @wait_in_group() }
+  proof if (old self).is_valid() {
+    group_is_dropped(old self, self)
+    report_carries_over(old self, passed)
+  }
+
+  passed
 }
 
 // Every node that an edge names, once each, in ascending order.
@@ -566,6 +612,20 @@ pub spec fn Through.comes_before<Node: Ordered, Label>(
       or (not @leads(edges, second[0], first[0]) and is_earlier(first, second)))
 }
 
+// Whether two cycles have the same least chosen node or lowest chosen position.
+pub spec fn Through.share_group<Node: Ordered, Label>(
+  self,
+  edges: [Edge<Node, Label>],
+  a: [Size],
+  b: [Size],
+) -> Bool {
+  (first, second) = (@reading(edges, a), @reading(edges, b))
+  a.size > 0
+    and b.size > 0
+    and not @leads(edges, first[0], second[0])
+    and not @leads(edges, second[0], first[0])
+}
+
 // This is true of every search that the package starts. It isn't a claim on the type, since
 // each user's release would then have to prove it again for their own type of node.
 pub spec fn Search.is_valid(self) -> Bool {
@@ -611,6 +671,27 @@ pub spec fn Search.has_same_task(self, other: Search<Node, Label>) -> Bool {
 // Whether this is one of the cycles that the search has yet to return.
 pub spec fn Search.has_left(self, cycle: [Size]) -> Bool {
   @is_candidate(cycle) and @groups.has_left(@numbers_for(cycle))
+}
+
+// Whether it has returned a cycle, and hasn't moved on or ended since.
+pub spec fn Search.is_mid_group(self) -> Bool { @groups.is_mid_group }
+
+// Whether this is one of the cycles that move_on would pass over.
+pub spec fn Search.has_left_in_group(self, cycle: [Size]) -> Bool {
+  @is_candidate(cycle) and @groups.has_left_in_group(@numbers_for(cycle))
+}
+
+// Whether those are just the ones that are left of this cycle's group.
+pub spec fn Search.is_in_group_of(self, last: [Size]) -> Bool {
+  every cycle: List<Size> {
+    @has_left_in_group(cycle) == (@has_left(cycle) and @through.share_group(@edges, last, cycle))
+  }
+}
+
+// The most steps that next takes if it gets to the end of at most one group.
+pub spec fn Search.wait_in_group(self) -> Int {
+  if @limit() is some(limit) { return 15 * @edges.size * (4 * limit + 1) }
+  (if @through is :edges(_) { 120 } else { 72 }) * @edges.size
 }
 
 // Whether this is what's left of an earlier search, once its first few cycles have been taken.

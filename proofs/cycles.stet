@@ -181,6 +181,7 @@ spec fn Search.is_start_of(
   @is_valid()
     and identical(@edges, edges)
     and identical(@through, through)
+    and not @is_mid_group()
     and (if @limit() is some(limit) { limit == max_edges and limit < nodes.size })
     and every cycle: List<Size> {
       @has_left(cycle)

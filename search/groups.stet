@@ -17,7 +17,7 @@ pub type Groups {
   // If the groups are by edge, the edge that each of the new nodes is in the middle of.
   edge_order: List<Size>?,
   // Whether the engine is still in the group of the last cycle that was returned.
-  is_mid_group: Bool = false,
+  pub readonly is_mid_group: Bool = false,
 }
 
 // How many cycles a search passed over when it moved on.
@@ -86,6 +86,7 @@ pub fn Groups.next(edit self, stop_at: Size = Size.largest()) -> List<Size>? {
   claim if (old self).is_valid() { @is_valid() }
   claim (old self).done() <= @done() <= max((old self).done(), stop_at)
   claim @is_mid_group == (result is not none)
+  claim @searched_size() == (old self).searched_size()
   claim if result is not none { @done() < @count() }
   claim if (old self).is_valid() and result is some(found) {
     @rank(found[0]) == @done() and @done() < stop_at
@@ -159,27 +160,76 @@ pub fn Groups.next(edit self, stop_at: Size = Size.largest()) -> List<Size>? {
 // Passes over what's left of the last cycle's group. That may be exponentially many cycles, so it
 // stops counting once it has found more than exact_up_to, and has also done more than max_work.
 pub fn Groups.move_on(edit self, exact_up_to: Size, max_work: Size) -> PassedOver {
+  claim @has_same_task(old self) and not @is_mid_group
+  claim if (old self).is_valid() { @has_moved_on_from(old self) }
+  claim if (old self).is_valid() {
+    result.is_true_of(cycle => (old self).has_left_in_group(cycle))
+  }
+
+  claim if result is :at_least(count) { count > exact_up_to }
+  claim if (old self).is_valid() {
+    @steps_taken() - (old self).steps_taken() <= max_work + (exact_up_to + 2) * @wait_in_group()
+  }
+
+  spec var counted = Tally { cycles: [] }
+  prove if not @is_mid_group {
+    counted.shows(:exactly(0), cycle => (old self).has_left_in_group(cycle))
+  }
+
   if not @is_mid_group { return :exactly(0) }
 
   next_group = @done() + 1
   steps_before = @steps_taken()
-  var count: Size = 0, edges_copied: i128 = 0
+  var count: Size = 0, copying: i128 = 0
   while @next(stop_at: next_group) is some(cycle) {
+    decreases max(exact_up_to, max_work) - count
+    invariant @has_same_task(old self) and @done() == (old self).done()
+    invariant @searched_size() == (old self).searched_size()
+    invariant count == counted.cycles.size and count <= copying
+    invariant count <= max(exact_up_to, max_work)
+    invariant if (old self).is_valid() { @has_counted(old self, counted) }
+    invariant if (old self).is_valid() {
+      @steps_taken() - steps_before
+        <= if count > exact_up_to { max_work } else { count * @wait_in_group() }
+    }
+
+    spec counted = Tally { cycles: counted.cycles + [cycle] }
     count += 1
 
     // A long cycle may take just one step to find, so copying it has to count as work too.
-    edges_copied += cycle.size
-    if count > exact_up_to and @steps_taken() - steps_before + edges_copied > max_work {
+    copying += 1 + cycle.size
+    if count > exact_up_to and max(@steps_taken() - steps_before, copying) > max_work {
       @skip_group()
+      prove if (old self).is_valid() {
+        counted.shows(:at_least(count), other => (old self).has_left_in_group(other))
+      }
+
       return :at_least(count)
     }
+  }
+
+  prove if (old self).is_valid() {
+    counted.shows(:exactly(count), cycle => (old self).has_left_in_group(cycle))
   }
 
   :exactly(count)
 }
 
 fn Groups.skip_group(edit self) {
-  proved require @done() < @count()
+  proved require @done() < @count() and @is_mid_group
+  claim @has_same_task(old self) and not @is_mid_group
+  claim @searched_size() == (old self).searched_size()
+  claim if (old self).is_valid() { @has_moved_on_from(old self) }
+  claim @steps_taken() - (old self).steps_taken() <= @wait_in_group()
+
+  prove every cycle: List<Size> {
+    if @is_valid() and @edge_order is some(order) and @begins_at_least_rank(cycle) {
+      halves_of(order, cycle).size <= 1 << 48
+        and @engine.graph().source(halves_of(order, cycle)[0]) == @rank(cycle[0])
+    }
+  } by {
+    if @edge_order is some(order) { loop_has_halves(@graph, order, @engine.graph(), cycle) }
+  }
 
   @engine.skip_start()
   @is_mid_group = false
@@ -243,6 +293,35 @@ pub spec fn Groups.has_left(self, cycle: [Size]) -> Bool {
     and @engine.has_left(if @edge_order is some(order) { halves_of(order, cycle) } else { cycle })
 }
 
+// Whether it's one of those, and is in the group of the last cycle that was returned.
+pub spec fn Groups.has_left_in_group(self, cycle: [Size]) -> Bool {
+  @is_mid_group and @has_left(cycle) and @rank(cycle[0]) == @done()
+}
+
+pub spec fn Groups.has_moved_on_from(self, earlier: Groups) -> Bool {
+  @is_valid() and every cycle: List<Size> {
+    @has_left(cycle) == (earlier.has_left(cycle) and not earlier.has_left_in_group(cycle))
+  }
+}
+
+// Whether the cycles that it has returned since then are just these, all from the same group.
+spec fn Groups.has_counted(self, earlier: Groups, counted: Tally) -> Bool {
+  @is_valid()
+    and counted.is_among(cycle => earlier.has_left_in_group(cycle))
+    and every cycle: List<Size> {
+      @has_left(cycle) == (earlier.has_left(cycle) and not counted.cycles.has(cycle))
+    }
+}
+
+// The most steps that it takes to reach a group's next cycle, or its end.
+pub spec fn Groups.wait_in_group(self) -> Int {
+  if @limit() is some(limit) {
+    3 * @searched_size() * (4 * limit + 1)
+  } else {
+    24 * @searched_size()
+  }
+}
+
 pub spec fn Groups.comes_before(self, a: [Size], b: [Size]) -> Bool {
   a.size > 0
     and b.size > 0
@@ -257,6 +336,7 @@ pub spec fn Groups.comes_before(self, a: [Size], b: [Size]) -> Bool {
 pub spec fn Groups.is_start_of(self, graph: Digraph, max_edges: Size) -> Bool {
   @is_valid()
     and identical(@graph, graph)
+    and not @is_mid_group
     and (if @limit() is some(limit) { limit == max_edges and max_edges < graph.node_count })
     and every cycle: List<Size> {
       @has_left(cycle)
@@ -290,4 +370,28 @@ pub spec fn Groups.item_count(self) -> Int {
 
   Groups { graph: _, engine: search, edge_order, is_mid_group: _ } = self
   search.item_count() + (edge_order?.size else 0)
+}
+
+// The cycles that were counted, which are never stored.
+pub spec data Tally { cycles: List<List<Size>> }
+
+// Whether they all pass this test, and none is there twice.
+pub spec fn Tally.is_among(self, is_passed: fn([Size]) -> Bool) -> Bool {
+  (every cycle in @cycles { is_passed(cycle) }) and every j in 0..@cycles.size {
+    every i in 0..j { @cycles[i] != @cycles[j] }
+  }
+}
+
+// Whether there are that many different cycles that pass this test, and if it's exact, no others.
+pub spec fn PassedOver.is_true_of(self, is_passed: fn([Size]) -> Bool) -> Bool {
+  any tally: Tally { tally.shows(self, is_passed) }
+}
+
+pub spec fn Tally.shows(self, report: PassedOver, is_passed: fn([Size]) -> Bool) -> Bool {
+  @is_among(is_passed) and match report {
+    :at_least(count) => @cycles.size == count
+    :exactly(count) => @cycles.size == count and every cycle: List<Size> {
+      if is_passed(cycle) { @cycles.has(cycle) }
+    }
+  }
 }

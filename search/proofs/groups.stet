@@ -178,3 +178,12 @@ proof fn halves_keep_order(
     prove graph.target(a[shared - 1]) == graph.target(b[shared - 1])
   }
 }
+
+pub proof fn left_is_in_a_group(groups: Groups, cycle: [Size]) {
+  require groups.is_valid(), groups.has_left(cycle)
+  claim groups.rank(cycle[0]) < groups.count()
+
+  if groups.edge_order is some(order) {
+    loop_has_halves(groups.graph, order, groups.engine.graph(), cycle)
+  }
+}
