@@ -6,7 +6,8 @@ must only panic explicitly
 
 part proofs/proved
 
-import ./cycles { Edge, Search, Through, comes_before, is_cycle }
+import ./cycles { Cycle, Edge, PassedOver, Search, Through, comes_before, is_cycle }
+import ./search/groups { Tally }
 
 // Run to the end, a search gives each cycle that avoids the rejected nodes once, and nothing else.
 pub fn run_to_end<Node: Ordered + Key + Copy>(
@@ -104,6 +105,85 @@ pub fn held_after_narrowed<Node: Ordered + Key + Copy>(
   search
 }
 
+data MovedOn<Node> { taken: List<Cycle<Node, Int>>, report: PassedOver, rest: List<List<Size>> }
+
+// A user takes a batch from a search, moves on, and runs it to the end.
+fn take_and_move_on<Node: Ordered + Copy>(
+  take search: Search<Node, Int>,
+  limit: Size,
+  exact_up_to: Size,
+) -> MovedOn<Node> {
+  proved require search.is_valid()
+  spec edges = (old search).graph_edges()
+  spec through = (old search).choice()
+
+  // The rest is just the later groups, each of them whole, and in the same order as ever.
+  claim if result.taken.last() is some(last) {
+    every cycle: List<Size> {
+      result.rest.has(cycle)
+        == ((old search).has_left(cycle)
+          and through.comes_before(edges, last.positions, cycle)
+          and not through.share_group(edges, last.positions, cycle))
+    }
+  }
+
+  claim is_in_groups(edges, through, result.rest)
+
+  // The report is true of the cycles that the user never got.
+  claim result.report.is_true_of(cycle => was_missed(old search, result, cycle))
+
+  taken = search.next_up_to(limit)
+  spec paused = search
+  report = search.move_on(exact_up_to)
+  moved = MovedOn { taken, report, rest: list_the_rest(search) }
+  prove every cycle: List<Size> {
+    was_missed(old search, moved, cycle) == paused.has_left_in_group(cycle)
+  }
+
+  prove every tally: Tally {
+    if tally.shows(moved.report, cycle => paused.has_left_in_group(cycle)) {
+      tally.shows(moved.report, cycle => was_missed(old search, moved, cycle))
+    }
+  } by {
+    prove every cycle in tally.cycles { cycle.size <= edges.size } by {
+      pigeonhole_in_range(cycle, at => at, 0, edges.size)
+    }
+  }
+
+  moved
+}
+
+spec fn was_missed<Node: Ordered + Copy>(
+  search: Search<Node, Int>,
+  moved: MovedOn<Node>,
+  cycle: [Size],
+) -> Bool {
+  search.has_left(cycle)
+    and not moved.rest.has(cycle)
+    and every each in moved.taken { each.positions != cycle }
+}
+
+// Moving on doesn't add to what a search may hold.
+pub fn held_after_moving_on<Node: Ordered + Key + Copy>(
+  edges: [Edge<Node, Int>],
+  rejected: Set<Node>,
+  max_edges: Size,
+  through: Through<Node>,
+  batches: [Size],
+) -> Search<Node, Int> {
+  claim if succeeds {
+    result.item_count() <= (if through is :edges(_) { 35 } else { 22 }) * edges.size + 2
+  }
+
+  var search = cycles.find_narrowed(edges, max_edges, through, node => not rejected.has(node))
+  for limit in batches {
+    _ = search.next_up_to(limit)
+    _ = search.move_on()
+  }
+
+  search
+}
+
 fn list_the_rest<Node: Ordered + Copy>(take search: Search<Node, Int>) -> List<List<Size>> {
   proved require search.is_valid()
   claim every cycle: List<Size> { result.has(cycle) == (old search).has_left(cycle) }
@@ -197,7 +277,8 @@ fn make_each_call<Node: Ordered + Key + Copy>(
   for cycle in search.next_up_to(limit) { _ = (cycle.nodes(), cycle.labels()) }
   _ = run_narrowed(edges, rejected, limit, through)
   _ = held_after_narrowed(edges, rejected, limit, through, limit)
-  _ = cycles.find_narrowed(edges, limit, through)
+  _ = held_after_moving_on(edges, rejected, limit, through, [limit])
+  _ = take_and_move_on(cycles.find_narrowed(edges, limit, through), limit, limit)
 }
 
 // The laws above would hold even if is_cycle left out cycles that a user cares about. These two say
@@ -258,4 +339,54 @@ pub proof fn narrowed_order_is_one_way(
 ) {
   require through.comes_before(edges, a, b)
   claim not through.comes_before(edges, b, a)
+}
+
+// Which cycles share a group is defined by their readings too. These say it in a user's terms.
+
+pub proof fn groups_are_by_least_node(edges: [Edge<Int, Int>], a: [Size], b: [Size]) {
+  require is_cycle(edges, a), is_cycle(edges, b)
+  claim Through<Int>.anything.share_group(edges, a, b) == (edges[a[0]].from == edges[b[0]].from)
+}
+
+pub proof fn groups_are_by_least_chosen_node(
+  edges: [Edge<Int, Int>],
+  chosen: List<Int>,
+  a: [Size],
+  b: [Size],
+  in_a: Size,
+  in_b: Size,
+) {
+  require is_cycle(edges, a), a.has(in_a), chosen.has(edges[in_a].from)
+  require is_cycle(edges, b), b.has(in_b), chosen.has(edges[in_b].from)
+  require every at in a {
+    if chosen.has(edges[at].from) { edges[in_a].from <= edges[at].from }
+  }
+
+  require every at in b {
+    if chosen.has(edges[at].from) { edges[in_b].from <= edges[at].from }
+  }
+
+  claim Through<Int>.nodes(chosen).share_group(edges, a, b)
+    == (edges[in_a].from == edges[in_b].from)
+}
+
+pub proof fn groups_are_by_lowest_chosen_position(
+  edges: [Edge<Int, Int>],
+  chosen: List<Size>,
+  a: [Size],
+  b: [Size],
+  in_a: Size,
+  in_b: Size,
+) {
+  require is_cycle(edges, a), a.has(in_a), chosen.has(in_a)
+  require is_cycle(edges, b), b.has(in_b), chosen.has(in_b)
+  require every at in a {
+    if chosen.has(at) { in_a <= at }
+  }
+
+  require every at in b {
+    if chosen.has(at) { in_b <= at }
+  }
+
+  claim Through<Int>.edges(chosen).share_group(edges, a, b) == (in_a == in_b)
 }
