@@ -19,8 +19,8 @@
    only at the start. Choosing a rejected node, or an edge that touches it, adds nothing.
 5. However many cycles or dead ends there are, the wait for the next result is linear in the graph's
    size, however much I choose. Only a limit K relaxes that, to a number of linear passes in
-   proportion to K, plus one for each group that's found empty. Moving on keeps to the same bounds,
-   unless I ask it to count further.
+   proportion to K, plus one for each group that's found empty. Moving on keeps to the same
+   bounds, unless I ask it to count further.
 6. The memory that a search holds is linear in the graph's size, however long it has run and
    whatever its limit.
 7. Where every node has few edges, a whole run with a small limit takes about linear time. A limit

@@ -2,7 +2,8 @@
 Lists the simple cycles of a directed graph one at a time, by Johnson's algorithm. There may be
 exponentially many, but the work between one and the next is linear in the graph's size, and so is
 the memory that a search holds. So you can take the first few and stop, or carry on later. You can
-also narrow a search to short cycles, or to those through chosen nodes or edges.
+also narrow a search to short cycles, or to those through chosen nodes or edges, and move on from a
+group of cycles once you've seen enough of it.
 
 Add it to your project with `stet add PATH_TO_THIS_FOLDER local/cycles`.
 
@@ -26,6 +27,11 @@ fn main() {
   for cycle in cycles.find_narrowed(edges, max_edges: 2, through: :edges([2])) {
     Console.print("{cycle.labels()} is short, and takes the edge at position 2")
   }
+
+  var examples = cycles.find(edges)
+  while examples.next() is some(cycle) {
+    Console.print("{cycle.nodes()} and {examples.move_on()} more")
+  }
 }
 ```
 ```text
@@ -34,6 +40,8 @@ fn main() {
 ["c"] by [4]
 2 without c
 [3, 1] is short, and takes the edge at position 2
+["a", "b"] and 1 more
+["c"] and 0 more
 ```
 demo/main.stet has two longer examples, each with a narrowed search too: circular imports, and loops
 of currency offers.
@@ -45,6 +53,7 @@ of currency offers.
 | `find_narrowed(edges, max_edges: …, through: …, keep: …)` | The same, for only some of the cycles. Give any of the three, as described below. |
 | `search.next()` | Returns the next cycle, or none from then on. With no limit, it takes O(N + E). |
 | `search.next_up_to(limit)` | Returns the next few. There are fewer than `limit` only at the end. For no limit, pass `Size.largest()`. |
+| `search.move_on()` | Passes over the rest of the last cycle's group, and says how many cycles that was, as described below. |
 | `cycle.edges`, `cycle.nodes()`, `cycle.labels()` | What the cycle passes through, from its least node. That node isn't repeated at the end. |
 | `cycle.positions` | Where those edges were in your list. This tells equal edges apart. |
 
@@ -56,7 +65,7 @@ of currency offers.
 - **The order** is by least node, and then dictionary order of `positions`. So a node's edges are
   tried in the order that you gave them. The shortest cycles don't come first.
 - **A search is a value,** which you can keep in a field or copy, but can't save as bytes or JSON.
-  To move it on, call `next` or `next_up_to`. It's an iterator too, but `for`, `first()`, `list()`
+  To advance it, call `next` or `next_up_to`. It's an iterator too, but `for`, `first()`, `list()`
   and the like use it up. To keep the search where it is, write `(copy search).list()`.
 
 On one core, it lists the 1,112,073 cycles of a complete graph of ten nodes in about 0.2 s, and sets
@@ -94,6 +103,29 @@ whatever the limit. Choosing edges about doubles it and the setup, and makes wai
 With a limit of 4, the 484,120 loops among 20 currencies with two dealers take about 0.1 s. So does
 finding that a wrapped grid of 500 by 500 nodes has no cycle of five edges or fewer.
 
+## Moving on to the next group
+`search.move_on()` passes over what's left of the group of the last cycle that the search handed out,
+alone or in a batch. The next result is the first cycle of the next group that has any. It works on
+any search, and the groups are those in the table above, or by least node if nothing is chosen. So a
+cycle through two chosen edges is only in the group of the lower.
+
+| It returns | Which prints as | When |
+|-|-|-|
+| `:exactly(3)` | `3` | It counted all the cycles that it passed over, of those that this search would have given. |
+| `:exactly(0)` | `0` | Before the first cycle, if the group has no more, if you've just moved on, and after the end |
+| `:at_least(500)` | `at least 500` | It counted that many, and dropped any others without looking for them. |
+
+A group can hold exponentially many cycles, so **the count isn't always exact.** It is if ten or fewer
+were left. Beyond that, it goes on for as long as it's cheap, which is about a millisecond and a few
+passes over the graph. So moving on costs at most those and a dozen waits, however large the group is.
+Work is measured in steps and not by the clock, so the same calls always give the same report.
+
+`move_on(exact_up_to: 1000)` raises the ten, and may take a wait for each cycle. With
+`Size.largest()` the count is always exact, and takes nearly as long as listing the group would.
+
+With 12 bad imports among 3,000 modules, each on a vast number of cycles, getting one cycle for each
+takes about 10 ms in all.
+
 ## What's proved
 These hold for every graph. The proofs are checked for Int and Text nodes with Int labels, and with no
 filter or one that rejects any given set of nodes. Other types and filters run the same code. The
@@ -110,20 +142,27 @@ next section.
   position is outside the list (`run_narrowed`).
 - `next_up_to` returns the first cycles that are left, in order, and leaves all the others. It returns
   fewer than `limit` only if there are no more.
-- Every call of `find`, `find_narrowed`, `next` and `next_up_to` ends, and no index is out of range.
+- `move_on` drops just what's left of the last cycle's group, so the later groups come whole and in
+  the same order. `:exactly(n)` means that it dropped n cycles. `:at_least(n)` means that it dropped n
+  or more, and n is over `exact_up_to` (`take_and_move_on`, and the claims of `move_on`). It drops
+  nothing before the first cycle, twice in a row or after the end.
+- Every call of `find`, `find_narrowed`, `next`, `next_up_to` and `move_on` ends, and no index is out
+  of range.
 - **Linear work between results, as the search counts it.** A call of `next` takes at most 72 steps
   for each edge that you gave, counting those that a filter rejects, or 120 if edges are chosen. The
   cycle that it then copies out is linear in size too.
   - With a limit K, it takes at most 15 × (4K + G) steps for each edge instead. G is the number of
     groups that it gets to the end of, by its own count. A limit of twice the number of edges or more
     counts as none. That the number of nodes is enough for that is only tested.
+  - `move_on` takes at most 100,000 steps, plus 16 for each edge, plus those of `exact_up_to` + 2 calls
+    of `next` with a G of 1. That copying the cycles that it counts is as cheap is only tested.
   - A step is one pass of one of the search's loops, each of which counts its own. That nothing slow
     happens inside a pass, or in a loop that doesn't count, is only tested.
   - It doesn't cover the setup, or what your nodes and labels cost to copy and compare.
 - **Linear memory.** However long a search has run, its lists hold at most 22 items for each edge that
   you gave, plus 2 (`held_after`). That's so whatever its limit, and with chosen edges it's 35 for each
   (`held_after_narrowed`). One of your edges counts as one item, whatever its size. That's between
-  calls, and leaves out the lists' spare room.
+  calls, and leaves out the lists' spare room. Moving on doesn't raise it (`held_after_moving_on`).
 
 ## What's checked at run time
 `next` checks a few lookups, and would panic if the package had a bug. The setup checks that its
@@ -137,6 +176,9 @@ program that says `must not panic` can't use this package, though `must only pan
   them are also searched with a limit of 5, with chosen nodes, and with chosen edges.
 - **That a whole run with a small limit is about linear.** That script allows 5 s for each of twelve
   narrowed runs, on graphs of up to a million edges.
+- **That moving on is quick, and counts a large group exactly if that's cheap.** That script allows a
+  move 1 µs for each edge, on three graphs of a million edges, and 5 s for each of three whole runs
+  that move on after every cycle.
 - **A tighter count of steps,** 8 for each node and edge, on random graphs and ones built to be slow.
   With a limit K, it's 2 × (2K + G) for each.
 - **Real memory.** That script checks that three million cycles don't raise the peak by a megabyte,
@@ -153,4 +195,5 @@ cycles.stet numbers the caller's nodes and edges. In search/, johnson.stet walks
 blocks.stet keeps it out of dead ends, and components.stet keeps it where there are cycles to find.
 With a limit, limited.stet does the walking, and distances.stet tells it which edges are worth taking.
 engine.stet picks between the two, and groups.stet turns chosen edges into chosen nodes for them.
+It also counts the cycles that moving on passes over.
 The proofs/ folders have the lemmas, and search/proofs/work.stet says why the work is linear.
