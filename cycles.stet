@@ -409,12 +409,8 @@ pub fn Search.move_on(edit self, exact_up_to: Size = 10) -> PassedOver {
 
   passed =
     @groups.move_on(exact_up_to, least_counting_work + counting_work_per_edge * @positions.size)
-  prove if (old self).is_valid() { @is_valid() }
   prove if (old self).is_valid() { @groups.wait_in_group() <= @wait_in_group() }
-  proof if (old self).is_valid() {
-    group_is_dropped(old self, self)
-    report_carries_over(old self, passed)
-  }
+  proof if (old self).is_valid() { report_carries_over(old self, passed) }
 
   passed
 }

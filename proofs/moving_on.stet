@@ -22,21 +22,6 @@ proof fn groups_correspond<Node: Ordered + Copy, Label: Copy>(
   }
 }
 
-proof fn group_is_dropped<Node: Ordered + Copy, Label: Copy>(
-  before: Search<Node, Label>,
-  after: Search<Node, Label>,
-) {
-  require after.is_valid(), after.has_same_task(before), after.positions == before.positions
-  require after.groups.has_moved_on_from(before.groups)
-  claim every cycle: List<Size> {
-    after.has_left(cycle) == (before.has_left(cycle) and not before.has_left_in_group(cycle))
-  }
-
-  prove every cycle: List<Size> {
-    if after.is_candidate(cycle) { after.numbers_for(cycle).size == cycle.size }
-  }
-}
-
 // The caller's cycle for one of the numbered graph.
 spec fn Search.cycle_for(self, numbers: [Size]) -> [Size] {
   Through<Node>.anything.reading(@edges, positions_of(@positions, numbers))

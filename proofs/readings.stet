@@ -49,9 +49,6 @@ proof fn cycle_has_reading<Node: Ordered, Label>(
   claim is_reading(edges, through, through.reading(edges, cycle))
   claim through.reading(edges, cycle).size == cycle.size
   claim every at in through.reading(edges, cycle) { cycle.has(at) }
-
-  reading = through.reading(edges, cycle)
-  prove through.has(edges, reading[0])
 }
 
 // However a reading is rotated, it's read the same.

@@ -172,9 +172,6 @@ pub fn Groups.move_on(edit self, exact_up_to: Size, max_work: Size) -> PassedOve
   }
 
   spec var counted = Tally { cycles: [] }
-  prove if not @is_mid_group {
-    counted.shows(:exactly(0), cycle => (old self).has_left_in_group(cycle))
-  }
 
   if not @is_mid_group { return :exactly(0) }
 

@@ -270,6 +270,8 @@ fn Johnson.move_start(edit self) {
   @blocks.clear(@graph)
   @components.remove(@graph, @start)
   @start += 1
+
+  // No node was blocked, so clearing the blocks adds no credit.
   proof same_credit(old self, self)
 }
 

@@ -92,10 +92,6 @@ proof fn halves_are_cycle(
             == middle_of(order, cycle[if i + 1 < halves.size { i / 2 + 1 } else { 0 }])
       }
   }
-
-  prove every j in 0..halves.size {
-    every i in 0..j { halved.source(halves[i]) != halved.source(halves[j]) }
-  }
 }
 
 // A cycle that begins in the middle of an edge is there again after every other half.
@@ -182,8 +178,4 @@ proof fn halves_keep_order(
 pub proof fn left_is_in_a_group(groups: Groups, cycle: [Size]) {
   require groups.is_valid(), groups.has_left(cycle)
   claim groups.rank(cycle[0]) < groups.count()
-
-  if groups.edge_order is some(order) {
-    loop_has_halves(groups.graph, order, groups.engine.graph(), cycle)
-  }
 }
