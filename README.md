@@ -143,26 +143,32 @@ next section.
 - `next_up_to` returns the first cycles that are left, in order, and leaves all the others. It returns
   fewer than `limit` only if there are no more.
 - `move_on` drops just what's left of the last cycle's group, so the later groups come whole and in
-  the same order. `:exactly(n)` means that it dropped n cycles. `:at_least(n)` means that it dropped n
-  or more, and n is over `exact_up_to` (`take_and_move_on`, and the claims of `move_on`). It drops
-  nothing before the first cycle, twice in a row or after the end.
+  the same order (`take_and_move_on`). It drops nothing before the first cycle, straight after another
+  move, or after the end.
+- Its report is true: it dropped n cycles if it says `:exactly(n)`, and n or more if it says
+  `:at_least(n)`. The report is exact whenever it dropped no more than `exact_up_to`.
 - Every call of `find`, `find_narrowed`, `next`, `next_up_to` and `move_on` ends, and no index is out
   of range.
-- **Linear work between results, as the search counts it.** A call of `next` takes at most 72 steps
-  for each edge that you gave, counting those that a filter rejects, or 120 if edges are chosen. The
-  cycle that it then copies out is linear in size too.
-  - With a limit K, it takes at most 15 × (4K + G) steps for each edge instead. G is the number of
-    groups that it gets to the end of, by its own count. A limit of twice the number of edges or more
-    counts as none. That the number of nodes is enough for that is only tested.
-  - `move_on` takes at most 100,000 steps, plus 16 for each edge, plus those of `exact_up_to` + 2 calls
-    of `next` with a G of 1. That copying the cycles that it counts is as cheap is only tested.
-  - A step is one pass of one of the search's loops, each of which counts its own. That nothing slow
-    happens inside a pass, or in a loop that doesn't count, is only tested.
-  - It doesn't cover the setup, or what your nodes and labels cost to copy and compare.
-- **Linear memory.** However long a search has run, its lists hold at most 22 items for each edge that
-  you gave, plus 2 (`held_after`). That's so whatever its limit, and with chosen edges it's 35 for each
-  (`held_after_narrowed`). One of your edges counts as one item, whatever its size. That's between
-  calls, and leaves out the lists' spare room. Moving on doesn't raise it (`held_after_moving_on`).
+- **With no limit, the work between results is linear.** A call of `next` takes at most 72 steps for
+  each edge, or 120 if edges are chosen. The cycle that it then copies out is linear in size too.
+- **With a limit K, it's bounded, but not always linear.** A call of `next` takes at most
+  15 × (4K + G) steps for each edge, where G is the number of groups that the call finishes, including
+  empty ones. There's a group for each node, or for each chosen node or edge, so one wait can be
+  quadratic even if K is small. A limit of at least twice the number of edges has the same bound as no
+  limit. That this is so from the number of nodes upward is only tested.
+- **Moving on is bounded, however large the group.** It takes at most 100,000 steps, plus 16 for each
+  edge, plus `exact_up_to` + 2 times the bound for `next`, with G = 1.
+- **Memory is linear.** However long a search has run, and whatever its limit, its lists hold at most
+  22 items for each edge, or 35 if edges are chosen, plus 2 (`held_after`, `held_after_narrowed`).
+  That still holds after moving on (`held_after_moving_on`).
+
+Those four bounds are on steps and items, so real time and bytes are only tested. "Each edge" means
+each that you gave, even if a filter rejects it.
+- A step is one pass of one of the search's loops, as that loop counts it. That nothing slow goes
+  uncounted is only tested. Steps leave out the setup, copying cycles (including those that `move_on`
+  counts), and what your nodes and labels cost to copy and compare.
+- One of your edges is one item, whatever its size. Items are counted between calls, and leave out the
+  lists' spare room.
 
 ## What's checked at run time
 `next` checks a few lookups, and would panic if the package had a bug. The setup checks that its
