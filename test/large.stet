@@ -28,6 +28,7 @@ type Edges = List<Edge<Int, ()>>
 type Narrowing = not_narrowed | limit_5 | odd_nodes | odd_edges
 
 data WrongCount { graph: Text, expected: Int, found: Int }
+data WrongCycles { graph: Text }
 data WrongReport { graph: Text, report: PassedOver }
 data MemoryGrew { bytes: Int }
 data TooMuchMemory { bytes_per_edge: Int }
@@ -253,6 +254,31 @@ fn check_steady_memory(max_edges: Size) {
   if bytes > 1_000_000 { fail MemoryGrew { bytes } }
 }
 
+// The filter keeps only the last 100 of a million edges. The setup's peak could hide a few large
+// copies, so this makes many, and holds them all to the room that twenty may take.
+fn check_filtered_copies() {
+  others = List.filled_by(999_900, i => Edge { from: "lib/{i}", to: "lib/{i + 1}", label: () })
+  ring = List.filled_by(100, i => {
+    Edge { from: "src/{100 + i}", to: "src/{100 + (i + 1) % 100}", label: () }
+  })
+
+  search = cycles.find_among(others + ring, name => name.starts_with("src/"))
+  before = peak_memory()
+  var copies = List<Search<Text, ()>>()
+  for _ in 0..200 {
+    copies.push(search)
+    bytes = peak_memory() - before
+    if bytes > 10_000_000 { fail MemoryGrew { bytes } }
+  }
+
+  Console.print("200 filtered copies raised the peak memory by {peak_memory() - before} bytes")
+  for saved in take copies {
+    if saved.map(cycle => cycle.positions) != [List.filled_by(100, i => Size(999_900 + i))] {
+      fail WrongCycles { graph: "a ring among rejected edges" }
+    }
+  }
+}
+
 fn check_peak_memory(most_bytes: Int) {
   bytes_per_edge = peak_memory() / most_edges
   Console.print("the peak memory was {bytes_per_edge} bytes for each edge of the largest graph")
@@ -263,6 +289,7 @@ fn main() {
   // These come first, since the large graphs would hide any growth.
   check_steady_memory(Size.largest())
   check_steady_memory(20)
+  check_filtered_copies()
   check_waits(:not_narrowed)
   check_filtered_names()
   check("ten nodes, all joined", complete(10), 1_112_073)
