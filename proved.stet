@@ -73,13 +73,13 @@ pub fn run_narrowed<Node: Ordered + Key + Copy>(
   list_the_rest(cycles.find_narrowed(edges, max_edges, through, node => not rejected.has(node)))
 }
 
-// However long a search has run, what it holds is linear in the number of edges.
+// However long a search has run, what it holds is linear in the number of edges that were kept.
 pub fn held_after<Node: Ordered + Key + Copy>(
   edges: [Edge<Node, Int>],
   rejected: Set<Node>,
   calls: Size,
 ) -> Search<Node, Int> {
-  claim result.item_count() <= 22 * edges.size + 2
+  claim result.item_count() <= 22 * kept_count(edges, rejected) + 2
 
   var search = cycles.find_among(edges, node => not rejected.has(node))
   for _ in 0..calls { _ = search.next() }
@@ -96,7 +96,8 @@ pub fn held_after_narrowed<Node: Ordered + Key + Copy>(
   calls: Size,
 ) -> Search<Node, Int> {
   claim if succeeds {
-    result.item_count() <= (if through is :edges(_) { 35 } else { 22 }) * edges.size + 2
+    result.item_count()
+      <= (if through is :edges(_) { 35 } else { 22 }) * kept_count(edges, rejected) + 2
   }
 
   var search = cycles.find_narrowed(edges, max_edges, through, node => not rejected.has(node))
@@ -172,7 +173,8 @@ pub fn held_after_moving_on<Node: Ordered + Key + Copy>(
   batches: [Size],
 ) -> Search<Node, Int> {
   claim if succeeds {
-    result.item_count() <= (if through is :edges(_) { 35 } else { 22 }) * edges.size + 2
+    result.item_count()
+      <= (if through is :edges(_) { 35 } else { 22 }) * kept_count(edges, rejected) + 2
   }
 
   var search = cycles.find_narrowed(edges, max_edges, through, node => not rejected.has(node))
@@ -244,6 +246,11 @@ spec fn is_wanted<Node: Ordered + Key>(
   cycle: [Size],
 ) -> Bool {
   is_cycle(edges, cycle) and every at in cycle { not rejected.has(edges[at].from) }
+}
+
+// How many edges would be left if the rejected nodes were deleted.
+spec fn kept_count<Node: Ordered + Key>(edges: [Edge<Node, Int>], rejected: Set<Node>) -> Int {
+  edges.count(edge => not rejected.has(edge.from) and not rejected.has(edge.to))
 }
 
 // A generic function is proved for the types that something calls it with.

@@ -1,7 +1,8 @@
 // Tests of what a filtered search holds. A cycle is written as its positions.
 import cycles { Edge, NoSuchEdge, Search, Through }
 import sim
-import ./narrowed { edges_of, listed }
+import ../search/samples { Sample, SampleNode }
+import ./narrowed { edges_of, ends_of, listed, name_of }
 
 fn bytes_to_copy<Node: Ordered + Copy>(search: Search<Node, ()>) -> Int {
   var copies = List<Search<Node, ()>>()
@@ -19,6 +20,35 @@ test "a copy of a search doesn't hold the edges that were rejected" {
   search = cycles.find_among(others + ring, name => name.starts_with("src/"))
   expect bytes_to_copy(search) < 50_000
   expect listed(search) == [List.filled_by(100, i => 9900 + i)]
+}
+
+// A node that's kept, but has edges only to rejected ones, would be deleted too.
+test "a copy costs just what it would had they been deleted first" (
+  sample: Sample,
+  rejected: List<SampleNode>,
+) {
+  deleted = rejected.first_items(3).map(name_of)
+  edges = edges_of(ends_of(sample))
+  left = edges.filter(edge => not deleted.has(edge.from) and not deleted.has(edge.to))
+  (max_edges, choice) = (each(2, Size.largest()), each(0..3))
+  var filtered =
+    cycles.find_narrowed(edges, max_edges, choose(choice, edges), node => not deleted.has(node))
+  var plain = cycles.find_narrowed(left, max_edges, choose(choice, left))
+  for _ in 0..3 {
+    expect bytes_to_copy(filtered) == bytes_to_copy(plain)
+    expect filtered.next()?.edges == plain.next()?.edges
+  }
+
+  expect bytes_to_copy(cycles.find_among(edges, node => not deleted.has(node)))
+    == bytes_to_copy(cycles.find(left))
+}
+
+fn choose(choice: Int, edges: [Edge<Int, ()>]) -> Through<Int> {
+  match choice {
+    0 => :anything
+    1 => :nodes([name_of(1), name_of(4)])
+    else => :edges(List.filled_by(edges.size, at => at))
+  }
 }
 
 test "positions are still those of the whole list" {
