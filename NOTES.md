@@ -22,7 +22,7 @@
    proportion to K, plus one for each group that's found empty. Moving on keeps to the same
    bounds, unless I ask it to count further.
 6. The memory that a search holds is linear in the graph's size, however long it has run and
-   whatever its limit.
+   whatever its limit. Edges that my filter rejected add nothing to it, or to a copy.
 7. Where every node has few edges, a whole run with a small limit takes about linear time. A limit
    that's no less than the number of nodes costs no more than none.
 8. If I choose a position that's outside my list, I'm refused, and never told that there are no

@@ -67,6 +67,8 @@ of currency offers.
 - **A search is a value,** which you can keep in a field or copy, but can't save as bytes or JSON.
   To advance it, call `next` or `next_up_to`. It's an iterator too, but `for`, `first()`, `list()`
   and the like use it up. To keep the search where it is, write `(copy search).list()`.
+- **What a filter rejects is dropped at the start,** so a search and its copies hold only as much as
+  if you had deleted those edges. Positions still refer to your whole list.
 
 On one core, it lists the 1,112,073 cycles of a complete graph of ten nodes in about 0.2 s, and sets
 up a graph of a million edges in about 0.3 s.
@@ -159,11 +161,11 @@ next section.
 - **Moving on is bounded, however large the group.** It takes at most 100,000 steps, plus 16 for each
   edge, plus `exact_up_to` + 2 times the bound for `next`, with G = 1.
 - **Memory is linear.** However long a search has run, and whatever its limit, its lists hold at most
-  22 items for each edge, or 35 if edges are chosen, plus 2 (`held_after`, `held_after_narrowed`).
-  That still holds after moving on (`held_after_moving_on`).
+  22 items for each edge that the filter kept, or 35 if edges are chosen, plus 2 (`held_after`,
+  `held_after_narrowed`). That still holds after moving on (`held_after_moving_on`).
 
-Those four bounds are on steps and items, so real time and bytes are only tested. "Each edge" means
-each that you gave, even if a filter rejects it.
+Those four bounds are on steps and items, so real time and bytes are only tested. In the three on
+steps, "each edge" means each that you gave, even if a filter rejects it.
 - A step is one pass of one of the search's loops, as that loop counts it. That nothing slow goes
   uncounted is only tested. Steps leave out the setup, copying cycles (including those that `move_on`
   counts), and what your nodes and labels cost to copy and compare.
@@ -189,7 +191,8 @@ program that says `must not panic` can't use this package, though `must only pan
   With a limit K, it's 2 × (2K + G) for each.
 - **Real memory.** That script checks that three million cycles don't raise the peak by a megabyte,
   and that the peak on the large graphs is under 320 bytes for each edge of the largest, or 640 with
-  chosen edges.
+  chosen edges. On generated graphs, a copy of a filtered search takes exactly as many bytes as if
+  the edges had been deleted.
 - **When the filter is called,** and that its failure reaches you.
 - **That a program with its own types can be released.** test/user-release.sh adds the package to a
   new project, and releases and runs it with eight kinds of node, and then with the example above.

@@ -10,7 +10,7 @@ pub module
 
 part proofs/cycles, proofs/moving_on, proofs/readings
 
-import ./search/digraph { Arc, Digraph }
+import ./search/digraph { Arc, Digraph, Packed }
 import ./search/groups { Groups, Tally }
 import ./search/paths { is_earlier }
 
@@ -50,11 +50,12 @@ pub data NoSuchEdge { position: Size }
 // counting. It prints as "3" or "at least 3".
 pub type PassedOver = groups.PassedOver
 
-// A paused search. It has its own copy of the graph, so you can keep it for as long as you like,
-// and a copy of it carries on from the same place by itself.
+// A paused search. It has its own copy of the edges that the filter kept, so you can keep it for as
+// long as you like, and a copy of it carries on from the same place by itself.
 pub type Search<Node: Ordered + Copy, Label: Copy> {
-  edges: List<Edge<Node, Label>>,
-  // For each edge of the numbered graph, its position in edges.
+  edges: ProofOnly<List<Edge<Node, Label>>>,
+  // For each edge of the numbered graph, the caller's edge and its position in the caller's list.
+  kept: List<Edge<Node, Label>>,
   positions: List<Size>,
   groups: Groups,
   through: ProofOnly<Through<Node>>,
@@ -93,19 +94,17 @@ pub fn find_among<Node: Ordered + Key + Copy, Label: Copy, E>(
   }
 
   claim if succeeds {
+    result.kept_count() == (old edges).count(edge => keep(edge.from) and keep(edge.to))
+  }
+
+  claim if succeeds {
     every cycle: List<Size> {
       result.has_left(cycle)
         == (is_cycle(old edges, cycle) and every at in cycle { keep((old edges)[at].from) })
     }
   }
 
-  nodes = sorted_nodes(edges).filter(keep)
-
-  // Every node of an edge was offered to the filter, so a node is missing only if it was rejected.
-  prove every edge in edges { nodes.has(edge.from) == keep(edge.from) }
-
-  // This step only saves time.
-  prove are_nodes_for(edges, nodes)
+  nodes = kept_nodes(edges, keep)
   search_among(edges, nodes, Size.largest())
 }
 
@@ -138,6 +137,10 @@ pub fn find_narrowed<Node: Ordered + Key + Copy, Label: Copy, E>(
   }
 
   claim if succeeds {
+    result.kept_count() == (old edges).count(edge => keep(edge.from) and keep(edge.to))
+  }
+
+  claim if succeeds {
     every cycle: List<Size> {
       result.has_left(cycle)
         == (is_cycle(old edges, cycle)
@@ -151,10 +154,7 @@ pub fn find_narrowed<Node: Ordered + Key + Copy, Label: Copy, E>(
     fail NoSuchEdge { position }
   }
 
-  nodes = sorted_nodes(edges).filter(keep)
-
-  // As in find_among.
-  prove every edge in edges { nodes.has(edge.from) == keep(edge.from) }
+  nodes = kept_nodes(edges, keep)
   match through {
     :anything => search_among(edges, nodes, max_edges)
     :nodes(chosen) => search_through_nodes(edges, nodes, chosen, max_edges)
@@ -175,8 +175,17 @@ fn search_among<Node: Ordered + Key + Copy, Label: Copy>(
   }
 
   Numbered { graph, positions } = numbered(edges, nodes)
-  groups = Groups.by_node(graph, nodes.size, max_edges)
-  search = Search { edges, positions, groups, through: proof_only(:anything), has_choice: false }
+  Packed { graph: packed, count } = graph.packed(nodes.size)
+  groups = Groups.by_node(packed, count, max_edges)
+  search = Search {
+    edges: proof_only(old edges),
+    kept: picked(edges, positions),
+    positions,
+    groups,
+    through: proof_only(:anything),
+    has_choice: false,
+  }
+
   proof if are_nodes_for(old edges, nodes) { all_are_left(search, nodes, max_edges) }
   search
 }
@@ -199,13 +208,16 @@ fn search_through_nodes<Node: Ordered + Key + Copy, Label: Copy>(
   prove starts.size + others.size == nodes.size
   reordered = starts + others
   Numbered { graph, positions } = numbered(edges, reordered)
-  groups = Groups.by_node(graph, starts.size, max_edges)
+  spec unpacked = graph
+  Packed { graph: packed, count } = graph.packed(starts.size)
+  groups = Groups.by_node(packed, count, max_edges)
   proof if is_ascending(nodes) {
-    chosen_nodes_rank(edges, chosen, reordered, positions, groups)
+    chosen_nodes_rank(edges, chosen, reordered, starts.size, unpacked, positions, groups)
   }
 
   search = Search {
-    edges,
+    edges: proof_only(old edges),
+    kept: picked(edges, positions),
     positions,
     groups,
     through: proof_only(:nodes(chosen)),
@@ -229,13 +241,14 @@ fn search_through_edges<Node: Ordered + Key + Copy, Label: Copy>(
   is_chosen = Set.of(chosen)
   Numbered { graph, positions } = numbered(edges, nodes)
   keys: List<Size?> = positions.map(at => if is_chosen.has(at) { at } else { none })
-  groups = Groups.by_edge(graph, keys, max_edges)
+  groups = Groups.by_edge(graph.packed(0).graph, keys, max_edges)
   prove every number, at in positions {
     keys[number] == if chosen.has(at) { at } else { none }
   }
 
   search = Search {
-    edges,
+    edges: proof_only(old edges),
+    kept: picked(edges, positions),
     positions,
     groups,
     through: proof_only(:edges(chosen)),
@@ -317,14 +330,17 @@ pub Search<Node: Ordered + Copy, Label: Copy> is Iterator {
 
 // Returns the caller's cycle for one of the numbered graph.
 fn Search.cycle_of(self, numbers: [Size]) -> Cycle<Node, Label> {
-  claim identical(result.edges, result.positions.map(at => @edges[at]))
+  claim if @is_valid() {
+    identical(result.edges, result.positions.map(at => @edges[at]))
+  }
+
   claim if @is_valid() and @is_in_a_group(numbers) {
     @is_candidate(result.positions) and @numbers_for(result.positions) == numbers
   }
 
   var positions =
     numbers.map(number => @positions.get(number) else panic("each edge has a position"))
-  var edges = positions.map(at => @edges.get(at) else panic("each position has an edge"))
+  var edges = numbers.map(number => @kept.get(number) else panic("each edge was kept"))
   spec reading = positions
   least = if @has_choice { least_source(edges) } else { 0 }
   if least > 0 {
@@ -415,6 +431,27 @@ pub fn Search.move_on(edit self, exact_up_to: Size = 10) -> PassedOver {
   passed
 }
 
+fn kept_nodes<Node: Ordered + Key + Copy, Label, E>(
+  edges: [Edge<Node, Label>],
+  keep: fn(Node) -> Bool fails E,
+) -> List<Node> fails E {
+  claim if succeeds { are_nodes_for(edges, result) }
+
+  // Every node of an edge is offered to the filter, so a node is missing only if it was rejected.
+  claim if succeeds {
+    every edge in edges { result.has(edge.from) == keep(edge.from) }
+  }
+
+  claim if succeeds {
+    edges.count(edge => joins(result, edge))
+      == edges.count(edge => keep(edge.from) and keep(edge.to))
+  }
+
+  nodes = sorted_nodes(edges).filter(keep)
+  prove every edge in edges { joins(nodes, edge) == (keep(edge.from) and keep(edge.to)) }
+  nodes
+}
+
 // Every node that an edge names, once each, in ascending order.
 fn sorted_nodes<Node: Ordered + Key + Copy, Label>(edges: [Edge<Node, Label>]) -> List<Node> {
   claim is_ascending(result) and result.size <= 2 * edges.size
@@ -431,6 +468,41 @@ fn sorted_nodes<Node: Ordered + Key + Copy, Label>(edges: [Edge<Node, Label>]) -
   nodes.keys().sorted()
 }
 
+// Returns the edges at these positions, and drops the others. It moves them, since a node or a
+// label may be costly to copy.
+fn picked<Node, Label>(
+  take edges: List<Edge<Node, Label>>,
+  positions: [Size],
+) -> List<Edge<Node, Label>> {
+  claim result.size == positions.size
+  claim every i, at in positions {
+    at < (old edges).size and identical(result[i], (old edges)[at])
+  }
+
+  var left = List<Edge<Node, Label>?>()
+  left.reserve_exact(edges.size)
+  for at, edge in take edges {
+    invariant left.size == at and every i, slot in left { identical(slot, (old edges)[i]) }
+
+    left.push(edge)
+  }
+
+  var kept = List<Edge<Node, Label>>()
+  kept.reserve_exact(positions.size)
+  for done, at in positions {
+    invariant left.size == (old edges).size and kept.size == done
+    invariant every i, slot in left { slot is none or identical(slot, (old edges)[i]) }
+    invariant every i, edge in kept {
+      positions[i] < left.size and identical(edge, (old edges)[positions[i]])
+    }
+
+    edit slot = left.get(at) else panic("each position has an edge")
+    kept.push(slot.take() else panic("no position is repeated"))
+  }
+
+  kept
+}
+
 // A graph of numbers, and where each of its edges is in the caller's list.
 data Numbered { graph: Digraph, positions: List<Size> }
 
@@ -439,7 +511,8 @@ fn numbered<Node: Ordered + Key + Copy, Label>(
   edges: [Edge<Node, Label>],
   nodes: [Node],
 ) -> Numbered {
-  claim result.graph.node_count == nodes.size and result.graph.edges.size <= edges.size
+  claim result.graph.node_count == nodes.size
+  claim result.graph.edges.size == edges.count(edge => joins(nodes, edge))
   claim result.positions.size == result.graph.edges.size
   claim every number, at in result.positions {
     at < edges.size and stands_for(nodes, result.graph.edges[number], edges[at])
@@ -463,7 +536,8 @@ fn links_between<Node: Ordered + Key + Copy, Label>(
   edges: [Edge<Node, Label>],
   nodes: [Node],
 ) -> List<Link> {
-  claim are_links(edges, nodes, result, edges.size) and result.size <= edges.size
+  claim are_links(edges, nodes, result, edges.size)
+  claim result.size == edges.count(edge => joins(nodes, edge))
   claim every j in 0..result.size {
     every i in 0..j {
       result[i].arc.from < result[j].arc.from
@@ -482,6 +556,7 @@ fn links_between<Node: Ordered + Key + Copy, Label>(
   var links = List<Link>()
   for position, edge in edges {
     invariant are_links(edges, nodes, links, position)
+    invariant links.size == edges[..position].count(each => joins(nodes, each))
     invariant every j in 0..links.size {
       every i in 0..j { links[i].position < links[j].position }
     }
@@ -630,8 +705,10 @@ pub spec fn Search.is_valid(self) -> Bool {
     and @groups.is_valid()
     and @groups.is_by_edge() == (@through is :edges(_))
     and @has_choice == (@through is not :anything)
-    and @groups.graph.edges.size <= @edges.size
-    and @groups.graph.node_count <= 2 * @edges.size
+    and @groups.graph.edges.size <= @edges.size <= 1 << 48
+    and @groups.graph.node_count <= 2 * @groups.graph.edges.size
+    and @kept.size == @positions.size
+    and every number, at in @positions { identical(@kept[number], @edges[at]) }
 }
 
 // The passes that the search's loops have made, as they count them.
@@ -640,9 +717,12 @@ pub spec fn Search.steps_taken(self) -> Int { @groups.steps_taken() }
 // How many items the search's lists hold. This and the counts that it adds up each name every
 // field, so that a new one can't be added without being counted.
 pub spec fn Search.item_count(self) -> Int {
-  Search { edges, positions, groups: walk, through: _, has_choice: _ } = self
-  edges.size + positions.size + walk.item_count()
+  Search { edges: _, kept, positions, groups: walk, through: _, has_choice: _ } = self
+  kept.size + positions.size + walk.item_count()
 }
+
+// How many edges the filter kept.
+pub spec fn Search.kept_count(self) -> Int { @kept.size }
 
 // The edges that the search was started with.
 pub spec fn Search.graph_edges(self) -> [Edge<Node, Label>] { @edges }
@@ -662,6 +742,7 @@ pub spec fn Search.has_same_task(self, other: Search<Node, Label>) -> Bool {
   identical(@graph_edges(), other.graph_edges())
     and identical(@choice(), other.choice())
     and @limit() == other.limit()
+    and @kept_count() == other.kept_count()
 }
 
 // Whether this is one of the cycles that the search has yet to return.

@@ -128,13 +128,19 @@ proof fn chosen_nodes_rank<Node: Ordered, Label>(
   edges: [Edge<Node, Label>],
   chosen: List<Node>,
   nodes: [Node],
+  count: Int,
+  graph: Digraph,
   positions: [Size],
   groups: Groups,
 ) {
-  require has_chosen_first(nodes, chosen, groups.count()), not groups.is_by_edge()
-  require positions.size == groups.graph.edges.size
+  require has_chosen_first(nodes, chosen, count), not groups.is_by_edge()
+  require positions.size == graph.edges.size, groups.graph.is_like(graph)
   require every number, at in positions {
-    at < edges.size and stands_for(nodes, groups.graph.edges[number], edges[at])
+    at < edges.size and stands_for(nodes, graph.edges[number], edges[at])
+  }
+
+  require every edge, arc in graph.edges {
+    (groups.graph.source(edge) < groups.count()) == (arc.from < count)
   }
 
   claim is_ranking(edges, positions, :nodes(chosen), groups)
@@ -182,6 +188,7 @@ spec fn Search.is_start_of(
     and identical(@edges, edges)
     and identical(@through, through)
     and not @is_mid_group()
+    and @kept_count() == edges.count(edge => joins(nodes, edge))
     and (if @limit() is some(limit) { limit == max_edges and limit < nodes.size })
     and every cycle: List<Size> {
       @has_left(cycle)
@@ -278,7 +285,8 @@ proof fn all_are_left<Node: Ordered + Copy, Label: Copy>(
   max_edges: Size,
 ) {
   require search.is_valid(), search.groups.is_start_of(search.groups.graph, max_edges)
-  require search.groups.graph.node_count == nodes.size
+  require search.groups.graph.node_count <= nodes.size
+  require search.kept_count() == search.edges.count(edge => joins(nodes, edge))
   require every at, edge in search.edges { search.positions.has(at) == joins(nodes, edge) }
   claim search.is_start_of(search.edges, nodes, max_edges, search.through)
 

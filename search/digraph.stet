@@ -62,6 +62,59 @@ pub fn Digraph.reversed(self) -> Digraph {
   Digraph.new(@node_count, edges)
 }
 
+// A graph in which every node has an edge, and how many of some first nodes it still has.
+pub data Packed { graph: Digraph, count: Size }
+
+// Drops the nodes that have no edge, and numbers the others in the same order.
+pub fn Digraph.packed(take self, count: Size) -> Packed {
+  require count <= @node_count
+
+  claim result.graph.is_like(old self) and result.count <= result.graph.node_count
+  claim result.graph.node_count <= min(old @node_count, 2 * (old @edges).size)
+  claim every edge, arc in old @edges {
+    (result.graph.source(edge) < result.count) == (arc.from < count)
+  }
+
+  var has_edge = List.filled(@node_count, false)
+  for at, arc in @edges {
+    invariant has_edge.count_of(true) <= 2 * at
+    invariant every done in @edges[..at] { has_edge[done.from] and has_edge[done.to] }
+
+    has_edge[arc.from] = true
+    has_edge[arc.to] = true
+  }
+
+  if not has_edge.has(false) { return Packed { graph: self, count } }
+
+  numbers = counts_before(has_edge)
+  edges = @edges.map(arc => Arc { from: numbers[arc.from], to: numbers[arc.to] })
+  Packed { graph: Digraph.new(numbers[@node_count], edges), count: numbers[count] }
+}
+
+// For each mark, and then for the end, how many of those before it are true.
+fn counts_before(marks: [Bool]) -> List<Size> {
+  claim result.size == marks.size + 1 and result[marks.size] == marks.count_of(true)
+  claim every j in 0..result.size {
+    every i in 0..j {
+      result[i] + (if marks[i] { 1 } else { 0 }) <= result[j]
+    }
+  }
+
+  var counts: List<Size> = [0]
+  for at, is_marked in marks {
+    invariant counts.size == at + 1 and counts[at] == marks[..at].count_of(true)
+    invariant every j in 0..counts.size {
+      every i in 0..j {
+        counts[i] + (if marks[i] { 1 } else { 0 }) <= counts[j]
+      }
+    }
+
+    counts.push(counts[at] + if is_marked { 1 } else { 0 })
+  }
+
+  counts
+}
+
 // The claims of the search are written in terms of these definitions.
 
 pub spec fn Digraph.source(self, edge: Int) -> Int {
@@ -103,6 +156,17 @@ pub spec fn Digraph.is_reverse_of(self, graph: Digraph) -> Bool {
     and @edges.size == graph.edges.size
     and (every arc in @edges { graph.joins(arc.to, arc.from) })
     and every arc in graph.edges { @joins(arc.to, arc.from) }
+}
+
+// Whether the same edges meet in both graphs, and their sources are in the same order.
+pub spec fn Digraph.is_like(self, other: Digraph) -> Bool {
+  @edges.size == other.edges.size and every a in 0..@edges.size {
+    every b in 0..@edges.size {
+      (@edges[a].from < @edges[b].from) == (other.edges[a].from < other.edges[b].from)
+        and (@edges[a].from == @edges[b].from) == (other.edges[a].from == other.edges[b].from)
+        and (@edges[a].to == @edges[b].from) == (other.edges[a].to == other.edges[b].from)
+    }
+  }
 }
 
 // Whether these edges make a simple cycle, wherever it begins.

@@ -1,4 +1,4 @@
-import ./samples { Sample }
+import ./samples { Sample, graph_of }
 
 test "a node's range has the edges that leave it, and no others" (sample: Sample) {
   graph = sample.graph()
@@ -13,4 +13,10 @@ test "parallel edges and self-loops are kept" {
   graph = samples.graph_of(3, [(0, 2), (2, 2), (0, 2)])
   expect graph.edges == [Arc { from: 0, to: 2 }, Arc { from: 0, to: 2 }, Arc { from: 2, to: 2 }]
   expect graph.first_edges == [0, 2, 2, 3]
+}
+
+test "packing drops the nodes that have no edge" {
+  Packed { graph, count } = graph_of(6, [(1, 4), (3, 1), (3, 3)]).packed(4)
+  expect graph.node_count == 3 and count == 2
+  expect graph.edges.map(arc => (arc.from, arc.to)) == [(0, 2), (1, 0), (1, 1)]
 }
