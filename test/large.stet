@@ -232,6 +232,27 @@ fn check_moving_on() {
 
   chain = edges_by(size, i => (i / 2, i / 2 + 1)) + edges_by(size, i => (i / 2 + 1, i / 2))
   check_group_run("a doubled two-way chain, limit 5, one cycle each", chain, 5, :anything, size / 2)
+
+  for max_edges in [40, Size.largest()] {
+    check_separate_rings(max_edges, :anything)
+    check_separate_rings(max_edges, :nodes(List.filled_by(12_500, ring => 40 * ring)))
+  }
+}
+
+// Each ring has 40 nodes, and two parallel edges for each step.
+fn check_separate_rings(max_edges: Size, through: Through<Int>) {
+  graph = "12,500 separate rings, one cycle each"
+  edges = edges_by(80 * 12_500, i => (i / 2, i / 80 * 40 + (i / 2 + 1) % 40))
+  began = processor_time()
+  var search = cycles.find_narrowed(edges, max_edges, through), found = 0
+  while search.next() is some(cycle) {
+    if cycle.nodes() != List.filled_by(40, i => 40 * found + i) { fail WrongCycles { graph } }
+    found += 1
+    report = search.move_on()
+    if not (report is :at_least(count) and count > 10) { fail WrongReport { graph, report } }
+  }
+
+  check_outcome(graph, processor_time() - began, 12_500, found)
 }
 
 fn peak_memory() -> Int {

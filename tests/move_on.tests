@@ -94,6 +94,17 @@ test "a large group is counted exactly if that's cheap, or if the caller asks" {
   expect ring.move_on(exact_up_to: each(16_383, Size.largest())) == :exactly(16_383)
 }
 
+// test/large.stet times this with 12,500 rings.
+test "moving on from one of many rings doesn't count for long" {
+  edges = edges_of(List.filled_by(80 * 200, i => (i / 2, i / 80 * 40 + (i / 2 + 1) % 40)))
+  through: Through<Int> = each(:anything, :nodes(List.filled_by(200, ring => 40 * ring)))
+  var search = cycles.find_narrowed(edges, each(40, Size.largest()), through)
+  for ring in 0..3 {
+    expect search.next()?.positions == List.filled_by(40, i => Size(80 * ring + 2 * i))
+    expect search.move_on() is :at_least(count) and 10 < count < 200
+  }
+}
+
 test "a report prints as what it means" {
   expect "{PassedOver.exactly(3)}, {PassedOver.at_least(3)}" == "3, at least 3"
 }
