@@ -105,6 +105,26 @@ test "moving on from one of many rings doesn't count for long" {
   }
 }
 
+// A random tangle of twelve nodes comes first, and then so many others.
+fn tangles(seed: u64, others: Size) -> List<(Int, Int)> {
+  tangle = samples.random_graph(seed, 12, 70).edges
+  List
+    .filled_by(others + 1, i => 12 * i)
+    .flat_map(first => { tangle.map(arc => (first + arc.from, first + arc.to)) })
+}
+
+// A count goes on until its work is spent, so the same report means the same work.
+test "the work of moving on from a tangle doesn't depend on how many others there are" (seed: u64) {
+  max_edges = each(9, Size.largest())
+  through: Through<Int> = each(:anything, :nodes([3, 5]), :edges([10, 20, 30]))
+  var among_few = cycles.find_narrowed(edges_of(tangles(seed, 20)), max_edges, through)
+  var among_many = cycles.find_narrowed(edges_of(tangles(seed, 60)), max_edges, through)
+  for _ in 0..2 {
+    expect among_few.next() == among_many.next()
+    expect among_few.move_on() == among_many.move_on()
+  }
+}
+
 test "a report prints as what it means" {
   expect "{PassedOver.exactly(3)}, {PassedOver.at_least(3)}" == "3, at least 3"
 }
