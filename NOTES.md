@@ -1,10 +1,7 @@
 # Notes
 
 ## Open questions
-- Is "at least N" an acceptable report when a search moves on from a large group? The ticket asks how
-  many cycles were passed over. But a group can hold exponentially many, and no fast way to count
-  them is known, so an exact count would break rule 5. The rule wins on just those groups. A caller
-  who would rather wait for the exact number can raise `exact_up_to`.
+None.
 
 ## Rules that must always hold
 1. Whatever I'm handed is a real cycle of my graph, and visits no node twice.
@@ -28,7 +25,9 @@
 8. If I choose a position that's outside my list, I'm refused, and never told that there are no
    cycles.
 9. What I'm told about the cycles that I passed over is true. A count that was cut short never looks
-   like an exact one.
+   like an exact one. It's exact up to the number that I ask for, and beyond that while it's cheap.
+   "At least N" is right for a large group, even where N is far below the truth.
+10. The time to move on from one tangle doesn't grow with the others.
 
 ## Other rules
 - A position outside the list is refused before the filter is asked anything, and even if the limit

@@ -118,15 +118,17 @@ cycle through two chosen edges is only in the group of the lower.
 | `:at_least(500)` | `at least 500` | It counted that many, and dropped any others without looking for them. |
 
 A group can hold exponentially many cycles, so **the count isn't always exact.** It is if ten or fewer
-were left. Beyond that, it goes on for as long as it's cheap, which is about a millisecond and a few
-passes over the graph. So moving on costs at most those and a dozen waits, however large the group is.
-Work is measured in steps and not by the clock, so the same calls always give the same report.
+were left. Beyond that, it goes on for as long as it's cheap, which is a few thousand steps and a few
+passes over the group's own part of the graph. That's the nodes that it's tangled with, and with a
+limit, only those in reach. So moving on costs at most those and a dozen waits, however large the group
+is, and however many other tangles there are. "At least" may be far below the truth. Work is measured
+in steps and not by the clock, so the same calls always give the same report.
 
 `move_on(exact_up_to: 1000)` raises the ten, and may take a wait for each cycle. With
 `Size.largest()` the count is always exact, and takes nearly as long as listing the group would.
 
 With 12 bad imports among 3,000 modules, each on a vast number of cycles, getting one cycle for each
-takes about 10 ms in all.
+takes about 5 ms in all. One cycle from each of 12,500 separate tangles takes about 0.3 s.
 
 ## What's proved
 These hold for every graph. The proofs are checked for Int and Text nodes with Int labels, and with no
@@ -158,7 +160,7 @@ next section.
   empty ones. There's a group for each node, or for each chosen node or edge, so one wait can be
   quadratic even if K is small. A limit of at least twice the number of edges has the same bound as no
   limit. That this is so from the number of nodes upward is only tested.
-- **Moving on is bounded, however large the group.** It takes at most 100,000 steps, plus 16 for each
+- **Moving on is bounded, however large the group.** It takes at most 4,000 steps, plus 16 for each
   edge, plus `exact_up_to` + 2 times the bound for `next`, with G = 1.
 - **Memory is linear.** However long a search has run, and whatever its limit, its lists hold at most
   22 items for each edge that the filter kept, or 35 if edges are chosen, plus 2 (`held_after`,
@@ -185,8 +187,8 @@ program that says `must not panic` can't use this package, though `must only pan
 - **That a whole run with a small limit is about linear.** That script allows 5 s for each of twelve
   narrowed runs, on graphs of up to a million edges.
 - **That moving on is quick, and counts a large group exactly if that's cheap.** That script allows a
-  move 1 µs for each edge, on three graphs of a million edges, and 5 s for each of three whole runs
-  that move on after every cycle.
+  move 1 µs for each edge, on three graphs of a million edges, and 5 s for each of seven whole runs
+  that move on after every cycle. That other tangles add nothing is tested on random ones.
 - **A tighter count of steps,** 8 for each node and edge, on random graphs and ones built to be slow.
   With a limit K, it's 2 × (2K + G) for each.
 - **Real memory.** That script checks that three million cycles don't raise the peak by a megabyte,

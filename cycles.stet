@@ -387,17 +387,19 @@ pub fn Search.next_up_to(edit self, limit: Size) -> List<Cycle<Node, Label>> {
   found
 }
 
-// The work that move_on may spend on counting is a few passes over the graph, and about a
-// millisecond more, so that a small graph's count isn't cut short for no gain.
+// The work that move_on may spend on counting is a few passes over the group's own part of the
+// graph, and a little more, so that a small tangle's count isn't cut short for no gain. A run may
+// spend that on each of very many groups.
 const counting_work_per_edge = 16
-const least_counting_work = 100_000
+const least_counting_work = 4000
 
 // Passes over what's left of the group of the last cycle that was returned, and says how many
 // cycles that was. The next result is then the first of a later group.
 //
 // A group may have exponentially many cycles, so this can't always count them all. The count is
 // exact if it's at most exact_up_to, which may take a wait for each cycle, or if it takes only a
-// few linear passes. To have it exact however long that takes, pass `Size.largest()`.
+// few passes over the group's part of the graph. To have it exact however long that takes, pass
+// `Size.largest()`.
 pub fn Search.move_on(edit self, exact_up_to: Size = 10) -> PassedOver {
   claim terminates
   claim @has_same_task(old self) and not @is_mid_group()
@@ -420,11 +422,10 @@ pub fn Search.move_on(edit self, exact_up_to: Size = 10) -> PassedOver {
   // Its work is that of a few passes, and of a wait for each cycle that it has to count.
   claim if (old self).is_valid() {
     @steps_taken() - (old self).steps_taken()
-      <= 100_000 + 16 * @graph_edges().size + (exact_up_to + 2) * @wait_in_group()
+      <= 4000 + 16 * @graph_edges().size + (exact_up_to + 2) * @wait_in_group()
   }
 
-  passed =
-    @groups.move_on(exact_up_to, least_counting_work + counting_work_per_edge * @positions.size)
+  passed = @groups.move_on(exact_up_to, least_counting_work, counting_work_per_edge)
   prove if (old self).is_valid() { @groups.wait_in_group() <= @wait_in_group() }
   proof if (old self).is_valid() { report_carries_over(old self, passed) }
 

@@ -54,6 +54,58 @@ pub fn Components.are_together(self, a: Size, b: Size) -> Bool {
   @labels[a] == @labels[b]
 }
 
+// Counts the edges into the nodes that have a way to this start of fewer than max_edges edges,
+// through greater nodes of its component. The start's cycles within that limit take no other edges.
+pub fn Components.edges_in_reach(self, start: Size, max_edges: Size, edit steps: Int) -> Size {
+  proved require start < @labels.size
+  claim result <= @reversed.edges.size and 0 <= steps - old steps <= @reversed.size()
+
+  // A list with room for every node would take time in proportion to the whole graph.
+  var distances = Map<Size, Size>()
+  distances[start] = 0
+  var reached: List<Size> = [start], done: Size = 0, count: Size = 0
+  while done < reached.size {
+    decreases @labels.size - done
+    invariant done <= reached.size and reached.all_distinct(node => node)
+    invariant every node in reached { node < @labels.size and distances.has(node) }
+    invariant every _, distance in distances { distance <= max_edges }
+    invariant steps - old steps == count + done
+    invariant count + done == reached[..done].sum(node => @reversed.weight(node))
+
+    proof digraph.distinct_nodes_fit(@reversed, reached[..done + 1])
+    proof pigeonhole_in_range(reached, node => node, 0, @labels.size)
+    steps += 1
+    node = reached[done]
+    distance = (distances.get(node) else panic("a node that was reached has a distance")) + 1
+    for edge in @reversed.first_edge(node)..@reversed.end_edge(node) {
+      invariant done < reached.size and reached[done] == node and reached.all_distinct(near => near)
+      invariant every near in reached { near < @labels.size and distances.has(near) }
+      invariant every _, known in distances { known <= max_edges }
+      invariant steps - old steps == count + done + 1
+      invariant count + done
+        == reached[..done].sum(near => @reversed.weight(near)) + edge - @reversed.first_edge(node)
+      invariant count + @reversed.end_edge(node) - edge <= @reversed.size()
+
+      steps += 1
+      count += 1
+      source = @reversed.edges[edge].to
+      if distance < max_edges
+          and source > start
+          and @are_together(start, source)
+          and not distances.has(source) {
+        distances[source] = distance
+        reached.push(source)
+      }
+    }
+
+    done += 1
+  }
+
+  proof digraph.distinct_nodes_fit(@reversed, reached[..done])
+  proof digraph.their_edges_fit(@reversed, reached[..done])
+  count
+}
+
 // Puts a node in a component of its own, and splits up the rest of the one that it was in.
 pub fn Components.remove(edit self, graph: Digraph, node: Size) {
   proved require @fits(graph) and @are_connected(graph) and node < graph.node_count

@@ -1,5 +1,5 @@
 import graph as library
-import ./samples { Sample }
+import ./samples { Sample, graph_of }
 
 // Removes each node in turn, and compares what's left with the graph library's answer.
 fn expect_exact_components(graph: Digraph) {
@@ -25,4 +25,14 @@ test "the components of generated graphs are exact after each removal" (sample: 
 
 test "so are those of larger random graphs" (seed: u64) {
   expect_exact_components(samples.random_graph(seed, 30, each(40, 70)))
+}
+
+test "the edges in reach of a start are those near it in its own component" {
+  // A ring of four nodes, with a fifth that only leads into it, and a separate pair.
+  graph = graph_of(7, [(0, 1), (1, 2), (2, 3), (3, 0), (4, 0), (4, 4), (5, 6), (6, 5)])
+  components = Components.new(graph)
+  var steps = 0
+  expect components.edges_in_reach(0, Size.largest(), edit steps) == 5 and steps == 9
+  expect components.edges_in_reach(0, 2, edit steps) == 3
+  expect components.edges_in_reach(2, Size.largest(), edit steps) == 1
 }

@@ -82,11 +82,22 @@ pub fn Engine.skip_start(edit self) {
   }
 
   claim @steps_taken() - (old self).steps_taken()
-    <= (if @limit() is none { 24 } else { 1 }) * @graph().size()
+    <= (if @limit() is none { 23 } else { 1 }) * @graph().size()
 
   match edit self {
     :unlimited(search) => search.skip_start()
     :limited(search) => search.skip_start()
+  }
+}
+
+// How many edges are near enough to the start to matter to its cycles.
+pub fn Engine.edges_in_reach(self, edit steps: Int) -> Size {
+  proved require @start() < @end_start()
+  claim result <= @graph().edges.size and 0 <= steps - old steps <= @graph().size()
+
+  match self {
+    :unlimited(search) => search.components.edges_in_reach(search.start, Size.largest(), edit steps)
+    :limited(search) => search.components.edges_in_reach(search.start, search.max_edges, edit steps)
   }
 }
 

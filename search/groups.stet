@@ -18,6 +18,8 @@ pub type Groups {
   edge_order: List<Size>?,
   // Whether the engine is still in the group of the last cycle that was returned.
   pub readonly is_mid_group: Bool = false,
+  // The passes that were made to find the sizes of groups, for the bound on work.
+  steps: Int = 0,
 }
 
 // How many cycles a search passed over when it moved on.
@@ -158,8 +160,16 @@ pub fn Groups.next(edit self, stop_at: Size = Size.largest()) -> List<Size>? {
 }
 
 // Passes over what's left of the last cycle's group. That may be exponentially many cycles, so it
-// stops counting once it has found more than exact_up_to, and has also done more than max_work.
-pub fn Groups.move_on(edit self, exact_up_to: Size, max_work: Size) -> PassedOver {
+// stops counting once it has found more than exact_up_to, and has also done more work than it may.
+// That's least_work, plus work_per_edge for each edge that's in reach of the group.
+pub fn Groups.move_on(
+  edit self,
+  exact_up_to: Size,
+  least_work: Size,
+  work_per_edge: u8 = 0,
+) -> PassedOver {
+  spec most_work = least_work + work_per_edge * (old @graph).edges.size
+
   claim @has_same_task(old self) and not @is_mid_group
   claim if (old self).is_valid() { @has_moved_on_from(old self) }
   claim if (old self).is_valid() {
@@ -168,7 +178,7 @@ pub fn Groups.move_on(edit self, exact_up_to: Size, max_work: Size) -> PassedOve
 
   claim if result is :at_least(count) { count > exact_up_to }
   claim if (old self).is_valid() {
-    @steps_taken() - (old self).steps_taken() <= max_work + (exact_up_to + 2) * @wait_in_group()
+    @steps_taken() - (old self).steps_taken() <= most_work + (exact_up_to + 2) * @wait_in_group()
   }
 
   spec var counted = Tally { cycles: [] }
@@ -177,9 +187,11 @@ pub fn Groups.move_on(edit self, exact_up_to: Size, max_work: Size) -> PassedOve
 
   next_group = @done() + 1
   steps_before = @steps_taken()
-  var count: Size = 0, copying: i128 = 0
+  var count: Size = 0, copying: i128 = 0, max_work: Int = least_work, is_sized = false
   while @next(stop_at: next_group) is some(cycle) {
-    decreases max(exact_up_to, max_work) - count
+    decreases max(exact_up_to, least_work + (255 << 48)) - count
+    invariant least_work <= max_work <= least_work + if is_sized { 255 << 48 } else { 0 }
+    invariant if (old self).is_valid() { max_work <= most_work }
     invariant @has_same_task(old self) and @done() == (old self).done()
     invariant @searched_size() == (old self).searched_size()
     invariant count == counted.cycles.size and count <= copying
@@ -195,7 +207,15 @@ pub fn Groups.move_on(edit self, exact_up_to: Size, max_work: Size) -> PassedOve
 
     // A long cycle may take just one step to find, so copying it has to count as work too.
     copying += 1 + cycle.size
-    if count > exact_up_to and max(@steps_taken() - steps_before, copying) > max_work {
+    if count <= exact_up_to { continue }
+
+    // Sizing the group takes a pass, which a count that ends soon can do without.
+    if not is_sized and max(@steps_taken() - steps_before, copying) > max_work {
+      max_work += work_per_edge * @edges_in_reach()
+      is_sized = true
+    }
+
+    if max(@steps_taken() - steps_before, copying) > max_work {
       @skip_group()
       prove if (old self).is_valid() {
         counted.shows(:at_least(count), other => (old self).has_left_in_group(other))
@@ -212,12 +232,23 @@ pub fn Groups.move_on(edit self, exact_up_to: Size, max_work: Size) -> PassedOve
   :exactly(count)
 }
 
+fn Groups.edges_in_reach(edit self) -> Size {
+  proved require @done() < @count()
+  claim result <= 1 << 48
+  claim identical(self, Groups { ..old self, steps: @steps })
+  claim 0 <= @steps - old @steps <= @searched_size()
+  claim if @is_valid() { result <= @graph.edges.size }
+
+  count = @engine.edges_in_reach(edit @steps)
+  if @edge_order is none { count } else { count / 2 }
+}
+
 fn Groups.skip_group(edit self) {
   proved require @done() < @count() and @is_mid_group
   claim @has_same_task(old self) and not @is_mid_group
   claim @searched_size() == (old self).searched_size()
   claim if (old self).is_valid() { @has_moved_on_from(old self) }
-  claim @steps_taken() - (old self).steps_taken() <= @wait_in_group()
+  claim @steps_taken() - (old self).steps_taken() <= @wait_in_group() - @searched_size()
 
   prove every cycle: List<Size> {
     if @is_valid() and @edge_order is some(order) and @begins_at_least_rank(cycle) {
@@ -357,7 +388,7 @@ pub spec fn Groups.searched_size(self) -> Int {
   @engine.graph().size()
 }
 
-pub fn Groups.steps_taken(self) -> i128 { @engine.steps_taken() }
+pub fn Groups.steps_taken(self) -> i128 { @engine.steps_taken() + @steps }
 
 // How many items its lists hold.
 pub spec fn Groups.item_count(self) -> Int {
@@ -365,7 +396,7 @@ pub spec fn Groups.item_count(self) -> Int {
     result <= (if @is_by_edge() { 17 } else { 4 }) * @graph.edges.size + 8 * @graph.node_count + 2
   }
 
-  Groups { graph: _, engine: search, edge_order, is_mid_group: _ } = self
+  Groups { graph: _, engine: search, edge_order, is_mid_group: _, steps: _ } = self
   search.item_count() + (edge_order?.size else 0)
 }
 

@@ -27,7 +27,7 @@ pub type Johnson {
   fruitful_edges: Size,
   blocks: Blocks,
   // The components of the graph without the nodes that are less than the start.
-  components: Components,
+  pub readonly components: Components,
   // The moves that the walk has made, for the bound on work.
   steps: Int = 0,
 }
@@ -135,7 +135,7 @@ pub fn Johnson.skip_start(edit self) {
     }
   }
 
-  claim @steps_taken() - (old self).steps_taken() <= 24 * @graph.size()
+  claim @steps_taken() - (old self).steps_taken() <= 23 * @graph.size()
 
   proof path_is_short(self)
   proof paths.earlier_starts_are_passed(@graph, @start, @path, @next_edge)

@@ -31,7 +31,7 @@ pub type Limited {
   next_edge: Size,
   // These are of the whole graph. Splitting them after each start would take a pass over a whole
   // component, where a small limit needs only the nodes nearby.
-  components: Components,
+  pub readonly components: Components,
   distances: Distances,
   // The path's size when the distances were measured, or none if the walk has stepped back from
   // there.

@@ -105,6 +105,13 @@ test "moving on from one of many rings doesn't count for long" {
   }
 }
 
+test "a large group that's cheap to count is counted exactly, among others too" {
+  star = List.filled_by(3000, i => (-1, -2 - i)).flat_map(((hub, end)) => [(hub, end), (end, hub)])
+  edges = edges_of(star + tangles(1, 20))
+  var search = cycles.find_narrowed(edges, each(2, 9, Size.largest()), :nodes([-1]))
+  expect search.next() is not none and search.move_on() == :exactly(2999)
+}
+
 // A random tangle of twelve nodes comes first, and then so many others.
 fn tangles(seed: u64, others: Size) -> List<(Int, Int)> {
   tangle = samples.random_graph(seed, 12, 70).edges

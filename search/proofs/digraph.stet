@@ -62,6 +62,24 @@ pub proof fn distinct_nodes_fit(graph: Digraph, nodes: [Size]) {
   }
 }
 
+// Each of the other nodes has a weight of at least one, so these nodes' edges fit as well.
+pub proof fn their_edges_fit(graph: Digraph, nodes: [Size]) {
+  require nodes.all_distinct(node => node), every node in nodes { node < graph.node_count }
+  decreases graph.node_count - nodes.size
+  claim nodes.sum(node => graph.weight(node)) - nodes.size <= graph.edges.size
+
+  distinct_nodes_fit(graph, nodes)
+  pigeonhole_in_range(nodes, node => node, 0, graph.node_count)
+  all = range_list(0, graph.node_count)
+  if all.first_where(node => not nodes.any(each => each == node)) is some(other) {
+    more = nodes + [Size(other)]
+    pigeonhole_in_range(more, node => node, 0, graph.node_count)
+    their_edges_fit(graph, more)
+  } else {
+    pigeonhole_in_range(all, node => nodes.find_where(each => each == node) else 0, 0, nodes.size)
+  }
+}
+
 pub proof fn loop_is_short(graph: Digraph, cycle: [Size]) {
   require graph.is_loop(cycle)
   claim cycle.size <= graph.node_count
