@@ -109,3 +109,30 @@ test "starts that are on no cycle aren't measured" {
   ends = List.filled_by(998, i => (i + 1, i)) + List.filled_by(999, node => (node, 999))
   expect count_in_linear_time(graph_of(1000, ends), 500, 1) == 0
 }
+
+fn both_ways(ends: [(Int, Int)]) -> List<(Int, Int)> {
+  ends.flat_map(((from, to)) => [(from, to), (to, from)])
+}
+
+// Takes the first cycle, in only so many steps for each node and edge.
+fn first_in_linear_time(graph: Digraph, max_edges: Size, steps_per_item: Int) -> List<Size>? {
+  var search = Limited.new(graph, graph.node_count, max_edges)
+  cycle = search.next()
+  expect search.total_steps() <= steps_per_item * size_of(graph)
+  cycle
+}
+
+// test/large.stet runs these with 100,000 nodes.
+
+test "a hub isn't measured again for each spoke that has a node beyond it" {
+  spokes = List.filled_by(500, i => (0, i + 1)) + List.filled_by(500, i => (i + 1, i + 501))
+  expect count_in_linear_time(graph_of(1001, both_ways(spokes)), each(4, 10), 12) == 1000
+}
+
+test "a generous limit doesn't take a measurement for each edge of a long cycle" {
+  ends = List.filled_by(2000, i => i).flat_map(i => {
+    [(i, (2 * i + 1) % 2000), (i, (3 * i + 2) % 2000), (i, (7 * i + 3) % 2000)]
+  })
+
+  expect first_in_linear_time(graph_of(2000, ends), each(1000, 1800), 12) is not none
+}

@@ -175,6 +175,50 @@ fn check_narrowed_runs() {
   check_run("a star, its hub chosen", star, 3, :nodes([size]), size)
 }
 
+fn both_ways(edges: Edges) -> Edges {
+  edges.flat_map(edge => [edge, Edge { from: edge.to, to: edge.from, label: () }])
+}
+
+// Node 0 is a main currency, and each of the others that it trades with has a local one too.
+fn check_markets() {
+  count = 100_000
+  market =
+    both_ways(edges_by(count, i => (0, i + 1)) + edges_by(count, i => (i + 1, count + i + 1)))
+  for max_edges in [4, 10] {
+    graph = "a market, limit {max_edges}"
+    check_run(graph, market, max_edges, :anything, 2 * count)
+    if cycles.find_narrowed(market, max_edges).list() != cycles.find(market).list() {
+      fail WrongCycles { graph }
+    }
+  }
+
+  fan = market + both_ways(edges_by(count - 1, i => (i + 1, i + 2)))
+  check_run("a market with neighbors, limit 4", fan, 4, :anything, 699_993)
+  check_run("a market with neighbors, limit 4, its hub chosen", fan, 4, :nodes([0]), 499_994)
+}
+
+// Times the setup and the first cycle, and returns that.
+fn check_first(graph: Str, edges: Edges, max_edges: Size, length: Size) -> List<Size> {
+  began = processor_time()
+  cycle = cycles.find_narrowed(edges, max_edges).first() else fail WrongCycles { graph }
+  check_outcome(graph, processor_time() - began, 1, 1)
+  if cycle.edges.size != length { fail WrongCycles { graph } }
+  cycle.positions
+}
+
+fn check_generous_limits() {
+  count = 100_000
+  (factors, offsets) = ([2, 3, 7], [1, 2, 3])
+  edges = edges_by(3 * count, i => (i / 3, (factors[i % 3] * (i / 3) + offsets[i % 3]) % count))
+  graph = "a well mixed graph"
+  if check_first("{graph}, limit 90,000", edges, 90_000, 74_042)
+      != check_first(graph, edges, Size.largest(), 74_042) {
+    fail WrongCycles { graph }
+  }
+
+  _ = check_first("{graph}, limit 50,000", edges, 50_000, 49_995)
+}
+
 // Takes the first cycle and moves on, which has to be quick, and exact just if that's expected.
 fn check_move_on(graph: Str, edges: Edges, max_edges: Size, exact_count: Size?) {
   var search = cycles.find_narrowed(edges, max_edges)
@@ -324,6 +368,8 @@ fn main() {
   check_peak_memory(most_bytes_per_edge)
   check_waits(:odd_edges)
   check_narrowed_runs()
+  check_markets()
+  check_generous_limits()
   check_moving_on()
   check_peak_memory(most_bytes_per_halved_edge)
 }
