@@ -1,5 +1,5 @@
 import ./brute_force
-import ./samples { Sample, diamonds, graph_of }
+import ./samples { Sample, both_ways, diamonds, graph_of }
 
 fn expect_as_brute_force(graph: Digraph) {
   all = brute_force.cycles_of(graph.edges.map(arc => (Int(arc.from), Int(arc.to))))
@@ -108,10 +108,6 @@ test "starts that are on no cycle aren't measured" {
   // Each node has an edge to the one before it, and to the last, which has none.
   ends = List.filled_by(998, i => (i + 1, i)) + List.filled_by(999, node => (node, 999))
   expect count_in_linear_time(graph_of(1000, ends), 500, 1) == 0
-}
-
-fn both_ways(ends: [(Int, Int)]) -> List<(Int, Int)> {
-  ends.flat_map(((from, to)) => [(from, to), (to, from)])
 }
 
 // Takes the first cycle, in only so many steps for each node and edge.

@@ -22,6 +22,10 @@ pub fn random_graph(seed: u64, node_count: Size, edge_count: Size) -> Digraph {
   graph_of(node_count, ends)
 }
 
+pub fn both_ways(ends: [(Int, Int)]) -> List<(Int, Int)> {
+  ends.flat_map(((from, to)) => [(from, to), (to, from)])
+}
+
 // Every node has an edge to every other.
 pub fn complete(node_count: Size) -> Digraph {
   pairs = List.filled_by(node_count * node_count, i => (i / node_count, i % node_count))

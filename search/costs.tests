@@ -1,0 +1,42 @@
+// What a limit costs in all, on drawn graphs of the kinds that have to be quick. The proved bound
+// is on each wait, and would allow any of these to be quadratic.
+import random
+import ./digraph { Digraph }
+import ./engine { Engine }
+import ./samples { both_ways, graph_of }
+
+fn size_of(graph: Digraph) -> Int { graph.node_count + graph.edges.size }
+
+// Runs a search to its end, in a few steps for each node and edge, and each edge that it gives.
+fn expect_work_to_match_answers(graph: Digraph, max_edges: Size) {
+  var search = Engine.new(graph, graph.node_count, max_edges), given = 0
+  while search.next() is some(cycle) { given += cycle.size }
+  expect search.steps_taken() <= 20 * (size_of(graph) + given)
+}
+
+// The first 500 of the other nodes trade with the hub, and each of the rest with an earlier node. A
+// few more pairs trade too.
+test "a small limit on any market with one main currency costs about as much as its answers" (
+  seed: u64,
+) {
+  var rng = random.new(seed)
+  tree = List.filled_by(1000, i => (if i < 500 { 0 } else { 1 + rng.below(i) }, i + 1))
+  others = List.filled_by(rng.below(200), _ => (1 + rng.below(1000), 1 + rng.below(1000)))
+  var ends = both_ways(tree + others)
+  rng.shuffle(edit ends)
+  expect_work_to_match_answers(graph_of(1001, ends), 3 + rng.below(8))
+}
+
+// The first cycle takes a few passes, and is the same as with no limit if that one is short enough.
+fn expect_prompt_first_cycle(graph: Digraph, max_edges: Size) {
+  var search = Engine.new(graph, 1, max_edges), unlimited = Engine.new(graph, 1, Size.largest())
+  (cycle, first) = (search.next(), unlimited.next())
+  expect search.steps_taken() <= 60 * size_of(graph)
+  if first is some(found) and found.size <= max_edges { expect cycle == first }
+}
+
+test "a generous limit on any sparse graph delays the first cycle by a few passes" (seed: u64) {
+  var rng = random.new(seed)
+  graph = samples.random_graph(seed, 4000, 10_000 + rng.below(10_000))
+  expect_prompt_first_cycle(graph, 500 + rng.below(3500))
+}
