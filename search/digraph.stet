@@ -53,6 +53,14 @@ pub fn Digraph.end_edge(self, node: Size) -> Size {
   @first_edges[node + 1]
 }
 
+// The same as weight, for code to call.
+pub fn Digraph.weight_of(self, node: Size) -> Size {
+  proved require node < @node_count
+
+  proof first_edges_ascend(self, node)
+  1 + @end_edge(node) - @first_edge(node)
+}
+
 // The graph with every edge turned around, and numbered anew.
 pub fn Digraph.reversed(self) -> Digraph {
   claim result.is_reverse_of(self)

@@ -11,6 +11,8 @@ pub type Distances {
   by_node: List<Size?>,
   // The nodes that were reached, nearest first.
   reached: List<Size>,
+  // Every node that's no further than this was reached.
+  pub readonly range: Int = 0,
   // Which nodes were on the path when it last measured.
   pub readonly avoided: ProofOnly<List<Bool>> = proof_only([]),
   // The passes that its loops have made, for the bound on work.
@@ -23,16 +25,12 @@ pub fn Distances.new(node_count: Size) -> Distances {
   Distances { by_node: List.filled(node_count, none), reached: [] }
 }
 
-pub fn Distances.of(self, node: Size) -> Size? {
+// Whether this node is known to be more than so many edges from the start.
+pub fn Distances.is_beyond(self, node: Size, most: Int) -> Bool {
   proved require node < @by_node.size
+  claim result == (most <= @range and not @is_within(node, most))
 
-  @by_node[node]
-}
-
-pub fn Distances.is_no_further(self, node: Size, other: Size) -> Bool {
-  proved require node < @by_node.size and other < @by_node.size
-
-  @of(node) is some(distance) and @of(other) is some(others) and distance <= others
+  most <= @range and not (@by_node[node] is some(distance) and distance <= most)
 }
 
 // Finds the nodes that are within this range of the start. A way back may only go through greater
@@ -47,11 +45,12 @@ pub fn Distances.measure(
   proved require @fits(components.reversed.node_count) and is_on_path.size == @by_node.size
   proved require start < @by_node.size
   claim @fits(components.reversed.node_count) and @avoided == is_on_path
-  claim @are_exact(components, start, range)
-  claim @steps - old @steps <= 2 * components.reversed.size()
+  claim @are_exact(components, start) and @range == range
+  claim 0 <= @steps - old @steps <= components.reversed.node_count + components.reversed.size()
 
   @clear()
   @avoided = proof_only(is_on_path)
+  @range = range
   @by_node[start] = 0
   @reached.push(start)
 
@@ -108,7 +107,7 @@ fn Distances.clear(edit self) {
   proved require @fits(@by_node.size)
   claim @by_node.size == (old @by_node).size and @reached.is_empty()
   claim every distance in @by_node { distance is none }
-  claim @steps - old @steps <= @by_node.size
+  claim 0 <= @steps - old @steps <= @by_node.size
 
   proof pigeonhole_in_range(@reached, node => node, 0, @by_node.size)
   while @reached.pop() is some(node) {
@@ -153,9 +152,9 @@ pub spec fn Distances.fits(self, node_count: Int) -> Bool {
 }
 
 // Whether each node in range has the length of its shortest way back.
-pub spec fn Distances.are_exact(self, components: Components, start: Int, range: Int) -> Bool {
+pub spec fn Distances.are_exact(self, components: Components, start: Int) -> Bool {
   @are_real(components, start) and every arc in components.reversed.edges {
-    if 0 <= @at(arc.from) < range and is_open(components, start, @avoided, arc.to) {
+    if 0 <= @at(arc.from) < @range and is_open(components, start, @avoided, arc.to) {
       @is_within(arc.to, @at(arc.from) + 1)
     }
   }
@@ -199,6 +198,6 @@ pub spec fn Distances.item_count(self) -> Int {
     pigeonhole_in_range(@reached, node => node, 0, @by_node.size)
   }
 
-  Distances { by_node, reached, avoided: _, steps: _ } = self
+  Distances { by_node, reached, range: _, avoided: _, steps: _ } = self
   by_node.size + reached.size
 }

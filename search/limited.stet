@@ -2,10 +2,15 @@
 // in the same order. But his blocking doesn't work with a limit, since a node that was too far out
 // along one path may be near enough along the next.
 //
-// So this walk follows an edge only if the start is near enough beyond it, by a way that avoids the
-// path. Every edge that it follows then leads to a cycle. Between two cycles, it steps back at most
-// max_edges times, passes over any starts that have none, and steps forward at most max_edges
-// times. Each of those moves measures the distances at most once.
+// So this walk measures how far each node is from the start, by a way that avoids the path, and
+// passes over those that are too far. A measurement stays true enough for that as the path grows,
+// though more and more nodes that seem near turn out not to be. The walk just tries those, and
+// measures again when its schedule says that it has wasted enough work.
+//
+// That's quick, but has no bound of its own. So once a wait has taken a few passes for each edge of
+// the limit, the walk turns careful, and measures before every move. Every edge that it follows
+// then leads to a cycle. So it steps back at most max_edges times, passes over any starts that have
+// none, and steps forward at most max_edges times.
 
 part proofs/limited
 
@@ -15,6 +20,7 @@ import ./distances { Distances, can_cross, is_open }
 import ./paths {
   closed_by, is_after, is_before, is_earlier, is_next_edge, is_path, marks_path, tip_of,
 }
+import ./schedule { Schedule }
 
 pub type Limited {
   pub readonly graph: Digraph,
@@ -33,13 +39,17 @@ pub type Limited {
   // component, where a small limit needs only the nodes nearby.
   pub readonly components: Components,
   distances: Distances,
-  // The path's size when the distances were measured, or none if the walk has stepped back from
-  // there.
+  // How many of the path's edges the distances avoid, or none if the walk has stepped back past
+  // one.
   measured_at: Size?,
+  schedule: Schedule,
+  // A wait may take this many steps in haste for each careful move that it may need.
+  haste: Size,
   // The passes that its loops have made, for the bound on work.
   steps: Int = 0,
 }
   claim @start <= @end_start <= @graph.node_count and @max_edges <= @graph.node_count
+  claim @haste <= @graph.edges.size
   claim @path.is_empty() or @path.size < @max_edges
   claim is_path(@graph, @start, @path) and marks_path(@graph, @path, @is_on_path)
   claim is_next_edge(@graph, tip_of(@graph, @start, @path), @next_edge)
@@ -59,6 +69,7 @@ pub fn Limited.new(take graph: Digraph, end_start: Size, max_edges: Size) -> Lim
   is_on_path = List.filled(graph.node_count, false)
   components = Components.new(graph)
   distances = Distances.new(graph.node_count)
+  haste = graph.edges.size
   Limited {
     graph,
     max_edges,
@@ -70,6 +81,8 @@ pub fn Limited.new(take graph: Digraph, end_start: Size, max_edges: Size) -> Lim
     components,
     distances,
     measured_at: none,
+    schedule: Schedule.new(),
+    haste,
   }
 }
 
@@ -92,30 +105,48 @@ pub fn Limited.next(edit self, stop_at: Size = Size.largest()) -> List<Size>? {
     }
   }
 
-  // It makes at most two moves for each edge of the limit, and one for each start that it's done
-  // with.
+  // Its work is that of two careful moves for each edge of the limit, and one for each start that
+  // it's done with, and half as much again in haste.
   claim old @start <= @start <= max(old @start, stop_at)
   claim @steps_taken() - (old self).steps_taken()
     <= 3 * @graph.size() * (2 * @max_edges + @start - old @start)
 
+  // The careful moves since the last hasty one, and whether any of them was a step forward.
   spec var moves = 0
   spec var has_advanced = false
+  var haste_until = @steps_taken() + 2 * i128(@max_edges) * @haste
   end = min(@end_start, stop_at)
   while @start < end {
-    decreases (@end_start - @start, @moves_left(has_advanced))
+    decreases (
+      @end_start - @start,
+      max(haste_until + 1 - @steps_taken(), 0),
+      @moves_left(has_advanced),
+    )
     invariant passes_no_cycle(old self, self) and old @start <= @start <= max(old @start, stop_at)
-    invariant if has_advanced { @is_on_a_cycle() }
-    invariant moves + @moves_left(has_advanced) <= 2 * @max_edges + @start - old @start
-    invariant @steps_taken() - (old self).steps_taken() <= 3 * @graph.size() * moves
+    invariant if has_advanced { @is_on_a_cycle() and @steps_taken() > haste_until }
+    invariant 0 <= moves
+      and moves + @moves_left(has_advanced) <= 2 * @max_edges + @start - old @start
+    invariant haste_until
+      == (old self).steps_taken() + @haste * (2 * @max_edges + @start - old @start)
+    invariant @steps_taken()
+      <= haste_until + 2 * max(@max_edges - 1, 0) + (2 * @graph.size() + 1) * moves
 
-    spec moves += 1
+    is_careful = @steps_taken() > haste_until
+    spec moves = if is_careful { moves + 1 } else { 1 }
     @steps += 1
+    if is_careful { @measure(@path.size) }
     if @find_edge() {
-      if @graph.edges[@next_edge].to == @start { return @close_cycle() }
-      @advance()
-      spec has_advanced = true
+      node = @graph.edges[@next_edge].to
+      if node == @start { return @close_cycle() }
+      if is_careful or not @schedule.is_due(@graph.weight_of(node), @path.size) {
+        @advance()
+        spec has_advanced = is_careful
+      } else {
+        @measure_on_schedule()
+      }
     } else if @path.is_empty() {
       @move_start()
+      haste_until += @haste
     } else {
       proof no_cycle_is_left_here(self)
       @retreat()
@@ -153,23 +184,20 @@ fn Limited.tip(self) -> Size {
 // How many more edges a cycle may take after the next one.
 fn Limited.room(self) -> Int { @max_edges - @path.size - 1 }
 
-// Moves on to the first of the tip's edges that leads to a cycle, and returns whether there is one.
+// Moves on to the first of the tip's edges that may lead to a cycle, and returns whether there is
+// one.
 fn Limited.find_edge(edit self) -> Bool {
   proved require @start < @end_start
   claim passes_no_cycle(old self, self) and @start == old @start and @path == old @path
+  claim @measured_at == old @measured_at and identical(@distances, old @distances)
   claim result == @has_edge_left()
-  claim if result { @is_worth_taking(@graph.target(@next_edge)) }
-  claim @steps_taken() - (old self).steps_taken() <= @graph.edges.size + 2 * @graph.size()
+  claim if result { not @is_ruled_out(@graph.target(@next_edge)) }
+  claim 0 <= @steps_taken() - (old self).steps_taken() <= @graph.edges.size
 
   end = @graph.end_edge(@tip())
   while @next_edge < end {
-    invariant @steps_taken() - (old self).steps_taken()
-      <= @next_edge
-        - old @next_edge
-        + if @measured_at == @path.size { 2 * @graph.size() } else { 0 }
-
     @steps += 1
-    if @leads_to_cycle(@graph.edges[@next_edge].to) { return true }
+    if @may_lead_to_cycle(@graph.edges[@next_edge].to) { return true }
     prove every cycle: List<Size> {
       if @wants(cycle) { not (@path + [@next_edge]).is_prefix_of(cycle) }
     } by {
@@ -182,46 +210,47 @@ fn Limited.find_edge(edit self) -> Bool {
   false
 }
 
-// Whether a cycle can go from the tip to this node, and still be short enough.
-fn Limited.leads_to_cycle(edit self, node: Size) -> Bool {
+// Whether a cycle can go from the tip to this node and still be short enough, as far as it knows.
+fn Limited.may_lead_to_cycle(self, node: Size) -> Bool {
   proved require @start < @end_start and node < @graph.node_count
-  claim @has_same_task(old self)
-    and @start == old @start
-    and @path == old @path
-    and @next_edge == old @next_edge
-  claim if result { @is_worth_taking(node) } else { @is_ruled_out(node) }
-
-  // It measures only if it hasn't yet at this tip.
-  claim (@steps_taken() == (old self).steps_taken() and @measured_at == old @measured_at)
-    or (old @measured_at != @path.size
-      and @measured_at == @path.size
-      and @steps_taken() - (old self).steps_taken() <= 2 * @graph.size())
+  claim result == not @is_ruled_out(node)
 
   if node == @start { return @room() >= 0 }
-  if not can_cross(@components, @start, @is_on_path, node) { return false }
-  if not @distances_decide(node) {
-    @distances.measure(@components, @start, @is_on_path, @room())
-    @measured_at = @path.size
-  }
-
-  @seems_near(node)
+  can_cross(@components, @start, @is_on_path, node) and not @is_too_far(node)
 }
 
-fn Limited.seems_near(self, node: Size) -> Bool {
+fn Limited.is_too_far(self, node: Size) -> Bool {
   proved require node < @graph.node_count
 
-  @distances.of(node) is some(distance) and distance <= @room()
+  @room() < 1 or (@measured_at is not none and @distances.is_beyond(node, @room()))
 }
 
-// Whether the last measurement still tells if this node is near enough. A longer path only makes
-// the ways back longer, so a node that was too far still is. And the way back from a node that's no
-// further than the tip can't cross the path's newer nodes, which are all at least that far. Without
-// this, one long cycle would take a measurement for each of its edges.
-fn Limited.distances_decide(self, node: Size) -> Bool {
-  proved require @start < @end_start and node < @graph.node_count
+fn Limited.measure_on_schedule(edit self) {
+  proved require @start < @end_start
+  claim @is_at_same_place(old self)
+  claim 0
+    <= @steps_taken() - (old self).steps_taken()
+    <= 2 * @path.size + @graph.node_count + @graph.size()
 
-  measured_at = @measured_at else return false
-  measured_at == @path.size or not @seems_near(node) or @distances.is_no_further(node, @tip())
+  steps_before = @steps_taken()
+  depth = @schedule.next_depth(@path.size)
+  @measure(depth)
+  @schedule.note_measurement(Size(@steps_taken() - steps_before))
+}
+
+// Measures the ways back that avoid the path's first few edges.
+fn Limited.measure(edit self, depth: Size) {
+  proved require @start < @end_start and depth <= @path.size
+  claim @is_at_same_place(old self)
+  claim @measured_at == depth and @distances.range == @max_edges - depth - 1
+  claim 0
+    <= @steps_taken() - (old self).steps_taken()
+    <= 2 * (@path.size - depth) + @graph.node_count + @graph.size()
+
+  paths.set_marks(@graph, @path[depth..], false, edit @is_on_path, edit @steps)
+  @distances.measure(@components, @start, @is_on_path, @max_edges - depth - 1)
+  paths.set_marks(@graph, @path[depth..], true, edit @is_on_path, edit @steps)
+  @measured_at = depth
 }
 
 // Returns the cycle that the next edge completes, and moves past that edge.
@@ -237,6 +266,7 @@ fn Limited.close_cycle(edit self) -> List<Size> {
   claim @steps_taken() == (old self).steps_taken()
 
   cycle = closed_by(@path, @next_edge)
+  @schedule.note_cycle()
   @next_edge += 1
   prove every other: List<Size> {
     if @has_left(other) { is_earlier(cycle, other) }
@@ -250,18 +280,20 @@ fn Limited.close_cycle(edit self) -> List<Size> {
 // Follows the next edge.
 fn Limited.advance(edit self) {
   proved require @start < @end_start and @has_edge_left()
-  proved require @graph.target(@next_edge) != @start and @is_worth_taking(@graph.target(@next_edge))
+  proved require @graph.target(@next_edge) != @start
+    and not @is_ruled_out(@graph.target(@next_edge))
   claim passes_no_cycle(old self, self)
     and @start == old @start
     and @path.size == (old @path).size + 1
-  claim @is_on_a_cycle()
+  claim if (old self).is_measured_at_tip() { @is_on_a_cycle() }
   claim @steps_taken() == (old self).steps_taken()
 
   node = @graph.edges[@next_edge].to
   @path.push(@next_edge)
   @is_on_path[node] = true
   @next_edge = @graph.first_edge(node)
-  proof path_leads_to_cycle(self)
+  @schedule.note_advance(@graph.weight_of(node))
+  proof if (old self).is_measured_at_tip() { path_leads_to_cycle(self) }
 }
 
 // Steps back from a tip whose edges have all been tried.
@@ -273,8 +305,10 @@ fn Limited.retreat(edit self) {
   claim @steps_taken() == (old self).steps_taken()
 
   edge = @path.pop() else panic("the start has no edge to step back along")
-  @is_on_path[@graph.edges[edge].to] = false
+  node = @graph.edges[edge].to
+  @is_on_path[node] = false
   @next_edge = edge + 1
+  @schedule.note_retreat(@graph.weight_of(node), @path.size)
   if @measured_at == @path.size + 1 { @measured_at = none }
 }
 
@@ -287,6 +321,7 @@ fn Limited.move_start(edit self) {
 
   @start += 1
   @measured_at = none
+  @schedule = Schedule.new()
 }
 
 // Whether this is one of the cycles that the search is for.
@@ -306,7 +341,10 @@ pub spec fn Limited.comes_before_the_rest(self, found: [Size]) -> Bool {
 }
 
 pub spec fn Limited.has_same_task(self, other: Limited) -> Bool {
-  identical(@graph, other.graph) and @max_edges == other.max_edges and @end_start == other.end_start
+  identical(@graph, other.graph)
+    and @haste == other.haste
+    and @max_edges == other.max_edges
+    and @end_start == other.end_start
 }
 
 // The passes that the loops of the walk and its distances have made. A new loop has to count its
@@ -328,6 +366,8 @@ pub spec fn Limited.item_count(self) -> Int {
     components: parts,
     distances: measured,
     measured_at: _,
+    schedule: _,
+    haste: _,
     steps: _,
   } = self
 

@@ -32,6 +32,17 @@ test "it agrees with brute force on random graphs of twelve nodes" (seed: u64) {
   expect_as_brute_force(samples.random_graph(seed, 12, 28))
 }
 
+// A real search seldom uses up its haste.
+test "turning careful changes no cycle, whenever it happens" (seed: u64) {
+  graph = samples.random_graph(seed, 12, 28)
+  all = brute_force.cycles_of(graph.edges.map(arc => (Int(arc.from), Int(arc.to))))
+  max_edges = each(0, 1, 3, 7, 11)
+  var search = Limited.new(graph, graph.node_count, max_edges), found = List<List<Int>>()
+  search.haste = each(0, 1, 4)
+  while search.next() is some(cycle) { found.push(cycle.map(edge => Int(edge))) }
+  expect found == all.filter(cycle => cycle.size <= max_edges)
+}
+
 test "it stops at the last of its starts" {
   var search = Limited.new(graph_of(3, [(0, 2), (1, 1), (2, 0), (2, 2)]), 2, 2)
   expect search.next() == [0, 2] and search.next() == [1] and search.next() is none

@@ -1,4 +1,4 @@
-// What both searches share: how a path is closed or cleared, and the terms in which they say where
+// What both searches share: how a path is closed or marked, and the terms in which they say where
 // their walk is and which cycles it has passed.
 import ./digraph { Digraph }
 
@@ -19,18 +19,23 @@ pub fn clear_path(graph: Digraph, edit path: List<Size>, edit marks: List<Bool>,
   claim path.is_empty() and marks_path(graph, path, marks)
   claim steps == old steps + (old path).size
 
-  for at, edge in path {
-    invariant every node, is_marked in marks {
-      if is_marked {
-        (old marks)[node] and every i in 0..at { graph.target(path[i]) != node }
-      }
-    }
+  set_marks(graph, path, false, edit marks, edit steps)
+  path.clear()
+}
 
-    steps += 1
-    marks[graph.edges[edge].to] = false
+// Marks or unmarks the nodes that these edges lead to, in a step for each.
+pub fn set_marks(graph: Digraph, edges: [Size], to: Bool, edit marks: List<Bool>, edit steps: Int) {
+  proved require marks.size == graph.node_count and every edge in edges { edge < graph.edges.size }
+  claim marks.size == graph.node_count and steps == old steps + edges.size
+  claim every node, is_marked in marks {
+    is_marked
+      == if (any edge in edges { graph.target(edge) == node }) { to } else { (old marks)[node] }
   }
 
-  path.clear()
+  for edge in edges {
+    steps += 1
+    marks[graph.edges[edge].to] = to
+  }
 }
 
 // These edges lead on from the start, through greater nodes, and visit none twice.

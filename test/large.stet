@@ -184,12 +184,11 @@ fn check_markets() {
   count = 100_000
   market =
     both_ways(edges_by(count, i => (0, i + 1)) + edges_by(count, i => (i + 1, count + i + 1)))
+  all = cycles.find(market).list()
   for max_edges in [4, 10] {
     graph = "a market, limit {max_edges}"
     check_run(graph, market, max_edges, :anything, 2 * count)
-    if cycles.find_narrowed(market, max_edges).list() != cycles.find(market).list() {
-      fail WrongCycles { graph }
-    }
+    if cycles.find_narrowed(copy market, max_edges).list() != all { fail WrongCycles { graph } }
   }
 
   fan = market + both_ways(edges_by(count - 1, i => (i + 1, i + 2)))

@@ -1,18 +1,24 @@
-// Why the limited search follows an edge just when it leads to a cycle that's short enough.
+// Why the limited search never passes over an edge that leads to a cycle that's short enough, and
+// follows no other when it's careful.
 
 part of limited
 
-// The distances are exact for the path as it was at this size. Each node that the path has reached
-// since then is no further from the start than the one before.
+// The distances are exact for the path's first few edges.
 spec fn Limited.was_measured_at(self, size: Size) -> Bool {
   size <= @path.size
     and marks_path(@graph, @path[..size], @distances.avoided)
-    and @distances.are_exact(@components, @start, @max_edges - size - 1)
-    and every j in size..@path.size {
-      every i in size..j + 1 {
-        @distances.is_within(@graph.target(@path[j]), @distances.at(@graph.target(@path[i])))
-      }
-    }
+    and @distances.are_exact(@components, @start)
+}
+
+spec fn Limited.is_measured_at_tip(self) -> Bool {
+  @measured_at == @path.size and @distances.range == @max_edges - @path.size - 1
+}
+
+spec fn Limited.is_at_same_place(self, other: Limited) -> Bool {
+  @has_same_task(other)
+    and @start == other.start
+    and @path == other.path
+    and @next_edge == other.next_edge
 }
 
 spec fn Limited.has_edge_left(self) -> Bool {
@@ -24,22 +30,15 @@ spec fn passes_no_cycle(before: Limited, after: Limited) -> Bool {
     and every cycle: List<Size> { after.has_left(cycle) == before.has_left(cycle) }
 }
 
-// An edge to this node closes a cycle that's short enough, or the distances show that it leads to
-// one.
-spec fn Limited.is_worth_taking(self, node: Int) -> Bool {
-  if node == @start { return @path.size < @max_edges }
-  @measured_at is some(size)
-    and is_open(@components, @start, @is_on_path, node)
-    and @distances.is_within(node, @max_edges - @path.size - 1)
-    and (size == @path.size
-      or @distances.is_within(node, @distances.at(tip_of(@graph, @start, @path))))
-}
-
 // An edge to this node closes a cycle that's too long, or may not be followed, or leads too far.
 spec fn Limited.is_ruled_out(self, node: Int) -> Bool {
   if node == @start { return @path.size >= @max_edges }
+  room = @max_edges - @path.size - 1
   not is_open(@components, @start, @is_on_path, node)
-    or (@measured_at is not none and not @distances.is_within(node, @max_edges - @path.size - 1))
+    or room < 1
+    or (@measured_at is not none
+      and room <= @distances.range
+      and not @distances.is_within(node, room))
 }
 
 // Whether a cycle that's left begins with the path.
@@ -47,8 +46,8 @@ spec fn Limited.is_on_a_cycle(self) -> Bool {
   @path.size > 0 and any cycle: List<Size> { @has_left(cycle) and @path.is_prefix_of(cycle) }
 }
 
-// The most moves that it can take to reach a cycle, apart from those to a new start. Once the walk
-// has stepped forward, it never steps back.
+// The most careful moves that it can take to reach a cycle, apart from those to a new start. Once
+// the walk has stepped forward, it never steps back.
 spec fn Limited.moves_left(self, has_advanced: Bool) -> Int {
   if has_advanced { @max_edges - @path.size } else { @max_edges + @path.size }
 }
@@ -59,6 +58,7 @@ proof fn cycle_stays_near(search: Limited, size: Size, cycle: [Size], at: Int) {
   require search.components.keeps_whole(search.graph, cycle)
   require search.graph.source(cycle[0]) == search.start
   require search.path.is_prefix_of(cycle), search.path.size <= at < cycle.size
+  require cycle.size - at - 1 <= search.distances.range
   decreases cycle.size - at
   claim search.distances.is_within(search.graph.target(cycle[at]), cycle.size - at - 1)
 
@@ -77,7 +77,10 @@ proof fn no_cycle_takes_edge(search: Limited, cycle: [Size]) {
   if (search.path + [search.next_edge]).is_prefix_of(cycle) {
     at = search.path.size
     prove search.graph.source(cycle[0]) == search.start and cycle[at] == search.next_edge
-    if search.measured_at is some(size) { cycle_stays_near(search, size, cycle, at) }
+    if search.measured_at is some(size) and cycle.size - at - 1 <= search.distances.range {
+      cycle_stays_near(search, size, cycle, at)
+    }
+
     if at + 1 < cycle.size {
       prove every i in 0..at {
         search.graph.target(search.path[i]) == search.graph.source(cycle[i + 1])
@@ -131,7 +134,7 @@ proof fn walk_completes(search: Limited, size: Size, walk: [Size]) {
 // A walk that has just stepped to a node that's near enough has a cycle ahead of it.
 proof fn path_leads_to_cycle(search: Limited) {
   require search.start < search.end_start,
-    search.measured_at is some(size) and size < search.path.size
+    search.measured_at is some(size) and size + 1 == search.path.size
   require search.distances.is_within(
     tip_of(search.graph, search.start, search.path),
     search.max_edges - search.path.size,

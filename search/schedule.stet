@@ -1,0 +1,80 @@
+// When a limited walk should measure its way back to the start, and from how far along its path.
+// This only affects speed, since the walk gives the same cycles whatever it's told.
+//
+// A measurement may take a pass over the graph, where trying an edge may take one step. So the walk
+// measures only once it has done about as much fruitless work as that would cost. Work is counted
+// by the weights of the nodes that it enters, each of which is 1 plus its number of edges.
+//
+// A measurement avoids the path's first few edges, and that number is its depth. A deeper one rules
+// out more, but is lost sooner, when the walk steps back past it. So each goes deeper than the last
+// if that still holds, and shallower if it was lost, in strides that double. That finds the edge
+// where a long path went wrong in a few tries.
+
+// So cheap a measurement is always worth making, at each new start.
+const least_price = 16
+
+type Measurement = lost | holds
+
+pub type Schedule {
+  // The work that hasn't led to a cycle, less what has been paid for measurements.
+  balance: i128 = least_price,
+  // The part of that which is still on the path, and so may yet lead to one.
+  at_stake: Size = 0,
+  // What the next measurement is expected to cost.
+  price: Size = least_price,
+  last: Measurement = :lost,
+  // The last one's depth, or the least size that the path has had since then, if that's less.
+  depth: Size = 0,
+  stride: Int where -Size.largest() <= it <= Size.largest() = 0,
+}
+
+pub fn Schedule.new() -> Schedule { Schedule {} }
+
+// Whether to measure before entering a node of this weight.
+pub fn Schedule.is_due(self, weight: Size, path_size: Size) -> Bool {
+  @balance >= @price - weight and not (@last is :holds and @depth == path_size)
+}
+
+// Picks the depth of the next measurement.
+pub fn Schedule.next_depth(edit self, path_size: Size) -> Size {
+  claim result <= path_size
+
+  stride = match @last {
+    :holds => max(2 * @stride, 1)
+    :lost if @stride > 0 => 0
+    :lost => min(2 * @stride, -1)
+  }
+
+  depth = (@depth + stride).clamp(0, path_size)
+  @stride = depth - @depth
+  @depth = depth
+  depth
+}
+
+pub fn Schedule.note_measurement(edit self, steps: Size) {
+  @balance -= @price
+  @price = max(steps, least_price)
+  @last = :holds
+}
+
+pub fn Schedule.note_advance(edit self, weight: Size) {
+  @balance += weight
+  @at_stake = Size.of(@at_stake + weight) else panic("a path weighs no more than its graph")
+}
+
+pub fn Schedule.note_retreat(edit self, weight: Size, path_size: Size) {
+  // If nothing is at stake, the whole path has been part of a cycle.
+  if @at_stake > 0 {
+    @at_stake = Size.of(@at_stake - weight) else panic("the tip's weight was at stake")
+  }
+
+  if path_size < @depth {
+    @depth = path_size
+    @last = :lost
+  }
+}
+
+pub fn Schedule.note_cycle(edit self) {
+  @balance -= @at_stake
+  @at_stake = 0
+}
