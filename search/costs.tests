@@ -40,3 +40,13 @@ test "a generous limit on any sparse graph delays the first cycle by a few passe
   graph = samples.random_graph(seed, 4000, 10_000 + rng.below(10_000))
   expect_prompt_first_cycle(graph, 500 + rng.below(3500))
 }
+
+// The path keeps walling off parts of a grid, and each has exponentially many ways through it.
+test "so does one on a grid whose edges come in any order" (seed: u64) {
+  var rng = random.new(seed)
+  side = 40
+  right = List.filled_by(side * side, i => (i, i - i % side + (i + 1) % side))
+  var ends = both_ways(right + List.filled_by(side * side, i => (i, (i + side) % (side * side))))
+  rng.shuffle(edit ends)
+  expect_prompt_first_cycle(graph_of(side * side, ends), 1300 + rng.below(300))
+}

@@ -4,8 +4,9 @@
 //
 // So this walk measures how far each node is from the start, by a way that avoids the path, and
 // passes over those that are too far. A measurement stays true enough for that as the path grows,
-// though more and more nodes that seem near turn out not to be. The walk just tries those, and
-// measures again when its schedule says that it has wasted enough work.
+// though more and more nodes that seem near turn out not to be. The walk just tries those,
+// remembers its dead ends, and measures again when its schedule says that it has wasted enough
+// work.
 //
 // That's quick, but has no bound of its own. So once a wait has taken a few passes for each edge of
 // the limit, the walk turns careful, and measures before every move. Every edge that it follows
@@ -15,6 +16,7 @@
 part proofs/limited
 
 import ./components { Components }
+import ./dead_ends { DeadEnds }
 import ./digraph { Digraph }
 import ./distances { Distances, can_cross, is_open }
 import ./paths {
@@ -35,6 +37,9 @@ pub type Limited {
   is_on_path: List<Bool>,
   // The next of the tip's edges to try.
   next_edge: Size,
+  // How many of the path's first edges have been part of a cycle since they were taken.
+  fruitful_edges: Size,
+  dead_ends: DeadEnds,
   // These are of the whole graph. Splitting them after each start would take a pass over a whole
   // component, where a small limit needs only the nodes nearby.
   pub readonly components: Components,
@@ -49,7 +54,8 @@ pub type Limited {
   steps: Int = 0,
 }
   claim @start <= @end_start <= @graph.node_count and @max_edges <= @graph.node_count
-  claim @haste <= @graph.edges.size
+  claim @haste <= @graph.edges.size and @fruitful_edges <= @path.size
+  claim @dead_ends.item_count() == @graph.node_count
   claim @path.is_empty() or @path.size < @max_edges
   claim is_path(@graph, @start, @path) and marks_path(@graph, @path, @is_on_path)
   claim is_next_edge(@graph, tip_of(@graph, @start, @path), @next_edge)
@@ -68,6 +74,7 @@ pub fn Limited.new(take graph: Digraph, end_start: Size, max_edges: Size) -> Lim
 
   is_on_path = List.filled(graph.node_count, false)
   components = Components.new(graph)
+  dead_ends = DeadEnds.new(graph.node_count)
   distances = Distances.new(graph.node_count)
   haste = graph.edges.size
   Limited {
@@ -78,6 +85,8 @@ pub fn Limited.new(take graph: Digraph, end_start: Size, max_edges: Size) -> Lim
     path: [],
     is_on_path,
     next_edge: 0,
+    fruitful_edges: 0,
+    dead_ends,
     components,
     distances,
     measured_at: none,
@@ -172,7 +181,9 @@ pub fn Limited.skip_start(edit self) {
 
   // This leaves the walk as if it had tried all of the start's edges.
   paths.clear_path(@graph, edit @path, edit @is_on_path, edit @steps)
+  @fruitful_edges = 0
   @next_edge = @graph.end_edge(@start)
+  @dead_ends.clear()
   @measured_at = none
   @move_start()
 }
@@ -211,18 +222,22 @@ fn Limited.find_edge(edit self) -> Bool {
 }
 
 // Whether a cycle can go from the tip to this node and still be short enough, as far as it knows.
-fn Limited.may_lead_to_cycle(self, node: Size) -> Bool {
+fn Limited.may_lead_to_cycle(edit self, node: Size) -> Bool {
   proved require @start < @end_start and node < @graph.node_count
-  claim result == not @is_ruled_out(node)
+  claim identical(self, Limited { ..old self, dead_ends: @dead_ends })
+  claim if result { not @is_ruled_out(node) }
 
   if node == @start { return @room() >= 0 }
-  can_cross(@components, @start, @is_on_path, node) and not @is_too_far(node)
-}
+  if not can_cross(@components, @start, @is_on_path, node) or @dead_ends.has(node, @path.size) {
+    return false
+  }
 
-fn Limited.is_too_far(self, node: Size) -> Bool {
-  proved require node < @graph.node_count
+  if @room() < 1 or (@measured_at is not none and @distances.is_beyond(node, @room())) {
+    @dead_ends.meet_limit()
+    return false
+  }
 
-  @room() < 1 or (@measured_at is not none and @distances.is_beyond(node, @room()))
+  true
 }
 
 fn Limited.measure_on_schedule(edit self) {
@@ -266,6 +281,7 @@ fn Limited.close_cycle(edit self) -> List<Size> {
   claim @steps_taken() == (old self).steps_taken()
 
   cycle = closed_by(@path, @next_edge)
+  @fruitful_edges = @path.size
   @schedule.note_cycle()
   @next_edge += 1
   prove every other: List<Size> {
@@ -310,6 +326,13 @@ fn Limited.retreat(edit self) {
   @next_edge = edge + 1
   @schedule.note_retreat(@graph.weight_of(node), @path.size)
   if @measured_at == @path.size + 1 { @measured_at = none }
+  if @fruitful_edges > @path.size {
+    // This node has a way back to the start, and the dead ends may have one through it.
+    @fruitful_edges = @path.size
+    @dead_ends.clear()
+  } else {
+    @dead_ends.add(node, @path.size)
+  }
 }
 
 // Moves on from a start whose edges have all been tried. The next start's edges follow its own, so
@@ -320,6 +343,7 @@ fn Limited.move_start(edit self) {
   claim @steps_taken() == (old self).steps_taken()
 
   @start += 1
+  @dead_ends.clear()
   @measured_at = none
   @schedule = Schedule.new()
 }
@@ -353,7 +377,9 @@ pub fn Limited.steps_taken(self) -> i128 { i128(@steps) + @distances.steps }
 
 // How many items its lists hold.
 pub spec fn Limited.item_count(self) -> Int {
-  claim result <= 2 * @graph.edges.size + 8 * @graph.node_count + 2
+  claim result <= 3 * @graph.edges.size + 8 * @graph.node_count + 2
+
+  proof pigeonhole_in_range(@path, edge => edge, 0, @graph.edges.size)
 
   Limited {
     graph,
@@ -363,6 +389,8 @@ pub spec fn Limited.item_count(self) -> Int {
     path,
     is_on_path,
     next_edge: _,
+    fruitful_edges: _,
+    dead_ends: failed,
     components: parts,
     distances: measured,
     measured_at: _,
@@ -371,5 +399,10 @@ pub spec fn Limited.item_count(self) -> Int {
     steps: _,
   } = self
 
-  graph.item_count() + path.size + is_on_path.size + parts.item_count() + measured.item_count()
+  graph.item_count()
+    + path.size
+    + is_on_path.size
+    + failed.item_count()
+    + parts.item_count()
+    + measured.item_count()
 }

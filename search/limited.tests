@@ -143,3 +143,14 @@ test "a generous limit doesn't take a measurement for each edge of a long cycle"
 
   expect first_in_linear_time(graph_of(2000, ends), each(1000, 1800), 12) is not none
 }
+
+test "nor one for each dead end along the way" {
+  // Each node of a ring first leads into a tangle of its own, whose only way out is back to it.
+  tangles = List.filled_by(99, i => (i + 1, 100 + 10 * i)).flat_map(((node, first)) => {
+    both_ways([(node, first)])
+      + samples.complete(10).edges.map(arc => (first + arc.from, first + arc.to))
+  })
+
+  graph = graph_of(1090, tangles + List.filled_by(100, node => (node, (node + 1) % 100)))
+  expect first_in_linear_time(graph, 1000, 12)?.size == 100
+}
