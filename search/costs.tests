@@ -41,8 +41,13 @@ test "a generous limit on any sparse graph delays the first cycle by a few passe
   expect_prompt_first_cycle(graph, 500 + rng.below(3500))
 }
 
+// The path cuts off the way back at its 673rd edge, and the walk goes on to the limit.
+test "that's so where the path goes wrong far from either end" {
+  expect_prompt_first_cycle(samples.random_graph(13580451083611447643, 4000, 16_220), 1648)
+}
+
 // The path keeps walling off parts of a grid, and each has exponentially many ways through it.
-test "so does one on a grid whose edges come in any order" (seed: u64) {
+test "and on a grid whose edges come in any order" (seed: u64) {
   var rng = random.new(seed)
   side = 40
   right = List.filled_by(side * side, i => (i, i - i % side + (i + 1) % side))

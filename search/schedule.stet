@@ -7,8 +7,8 @@
 //
 // A measurement avoids the path's first few edges, and that number is its depth. A deeper one rules
 // out more, but is lost sooner, when the walk steps back past it. So each goes deeper than the last
-// if that still holds, and shallower if it was lost, in strides that double. That finds the edge
-// where a long path went wrong in a few tries.
+// if that still holds, and shallower if it was lost, in strides that double until it turns back,
+// and then halve. That finds the edge where a long path went wrong in a few tries.
 
 // So cheap a measurement is always worth making, at each new start.
 const least_price = 16
@@ -23,9 +23,13 @@ pub type Schedule {
   // What the next measurement is expected to cost.
   price: Size = least_price,
   last: Measurement = :lost,
-  // The last one's depth, or the least size that the path has had since then, if that's less.
+  // The last one's depth, and how many of the edges that it avoided are still on the path.
   depth: Size = 0,
-  stride: Int where -Size.largest() <= it <= Size.largest() = 0,
+  depth_left: Size = 0,
+  // How it got to that depth from the one before.
+  stride: Size = 0,
+  went_deeper: Bool = false,
+  is_closing_in: Bool = false,
 }
 
 pub fn Schedule.new() -> Schedule { Schedule {} }
@@ -39,15 +43,16 @@ pub fn Schedule.is_due(self, weight: Size, path_size: Size) -> Bool {
 pub fn Schedule.next_depth(edit self, path_size: Size) -> Size {
   claim result <= path_size
 
-  stride = match @last {
-    :holds => max(2 * @stride, 1)
-    :lost if @stride > 0 => 0
-    :lost => min(2 * @stride, -1)
-  }
-
-  depth = (@depth + stride).clamp(0, path_size)
-  @stride = depth - @depth
+  goes_deeper = @last is :holds
+  is_halved = @is_closing_in or goes_deeper != @went_deeper
+  stride = max(if is_halved { @stride / 2 } else { 2 * @stride }, 1)
+  wanted = if goes_deeper { @depth + stride } else { min(@depth - stride, @depth_left) }
+  depth = wanted.clamp(0, path_size)
+  @stride = (depth - @depth).abs()
+  @went_deeper = goes_deeper
+  @is_closing_in = is_halved and stride > 1
   @depth = depth
+  @depth_left = depth
   depth
 }
 
@@ -68,8 +73,8 @@ pub fn Schedule.note_retreat(edit self, weight: Size, path_size: Size) {
     @at_stake = Size.of(@at_stake - weight) else panic("the tip's weight was at stake")
   }
 
-  if path_size < @depth {
-    @depth = path_size
+  if path_size < @depth_left {
+    @depth_left = path_size
     @last = :lost
   }
 }

@@ -26,13 +26,20 @@ test "none is due where the last one avoided the whole path" {
   expect schedule.measure(0) == 0 and not schedule.is_due(1000, 0)
 }
 
-test "they go deeper while they hold, and shallower while they're lost" {
+test "they close in on the edge where a long path went wrong" {
+  var schedule = Schedule.new()
+  depths = List.filled_by(12, _ => {
+    depth = schedule.measure(1000)
+    if depth > 42 { schedule.note_retreat(1, depth - 1) }
+    depth
+  })
+
+  expect depths == [0, 1, 3, 7, 15, 31, 63, 47, 39, 43, 41, 42]
+}
+
+test "after one is lost, the next avoids no edge that the walk has taken since" {
   var schedule = Schedule.new()
   expect List.filled_by(6, _ => schedule.measure(20)) == [0, 1, 3, 7, 15, 20]
-  for (retreat_to, depth) in [(19, 19), (18, 17), (16, 14)] {
-    schedule.note_retreat(1, retreat_to)
-    expect schedule.measure(20) == depth
-  }
-
-  expect schedule.measure(20) == 15
+  schedule.note_retreat(1, 4)
+  expect schedule.measure(20) == 4
 }
