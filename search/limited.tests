@@ -154,3 +154,13 @@ test "nor one for each dead end along the way" {
   graph = graph_of(1090, tangles + List.filled_by(100, node => (node, (node + 1) % 100)))
   expect first_in_linear_time(graph, 1000, 12)?.size == 100
 }
+
+test "a hub that's on no short cycle isn't looked at from each of its loops" {
+  (a, b, c) = each((0, 1, 2), (0, 2, 1), (1, 0, 2), (1, 2, 0), (2, 0, 1), (2, 1, 0))
+  hub = 1500
+  ends = List.filled_by(500, i => 3 * i).flat_map(first => {
+    [(first + a, hub), (hub, first + b), (first + b, first + c), (first + c, first + a)]
+  })
+
+  expect count_in_linear_time(graph_of(1501, ends), 3, 12) == 0
+}

@@ -196,6 +196,19 @@ fn check_markets() {
   check_run("a market with neighbors, limit 4, its hub chosen", fan, 4, :nodes([0]), 499_994)
 }
 
+// Each loop is a, hub, b, c, with its own three nodes in any order.
+fn check_loops_through_a_hub() {
+  count = 100_000
+  hub = 3 * count
+  for (a, b, c) in [(0, 1, 2), (0, 2, 1), (1, 0, 2), (1, 2, 0), (2, 0, 1), (2, 1, 0)] {
+    loops = edges_by(count, i => (3 * i + a, hub))
+      + edges_by(count, i => (hub, 3 * i + b))
+      + edges_by(count, i => (3 * i + b, 3 * i + c))
+      + edges_by(count, i => (3 * i + c, 3 * i + a))
+    check_run("loops through a hub, order {a}{b}{c}, limit 3", loops, 3, :anything, 0)
+  }
+}
+
 // Times the setup and the first cycle, and returns that.
 fn check_first(graph: Str, edges: Edges, max_edges: Size, length: Size) -> List<Size> {
   began = processor_time()
@@ -368,6 +381,7 @@ fn main() {
   check_waits(:odd_edges)
   check_narrowed_runs()
   check_markets()
+  check_loops_through_a_hub()
   check_generous_limits()
   check_moving_on()
   check_peak_memory(most_bytes_per_halved_edge)
