@@ -27,6 +27,20 @@ test "a small limit on any market with one main currency costs about as much as 
   expect_work_to_match_answers(graph_of(1001, ends), 3 + rng.below(8))
 }
 
+// Each step of a loop has one or two edges, and the nodes are in any order, with the hub last.
+test "so does a limit that's too small for any loops that share only a hub" (seed: u64) {
+  var rng = random.new(seed)
+  (max_edges, hub) = (1 + rng.below(20), 6000)
+  var unused = List.filled_by(hub, node => node), ends = List<(Int, Int)>()
+  rng.shuffle(edit unused)
+  while unused.size > max_edges + 2 {
+    stops = [hub] + unused.split_off(unused.size - max_edges - rng.below(3)) + [hub]
+    for i in 1..stops.size { ends.grow_by(1 + rng.below(2), (stops[i - 1], stops[i])) }
+  }
+
+  expect_work_to_match_answers(graph_of(hub + 1, ends), max_edges)
+}
+
 // The first cycle takes a few passes, and is the same as with no limit if that one is short enough.
 fn expect_prompt_first_cycle(graph: Digraph, max_edges: Size) {
   var search = Engine.new(graph, 1, max_edges), unlimited = Engine.new(graph, 1, Size.largest())
