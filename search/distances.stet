@@ -34,18 +34,20 @@ pub fn Distances.is_beyond(self, node: Size, most: Int) -> Bool {
 }
 
 // Finds the nodes that are within this range of the start. A way back may only go through greater
-// nodes of the start's component that aren't on the path.
+// nodes of the start's component that aren't on the path. If that would take more than max_steps,
+// it settles for a shorter range.
 pub fn Distances.measure(
   edit self,
   components: Components,
   start: Size,
   is_on_path: [Bool],
   range: Int,
+  max_steps: Size? = none,
 ) {
   proved require @fits(components.reversed.node_count) and is_on_path.size == @by_node.size
   proved require start < @by_node.size
   claim @fits(components.reversed.node_count) and @avoided == is_on_path
-  claim @are_exact(components, start) and @range == range
+  claim @are_exact(components, start) and (@range == range or max_steps is not none)
   claim 0 <= @steps - old @steps <= components.reversed.node_count + components.reversed.size()
 
   @clear()
@@ -55,7 +57,7 @@ pub fn Distances.measure(
   @reached.push(start)
 
   reversed = components.reversed
-  var done: Size = 0
+  var done: Size = 0, steps_left = max_steps
   while done < @reached.size {
     decreases @by_node.size - done
     invariant @fits(reversed.node_count) and done <= @reached.size <= @by_node.size
@@ -69,6 +71,13 @@ pub fn Distances.measure(
     node = @reached[done]
     distance = @by_node[node] else panic("a node that was reached has a distance")
     if distance >= range { return }
+    if steps_left is some(left) {
+      steps_left = Size.of(left - reversed.weight_of(node))
+      if steps_left is none {
+        @range = distance
+        return
+      }
+    }
 
     for edge in reversed.first_edge(node)..reversed.end_edge(node) {
       invariant @fits(reversed.node_count) and done < @reached.size

@@ -41,3 +41,12 @@ test "a short range takes a few steps in a large graph" {
   for _ in 0..10 { distances.measure_around(ring, 0, [], 3) }
   expect distances.steps <= 10 * 11
 }
+
+test "it settles for a shorter range, and doesn't look at a hub that it can't afford" {
+  // 2 has a thousand edges into it, from 3.
+  graph = graph_of(4, [(0, 3), (1, 0), (2, 1)] + List.filled(1000, (3, 2)))
+  var distances = Distances.new(4)
+  distances.measure(Components.new(graph), 0, [false; 4], 9, max_steps: 100)
+  expect distances.by_node == [0, 1, 2, none] and distances.steps == 5
+  expect distances.is_beyond(3, 2) and not distances.is_beyond(3, 3)
+}

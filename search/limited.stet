@@ -143,7 +143,7 @@ pub fn Limited.next(edit self, stop_at: Size = Size.largest()) -> List<Size>? {
     is_careful = @steps_taken() > haste_until
     spec moves = if is_careful { moves + 1 } else { 1 }
     @steps += 1
-    if is_careful { @measure(@path.size) }
+    if is_careful { _ = @measure(@path.size, max_steps: none) }
     if @find_edge() {
       node = @graph.edges[@next_edge].to
       if node == @start { return @close_cycle() }
@@ -249,23 +249,28 @@ fn Limited.measure_on_schedule(edit self) {
 
   steps_before = @steps_taken()
   depth = @schedule.next_depth(@path.size)
-  @measure(depth)
-  @schedule.note_measurement(Size(@steps_taken() - steps_before))
+  if @measure(depth, @schedule.max_steps()) {
+    @schedule.note_measurement(Size(@steps_taken() - steps_before))
+  } else {
+    @schedule.note_cut_short()
+  }
 }
 
-// Measures the ways back that avoid the path's first few edges.
-fn Limited.measure(edit self, depth: Size) {
+// Measures the ways back that avoid the path's first few edges. Returns false if it was cut short.
+fn Limited.measure(edit self, depth: Size, max_steps: Size?) -> Bool {
   proved require @start < @end_start and depth <= @path.size
   claim @is_at_same_place(old self)
-  claim @measured_at == depth and @distances.range == @max_edges - depth - 1
+  claim if max_steps is none and depth == @path.size { @is_measured_at_tip() }
   claim 0
     <= @steps_taken() - (old self).steps_taken()
     <= 2 * (@path.size - depth) + @graph.node_count + @graph.size()
 
+  range = @max_edges - depth - 1
   paths.set_marks(@graph, @path[depth..], false, edit @is_on_path, edit @steps)
-  @distances.measure(@components, @start, @is_on_path, @max_edges - depth - 1)
+  @distances.measure(@components, @start, @is_on_path, range, max_steps)
   paths.set_marks(@graph, @path[depth..], true, edit @is_on_path, edit @steps)
   @measured_at = depth
+  @distances.range == range
 }
 
 // Returns the cycle that the next edge completes, and moves past that edge.

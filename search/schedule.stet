@@ -5,6 +5,11 @@
 // measures only once it has done about as much fruitless work as that would cost. Work is counted
 // by the weights of the nodes that it enters, each of which is 1 plus its number of edges.
 //
+// Nor may a measurement cost much more than that. One that would is cut short, and tried again at
+// twice the price. So where the way forward soon ends, a hub behind the start costs nothing. And
+// where a hub is ahead, its weight pays for measuring far enough to rule it out, if that can be
+// done.
+//
 // A measurement avoids the path's first few edges, and that number is its depth. A deeper one rules
 // out more, but is lost sooner, when the walk steps back past it. So each goes deeper than the last
 // if that still holds, and shallower if it was lost, in strides that double until it turns back,
@@ -13,7 +18,7 @@
 // So cheap a measurement is always worth making, at each new start.
 const least_price = 16
 
-type Measurement = lost | holds
+type Measurement = lost | holds | cut_short
 
 pub type Schedule {
   // The work that hasn't led to a cycle, less what has been paid for measurements.
@@ -43,6 +48,8 @@ pub fn Schedule.is_due(self, weight: Size, path_size: Size) -> Bool {
 pub fn Schedule.next_depth(edit self, path_size: Size) -> Size {
   claim result <= path_size
 
+  if @last is :cut_short { return min(@depth, path_size) }
+
   goes_deeper = @last is :holds
   is_halved = @is_closing_in or goes_deeper != @went_deeper
   stride = max(if is_halved { @stride / 2 } else { 2 * @stride }, 1)
@@ -56,10 +63,21 @@ pub fn Schedule.next_depth(edit self, path_size: Size) -> Size {
   depth
 }
 
+// The most that the next measurement may cost.
+pub fn Schedule.max_steps(self) -> Size {
+  Size.of(2 * @price) else panic("no measurement costs more than a few passes")
+}
+
 pub fn Schedule.note_measurement(edit self, steps: Size) {
   @balance -= @price
   @price = max(steps, least_price)
   @last = :holds
+}
+
+pub fn Schedule.note_cut_short(edit self) {
+  @balance -= @price
+  @price = @max_steps()
+  @last = :cut_short
 }
 
 pub fn Schedule.note_advance(edit self, weight: Size) {

@@ -43,3 +43,10 @@ test "after one is lost, the next avoids no edge that the walk has taken since" 
   schedule.note_retreat(1, 4)
   expect schedule.measure(20) == 4
 }
+
+test "one that's cut short is tried again at the same depth, for twice the price" {
+  var schedule = Schedule.new()
+  expect schedule.measure(20) == 0 and schedule.next_depth(20) == 1 and schedule.max_steps() == 200
+  schedule.note_cut_short()
+  expect schedule.next_depth(20) == 1 and schedule.max_steps() == 400
+}
