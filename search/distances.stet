@@ -47,7 +47,7 @@ pub fn Distances.measure(
   proved require @fits(components.reversed.node_count) and is_on_path.size == @by_node.size
   proved require start < @by_node.size
   claim @fits(components.reversed.node_count) and @avoided == is_on_path
-  claim @are_exact(components, start) and (@range == range or max_steps is not none)
+  claim @are_exact(components, start) and (@range >= range or max_steps is not none)
   claim 0 <= @steps - old @steps <= components.reversed.node_count + components.reversed.size()
 
   @clear()
@@ -110,6 +110,9 @@ pub fn Distances.measure(
   }
 
   proof digraph.distinct_nodes_fit(reversed, @reached[..done])
+
+  // No other node has a way back, however long.
+  @range = max(range, Size.largest())
 }
 
 fn Distances.clear(edit self) {

@@ -35,6 +35,14 @@ test "nodes that the start can't reach aren't measured" {
   expect distances.by_node == [0, 1, none]
 }
 
+test "once it has run out of nodes, the others are beyond any range" {
+  var distances = Distances.new(5)
+  distances.measure_around(ring_with_shortcut(), 0, [3], 9)
+  expect distances.is_beyond(2, 100)
+  distances.measure_around(ring_with_shortcut(), 0, [3], 2)
+  expect distances.is_beyond(2, 2) and not distances.is_beyond(2, 100)
+}
+
 test "a short range takes a few steps in a large graph" {
   ring = graph_of(1000, List.filled_by(1000, node => (node, (node + 1) % 1000)))
   var distances = Distances.new(1000)

@@ -232,12 +232,19 @@ fn Limited.may_lead_to_cycle(edit self, node: Size) -> Bool {
     return false
   }
 
-  if @room() < 1 or (@measured_at is not none and @distances.is_beyond(node, @room())) {
-    @dead_ends.meet_limit()
+  if @room() < 1 or @is_beyond(node, @room()) {
+    // The limit isn't to blame if even the start would have no room for this node's way back.
+    if not @is_beyond(node, @max_edges) { @dead_ends.meet_limit() }
     return false
   }
 
   true
+}
+
+fn Limited.is_beyond(self, node: Size, most: Int) -> Bool {
+  proved require node < @graph.node_count
+
+  @measured_at is not none and @distances.is_beyond(node, most)
 }
 
 fn Limited.measure_on_schedule(edit self) {
@@ -270,7 +277,7 @@ fn Limited.measure(edit self, depth: Size, max_steps: Size?) -> Bool {
   @distances.measure(@components, @start, @is_on_path, range, max_steps)
   paths.set_marks(@graph, @path[depth..], true, edit @is_on_path, edit @steps)
   @measured_at = depth
-  @distances.range == range
+  @distances.range >= range
 }
 
 // Returns the cycle that the next edge completes, and moves past that edge.

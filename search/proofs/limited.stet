@@ -11,7 +11,7 @@ spec fn Limited.was_measured_at(self, size: Size) -> Bool {
 }
 
 spec fn Limited.is_measured_at_tip(self) -> Bool {
-  @measured_at == @path.size and @distances.range == @max_edges - @path.size - 1
+  @measured_at == @path.size and @distances.range >= @max_edges - @path.size - 1
 }
 
 spec fn Limited.is_at_same_place(self, other: Limited) -> Bool {
