@@ -13,7 +13,7 @@
 // then leads to a cycle. So it steps back at most max_edges times, passes over any starts that have
 // none, and steps forward at most max_edges times.
 
-part proofs/limited
+part proofs/limited, proofs/hopeless
 
 import ./components { Components }
 import ./dead_ends { DeadEnds }
@@ -64,6 +64,7 @@ pub type Limited {
     if @graph.is_cycle(cycle) { @components.keeps_whole(@graph, cycle) }
   }
   claim if @measured_at is some(size) { @was_measured_at(size) }
+  claim @dead_ends_are_hopeless() and @tried_only_hopeless()
 
 pub fn Limited.new(take graph: Digraph, end_start: Size, max_edges: Size) -> Limited {
   proved require end_start <= graph.node_count and max_edges <= graph.node_count
@@ -146,7 +147,11 @@ pub fn Limited.next(edit self, stop_at: Size = Size.largest()) -> List<Size>? {
     if is_careful { _ = @measure(@path.size, max_steps: none) }
     if @find_edge() {
       node = @graph.edges[@next_edge].to
-      if node == @start { return @close_cycle() }
+      if node == @start {
+        proof haste_fits(self, @start - old @start, moves)
+        return @close_cycle()
+      }
+
       if is_careful or not @schedule.is_due(@graph.weight_of(node), @path.size) {
         @advance()
         spec has_advanced = is_careful
@@ -162,6 +167,7 @@ pub fn Limited.next(edit self, stop_at: Size = Size.largest()) -> List<Size>? {
     }
   }
 
+  proof haste_fits(self, @start - old @start, moves)
   proof paths.earlier_starts_are_passed(@graph, @start, @path, @next_edge)
   none
 }
@@ -225,16 +231,23 @@ fn Limited.find_edge(edit self) -> Bool {
 fn Limited.may_lead_to_cycle(edit self, node: Size) -> Bool {
   proved require @start < @end_start and node < @graph.node_count
   claim identical(self, Limited { ..old self, dead_ends: @dead_ends })
-  claim if result { not @is_ruled_out(node) }
+  claim if result { not @is_ruled_out(node) } else { @outlook().is_hopeless(node, @path.size) }
 
   if node == @start { return @room() >= 0 }
-  if not can_cross(@components, @start, @is_on_path, node) or @dead_ends.has(node, @path.size) {
+  if not can_cross(@components, @start, @is_on_path, node) { return false }
+  if @dead_ends.has(node, @path.size) {
+    proof if @dead_ends.failed_at(node) is some(size) { stays_hopeless(@outlook(), node, size) }
     return false
   }
 
   if @room() < 1 or @is_beyond(node, @room()) {
+    proof if @measured_at is not none {
+      far_node_has_no_way_back(self, node, @room())
+      far_node_has_no_way_back(self, node, @max_edges - 1)
+    }
+
     // The limit isn't to blame if even the start would have no room for this node's way back.
-    if not @is_beyond(node, @max_edges) { @dead_ends.meet_limit() }
+    if not @is_beyond(node, @max_edges - 1) { @dead_ends.meet_limit() }
     return false
   }
 
@@ -321,6 +334,7 @@ fn Limited.advance(edit self) {
   @is_on_path[node] = true
   @next_edge = @graph.first_edge(node)
   @schedule.note_advance(@graph.weight_of(node))
+  proof advancing_keeps_hopeless((old self).outlook(), @outlook(), old @next_edge)
   proof if (old self).is_measured_at_tip() { path_leads_to_cycle(self) }
 }
 
@@ -343,6 +357,7 @@ fn Limited.retreat(edit self) {
     @fruitful_edges = @path.size
     @dead_ends.clear()
   } else {
+    proof retreating_keeps_hopeless((old self).outlook(), @outlook(), edge)
     @dead_ends.add(node, @path.size)
   }
 }

@@ -52,40 +52,69 @@ spec fn Limited.moves_left(self, has_advanced: Bool) -> Int {
   if has_advanced { @max_edges - @path.size } else { @max_edges + @path.size }
 }
 
-// A cycle is itself a way back from each of its nodes, so their distances are no longer than that.
-proof fn cycle_stays_near(search: Limited, size: Size, cycle: [Size], at: Int) {
-  require search.was_measured_at(size), search.graph.is_cycle(cycle), cycle.size <= search.max_edges
-  require search.components.keeps_whole(search.graph, cycle)
-  require search.graph.source(cycle[0]) == search.start
-  require search.path.is_prefix_of(cycle), search.path.size <= at < cycle.size
-  require cycle.size - at - 1 <= search.distances.range
-  decreases cycle.size - at
-  claim search.distances.is_within(search.graph.target(cycle[at]), cycle.size - at - 1)
+// Haste takes at most one step for each edge, where the bound has room for one for each node too.
+// That also pays for lifting the path's marks in the last hasty measurement.
+proof fn haste_fits(search: Limited, starts: Int, moves: Int) {
+  require 0 <= starts <= search.graph.node_count, 0 <= moves <= 2 * search.max_edges + starts
+  claim search.haste * (2 * search.max_edges + starts)
+      + 2 * max(search.max_edges - 1, 0)
+      + (2 * search.graph.size() + 1) * moves
+    <= 3 * search.graph.size() * (2 * search.max_edges + starts)
 
-  if at + 1 < cycle.size {
-    cycle_stays_near(search, size, cycle, at + 1)
-    node = search.graph.source(cycle[at + 1])
-    prove is_open(search.components, search.start, search.distances.avoided, node)
+  (size, nodes, most) =
+    (search.graph.size(), search.graph.node_count, 2 * search.max_edges + starts)
+  prove (2 * size + 1) * moves <= (2 * size + 1) * most
+  prove search.haste * most <= (size - nodes) * most
+  prove 2 * max(search.max_edges - 1, 0) <= (nodes - 1) * most
+}
+
+spec fn Limited.outlook(self) -> Outlook {
+  Outlook {
+    region: Region { graph: @graph, components: @components, start: @start, avoided: @path },
+    max_edges: @max_edges,
+    has_met_limit: @dead_ends.has_met_limit,
+  }
+}
+
+spec fn Limited.dead_ends_are_hopeless(self) -> Bool {
+  every node in 0..@graph.node_count {
+    if @dead_ends.failed_at(node) is some(size) { @outlook().is_hopeless(node, size) }
+  }
+}
+
+// So is every edge that was tried and given up on, from a node that the path reaches after its
+// fruitful edges. That's why such a node is a dead end when it has no edges left.
+spec fn Limited.tried_only_hopeless(self) -> Bool {
+  every i in @fruitful_edges..@path.size {
+    every edge, arc in @graph.edges {
+      if arc.from == @graph.target(@path[i]) and edge < (@path.get(i + 1) else @next_edge) {
+        @outlook().is_hopeless(arc.to, i + 1)
+      }
+    }
+  }
+}
+
+proof fn far_node_has_no_way_back(search: Limited, node: Size, room: Int) {
+  require search.measured_at is not none
+  claim if room <= search.distances.range and not search.distances.is_within(node, room) {
+    not search.outlook().region.leads_back(node, room)
+  }
+
+  if room <= search.distances.range {
+    way_back_is_measured(search.outlook().region, search.distances, node, room)
   }
 }
 
 proof fn no_cycle_takes_edge(search: Limited, cycle: [Size]) {
-  require search.has_edge_left(), search.is_ruled_out(search.graph.target(search.next_edge))
+  require search.has_edge_left()
+  require search.outlook().is_hopeless(search.graph.target(search.next_edge), search.path.size)
   require search.wants(cycle), search.components.keeps_whole(search.graph, cycle)
   claim not (search.path + [search.next_edge]).is_prefix_of(cycle)
 
   if (search.path + [search.next_edge]).is_prefix_of(cycle) {
     at = search.path.size
     prove search.graph.source(cycle[0]) == search.start and cycle[at] == search.next_edge
-    if search.measured_at is some(size) and cycle.size - at - 1 <= search.distances.range {
-      cycle_stays_near(search, size, cycle, at)
-    }
-
-    if at + 1 < cycle.size {
-      prove every i in 0..at {
-        search.graph.target(search.path[i]) == search.graph.source(cycle[i + 1])
-      }
-    }
+    cycle_leads_back(search.outlook().region, cycle, at, search.max_edges - at - 1)
   }
 }
 
