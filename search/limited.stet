@@ -22,7 +22,7 @@ import ./distances { Distances, can_cross, is_open }
 import ./paths {
   closed_by, is_after, is_before, is_earlier, is_next_edge, is_path, marks_path, tip_of,
 }
-import ./schedule { Schedule }
+import ./schedule { Schedule, glance_steps }
 
 pub type Limited {
   pub readonly graph: Digraph,
@@ -266,6 +266,11 @@ fn Limited.measure_on_schedule(edit self) {
   claim 0
     <= @steps_taken() - (old self).steps_taken()
     <= 2 * @path.size + @graph.node_count + @graph.size()
+
+  if @schedule.takes_glance(@path.size) {
+    _ = @measure(@path.size, glance_steps)
+    return
+  }
 
   steps_before = @steps_taken()
   depth = @schedule.next_depth(@path.size)

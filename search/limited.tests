@@ -105,6 +105,11 @@ test "a small limit takes linear time in all where nodes have few edges" {
   expect count_in_linear_time(chain, 5, 12) == 999
 }
 
+test "so does a larger one, where the path's first edge cuts off the way back" {
+  chain = graph_of(1000, both_ways(List.filled_by(999, node => (node, node + 1))))
+  expect count_in_linear_time(chain, 500, 50) == 999
+}
+
 test "one long cycle is measured once" {
   ring = List.filled_by(1000, node => (node, (node + 1) % 1000))
   expect count_in_linear_time(graph_of(1001, ring), 1000, 8) == 1

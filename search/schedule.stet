@@ -7,8 +7,8 @@
 //
 // Nor may a measurement cost much more than that. One that would is cut short, and tried again at
 // twice the price. So where the way forward soon ends, a hub behind the start costs nothing. And
-// where a hub is ahead, its weight pays for measuring far enough to rule it out, if that can be
-// done.
+// where a hub is ahead, a share of its weight pays for measuring far enough to rule it out, if that
+// can be done.
 //
 // A measurement avoids the path's first few edges, and that number is its depth. A deeper one rules
 // out more, but is lost sooner, when the walk steps back past it. So each goes deeper than the last
@@ -17,6 +17,7 @@
 
 // So cheap a measurement is always worth making, at each new start.
 const least_price = 16
+pub const glance_steps = 2 * least_price
 
 type Measurement = lost | holds | cut_short
 
@@ -28,6 +29,7 @@ pub type Schedule {
   // What the next measurement is expected to cost.
   price: Size = least_price,
   last: Measurement = :lost,
+  may_glance: Bool = false,
   // The last one's depth, and how many of the edges that it avoided are still on the path.
   depth: Size = 0,
   depth_left: Size = 0,
@@ -39,9 +41,19 @@ pub type Schedule {
 
 pub fn Schedule.new() -> Schedule { Schedule {} }
 
-// Whether to measure before entering a node of this weight.
+// Whether to measure before entering a node of this weight. Most of that is kept for later, since
+// measuring may be far cheaper with the node on the path.
 pub fn Schedule.is_due(self, weight: Size, path_size: Size) -> Bool {
-  @balance >= @price - weight and not (@last is :holds and @depth == path_size)
+  @balance >= @price - weight / 8 and not (@last is :holds and @depth == path_size)
+}
+
+// Whether the one that's due should be just a glance, from the tip. The path may have left the
+// start with few ways in, and after one that was cut short, there's little to lose by looking.
+pub fn Schedule.takes_glance(edit self, path_size: Size) -> Bool {
+  if not @may_glance or path_size <= @depth { return false }
+  @may_glance = false
+  @balance -= least_price
+  true
 }
 
 // Picks the depth of the next measurement.
@@ -72,12 +84,14 @@ pub fn Schedule.note_measurement(edit self, steps: Size) {
   @balance -= @price
   @price = max(steps, least_price)
   @last = :holds
+  @may_glance = false
 }
 
 pub fn Schedule.note_cut_short(edit self) {
   @balance -= @price
   @price = @max_steps()
   @last = :cut_short
+  @may_glance = true
 }
 
 pub fn Schedule.note_advance(edit self, weight: Size) {

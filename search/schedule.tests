@@ -9,21 +9,21 @@ test "after the first, a measurement is due once fruitless work has paid for it"
   var schedule = Schedule.new()
   expect schedule.is_due(1, 0) and schedule.measure(0) == 0
   schedule.note_advance(60)
-  expect not schedule.is_due(39, 1) and schedule.is_due(40, 1)
+  expect not schedule.is_due(8 * 39, 1) and schedule.is_due(8 * 40, 1)
 
   var fruitful = copy schedule
   fruitful.note_cycle()
-  expect not fruitful.is_due(99, 1)
+  expect not fruitful.is_due(8 * 99, 1)
 
   schedule.note_retreat(60, 0)
   schedule.note_advance(1)
   schedule.note_cycle()
-  expect schedule.is_due(40, 1)
+  expect schedule.is_due(8 * 40, 1)
 }
 
 test "none is due where the last one avoided the whole path" {
   var schedule = Schedule.new()
-  expect schedule.measure(0) == 0 and not schedule.is_due(1000, 0)
+  expect schedule.measure(0) == 0 and not schedule.is_due(8000, 0)
 }
 
 test "they close in on the edge where a long path went wrong" {
@@ -49,4 +49,11 @@ test "one that's cut short is tried again at the same depth, for twice the price
   expect schedule.measure(20) == 0 and schedule.next_depth(20) == 1 and schedule.max_steps() == 200
   schedule.note_cut_short()
   expect schedule.next_depth(20) == 1 and schedule.max_steps() == 400
+}
+
+test "and earns one glance from further along the path" {
+  var schedule = Schedule.new()
+  expect schedule.next_depth(0) == 0 and not schedule.takes_glance(5)
+  schedule.note_cut_short()
+  expect not schedule.takes_glance(0) and schedule.takes_glance(5) and not schedule.takes_glance(5)
 }
