@@ -273,7 +273,7 @@ fn Limited.measure_on_schedule(edit self) {
   }
 
   steps_before = @steps_taken()
-  depth = @schedule.next_depth(@path.size)
+  depth = @schedule.next_depth(@path.size, @fruitful_edges)
   if @measure(depth, @schedule.max_steps()) {
     @schedule.note_measurement(Size(@steps_taken() - steps_before))
   } else {

@@ -56,15 +56,25 @@ pub fn Schedule.takes_glance(edit self, path_size: Size) -> Bool {
   true
 }
 
-// Picks the depth of the next measurement.
-pub fn Schedule.next_depth(edit self, path_size: Size) -> Size {
+// Picks the depth of the next measurement. The path's fruitful edges have been part of a cycle.
+pub fn Schedule.next_depth(edit self, path_size: Size, fruitful_edges: Size) -> Size {
   claim result <= path_size
 
   if @last is :cut_short { return min(@depth, path_size) }
 
   goes_deeper = @last is :holds
-  is_halved = @is_closing_in or goes_deeper != @went_deeper
-  stride = max(if is_halved { @stride / 2 } else { 2 * @stride }, 1)
+  var is_halved = @is_closing_in or goes_deeper != @went_deeper
+  var stride = max(if is_halved { @stride / 2 } else { 2 * @stride }, 1)
+  if goes_deeper and @depth + stride < fruitful_edges {
+    // The path can only have gone wrong after those.
+    @depth = fruitful_edges - 1
+    stride = 1
+  } else if goes_deeper and @depth == 0 {
+    // It may have gone wrong anywhere.
+    stride = (path_size + 1) / 2
+    is_halved = true
+  }
+
   wanted = if goes_deeper { @depth + stride } else { min(@depth - stride, @depth_left) }
   depth = wanted.clamp(0, path_size)
   @stride = (depth - @depth).abs()

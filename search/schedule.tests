@@ -1,6 +1,6 @@
 // Makes a measurement that costs 100 steps, and returns its depth.
-fn Schedule.measure(edit self, path_size: Size) -> Size {
-  depth = @next_depth(path_size)
+fn Schedule.measure(edit self, path_size: Size, fruitful_edges: Size = 0) -> Size {
+  depth = @next_depth(path_size, fruitful_edges)
   @note_measurement(100)
   depth
 }
@@ -28,32 +28,39 @@ test "none is due where the last one avoided the whole path" {
 
 test "they close in on the edge where a long path went wrong" {
   var schedule = Schedule.new()
-  depths = List.filled_by(12, _ => {
-    depth = schedule.measure(1000)
+  depths = List.filled_by(8, _ => {
+    depth = schedule.measure(128)
     if depth > 42 { schedule.note_retreat(1, depth - 1) }
     depth
   })
 
-  expect depths == [0, 1, 3, 7, 15, 31, 63, 47, 39, 43, 41, 42]
+  expect depths == [0, 64, 32, 48, 40, 44, 42, 43]
+}
+
+test "they go on in doubling strides from the edges that were part of a cycle" {
+  var schedule = Schedule.new()
+  expect List.filled_by(5, _ => schedule.measure(1000, 900)) == [0, 900, 902, 906, 914]
 }
 
 test "after one is lost, the next avoids no edge that the walk has taken since" {
   var schedule = Schedule.new()
-  expect List.filled_by(6, _ => schedule.measure(20)) == [0, 1, 3, 7, 15, 20]
+  expect List.filled_by(3, _ => schedule.measure(20)) == [0, 10, 15]
   schedule.note_retreat(1, 4)
   expect schedule.measure(20) == 4
 }
 
 test "one that's cut short is tried again at the same depth, for twice the price" {
   var schedule = Schedule.new()
-  expect schedule.measure(20) == 0 and schedule.next_depth(20) == 1 and schedule.max_steps() == 200
+  expect schedule.measure(20) == 0
+    and schedule.next_depth(20, 0) == 10
+    and schedule.max_steps() == 200
   schedule.note_cut_short()
-  expect schedule.next_depth(20) == 1 and schedule.max_steps() == 400
+  expect schedule.next_depth(20, 0) == 10 and schedule.max_steps() == 400
 }
 
 test "and earns one glance from further along the path" {
   var schedule = Schedule.new()
-  expect schedule.next_depth(0) == 0 and not schedule.takes_glance(5)
+  expect schedule.next_depth(0, 0) == 0 and not schedule.takes_glance(5)
   schedule.note_cut_short()
   expect not schedule.takes_glance(0) and schedule.takes_glance(5) and not schedule.takes_glance(5)
 }
