@@ -72,19 +72,14 @@ pub fn Components.edges_in_reach(self, start: Size, max_edges: Size, edit steps:
     invariant steps - old steps == count + done
     invariant count + done == reached[..done].sum(node => @reversed.weight(node))
 
-    proof digraph.distinct_nodes_fit(@reversed, reached[..done + 1])
     proof pigeonhole_in_range(reached, node => node, 0, @labels.size)
     steps += 1
     node = reached[done]
     distance = (distances.get(node) else panic("a node that was reached has a distance")) + 1
     for edge in @reversed.first_edge(node)..@reversed.end_edge(node) {
       invariant done < reached.size and reached[done] == node and reached.all_distinct(near => near)
-      invariant every near in reached { near < @labels.size and distances.has(near) }
-      invariant every _, known in distances { known <= max_edges }
-      invariant steps - old steps == count + done + 1
       invariant count + done
         == reached[..done].sum(near => @reversed.weight(near)) + edge - @reversed.first_edge(node)
-      invariant count + @reversed.end_edge(node) - edge <= @reversed.size()
 
       steps += 1
       count += 1

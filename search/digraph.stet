@@ -111,11 +111,6 @@ fn counts_before(marks: [Bool]) -> List<Size> {
   var counts: List<Size> = [0]
   for at, is_marked in marks {
     invariant counts.size == at + 1 and counts[at] == marks[..at].count_of(true)
-    invariant every j in 0..counts.size {
-      every i in 0..j {
-        counts[i] + (if marks[i] { 1 } else { 0 }) <= counts[j]
-      }
-    }
 
     counts.push(counts[at] + if is_marked { 1 } else { 0 })
   }

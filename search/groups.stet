@@ -195,7 +195,6 @@ pub fn Groups.move_on(
     invariant @has_same_task(old self) and @done() == (old self).done()
     invariant @searched_size() == (old self).searched_size()
     invariant count == counted.cycles.size and count <= copying
-    invariant count <= max(exact_up_to, max_work)
     invariant if (old self).is_valid() { @has_counted(old self, counted) }
     invariant if (old self).is_valid() {
       @steps_taken() - steps_before

@@ -73,7 +73,6 @@ pub proof fn their_edges_fit(graph: Digraph, nodes: [Size]) {
   all = range_list(0, graph.node_count)
   if all.first_where(node => not nodes.any(each => each == node)) is some(other) {
     more = nodes + [Size(other)]
-    pigeonhole_in_range(more, node => node, 0, graph.node_count)
     their_edges_fit(graph, more)
   } else {
     pigeonhole_in_range(all, node => nodes.find_where(each => each == node) else 0, 0, nodes.size)

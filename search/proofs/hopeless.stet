@@ -38,8 +38,6 @@ proof fn way_back_remains(region: Region, fewer: [Size], node: Int, room: Int, m
     } by {
       way_back_remains(region, fewer, arc.to, room - 1, more - 1)
     }
-
-    prove if region.has(node) { region.avoiding(fewer).has(node) }
   }
 }
 
@@ -69,10 +67,6 @@ proof fn no_way_back_opens(
       no_way_back_opens(region, fewer, last, most, arc.to, room - 1)
       way_back_remains(region, region.avoided, arc.to, room - 1, most - 1)
     }
-
-    prove if region.avoiding(fewer).has(node) and node != region.graph.target(last) {
-      region.has(node)
-    }
   }
 }
 
@@ -85,15 +79,7 @@ proof fn cycle_leads_back(region: Region, cycle: [Size], at: Int, room: Int) {
   decreases cycle.size - at
   claim region.leads_back(region.graph.target(cycle[at]), room)
 
-  if at + 1 < cycle.size {
-    cycle_leads_back(region, cycle, at + 1, room - 1)
-    prove every i, edge in region.avoided {
-      region.graph.target(edge) == region.graph.source(cycle[i + 1])
-    }
-
-    prove region.has(region.graph.target(cycle[at]))
-    prove region.graph.edges[cycle[at + 1]].from == region.graph.target(cycle[at])
-  }
+  if at + 1 < cycle.size { cycle_leads_back(region, cycle, at + 1, room - 1) }
 }
 
 // A measurement finds every way back that's within its range.
@@ -116,7 +102,6 @@ proof fn way_back_is_measured(region: Region, distances: Distances, node: Int, r
       }
     } by {
       way_back_is_measured(region, distances, arc.to, room - 1)
-      prove region.components.reversed.joins(arc.to, node)
     }
   }
 }
@@ -153,7 +138,6 @@ proof fn advancing_keeps_hopeless(before: Outlook, after: Outlook, edge: Size) {
   claim after.keeps_hopeless(before)
 
   path = before.region.avoided
-  prove identical(after.region.avoiding(path), before.region)
   prove every node: Size {
     every size: Size {
       if before.is_hopeless(node, size) { after.is_hopeless(node, size) }
@@ -162,7 +146,6 @@ proof fn advancing_keeps_hopeless(before: Outlook, after: Outlook, edge: Size) {
     room = before.max_edges - size - 1
     way_back_remains(after.region, path, node, room, room)
     way_back_remains(after.region, path, node, before.max_edges - 1, before.max_edges - 1)
-    prove if size <= path.size { identical(after.region_at(size), before.region_at(size)) }
   }
 }
 
@@ -184,7 +167,6 @@ proof fn retreating_keeps_hopeless(before: Outlook, after: Outlook, edge: Size) 
 
   (path, limit) = (after.region.avoided, after.max_edges)
   (tip, most) = (before.region.graph.target(edge), limit - path.size - 1)
-  prove identical(before.region.avoiding(path), after.region)
   prove every node: Size {
     every size: Size {
       if before.is_hopeless(node, size) { after.is_hopeless(node, size) }
@@ -192,8 +174,6 @@ proof fn retreating_keeps_hopeless(before: Outlook, after: Outlook, edge: Size) 
   } by {
     if size > path.size {
       no_way_back_opens(before.region, path, edge, most, node, limit - size - 1)
-    } else {
-      prove identical(after.region_at(size), before.region_at(size))
     }
 
     if not before.has_met_limit {
@@ -201,7 +181,6 @@ proof fn retreating_keeps_hopeless(before: Outlook, after: Outlook, edge: Size) 
     }
   }
 
-  prove not before.region.has(tip)
   no_way_back_opens(before.region, path, edge, most, tip, most)
   if not before.has_met_limit {
     no_way_back_opens(before.region, path, edge, limit, tip, limit - 1)
@@ -216,7 +195,6 @@ proof fn stays_hopeless(outlook: Outlook, node: Int, size: Size) {
   claim outlook.is_hopeless(node, outlook.region.avoided.size)
 
   (path, limit) = (outlook.region.avoided, outlook.max_edges)
-  prove identical(outlook.region.avoiding(path), outlook.region)
   if size <= path.size {
     way_back_remains(
       outlook.region,

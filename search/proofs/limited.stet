@@ -61,11 +61,12 @@ proof fn haste_fits(search: Limited, starts: Int, moves: Int) {
       + (2 * search.graph.size() + 1) * moves
     <= 3 * search.graph.size() * (2 * search.max_edges + starts)
 
+  // The prover doesn't need these, but they show how the three terms add up.
   (size, nodes, most) =
     (search.graph.size(), search.graph.node_count, 2 * search.max_edges + starts)
-  prove (2 * size + 1) * moves <= (2 * size + 1) * most
   prove search.haste * most <= (size - nodes) * most
   prove 2 * max(search.max_edges - 1, 0) <= (nodes - 1) * most
+  prove (2 * size + 1) * moves <= (2 * size + 1) * most
 }
 
 spec fn Limited.outlook(self) -> Outlook {
@@ -113,7 +114,6 @@ proof fn no_cycle_takes_edge(search: Limited, cycle: [Size]) {
 
   if (search.path + [search.next_edge]).is_prefix_of(cycle) {
     at = search.path.size
-    prove search.graph.source(cycle[0]) == search.start and cycle[at] == search.next_edge
     cycle_leads_back(search.outlook().region, cycle, at, search.max_edges - at - 1)
   }
 }
