@@ -166,7 +166,7 @@ pub fn Groups.move_on(
   edit self,
   exact_up_to: Size,
   least_work: Size,
-  work_per_edge: u8 = 0,
+  work_per_edge: u8,
 ) -> PassedOver {
   spec most_work = least_work + work_per_edge * (old @graph).edges.size
 

@@ -46,10 +46,18 @@ test "moving on stops counting only when it's past both of its limits" {
     (0, 100, PassedOver.exactly(9)),
   ] {
     var moved = copy groups
-    expect moved.move_on(exact_up_to, max_work) == report
-    expect moved.move_on(exact_up_to, max_work) == :exactly(0)
+    expect moved.move_on(exact_up_to, max_work, 0) == report
+    expect moved.move_on(exact_up_to, max_work, 0) == :exactly(0)
     expect listed(moved) == [[10]]
   }
+}
+
+test "it may work longer for each edge that's in reach of the group" {
+  var groups = Groups.by_node(graph_of(2, List.filled(10, (0, 0)) + [(1, 1)]), 2, 2)
+  expect groups.next() == [0]
+  var hurried = copy groups
+  expect hurried.move_on(0, 2, work_per_edge: 0) == :at_least(2)
+  expect groups.move_on(0, 2, work_per_edge: 2) == :exactly(9)
 }
 
 test "cutting a count short drops just the rest of the group" (sample: Sample) {
@@ -69,7 +77,7 @@ test "cutting a count short drops just the rest of the group" (sample: Sample) {
     graph.edges[cycle[0]].from
   }) {
     expect groups.next() == group[0]
-    expect groups.move_on(1, 0)
+    expect groups.move_on(1, 0, 0)
       == if group.size > 2 { :at_least(2) } else { :exactly(group.size - 1) }
   }
 

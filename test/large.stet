@@ -279,6 +279,12 @@ fn check_moving_on() {
   star = edges_by(size, i => (0, i + 1)) + edges_by(size, i => (i + 1, 0))
   check_move_on("a star", star, Size.largest(), size - 1)
   check_move_on("a star, limit 3", star, 3, size - 1)
+  check_move_on(
+    "a smaller star",
+    both_ways(edges_by(100_000, i => (0, i + 1))),
+    Size.largest(),
+    99_999,
+  )
 
   // Each module imports the next three, and each bad import leads 200 modules back.
   bad = edges_by(12, i => (250 * i + 200, 250 * i))
