@@ -21,7 +21,9 @@ None.
 6. The memory that a search holds is linear in the graph's size, however long it has run and
    whatever its limit. Edges that my filter rejected add nothing to it, or to a copy.
 7. Where every node has few edges, a whole run with a small limit takes about linear time. A limit
-   that's no less than the number of nodes costs no more than none.
+   that's no less than the number of nodes costs no more than none. These take a few seconds at most
+   with 100,000 nodes or loops: a small limit on a market whose main currency is its least node, a
+   limit that's too small for loops that share only a hub, and the first cycle under a generous limit.
 8. If I choose a position that's outside my list, I'm refused, and never told that there are no
    cycles.
 9. What I'm told about the cycles that I passed over is true. A count that was cut short never looks

@@ -73,9 +73,8 @@ of currency offers.
 On one core, it lists the 1,112,073 cycles of a complete graph of ten nodes in about 0.2 s, and sets
 up a graph of a million edges in about 0.3 s.
 
-The linear bound is on each wait, so a whole run can be quadratic even if its cycles are short. A hub
-with edges to and from 100,000 other nodes takes 0.05 s in all if it's the least node, and nearly
-four minutes if it's the greatest.
+The linear bound is on each wait, so a whole run can be quadratic even if its cycles are short.
+[What stays slow](#what-stays-slow) lists the cases.
 
 ## Narrowing a search
 | Argument | The cycles that it keeps | Their groups, in ascending order |
@@ -98,12 +97,15 @@ four minutes if it's the greatest.
 | A smaller limit K | O(K) passes of O(N + E), plus one for each group that it finds empty |
 
 Those passes only look at what's within K edges of the group's node or edge. So where every node has
-few edges, a whole run with a small limit takes about linear time. A large limit that's still less
-than the number of nodes can make it quadratic, even if there are no cycles to give. Memory is linear
-whatever the limit. Choosing edges about doubles it and the setup, and makes waits a few times longer.
+few edges, a whole run with a small limit takes about linear time. Memory is linear whatever the limit.
+Choosing edges about doubles it and the setup, and makes waits a few times longer.
 
-With a limit of 4, the 484,120 loops among 20 currencies with two dealers take about 0.1 s. So does
-finding that a wrapped grid of 500 by 500 nodes has no cycle of five edges or fewer.
+Most searches need far fewer passes than that. Each of these takes 0.1 to 0.2 s, with its setup:
+- With a limit of 4, the 484,120 loops among 20 currencies with two dealers.
+- With a limit of 4 or 10, the 200,000 cycles of a market whose main currency is its least node.
+- Finding that a wrapped grid of 500 by 500 nodes has no cycle of five edges or fewer.
+- Finding that 100,000 loops of four edges, which share only a hub, have no cycle of three.
+- With a limit of 50,000 or 90,000, the first cycle of a well mixed graph of 100,000 nodes.
 
 ## Moving on to the next group
 `search.move_on()` passes over what's left of the group of the last cycle that the search handed out,
@@ -128,7 +130,21 @@ in steps and not by the clock, so the same calls always give the same report.
 `Size.largest()` the count is always exact, and takes nearly as long as listing the group would.
 
 With 12 bad imports among 3,000 modules, each on a vast number of cycles, getting one cycle for each
-takes about 5 ms in all. One cycle from each of 12,500 separate tangles takes about 0.3 s.
+takes about 5 ms in all. One cycle from each of 12,500 separate tangles takes about 0.4 s.
+
+## What stays slow
+These keep the bounds above, but can take time that's quadratic in the graph's size.
+- **A hub that's on many cycles, and isn't the least node or the first that's chosen.** Its edges are
+  tried again for each of those cycles, with a limit or without. A hub with edges to and from 100,000
+  others takes 0.05 s in all if it's the least node, and nearly four minutes if it's the greatest. To
+  avoid that, choose the hub for one search, and reject it in a second. In a market with two main
+  currencies, the second is such a hub.
+- **Very many chosen edges on one node.** Each is a group, which tries that node's edges again.
+- **Many loops that all go through the same two or more hubs in turn,** with a limit that's too small
+  for them. That's a single wait, which takes several seconds for 20,000 loops.
+- **Many groups in one large tangle,** such as a long two-way chain, with no limit or a large one. Each
+  group can take a pass over the tangle, and moving on from it a few more. With a large limit, that's
+  so even if the groups have no cycles.
 
 ## What's proved
 These hold for every graph. The proofs are checked for Int and Text nodes with Int labels, and with no
@@ -175,20 +191,24 @@ steps, "each edge" means each that you gave, even if a filter rejects it.
   lists' spare room.
 
 ## What's checked at run time
-`next` checks a few lookups, and would panic if the package had a bug. The setup checks that its
-numbered edges are in range and in order, and the counts of steps are checked for overflow. So a
-program that says `must not panic` can't use this package, though `must only panic explicitly` is fine.
+`next` and `move_on` check a few lookups and totals, and would panic if the package had a bug. The
+setup checks that its numbered edges are in range and in order, and that none is kept twice. The counts
+of steps are checked for overflow. So a program that says `must not panic` can't use this package,
+though `must only panic explicitly` is fine.
 
 ## What's only tested
 - **Real time, and so any work that the steps leave out.** test/large.stet runs graphs of up to 1.5
   million edges. On six that have many dead ends, many starts with no cycle or many rejected nodes, it
   allows the setup 5 µs for each edge, and each of the first three waits 1 µs for each edge. Five of
   them are also searched with a limit of 5, with chosen nodes, and with chosen edges.
-- **That a whole run with a small limit is about linear.** That script allows 5 s for each of twelve
-  narrowed runs, on graphs of up to a million edges.
+- **That a whole run with a small limit is about linear.** That script allows 5 s for each of 22
+  narrowed runs, on graphs of up to a million edges. Random markets, and random loops through a hub,
+  are held to 20 steps for each node and edge, and for each edge of the cycles that they give.
+- **That a generous limit hardly delays the first cycle.** That script allows 5 s on a graph of 100,000
+  nodes. Random sparse graphs and grids are held to 60 steps for each node and edge.
 - **That moving on is quick, and counts a large group exactly if that's cheap.** That script allows a
-  move 1 µs for each edge, on three graphs of a million edges, and 5 s for each of seven whole runs
-  that move on after every cycle. That other tangles add nothing is tested on random ones.
+  move 1 µs for each edge, on four graphs of up to a million edges, and 5 s for each of seven whole
+  runs that move on after every cycle. That other tangles add nothing is tested on random ones.
 - **A tighter count of steps,** 8 for each node and edge, on random graphs and ones built to be slow.
   With a limit K, it's 2 × (2K + G) for each.
 - **Real memory.** That script checks that three million cycles don't raise the peak by a megabyte,
@@ -198,13 +218,14 @@ program that says `must not panic` can't use this package, though `must only pan
 - **When the filter is called,** and that its failure reaches you.
 - **That a program with its own types can be released.** test/user-release.sh adds the package to a
   new project, and releases and runs it with eight kinds of node, and then with the example above.
-  Such a release proves the search's invariants again, which takes about 20 s on four cores the first
-  time.
+  Such a release proves the search's invariants again, which takes about half a minute on four cores
+  the first time.
 
 ## The code
 cycles.stet numbers the caller's nodes and edges. In search/, johnson.stet walks the numbered graph,
 blocks.stet keeps it out of dead ends, and components.stet keeps it where there are cycles to find.
-With a limit, limited.stet does the walking, and distances.stet tells it which edges are worth taking.
+With a limit, limited.stet does the walking. distances.stet and dead_ends.stet tell it which edges
+aren't worth taking, and schedule.stet tells it when the distances are worth measuring.
 engine.stet picks between the two, and groups.stet turns chosen edges into chosen nodes for them.
 It also counts the cycles that moving on passes over.
 The proofs/ folders have the lemmas, and search/proofs/work.stet says why the work is linear.
