@@ -60,6 +60,20 @@ test "cycles that a limit or a filter leaves out aren't counted" {
   expect after_first(search) == ([4], :exactly(1), [])
 }
 
+test "a filter that leaves a chosen node with no edge leaves it no group" {
+  edges = lettered("ax xa bc cb cc")
+  search = cycles.find_narrowed(edges, through: :nodes(["a", "c"]), keep: node => node != "x")
+  expect listed(copy search) == [[2, 3], [4]]
+  expect after_first(search) == ([2, 3], :exactly(1), [])
+}
+
+test "a chosen edge whose cycles all take an earlier one gets no cycle of its own" {
+  var search = cycles.find_narrowed(lettered("ab ba bc cb"), through: :edges([0, 1, 3]))
+  expect search.next()?.positions == [0, 1] and search.move_on() == :exactly(0)
+  expect search.next()?.positions == [2, 3] and search.move_on() == :exactly(0)
+  expect search.next() is none
+}
+
 test "a copy moves on by itself" {
   var search = cycles.find(example())
   expect search.next()?.positions == [1, 0]
@@ -80,6 +94,24 @@ test "it leaves a group of 2^40 cycles at once, and says that it didn't count th
   (_, passed, rest) = after_first(cycles.find_narrowed(edges, each(40, Size.largest()), through))
   expect passed is :at_least(count) and 10 < count < 1 << 39
   expect rest == [[2, 80], [3, 80], [81]]
+}
+
+test "a small group is counted exactly even if the caller needs no count" {
+  var search = cycles.find(example())
+  expect search.next()?.positions == [1, 0] and search.move_on(exact_up_to: 0) == :exactly(3)
+  expect listed(search) == [[2, 5, 6], [4]]
+}
+
+test "the same calls always stop counting at the same cycle" {
+  var search = cycles.find(edges_of(samples.complete(8).edges.map(arc => (arc.from, arc.to))))
+  expect search.next()?.positions == [0, 7]
+  for _ in 0..2 {
+    var other = copy search
+    expect other.move_on() == :at_least(540) and other.next()?.positions == [8, 15]
+  }
+
+  expect search.move_on(exact_up_to: 1_000_000) == :exactly(13_698)
+  expect search.next()?.positions == [8, 15]
 }
 
 test "a large group is counted exactly if that's cheap, or if the caller asks" {

@@ -88,6 +88,13 @@ test "the filter is asked as ever, and wins over a choice" {
   expect without_a(0, :nodes([])) == []
 }
 
+test "choosing a node and rejecting it share out the cycles between two searches" {
+  chosen = listed(cycles.find_narrowed(example(), through: :nodes(["c"])))
+  others = listed(cycles.find_among(example(), node => node != "c"))
+  expect others == [[1, 0]]
+  expect (chosen + others).sorted() == listed(cycles.find(example())).sorted()
+}
+
 data Unknown { node: Text }
 
 fn is_known(node: Str) -> Bool {

@@ -53,6 +53,12 @@ test "nodes can be as far apart as their type allows" {
   expect search.map(cycle => cycle.nodes()) == [[low, high, 0]]
 }
 
+test "texts are ordered by their bytes" {
+  edges = [edge("9", "a", ()), edge("a", "B", ()), edge("B", "10", ()), edge("10", "9", ())]
+  [cycle] = cycles.find(edges).list() else panic("there's one cycle")
+  expect cycle.positions == [3, 0, 1, 2] and cycle.nodes() == ["10", "9", "a", "B"]
+}
+
 data Version { major: Int, minor: Int }
 
 Version is Ordered
@@ -121,6 +127,16 @@ fn is_known(node: Int) -> Bool {
 
 test "a filter's failure reaches the caller" {
   expect cycles.find_among([edge(1, 2, ())], is_known) fails Unknown { node: 2 }
+}
+
+test "a filter that has failed is asked nothing more" {
+  var asked = List<Int>()
+  expect cycles.find_among([edge(3, 1, ()), edge(1, 2, ()), edge(2, 3, ())], node => {
+    asked.push(node)
+    is_known(node)
+  }) fails Unknown { node: 2 }
+
+  expect asked == [1, 2]
 }
 
 test "batches follow on from each other, and skip nothing" (sample: Sample) {
