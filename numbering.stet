@@ -3,6 +3,7 @@
 
 part of cycles
 
+// Each node has a group.
 fn search_among<Node: Ordered + Key + Copy, Label: Copy>(
   take edges: List<Edge<Node, Label>>,
   nodes: [Node],
@@ -12,23 +13,15 @@ fn search_among<Node: Ordered + Key + Copy, Label: Copy>(
     result.is_start_of(old edges, nodes, max_edges, :anything)
   }
 
-  Numbered { graph, positions } = numbered(edges, nodes)
-  Packed { graph: packed, count } = graph.packed(nodes.size)
-  groups = Groups.by_node(packed, count, max_edges)
-  search = Search {
-    edges: proof_only(old edges),
-    kept: picked(edges, positions),
-    positions,
-    groups,
-    through: proof_only(:anything),
-    has_choice: false,
-  }
-
+  Numbered { graph, positions, .. } = numbered(edges, nodes)
+  count = graph.node_count
+  search = Search.new(edges, positions, Groups.by_node(graph, count, max_edges), :anything)
   proof if are_nodes_for(old edges, nodes) { all_are_left(search, nodes, max_edges) }
   search
 }
 
-// The chosen nodes are numbered first, so a cycle's least number is that of its least chosen node.
+// Each chosen node has a group. They're numbered first, so a cycle's least number is that of its
+// least chosen node.
 fn search_through_nodes<Node: Ordered + Key + Copy, Label: Copy>(
   take edges: List<Edge<Node, Label>>,
   nodes: [Node],
@@ -45,27 +38,20 @@ fn search_through_nodes<Node: Ordered + Key + Copy, Label: Copy>(
   proof if is_ascending(nodes) { chosen_come_first(nodes, chosen, starts, others) }
   prove starts.size + others.size == nodes.size
   reordered = starts + others
-  Numbered { graph, positions } = numbered(edges, reordered)
-  spec unpacked = graph
-  Packed { graph: packed, count } = graph.packed(starts.size)
-  groups = Groups.by_node(packed, count, max_edges)
+  Numbered { graph, positions, has_edge, unpacked } = numbered(edges, reordered)
+  count = has_edge[..starts.size].count(is_left => is_left)
+  prove count == has_edge[..starts.size].count_of(true)
+  groups = Groups.by_node(graph, count, max_edges)
   proof if is_ascending(nodes) {
     chosen_nodes_rank(edges, chosen, reordered, starts.size, unpacked, positions, groups)
   }
 
-  search = Search {
-    edges: proof_only(old edges),
-    kept: picked(edges, positions),
-    positions,
-    groups,
-    through: proof_only(:nodes(chosen)),
-    has_choice: true,
-  }
-
+  search = Search.new(edges, positions, groups, :nodes(chosen))
   proof if are_nodes_for(old edges, nodes) { all_are_left(search, nodes, max_edges) }
   search
 }
 
+// Each chosen edge has a group, and those are in order of position.
 fn search_through_edges<Node: Ordered + Key + Copy, Label: Copy>(
   take edges: List<Edge<Node, Label>>,
   nodes: [Node],
@@ -77,26 +63,34 @@ fn search_through_edges<Node: Ordered + Key + Copy, Label: Copy>(
   }
 
   is_chosen = Set.of(chosen)
-  Numbered { graph, positions } = numbered(edges, nodes)
+  Numbered { graph, positions, .. } = numbered(edges, nodes)
   keys: List<Size?> = positions.map(at => if is_chosen.has(at) { at } else { none })
-  groups = Groups.by_edge(graph.packed(0).graph, keys, max_edges)
   prove every number, at in positions {
     keys[number] == if chosen.has(at) { at } else { none }
   }
 
-  search = Search {
-    edges: proof_only(old edges),
-    kept: picked(edges, positions),
-    positions,
-    groups,
-    through: proof_only(:edges(chosen)),
-    has_choice: true,
-  }
-
+  search = Search.new(edges, positions, Groups.by_edge(graph, keys, max_edges), :edges(chosen))
   proof if are_nodes_for(old edges, nodes) { all_are_left(search, nodes, max_edges) }
   search
 }
 
+fn Search.new(
+  take edges: List<Edge<Node, Label>>,
+  take positions: List<Size>,
+  take groups: Groups,
+  through: Through<Node>,
+) -> Search<Node, Label> {
+  Search {
+    edges: proof_only(old edges),
+    kept: picked(edges, positions),
+    positions,
+    groups,
+    through: proof_only(through),
+    has_choice: through is not :anything,
+  }
+}
+
+// The nodes that the filter keeps, in ascending order.
 fn kept_nodes<Node: Ordered + Key + Copy, Label, E>(
   edges: [Edge<Node, Label>],
   keep: fn(Node) -> Bool fails E,
@@ -169,28 +163,39 @@ fn picked<Node, Label>(
   kept
 }
 
-// A graph of numbers, and where each of its edges is in the caller's list.
-data Numbered { graph: Digraph, positions: List<Size> }
+data Numbered {
+  graph: Digraph,
+  // Where each of its edges is in the caller's list.
+  positions: List<Size>,
+  // Which of the nodes that were given are in it.
+  has_edge: List<Bool>,
+  // The graph with all of those nodes.
+  unpacked: ProofOnly<Digraph>,
+}
 
-// Returns the graph of these nodes, which are numbered as they come.
+// Returns the graph of the edges between these nodes, which are numbered as they come. A node that
+// has no such edge is left out, so that it costs the search nothing.
 fn numbered<Node: Ordered + Key + Copy, Label>(
   edges: [Edge<Node, Label>],
   nodes: [Node],
 ) -> Numbered {
-  claim result.graph.node_count == nodes.size
+  claim result.graph.is_packing_of(result.unpacked, result.has_edge)
+  claim result.unpacked.node_count == nodes.size
   claim result.graph.edges.size == edges.count(edge => joins(nodes, edge))
   claim result.positions.size == result.graph.edges.size
   claim every number, at in result.positions {
-    at < edges.size and stands_for(nodes, result.graph.edges[number], edges[at])
+    at < edges.size and stands_for(nodes, result.unpacked.edges[number], edges[at])
   }
 
   claim every at, edge in edges { result.positions.has(at) == joins(nodes, edge) }
   claim if are_distinct(nodes) { is_numbering(edges, result.positions, result.graph) }
 
   links = links_between(edges, nodes)
-  graph = Digraph.new(nodes.size, links.map(link => link.arc))
+  whole = Digraph.new(nodes.size, links.map(link => link.arc))
   positions = links.map(link => link.position)
-  Numbered { graph, positions }
+  spec unpacked = whole
+  Packed { graph, has_edge } = whole.packed()
+  Numbered { graph, positions, has_edge, unpacked: proof_only(unpacked) }
 }
 
 // One of the caller's edges, with its nodes replaced by their numbers.

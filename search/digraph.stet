@@ -70,18 +70,12 @@ pub fn Digraph.reversed(self) -> Digraph {
   Digraph.new(@node_count, edges)
 }
 
-// A graph in which every node has an edge, and how many of some first nodes it still has.
-pub data Packed { graph: Digraph, count: Size }
+// What's left of a graph without its nodes that have no edge, and which of its nodes had one.
+pub data Packed { graph: Digraph, has_edge: List<Bool> }
 
 // Drops the nodes that have no edge, and numbers the others in the same order.
-pub fn Digraph.packed(take self, count: Size) -> Packed {
-  require count <= @node_count
-
-  claim result.graph.is_like(old self) and result.count <= result.graph.node_count
-  claim result.graph.node_count <= min(old @node_count, 2 * (old @edges).size)
-  claim every edge, arc in old @edges {
-    (result.graph.source(edge) < result.count) == (arc.from < count)
-  }
+pub fn Digraph.packed(take self) -> Packed {
+  claim result.graph.is_packing_of(old self, result.has_edge)
 
   var has_edge = List.filled(@node_count, false)
   for at, arc in @edges {
@@ -92,16 +86,17 @@ pub fn Digraph.packed(take self, count: Size) -> Packed {
     has_edge[arc.to] = true
   }
 
-  if not has_edge.has(false) { return Packed { graph: self, count } }
+  if not has_edge.has(false) { return Packed { graph: self, has_edge } }
 
   numbers = counts_before(has_edge)
   edges = @edges.map(arc => Arc { from: numbers[arc.from], to: numbers[arc.to] })
-  Packed { graph: Digraph.new(numbers[@node_count], edges), count: numbers[count] }
+  Packed { graph: Digraph.new(numbers[@node_count], edges), has_edge }
 }
 
 // For each mark, and then for the end, how many of those before it are true.
 fn counts_before(marks: [Bool]) -> List<Size> {
-  claim result.size == marks.size + 1 and result[marks.size] == marks.count_of(true)
+  claim result.size == marks.size + 1
+  claim every at, count in result { count == marks[..at].count_of(true) }
   claim every j in 0..result.size {
     every i in 0..j {
       result[i] + (if marks[i] { 1 } else { 0 }) <= result[j]
@@ -110,7 +105,8 @@ fn counts_before(marks: [Bool]) -> List<Size> {
 
   var counts: List<Size> = [0]
   for at, is_marked in marks {
-    invariant counts.size == at + 1 and counts[at] == marks[..at].count_of(true)
+    invariant counts.size == at + 1
+      and every i, count in counts { count == marks[..i].count_of(true) }
 
     counts.push(counts[at] + if is_marked { 1 } else { 0 })
   }
@@ -170,6 +166,20 @@ pub spec fn Digraph.is_like(self, other: Digraph) -> Bool {
         and (@edges[a].to == @edges[b].from) == (other.edges[a].to == other.edges[b].from)
     }
   }
+}
+
+// Whether this is the other graph with only its marked nodes. So those that are left of the other's
+// first few nodes are the first here.
+pub spec fn Digraph.is_packing_of(self, other: Digraph, has_edge: [Bool]) -> Bool {
+  @is_like(other)
+    and has_edge.size == other.node_count
+    and @node_count == has_edge.count_of(true)
+    and @node_count <= min(other.node_count, 2 * @edges.size)
+    and every end in 0..has_edge.size + 1 {
+      every edge, arc in other.edges {
+        (@source(edge) < has_edge[..end].count_of(true)) == (arc.from < end)
+      }
+    }
 }
 
 // Whether these edges make a simple cycle, wherever it begins.

@@ -16,7 +16,7 @@ test "parallel edges and self-loops are kept" {
 }
 
 test "packing drops the nodes that have no edge" {
-  Packed { graph, count } = graph_of(6, [(1, 4), (3, 1), (3, 3)]).packed(4)
-  expect graph.node_count == 3 and count == 2
+  Packed { graph, has_edge } = graph_of(6, [(1, 4), (3, 1), (3, 3)]).packed()
+  expect graph.node_count == 3 and has_edge == [false, true, false, true, true, false]
   expect graph.edges.map(arc => (arc.from, arc.to)) == [(0, 2), (1, 0), (1, 1)]
 }
