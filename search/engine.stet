@@ -96,8 +96,10 @@ pub fn Engine.edges_in_reach(self, edit steps: Int) -> Size {
   claim result <= @graph().edges.size and 0 <= steps - old steps <= @graph().size()
 
   match self {
-    :unlimited(search) => search.components.edges_in_reach(search.start, Size.largest(), edit steps)
-    :limited(search) => search.components.edges_in_reach(search.start, search.max_edges, edit steps)
+    :unlimited(search) =>
+      search.components.edges_in_reach(search.walk.start, Size.largest(), edit steps)
+    :limited(search) =>
+      search.components.edges_in_reach(search.walk.start, search.max_edges, edit steps)
   }
 }
 
@@ -115,8 +117,8 @@ pub spec fn Engine.limit(self) -> Size? {
 
 pub fn Engine.start(self) -> Size {
   match self {
-    :unlimited(search) => search.start
-    :limited(search) => search.start
+    :unlimited(search) => search.walk.start
+    :limited(search) => search.walk.start
   }
 }
 
@@ -130,7 +132,7 @@ pub spec fn Engine.end_start(self) -> Int {
 // Whether this is one of the cycles that it has yet to return.
 pub spec fn Engine.has_left(self, cycle: [Size]) -> Bool {
   @graph().is_cycle(cycle) and @graph().source(cycle[0]) < @end_start() and match self {
-    :unlimited(search) => not search.has_passed(cycle)
+    :unlimited(search) => not search.walk.has_passed(cycle)
     :limited(search) => search.has_left(cycle)
   }
 }

@@ -1,64 +1,40 @@
 // Johnson's search for the simple cycles of a numbered graph. Each node in turn is the start, and a
-// depth-first walk through greater nodes finds the cycles that begin there. The walk keeps its own
-// stack, so it can pause after any cycle, and a long path can't overflow the call stack.
+// depth-first walk through greater nodes finds the cycles that begin there.
 
 part proofs/johnson, proofs/work
 
 import ./blocks { Blocks }
 import ./components { Components }
 import ./digraph { Digraph }
-import ./paths {
-  closed_by, is_after, is_before, is_earlier, is_next_edge, is_path, marks_path, tip_of,
-}
+import ./paths { is_next_edge, is_path, tip_of }
+import ./walk { Retreat, Walk }
 
 pub type Johnson {
   pub readonly graph: Digraph,
   // Only the nodes before this one are starts.
   pub readonly end_start: Size,
-  // The search is over when this reaches end_start.
-  pub readonly start: Size,
-  // The edges that lead from the start to the node being explored, which is called the tip.
-  path: List<Size>,
-  // Whether one of those edges leads to a node.
-  is_on_path: List<Bool>,
-  // The next of the tip's edges to try.
-  next_edge: Size,
-  // How many of the path's first edges have been part of a cycle since they were taken.
-  fruitful_edges: Size,
+  // The search is over when its start reaches end_start.
+  pub readonly walk: Walk,
   blocks: Blocks,
   // The components of the graph without the nodes that are less than the start.
   pub readonly components: Components,
   // The moves that the walk has made, for the bound on work.
   steps: Int = 0,
 }
-  claim @start <= @end_start <= @graph.node_count and @fruitful_edges <= @path.size
-  claim is_path(@graph, @start, @path) and marks_path(@graph, @path, @is_on_path)
-  claim is_next_edge(@graph, tip_of(@graph, @start, @path), @next_edge)
+  claim @walk.fits(@graph) and @walk.start <= @end_start <= @graph.node_count
   claim @blocks.fits(@graph) and @components.fits(@graph)
-  claim keeps_cycles(@graph, @components, @start) and @components.are_connected(@graph)
-  claim every node in 0..@start { @components.is_alone(node) }
+  claim keeps_cycles(@graph, @components, @walk.start) and @components.are_connected(@graph)
+  claim every node in 0..@walk.start { @components.is_alone(node) }
   claim @blocks_only_dead_ends() and @tried_only_dead_ends()
   claim @blocks_only_off_path() and @has_way_back()
 
 pub fn Johnson.new(take graph: Digraph, end_start: Size) -> Johnson {
   proved require end_start <= graph.node_count
   claim identical(result.graph, graph) and result.end_start == end_start
-  claim every cycle: List<Size> { not result.has_passed(cycle) }
+  claim every cycle: List<Size> { not result.walk.has_passed(cycle) }
 
-  is_on_path = List.filled(graph.node_count, false)
-  blocks = Blocks.new(graph)
-  components = Components.new(graph)
-  Johnson {
-    graph,
-    end_start,
-    start: 0,
-    path: [],
-    is_on_path,
-    next_edge: 0,
-    fruitful_edges: 0,
-    blocks,
-    components,
-  }
+  (walk, blocks, components) = (Walk.new(graph), Blocks.new(graph), Components.new(graph))
+  Johnson { graph, end_start, walk, blocks, components }
 }
 
 // Returns the edges of the next cycle, or none if there are no more. The cycles come in dictionary
@@ -66,7 +42,7 @@ pub fn Johnson.new(take graph: Digraph, end_start: Size) -> Johnson {
 // call can carry on from there.
 pub fn Johnson.next(edit self, stop_at: Size = Size.largest()) -> List<Size>? {
   claim identical(@graph, old @graph) and @end_start == old @end_start
-  claim old @start <= @start <= max(old @start, stop_at)
+  claim old @walk.start <= @walk.start <= max(old @walk.start, stop_at)
 
   // proofs/work.stet says why the work is linear.
   claim @steps_taken() - (old self).steps_taken() <= 24 * @graph.size()
@@ -74,45 +50,46 @@ pub fn Johnson.next(edit self, stop_at: Size = Size.largest()) -> List<Size>? {
 
   // The search passes one new cycle, and returns it. It returns none only if it has passed all
   // those that begin at its starts.
-  claim if result is some(cycle) { @graph.is_cycle(cycle) and not (old self).has_passed(cycle) }
+  claim if result is some(cycle) { @graph.is_cycle(cycle) and not (old @walk).has_passed(cycle) }
   claim if result is some(cycle) {
-    @graph.source(cycle[0]) == @start and @start < min(@end_start, stop_at)
+    @graph.source(cycle[0]) == @walk.start and @walk.start < min(@end_start, stop_at)
   }
 
   claim every cycle: List<Size> {
     if @graph.is_cycle(cycle) {
-      @has_passed(cycle) == ((old self).has_passed(cycle) or result == cycle)
+      @walk.has_passed(cycle) == ((old @walk).has_passed(cycle) or result == cycle)
     }
   }
 
   claim if result is none {
     every cycle: List<Size> {
       if @graph.is_cycle(cycle) and @graph.source(cycle[0]) < min(@end_start, stop_at) {
-        @has_passed(cycle)
+        @walk.has_passed(cycle)
       }
     }
   }
 
   // What it returns comes before every cycle that's left.
-  claim if result is some(found) { @comes_before_the_rest(found) }
+  claim if result is some(found) { @walk.comes_before_the_rest(@graph, found) }
 
   proof work_is_linear(self)
   end = min(@end_start, stop_at)
-  while @start < end {
+  while @walk.start < end {
     decreases @work_left()
     invariant @work_left() >= 0
-    invariant passes_no_cycle(old self, self) and old @start <= @start <= max(old @start, stop_at)
+    invariant passes_no_cycle(old self, self)
+      and old @walk.start <= @walk.start <= max(old @walk.start, stop_at)
     invariant @steps_taken() + @work_left() <= (old self).steps_taken() + (old self).work_left()
 
     proof path_is_short(self)
     spec before = self
     @steps += 1
     proof same_credit(before, self)
-    if @next_edge < @graph.end_edge(@tip()) {
-      target = @graph.edges[@next_edge].to
-      if target == @start { return @close_cycle() }
+    if @walk.next_edge < @graph.end_edge(@walk.tip(@graph)) {
+      target = @graph.edges[@walk.next_edge].to
+      if target == @walk.start { return @walk.close_cycle(@graph) }
       if @can_enter(target) { @advance() } else { @skip_edge() }
-    } else if @path.is_empty() {
+    } else if @walk.path.is_empty() {
       @move_start()
     } else {
       @retreat()
@@ -121,146 +98,108 @@ pub fn Johnson.next(edit self, stop_at: Size = Size.largest()) -> List<Size>? {
     proof work_is_linear(self)
   }
 
-  proof paths.earlier_starts_are_passed(@graph, @start, @path, @next_edge)
+  proof paths.earlier_starts_are_passed(@graph, @walk.start, @walk.path, @walk.next_edge)
   none
 }
 
 // Passes over the rest of this start's cycles, without looking for them.
 pub fn Johnson.skip_start(edit self) {
-  proved require @start < @end_start
-  claim identical(@graph, old @graph) and @end_start == old @end_start and @start == old @start + 1
+  proved require @walk.start < @end_start
+  claim identical(@graph, old @graph)
+    and @end_start == old @end_start
+    and @walk.start == old @walk.start + 1
   claim every cycle: List<Size> {
     if @graph.is_cycle(cycle) {
-      @has_passed(cycle) == ((old self).has_passed(cycle) or @graph.source(cycle[0]) == old @start)
+      @walk.has_passed(cycle)
+        == ((old @walk).has_passed(cycle) or @graph.source(cycle[0]) == old @walk.start)
     }
   }
 
   claim @steps_taken() - (old self).steps_taken() <= 23 * @graph.size()
 
   proof path_is_short(self)
-  proof paths.earlier_starts_are_passed(@graph, @start, @path, @next_edge)
-  proof paths.later_starts_are_left(@graph, @start, @path, @next_edge)
-
-  // This leaves the walk as if it had tried all of the start's edges.
-  paths.clear_path(@graph, edit @path, edit @is_on_path, edit @steps)
-  @fruitful_edges = 0
-  @next_edge = @graph.end_edge(@start)
+  @walk.finish_start(@graph, edit @steps)
   @blocks.clear(@graph)
   proof work_is_linear(self)
   @move_start()
   proof work_is_linear(self)
 }
 
-fn Johnson.tip(self) -> Size {
-  if @path.last() is some(edge) { @graph.edges[edge].to } else { @start }
-}
-
 fn Johnson.can_enter(self, node: Size) -> Bool {
   proved require node < @graph.node_count
 
-  node > @start
-    and @components.are_together(@start, node)
-    and not @is_on_path[node]
+  node > @walk.start
+    and @components.are_together(@walk.start, node)
+    and not @walk.is_on_path[node]
     and not @blocks.has(node)
-}
-
-// Returns the cycle that the next edge completes, and moves past that edge.
-fn Johnson.close_cycle(edit self) -> List<Size> {
-  proved require @has_edge_left() and @graph.target(@next_edge) == @start
-  claim identical(@graph, old @graph)
-  claim @graph.is_cycle(result) and not (old self).has_passed(result)
-  claim every cycle: List<Size> {
-    if @graph.is_cycle(cycle) {
-      @has_passed(cycle) == ((old self).has_passed(cycle) or result == cycle)
-    }
-  }
-
-  claim @comes_before_the_rest(result)
-  claim result.size == @path.size + 1 and @graph.source(result[0]) == @start
-  claim @steps_taken() == (old self).steps_taken()
-
-  cycle = closed_by(@path, @next_edge)
-  @fruitful_edges = @path.size
-  @next_edge += 1
-  prove every other: List<Size> {
-    if @graph.is_cycle(other) and not @has_passed(other) { is_earlier(cycle, other) }
-  } by {
-    is_after(other, @path, cycle[@path.size])
-  }
-
-  cycle
 }
 
 // Follows the next edge.
 fn Johnson.advance(edit self) {
-  proved require @has_edge_left()
-  proved require @graph.target(@next_edge) != @start and not @is_dead_end(@graph.target(@next_edge))
+  proved require @walk.has_edge_left(@graph)
+  proved require @graph.target(@walk.next_edge) != @walk.start
+    and not @is_dead_end(@graph.target(@walk.next_edge))
   claim passes_no_cycle(old self, self)
   claim @work_left() < (old self).work_left()
   claim @steps_taken() + @work_left() < (old self).steps_taken() + (old self).work_left()
 
-  node = @graph.edges[@next_edge].to
-  @path.push(@next_edge)
-  @is_on_path[node] = true
-  @next_edge = @graph.first_edge(node)
-  prove @path[..@fruitful_edges] == (old @path)[..@fruitful_edges]
+  _ = @walk.advance(@graph)
+  prove @walk.path[..@walk.fruitful_edges] == (old @walk.path)[..@walk.fruitful_edges]
   proof same_credit(old self, self)
 }
 
 // Moves past an edge that no cycle takes from this path.
 fn Johnson.skip_edge(edit self) {
-  proved require @has_edge_left() and @is_dead_end(@graph.target(@next_edge))
+  proved require @walk.has_edge_left(@graph) and @is_dead_end(@graph.target(@walk.next_edge))
   claim passes_no_cycle(old self, self)
   claim @work_left() < (old self).work_left()
   claim @steps_taken() + @work_left() < (old self).steps_taken() + (old self).work_left()
 
-  proof if @path.is_empty() { none_is_blocked(self) }
+  proof if @walk.path.is_empty() { none_is_blocked(self) }
   prove every cycle: List<Size> {
-    if @graph.is_cycle(cycle) { not (@path + [@next_edge]).is_prefix_of(cycle) }
+    if @graph.is_cycle(cycle) { not (@walk.path + [@walk.next_edge]).is_prefix_of(cycle) }
   } by {
     no_cycle_through_dead_end(self, cycle)
   }
 
-  @next_edge += 1
+  @walk.skip_edge()
 }
 
 // Steps back from a tip whose edges have all been tried.
 fn Johnson.retreat(edit self) {
-  proved require not @path.is_empty() and not @has_edge_left()
+  proved require not @walk.path.is_empty() and not @walk.has_edge_left(@graph)
   claim passes_no_cycle(old self, self)
   claim @work_left() < (old self).work_left()
   claim @steps_taken() + @work_left() < (old self).steps_taken() + (old self).work_left()
 
-  edge = @path.pop() else panic("the start has no edge to step back along")
-  node = @graph.edges[edge].to
-  @is_on_path[node] = false
-  @next_edge = edge + 1
-  proof digraph.edges_end_at(@graph, node, old @next_edge)
-  prove old @next_edge == @graph.end_edge(node) and old @path == @path + [edge]
-  prove progress(@graph, @path, @next_edge)
-    == progress(@graph, old @path, old @next_edge) + 1 - @graph.weight(node)
-  if @fruitful_edges > @path.size {
+  Retreat { node, was_fruitful } = @walk.retreat(@graph)
+  proof digraph.edges_end_at(@graph, node, old @walk.next_edge)
+  prove old @walk.next_edge == @graph.end_edge(node)
+    and old @walk.path == @walk.path + [@walk.next_edge - 1]
+  prove progress(@graph, @walk.path, @walk.next_edge)
+    == progress(@graph, old @walk.path, old @walk.next_edge) + 1 - @graph.weight(node)
+  if was_fruitful {
     // This node has a way back to the start, and so do those that were blocked behind it.
-    @fruitful_edges = @path.size
     @blocks.free_behind(@graph, node)
-    proof way_back_grows(old self, @path, node)
+    proof way_back_grows(old self, @walk.path, node)
     proof freeing_spends_credit(old self, self, node)
     prove (old self).may_split()
   } else {
     @blocks.block(@graph, node)
-    prove @path[..@fruitful_edges] == (old @path)[..@fruitful_edges]
+    prove @walk.path[..@walk.fruitful_edges] == (old @walk.path)[..@walk.fruitful_edges]
     proof credit_falls(old self, self, node)
 
     // With no path, no node is blocked. So this can't have been a step back to the start.
-    proof if @path.is_empty() { none_is_blocked(self) }
-    prove not @path.is_empty() and @may_split() == (old self).may_split()
+    proof if @walk.path.is_empty() { none_is_blocked(self) }
+    prove not @walk.path.is_empty() and @may_split() == (old self).may_split()
   }
 }
 
-// Moves on from a start whose edges have all been tried. The next start's edges follow its own, so
-// next_edge is already right.
+// Moves on from a start whose edges have all been tried.
 fn Johnson.move_start(edit self) {
-  proved require @start < @end_start and @path.is_empty() and not @has_edge_left()
+  proved require @walk.start < @end_start
+    and @walk.path.is_empty()
+    and not @walk.has_edge_left(@graph)
   claim passes_no_cycle(old self, self)
   claim @work_left() < (old self).work_left()
   claim @steps_taken() + @work_left() < (old self).steps_taken() + (old self).work_left()
@@ -268,8 +207,8 @@ fn Johnson.move_start(edit self) {
   proof none_is_blocked(self)
   proof if not @may_split() { start_is_alone(self) }
   @blocks.clear(@graph)
-  @components.remove(@graph, @start)
-  @start += 1
+  @components.remove(@graph, @walk.start)
+  @walk.move_start()
 
   // No node was blocked, so clearing the blocks adds no credit.
   proof same_credit(old self, self)
@@ -285,27 +224,6 @@ pub spec fn Johnson.item_count(self) -> Int {
 
   proof path_is_short(self)
 
-  Johnson {
-    graph,
-    end_start: _,
-    start: _,
-    path,
-    is_on_path,
-    next_edge: _,
-    fruitful_edges: _,
-    blocks,
-    components: parts,
-    steps: _,
-  } = self
-
-  graph.item_count() + path.size + is_on_path.size + blocks.item_count() + parts.item_count()
-}
-
-// Whether a cycle comes before the place that the search has reached, in dictionary order.
-pub spec fn Johnson.has_passed(self, cycle: [Size]) -> Bool { is_before(cycle, @path, @next_edge) }
-
-pub spec fn Johnson.comes_before_the_rest(self, found: [Size]) -> Bool {
-  every cycle: List<Size> {
-    if @graph.is_cycle(cycle) and not @has_passed(cycle) { is_earlier(found, cycle) }
-  }
+  Johnson { graph, end_start: _, walk: place, blocks, components: parts, steps: _ } = self
+  graph.item_count() + place.item_count() + blocks.item_count() + parts.item_count()
 }

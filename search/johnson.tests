@@ -72,7 +72,7 @@ fn count_with_linear_delay(graph: Digraph, limit: Int) -> Int {
     before = search.total_steps()
     cycle = search.next()
     expect search.total_steps() - before <= steps_per_item * size_of(graph)
-    expect search.path.size < graph.node_count
+    expect search.walk.path.size < graph.node_count
     if cycle is none { break }
     count += 1
   }

@@ -19,26 +19,17 @@ import ./components { Components }
 import ./dead_ends { DeadEnds }
 import ./digraph { Digraph }
 import ./distances { Distances, can_cross, is_open }
-import ./paths {
-  closed_by, is_after, is_before, is_earlier, is_next_edge, is_path, marks_path, tip_of,
-}
+import ./paths { is_earlier, is_path, marks_path, tip_of }
 import ./schedule { Schedule, glance_steps }
+import ./walk { Retreat, Walk }
 
 pub type Limited {
   pub readonly graph: Digraph,
   pub readonly max_edges: Size,
   // Only the nodes before this one are starts.
   pub readonly end_start: Size,
-  // The search is over when this reaches end_start.
-  pub readonly start: Size,
-  // The edges that lead from the start to the node being explored, which is called the tip.
-  path: List<Size>,
-  // Whether one of those edges leads to a node.
-  is_on_path: List<Bool>,
-  // The next of the tip's edges to try.
-  next_edge: Size,
-  // How many of the path's first edges have been part of a cycle since they were taken.
-  fruitful_edges: Size,
+  // The search is over when its start reaches end_start.
+  pub readonly walk: Walk,
   dead_ends: DeadEnds,
   // These are of the whole graph. Splitting them after each start would take a pass over a whole
   // component, where a small limit needs only the nodes nearby.
@@ -53,12 +44,10 @@ pub type Limited {
   // The passes that its loops have made, for the bound on work.
   steps: Int = 0,
 }
-  claim @start <= @end_start <= @graph.node_count and @max_edges <= @graph.node_count
-  claim @haste <= @graph.edges.size and @fruitful_edges <= @path.size
+  claim @walk.start <= @end_start <= @graph.node_count and @max_edges <= @graph.node_count
+  claim @walk.fits(@graph) and @haste <= @graph.edges.size
   claim @dead_ends.item_count() == @graph.node_count
-  claim @path.is_empty() or @path.size < @max_edges
-  claim is_path(@graph, @start, @path) and marks_path(@graph, @path, @is_on_path)
-  claim is_next_edge(@graph, tip_of(@graph, @start, @path), @next_edge)
+  claim @walk.path.is_empty() or @walk.path.size < @max_edges
   claim @components.fits(@graph) and @distances.fits(@graph.node_count)
   claim every cycle: List<Size> {
     if @graph.is_cycle(cycle) { @components.keeps_whole(@graph, cycle) }
@@ -73,7 +62,7 @@ pub fn Limited.new(take graph: Digraph, end_start: Size, max_edges: Size) -> Lim
     and result.max_edges == max_edges
   claim every cycle: List<Size> { result.has_left(cycle) == result.wants(cycle) }
 
-  is_on_path = List.filled(graph.node_count, false)
+  walk = Walk.new(graph)
   components = Components.new(graph)
   dead_ends = DeadEnds.new(graph.node_count)
   distances = Distances.new(graph.node_count)
@@ -82,11 +71,7 @@ pub fn Limited.new(take graph: Digraph, end_start: Size, max_edges: Size) -> Lim
     graph,
     max_edges,
     end_start,
-    start: 0,
-    path: [],
-    is_on_path,
-    next_edge: 0,
-    fruitful_edges: 0,
+    walk,
     dead_ends,
     components,
     distances,
@@ -101,7 +86,9 @@ pub fn Limited.new(take graph: Digraph, end_start: Size, max_edges: Size) -> Lim
 // call can carry on from there.
 pub fn Limited.next(edit self, stop_at: Size = Size.largest()) -> List<Size>? {
   claim @has_same_task(old self)
-  claim if result is some(cycle) { @graph.source(cycle[0]) == @start and @start < stop_at }
+  claim if result is some(cycle) {
+    @graph.source(cycle[0]) == @walk.start and @walk.start < stop_at
+  }
 
   // It returns the first of the cycles that were left, and leaves all the others.
   claim if result is some(cycle) { (old self).has_left(cycle) and @comes_before_the_rest(cycle) }
@@ -117,48 +104,50 @@ pub fn Limited.next(edit self, stop_at: Size = Size.largest()) -> List<Size>? {
 
   // Its work is that of two careful moves for each edge of the limit, and one for each start that
   // it's done with, and half as much again in haste.
-  claim old @start <= @start <= max(old @start, stop_at)
+  claim old @walk.start <= @walk.start <= max(old @walk.start, stop_at)
   claim @steps_taken() - (old self).steps_taken()
-    <= 3 * @graph.size() * (2 * @max_edges + @start - old @start)
+    <= 3 * @graph.size() * (2 * @max_edges + @walk.start - old @walk.start)
 
   // The careful moves since the last hasty one, and whether any of them was a step forward.
   spec var moves = 0
   spec var has_advanced = false
   var haste_until = @steps_taken() + 2 * i128(@max_edges) * @haste
   end = min(@end_start, stop_at)
-  while @start < end {
+  while @walk.start < end {
     decreases (
-      @end_start - @start,
+      @end_start - @walk.start,
       max(haste_until + 1 - @steps_taken(), 0),
       @moves_left(has_advanced),
     )
-    invariant passes_no_cycle(old self, self) and old @start <= @start <= max(old @start, stop_at)
+    invariant passes_no_cycle(old self, self)
+      and old @walk.start <= @walk.start <= max(old @walk.start, stop_at)
     invariant if has_advanced { @is_on_a_cycle() and @steps_taken() > haste_until }
     invariant 0 <= moves
-      and moves + @moves_left(has_advanced) <= 2 * @max_edges + @start - old @start
+      and moves + @moves_left(has_advanced) <= 2 * @max_edges + @walk.start - old @walk.start
     invariant haste_until
-      == (old self).steps_taken() + @haste * (2 * @max_edges + @start - old @start)
+      == (old self).steps_taken() + @haste * (2 * @max_edges + @walk.start - old @walk.start)
     invariant @steps_taken()
       <= haste_until + 2 * max(@max_edges - 1, 0) + (2 * @graph.size() + 1) * moves
 
     is_careful = @steps_taken() > haste_until
     spec moves = if is_careful { moves + 1 } else { 1 }
     @steps += 1
-    if is_careful { _ = @measure(@path.size, max_steps: none) }
+    if is_careful { _ = @measure(@walk.path.size, max_steps: none) }
     if @find_edge() {
-      node = @graph.edges[@next_edge].to
-      if node == @start {
-        proof haste_fits(self, @start - old @start, moves)
-        return @close_cycle()
+      node = @graph.edges[@walk.next_edge].to
+      if node == @walk.start {
+        proof haste_fits(self, @walk.start - old @walk.start, moves)
+        @schedule.note_cycle()
+        return @walk.close_cycle(@graph)
       }
 
-      if is_careful or not @schedule.is_due(@graph.weight_of(node), @path.size) {
+      if is_careful or not @schedule.is_due(@graph.weight_of(node), @walk.path.size) {
         @advance()
         spec has_advanced = is_careful
       } else {
         @measure_on_schedule()
       }
-    } else if @path.is_empty() {
+    } else if @walk.path.is_empty() {
       @move_start()
       haste_until += @haste
     } else {
@@ -167,61 +156,53 @@ pub fn Limited.next(edit self, stop_at: Size = Size.largest()) -> List<Size>? {
     }
   }
 
-  proof haste_fits(self, @start - old @start, moves)
-  proof paths.earlier_starts_are_passed(@graph, @start, @path, @next_edge)
+  proof haste_fits(self, @walk.start - old @walk.start, moves)
+  proof paths.earlier_starts_are_passed(@graph, @walk.start, @walk.path, @walk.next_edge)
   none
 }
 
 // Passes over the rest of this start's cycles, without looking for them.
 pub fn Limited.skip_start(edit self) {
-  proved require @start < @end_start
-  claim @has_same_task(old self) and @start == old @start + 1
+  proved require @walk.start < @end_start
+  claim @has_same_task(old self) and @walk.start == old @walk.start + 1
   claim every cycle: List<Size> {
-    @has_left(cycle) == ((old self).has_left(cycle) and @graph.source(cycle[0]) != old @start)
+    @has_left(cycle) == ((old self).has_left(cycle) and @graph.source(cycle[0]) != old @walk.start)
   }
 
   claim @steps_taken() - (old self).steps_taken() <= @graph.size()
 
-  proof paths.earlier_starts_are_passed(@graph, @start, @path, @next_edge)
-  proof paths.later_starts_are_left(@graph, @start, @path, @next_edge)
-
-  // This leaves the walk as if it had tried all of the start's edges.
-  paths.clear_path(@graph, edit @path, edit @is_on_path, edit @steps)
-  @fruitful_edges = 0
-  @next_edge = @graph.end_edge(@start)
+  @walk.finish_start(@graph, edit @steps)
   @dead_ends.clear()
   @measured_at = none
   @move_start()
 }
 
-fn Limited.tip(self) -> Size {
-  if @path.last() is some(edge) { @graph.edges[edge].to } else { @start }
-}
-
 // How many more edges a cycle may take after the next one.
-fn Limited.room(self) -> Int { @max_edges - @path.size - 1 }
+fn Limited.room(self) -> Int { @max_edges - @walk.path.size - 1 }
 
 // Moves on to the first of the tip's edges that may lead to a cycle, and returns whether there is
 // one.
 fn Limited.find_edge(edit self) -> Bool {
-  proved require @start < @end_start
-  claim passes_no_cycle(old self, self) and @start == old @start and @path == old @path
+  proved require @walk.start < @end_start
+  claim passes_no_cycle(old self, self)
+    and @walk.start == old @walk.start
+    and @walk.path == old @walk.path
   claim @measured_at == old @measured_at and identical(@distances, old @distances)
-  claim result == @has_edge_left()
-  claim if result { not @is_ruled_out(@graph.target(@next_edge)) }
+  claim result == @walk.has_edge_left(@graph)
+  claim if result { not @is_ruled_out(@graph.target(@walk.next_edge)) }
   claim 0 <= @steps_taken() - (old self).steps_taken() <= @graph.edges.size
 
-  end = @graph.end_edge(@tip())
-  while @next_edge < end {
+  end = @graph.end_edge(@walk.tip(@graph))
+  while @walk.next_edge < end {
     @steps += 1
-    if @may_lead_to_cycle(@graph.edges[@next_edge].to) { return true }
+    if @may_lead_to_cycle(@graph.edges[@walk.next_edge].to) { return true }
     prove every cycle: List<Size> {
-      if @wants(cycle) { not (@path + [@next_edge]).is_prefix_of(cycle) }
+      if @wants(cycle) { not (@walk.path + [@walk.next_edge]).is_prefix_of(cycle) }
     } by {
       no_cycle_takes_edge(self, cycle)
     }
 
-    @next_edge += 1
+    @walk.skip_edge()
   }
 
   false
@@ -229,13 +210,13 @@ fn Limited.find_edge(edit self) -> Bool {
 
 // Whether a cycle can go from the tip to this node and still be short enough, as far as it knows.
 fn Limited.may_lead_to_cycle(edit self, node: Size) -> Bool {
-  proved require @start < @end_start and node < @graph.node_count
+  proved require @walk.start < @end_start and node < @graph.node_count
   claim identical(self, Limited { ..old self, dead_ends: @dead_ends })
-  claim if result { not @is_ruled_out(node) } else { @outlook().is_hopeless(node, @path.size) }
+  claim if result { not @is_ruled_out(node) } else { @outlook().is_hopeless(node, @walk.path.size) }
 
-  if node == @start { return @room() >= 0 }
-  if not can_cross(@components, @start, @is_on_path, node) { return false }
-  if @dead_ends.has(node, @path.size) {
+  if node == @walk.start { return @room() >= 0 }
+  if not can_cross(@components, @walk.start, @walk.is_on_path, node) { return false }
+  if @dead_ends.has(node, @walk.path.size) {
     proof if @dead_ends.failed_at(node) is some(size) { stays_hopeless(@outlook(), node, size) }
     return false
   }
@@ -261,19 +242,19 @@ fn Limited.is_beyond(self, node: Size, most: Int) -> Bool {
 }
 
 fn Limited.measure_on_schedule(edit self) {
-  proved require @start < @end_start
+  proved require @walk.start < @end_start
   claim @is_at_same_place(old self)
   claim 0
     <= @steps_taken() - (old self).steps_taken()
-    <= 2 * @path.size + @graph.node_count + @graph.size()
+    <= 2 * @walk.path.size + @graph.node_count + @graph.size()
 
-  if @schedule.takes_glance(@path.size) {
-    _ = @measure(@path.size, glance_steps)
+  if @schedule.takes_glance(@walk.path.size) {
+    _ = @measure(@walk.path.size, glance_steps)
     return
   }
 
   steps_before = @steps_taken()
-  depth = @schedule.next_depth(@path.size, @fruitful_edges)
+  depth = @schedule.next_depth(@walk.path.size, @walk.fruitful_edges)
   if @measure(depth, @schedule.max_steps()) {
     @schedule.note_measurement(Size(@steps_taken() - steps_before))
   } else {
@@ -283,98 +264,69 @@ fn Limited.measure_on_schedule(edit self) {
 
 // Measures the ways back that avoid the path's first few edges. Returns false if it was cut short.
 fn Limited.measure(edit self, depth: Size, max_steps: Size?) -> Bool {
-  proved require @start < @end_start and depth <= @path.size
+  proved require @walk.start < @end_start and depth <= @walk.path.size
   claim @is_at_same_place(old self)
-  claim if max_steps is none and depth == @path.size { @is_measured_at_tip() }
+  claim if max_steps is none and depth == @walk.path.size { @is_measured_at_tip() }
   claim 0
     <= @steps_taken() - (old self).steps_taken()
-    <= 2 * (@path.size - depth) + @graph.node_count + @graph.size()
+    <= 2 * (@walk.path.size - depth) + @graph.node_count + @graph.size()
 
   range = @max_edges - depth - 1
-  paths.set_marks(@graph, @path[depth..], false, edit @is_on_path, edit @steps)
-  @distances.measure(@components, @start, @is_on_path, range, max_steps)
-  paths.set_marks(@graph, @path[depth..], true, edit @is_on_path, edit @steps)
+  @walk.set_marks(@graph, depth, false, edit @steps)
+  @distances.measure(@components, @walk.start, @walk.is_on_path, range, max_steps)
+  @walk.set_marks(@graph, depth, true, edit @steps)
   @measured_at = depth
   @distances.range >= range
 }
 
-// Returns the cycle that the next edge completes, and moves past that edge.
-fn Limited.close_cycle(edit self) -> List<Size> {
-  proved require @start < @end_start and @has_edge_left()
-  proved require @graph.target(@next_edge) == @start and @path.size < @max_edges
-  claim @has_same_task(old self) and @start == old @start
-  claim (old self).has_left(result) and @comes_before_the_rest(result)
-  claim every cycle: List<Size> {
-    @has_left(cycle) == ((old self).has_left(cycle) and result != cycle)
-  }
-
-  claim @steps_taken() == (old self).steps_taken()
-
-  cycle = closed_by(@path, @next_edge)
-  @fruitful_edges = @path.size
-  @schedule.note_cycle()
-  @next_edge += 1
-  prove every other: List<Size> {
-    if @has_left(other) { is_earlier(cycle, other) }
-  } by {
-    is_after(other, @path, cycle[@path.size])
-  }
-
-  cycle
-}
-
 // Follows the next edge.
 fn Limited.advance(edit self) {
-  proved require @start < @end_start and @has_edge_left()
-  proved require @graph.target(@next_edge) != @start
-    and not @is_ruled_out(@graph.target(@next_edge))
+  proved require @walk.start < @end_start and @walk.has_edge_left(@graph)
+  proved require @graph.target(@walk.next_edge) != @walk.start
+    and not @is_ruled_out(@graph.target(@walk.next_edge))
   claim passes_no_cycle(old self, self)
-    and @start == old @start
-    and @path.size == (old @path).size + 1
+    and @walk.start == old @walk.start
+    and @walk.path.size == (old @walk.path).size + 1
   claim if (old self).is_measured_at_tip() { @is_on_a_cycle() }
   claim @steps_taken() == (old self).steps_taken()
 
-  node = @graph.edges[@next_edge].to
-  @path.push(@next_edge)
-  @is_on_path[node] = true
-  @next_edge = @graph.first_edge(node)
+  node = @walk.advance(@graph)
   @schedule.note_advance(@graph.weight_of(node))
-  proof advancing_keeps_hopeless((old self).outlook(), @outlook(), old @next_edge)
+  proof advancing_keeps_hopeless((old self).outlook(), @outlook(), old @walk.next_edge)
   proof if (old self).is_measured_at_tip() { path_leads_to_cycle(self) }
 }
 
 // Steps back from a tip whose edges have all been tried.
 fn Limited.retreat(edit self) {
-  proved require not @path.is_empty() and not @has_edge_left()
+  proved require not @walk.path.is_empty() and not @walk.has_edge_left(@graph)
   claim passes_no_cycle(old self, self)
-    and @start == old @start
-    and @path.size == (old @path).size - 1
+    and @walk.start == old @walk.start
+    and @walk.path.size == (old @walk.path).size - 1
   claim @steps_taken() == (old self).steps_taken()
 
-  edge = @path.pop() else panic("the start has no edge to step back along")
-  node = @graph.edges[edge].to
-  @is_on_path[node] = false
-  @next_edge = edge + 1
-  @schedule.note_retreat(@graph.weight_of(node), @path.size)
-  if @measured_at == @path.size + 1 { @measured_at = none }
-  if @fruitful_edges > @path.size {
+  Retreat { node, was_fruitful } = @walk.retreat(@graph)
+  @schedule.note_retreat(@graph.weight_of(node), @walk.path.size)
+  if @measured_at == @walk.path.size + 1 { @measured_at = none }
+  if was_fruitful {
     // This node has a way back to the start, and the dead ends may have one through it.
-    @fruitful_edges = @path.size
     @dead_ends.clear()
   } else {
-    proof retreating_keeps_hopeless((old self).outlook(), @outlook(), edge)
-    @dead_ends.add(node, @path.size)
+    proof retreating_keeps_hopeless((old self).outlook(), @outlook(), @walk.next_edge - 1)
+    @dead_ends.add(node, @walk.path.size)
   }
 }
 
-// Moves on from a start whose edges have all been tried. The next start's edges follow its own, so
-// next_edge is already right.
+// Moves on from a start whose edges have all been tried.
 fn Limited.move_start(edit self) {
-  proved require @start < @end_start and @path.is_empty() and not @has_edge_left()
-  claim passes_no_cycle(old self, self) and @start == old @start + 1 and @path.is_empty()
+  proved require @walk.start < @end_start
+    and @walk.path.is_empty()
+    and not @walk.has_edge_left(@graph)
+  claim passes_no_cycle(old self, self)
+    and @walk.start == old @walk.start + 1
+    and @walk.path.is_empty()
   claim @steps_taken() == (old self).steps_taken()
 
-  @start += 1
+  @walk.move_start()
   @dead_ends.clear()
   @measured_at = none
   @schedule = Schedule.new()
@@ -387,7 +339,7 @@ pub spec fn Limited.wants(self, cycle: [Size]) -> Bool {
 
 // Whether it's one of those, and the search has yet to return it.
 pub spec fn Limited.has_left(self, cycle: [Size]) -> Bool {
-  @wants(cycle) and not is_before(cycle, @path, @next_edge)
+  @wants(cycle) and not @walk.has_passed(cycle)
 }
 
 pub spec fn Limited.comes_before_the_rest(self, found: [Size]) -> Bool {
@@ -411,17 +363,13 @@ pub fn Limited.steps_taken(self) -> i128 { i128(@steps) + @distances.steps }
 pub spec fn Limited.item_count(self) -> Int {
   claim result <= 3 * @graph.edges.size + 8 * @graph.node_count + 2
 
-  proof pigeonhole_in_range(@path, edge => edge, 0, @graph.edges.size)
+  proof pigeonhole_in_range(@walk.path, edge => edge, 0, @graph.edges.size)
 
   Limited {
     graph,
     max_edges: _,
     end_start: _,
-    start: _,
-    path,
-    is_on_path,
-    next_edge: _,
-    fruitful_edges: _,
+    walk: place,
     dead_ends: failed,
     components: parts,
     distances: measured,
@@ -432,8 +380,7 @@ pub spec fn Limited.item_count(self) -> Int {
   } = self
 
   graph.item_count()
-    + path.size
-    + is_on_path.size
+    + place.item_count()
     + failed.item_count()
     + parts.item_count()
     + measured.item_count()

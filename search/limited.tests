@@ -58,9 +58,9 @@ fn size_of(graph: Digraph) -> Int { graph.node_count + graph.edges.size }
 fn count_with_bounded_delay(graph: Digraph, max_edges: Size, limit: Int) -> Int {
   var search = Limited.new(graph, graph.node_count, max_edges), count = 0
   while count < limit {
-    (steps, start) = (search.total_steps(), search.start)
+    (steps, start) = (search.total_steps(), search.walk.start)
     cycle = search.next()
-    passes = 2 * max_edges + search.start - start
+    passes = 2 * max_edges + search.walk.start - start
     expect search.total_steps() - steps <= 2 * passes * size_of(graph)
     if cycle is none { break }
     count += 1

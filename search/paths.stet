@@ -1,42 +1,5 @@
-// What both searches share: how a path is closed or marked, and the terms in which they say where
-// their walk is and which cycles it has passed.
+// The terms in which a walk says where it is and which cycles it has passed.
 import ./digraph { Digraph }
-
-// The same as `path + [edge]`, which would copy the path and then move it to make room.
-pub fn closed_by(path: [Size], edge: Size) -> List<Size> {
-  claim result == path + [edge]
-
-  var cycle = List<Size>()
-  cycle.reserve(path.size + 1)
-  cycle.extend(path)
-  cycle.push(edge)
-  cycle
-}
-
-// Empties a path and unmarks its nodes, in a step for each of its edges.
-pub fn clear_path(graph: Digraph, edit path: List<Size>, edit marks: List<Bool>, edit steps: Int) {
-  proved require marks_path(graph, path, marks) and every edge in path { edge < graph.edges.size }
-  claim path.is_empty() and marks_path(graph, path, marks)
-  claim steps == old steps + (old path).size
-
-  set_marks(graph, path, false, edit marks, edit steps)
-  path.clear()
-}
-
-// Marks or unmarks the nodes that these edges lead to, in a step for each.
-pub fn set_marks(graph: Digraph, edges: [Size], to: Bool, edit marks: List<Bool>, edit steps: Int) {
-  proved require marks.size == graph.node_count and every edge in edges { edge < graph.edges.size }
-  claim marks.size == graph.node_count and steps == old steps + edges.size
-  claim every node, is_marked in marks {
-    is_marked
-      == if (any edge in edges { graph.target(edge) == node }) { to } else { (old marks)[node] }
-  }
-
-  for edge in edges {
-    steps += 1
-    marks[graph.edges[edge].to] = to
-  }
-}
 
 // These edges lead on from the start, through greater nodes, and visit none twice.
 pub spec fn is_path(graph: Digraph, start: Int, path: [Size]) -> Bool {

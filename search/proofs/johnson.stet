@@ -2,10 +2,6 @@
 
 part of johnson
 
-spec fn Johnson.has_edge_left(self) -> Bool {
-  @graph.source(@next_edge) == tip_of(@graph, @start, @path)
-}
-
 // Each cycle that begins at the start or later is inside one component.
 spec fn keeps_cycles(graph: Digraph, components: Components, start: Int) -> Bool {
   every cycle: List<Size> {
@@ -17,17 +13,19 @@ spec fn keeps_cycles(graph: Digraph, components: Components, start: Int) -> Bool
 
 spec fn passes_no_cycle(before: Johnson, after: Johnson) -> Bool {
   identical(after.graph, before.graph) and every cycle: List<Size> {
-    if after.graph.is_cycle(cycle) { after.has_passed(cycle) == before.has_passed(cycle) }
+    if after.graph.is_cycle(cycle) {
+      after.walk.has_passed(cycle) == before.walk.has_passed(cycle)
+    }
   }
 }
 
 // An edge to this node neither closes a cycle nor may be followed.
 spec fn Johnson.is_dead_end(self, node: Int) -> Bool {
   0 <= node < @graph.node_count
-    and node != @start
-    and (node < @start
-      or @components.label(node) != @components.label(@start)
-      or @is_on_path[node]
+    and node != @walk.start
+    and (node < @walk.start
+      or @components.label(node) != @components.label(@walk.start)
+      or @walk.is_on_path[node]
       or @blocks.is_blocked(node))
 }
 
@@ -41,9 +39,10 @@ spec fn Johnson.blocks_only_dead_ends(self) -> Bool {
 // So does every edge that was tried and given up on, from a node that the path reaches after its
 // fruitful edges. That's why such a node can be blocked when it has no edges left.
 spec fn Johnson.tried_only_dead_ends(self) -> Bool {
-  every i in @fruitful_edges..@path.size {
+  every i in @walk.fruitful_edges..@walk.path.size {
     every edge, arc in @graph.edges {
-      if arc.from == @graph.target(@path[i]) and edge < (@path.get(i + 1) else @next_edge) {
+      if arc.from == @graph.target(@walk.path[i])
+          and edge < (@walk.path.get(i + 1) else @walk.next_edge) {
         @is_dead_end(arc.to)
       }
     }
@@ -53,26 +52,27 @@ spec fn Johnson.tried_only_dead_ends(self) -> Bool {
 // A cycle that went on from the path into a dead end would find that node blocked, and so the next
 // one too, and would never get back to the start.
 proof fn no_cycle_through_dead_end(search: Johnson, cycle: [Size]) {
-  require search.has_edge_left(), search.is_dead_end(search.graph.target(search.next_edge))
+  require search.walk.has_edge_left(search.graph),
+    search.is_dead_end(search.graph.target(search.walk.next_edge))
   require search.graph.is_cycle(cycle)
-  claim not (search.path + [search.next_edge]).is_prefix_of(cycle)
+  claim not (search.walk.path + [search.walk.next_edge]).is_prefix_of(cycle)
 
-  if (search.path + [search.next_edge]).is_prefix_of(cycle) {
-    never_meets_dead_end(search, cycle, search.path.size)
+  if (search.walk.path + [search.walk.next_edge]).is_prefix_of(cycle) {
+    never_meets_dead_end(search, cycle, search.walk.path.size)
   }
 }
 
 proof fn never_meets_dead_end(search: Johnson, cycle: [Size], at: Int) {
   require search.graph.is_cycle(cycle), search.components.keeps_whole(search.graph, cycle)
-  require search.graph.source(cycle[0]) == search.start
-  require search.path.is_prefix_of(cycle), search.path.size <= at < cycle.size
+  require search.graph.source(cycle[0]) == search.walk.start
+  require search.walk.path.is_prefix_of(cycle), search.walk.path.size <= at < cycle.size
   decreases cycle.size - at
   claim not search.is_dead_end(search.graph.target(cycle[at]))
 
   if at + 1 < cycle.size {
     never_meets_dead_end(search, cycle, at + 1)
-    prove every i in 0..search.path.size {
-      search.graph.target(search.path[i]) == search.graph.source(cycle[i + 1])
+    prove every i in 0..search.walk.path.size {
+      search.graph.target(search.walk.path[i]) == search.graph.source(cycle[i + 1])
     }
   }
 }

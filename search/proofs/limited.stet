@@ -5,24 +5,20 @@ part of limited
 
 // The distances are exact for the path's first few edges.
 spec fn Limited.was_measured_at(self, size: Size) -> Bool {
-  size <= @path.size
-    and marks_path(@graph, @path[..size], @distances.avoided)
-    and @distances.are_exact(@components, @start)
+  size <= @walk.path.size
+    and marks_path(@graph, @walk.path[..size], @distances.avoided)
+    and @distances.are_exact(@components, @walk.start)
 }
 
 spec fn Limited.is_measured_at_tip(self) -> Bool {
-  @measured_at == @path.size and @distances.range >= @max_edges - @path.size - 1
+  @measured_at == @walk.path.size and @distances.range >= @max_edges - @walk.path.size - 1
 }
 
 spec fn Limited.is_at_same_place(self, other: Limited) -> Bool {
   @has_same_task(other)
-    and @start == other.start
-    and @path == other.path
-    and @next_edge == other.next_edge
-}
-
-spec fn Limited.has_edge_left(self) -> Bool {
-  @graph.source(@next_edge) == tip_of(@graph, @start, @path)
+    and @walk.start == other.walk.start
+    and @walk.path == other.walk.path
+    and @walk.next_edge == other.walk.next_edge
 }
 
 spec fn passes_no_cycle(before: Limited, after: Limited) -> Bool {
@@ -32,9 +28,9 @@ spec fn passes_no_cycle(before: Limited, after: Limited) -> Bool {
 
 // An edge to this node closes a cycle that's too long, or may not be followed, or leads too far.
 spec fn Limited.is_ruled_out(self, node: Int) -> Bool {
-  if node == @start { return @path.size >= @max_edges }
-  room = @max_edges - @path.size - 1
-  not is_open(@components, @start, @is_on_path, node)
+  if node == @walk.start { return @walk.path.size >= @max_edges }
+  room = @max_edges - @walk.path.size - 1
+  not is_open(@components, @walk.start, @walk.is_on_path, node)
     or room < 1
     or (@measured_at is not none
       and room <= @distances.range
@@ -43,13 +39,14 @@ spec fn Limited.is_ruled_out(self, node: Int) -> Bool {
 
 // Whether a cycle that's left begins with the path.
 spec fn Limited.is_on_a_cycle(self) -> Bool {
-  @path.size > 0 and any cycle: List<Size> { @has_left(cycle) and @path.is_prefix_of(cycle) }
+  @walk.path.size > 0
+    and any cycle: List<Size> { @has_left(cycle) and @walk.path.is_prefix_of(cycle) }
 }
 
 // The most careful moves that it can take to reach a cycle, apart from those to a new start. Once
 // the walk has stepped forward, it never steps back.
 spec fn Limited.moves_left(self, has_advanced: Bool) -> Int {
-  if has_advanced { @max_edges - @path.size } else { @max_edges + @path.size }
+  if has_advanced { @max_edges - @walk.path.size } else { @max_edges + @walk.path.size }
 }
 
 // Haste takes at most one step for each edge, where the bound has room for one for each node too.
@@ -71,7 +68,12 @@ proof fn haste_fits(search: Limited, starts: Int, moves: Int) {
 
 spec fn Limited.outlook(self) -> Outlook {
   Outlook {
-    region: Region { graph: @graph, components: @components, start: @start, avoided: @path },
+    region: Region {
+      graph: @graph,
+      components: @components,
+      start: @walk.start,
+      avoided: @walk.path,
+    },
     max_edges: @max_edges,
     has_met_limit: @dead_ends.has_met_limit,
   }
@@ -86,9 +88,10 @@ spec fn Limited.dead_ends_are_hopeless(self) -> Bool {
 // So is every edge that was tried and given up on, from a node that the path reaches after its
 // fruitful edges. That's why such a node is a dead end when it has no edges left.
 spec fn Limited.tried_only_hopeless(self) -> Bool {
-  every i in @fruitful_edges..@path.size {
+  every i in @walk.fruitful_edges..@walk.path.size {
     every edge, arc in @graph.edges {
-      if arc.from == @graph.target(@path[i]) and edge < (@path.get(i + 1) else @next_edge) {
+      if arc.from == @graph.target(@walk.path[i])
+          and edge < (@walk.path.get(i + 1) else @walk.next_edge) {
         @outlook().is_hopeless(arc.to, i + 1)
       }
     }
@@ -107,72 +110,74 @@ proof fn far_node_has_no_way_back(search: Limited, node: Size, room: Int) {
 }
 
 proof fn no_cycle_takes_edge(search: Limited, cycle: [Size]) {
-  require search.has_edge_left()
-  require search.outlook().is_hopeless(search.graph.target(search.next_edge), search.path.size)
+  require search.walk.has_edge_left(search.graph)
+  require search.outlook()
+    .is_hopeless(search.graph.target(search.walk.next_edge), search.walk.path.size)
   require search.wants(cycle), search.components.keeps_whole(search.graph, cycle)
-  claim not (search.path + [search.next_edge]).is_prefix_of(cycle)
+  claim not (search.walk.path + [search.walk.next_edge]).is_prefix_of(cycle)
 
-  if (search.path + [search.next_edge]).is_prefix_of(cycle) {
-    at = search.path.size
+  if (search.walk.path + [search.walk.next_edge]).is_prefix_of(cycle) {
+    at = search.walk.path.size
     cycle_leads_back(search.outlook().region, cycle, at, search.max_edges - at - 1)
   }
 }
 
 proof fn no_cycle_is_left_here(search: Limited) {
-  require not search.has_edge_left()
+  require not search.walk.has_edge_left(search.graph)
   claim not search.is_on_a_cycle()
 }
 
-// This walk goes on from the measured path, and its last node is the nearest that it has reached
+// This route goes on from the measured path, and its last node is the nearest that it has reached
 // since.
-spec fn Limited.can_complete(self, size: Size, walk: [Size]) -> Bool {
-  size < walk.size
-    and is_path(@graph, @start, walk)
-    and marks_path(@graph, walk[..size], @distances.avoided)
-    and @distances.are_real(@components, @start)
-    and @distances.is_within(tip_of(@graph, @start, walk), @max_edges - walk.size)
-    and every i in size..walk.size {
-      @distances.at(@graph.target(walk[i])) >= @distances.at(tip_of(@graph, @start, walk))
+spec fn Limited.can_complete(self, size: Size, route: [Size]) -> Bool {
+  size < route.size
+    and is_path(@graph, @walk.start, route)
+    and marks_path(@graph, route[..size], @distances.avoided)
+    and @distances.are_real(@components, @walk.start)
+    and @distances.is_within(tip_of(@graph, @walk.start, route), @max_edges - route.size)
+    and every i in size..route.size {
+      @distances.at(@graph.target(route[i])) >= @distances.at(tip_of(@graph, @walk.start, route))
     }
 }
 
-// Edges to ever nearer nodes lead to the start, and can't meet the walk.
-proof fn walk_completes(search: Limited, size: Size, walk: [Size]) {
-  require search.can_complete(size, walk), search.start < search.end_start
-  decreases search.max_edges - walk.size
-  claim any cycle: List<Size> { search.wants(cycle) and walk.is_prefix_of(cycle) }
+// Edges to ever nearer nodes lead to the start, and can't meet the route.
+proof fn route_completes(search: Limited, size: Size, route: [Size]) {
+  require search.can_complete(size, route), search.walk.start < search.end_start
+  decreases search.max_edges - route.size
+  claim any cycle: List<Size> { search.wants(cycle) and route.is_prefix_of(cycle) }
 
   (graph, distances) = (search.graph, search.distances)
-  tip = tip_of(graph, search.start, walk)
+  tip = tip_of(graph, search.walk.start, route)
   nearer = graph.edges.find_where(
     arc => arc.from == tip and distances.is_within(arc.to, distances.at(tip) - 1)
   )
   prove nearer is not none
   if nearer is some(edge) {
-    longer = walk + [Size(edge)]
-    if graph.target(edge) == search.start {
-      prove search.wants(longer) and walk.is_prefix_of(longer) and longer.size <= 1 << 48
+    longer = route + [Size(edge)]
+    if graph.target(edge) == search.walk.start {
+      prove search.wants(longer) and route.is_prefix_of(longer) and longer.size <= 1 << 48
     } else {
-      // The new node is off the measured path, and nearer than all that the walk has reached since.
-      prove is_path(graph, search.start, longer)
-      walk_completes(search, size, longer)
+      // The new node is off the measured path, and nearer than all that the route has reached
+      // since.
+      prove is_path(graph, search.walk.start, longer)
+      route_completes(search, size, longer)
     }
   }
 }
 
 // A walk that has just stepped to a node that's near enough has a cycle ahead of it.
 proof fn path_leads_to_cycle(search: Limited) {
-  require search.start < search.end_start,
-    search.measured_at is some(size) and size + 1 == search.path.size
+  require search.walk.start < search.end_start,
+    search.measured_at is some(size) and size + 1 == search.walk.path.size
   require search.distances.is_within(
-    tip_of(search.graph, search.start, search.path),
-    search.max_edges - search.path.size,
+    tip_of(search.graph, search.walk.start, search.walk.path),
+    search.max_edges - search.walk.path.size,
   )
-  require every edge in 0..search.next_edge {
-    search.graph.source(edge) != tip_of(search.graph, search.start, search.path)
+  require every edge in 0..search.walk.next_edge {
+    search.graph.source(edge) != tip_of(search.graph, search.walk.start, search.walk.path)
   }
 
   claim search.is_on_a_cycle()
 
-  if search.measured_at is some(size) { walk_completes(search, size, search.path) }
+  if search.measured_at is some(size) { route_completes(search, size, search.walk.path) }
 }

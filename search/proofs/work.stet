@@ -9,10 +9,10 @@
 part of johnson
 
 spec fn Johnson.work_left(self) -> Int {
-  (@graph.edges.size + @graph.size() - progress(@graph, @path, @next_edge))
+  (@graph.edges.size + @graph.size() - progress(@graph, @walk.path, @walk.next_edge))
     + 4 * @credit()
     + 2 * @blocks.waiting_count()
-    + 5 * (@graph.size() - @components.reversed.weight_before(@start))
+    + 5 * (@graph.size() - @components.reversed.weight_before(@walk.start))
     + if @may_split() { 5 * @graph.size() } else { 0 }
 }
 
@@ -33,15 +33,15 @@ spec fn Johnson.credit(self) -> Int {
 // A node has its weight once if it may yet be blocked, and once if it may yet gain a way back.
 spec fn Johnson.credit_of(self, node: Int) -> Int {
   (if @blocks.is_blocked(node) { 0 } else { @graph.weight(node) })
-    + if @fruitful_edges == 0 or @can_return(node) { 0 } else { @graph.weight(node) }
+    + if @walk.fruitful_edges == 0 or @can_return(node) { 0 } else { @graph.weight(node) }
 }
 
 // Whether this start has been on a cycle with other nodes, so that removing it splits a component.
 spec fn Johnson.may_split(self) -> Bool {
-  @fruitful_edges > 0 or any edge in 0..(@path.first() else @next_edge) {
-    @graph.source(edge) == @start
-      and @graph.target(edge) != @start
-      and @components.label(@graph.target(edge)) == @components.label(@start)
+  @walk.fruitful_edges > 0 or any edge in 0..(@walk.path.first() else @walk.next_edge) {
+    @graph.source(edge) == @walk.start
+      and @graph.target(edge) != @walk.start
+      and @components.label(@graph.target(edge)) == @components.label(@walk.start)
   }
 }
 
@@ -49,7 +49,7 @@ spec fn Johnson.may_split(self) -> Bool {
 spec data Region { graph: Digraph, components: Components, start: Int, avoided: List<Size> }
 
 spec fn Johnson.region(self, avoided: [Size]) -> Region {
-  Region { graph: @graph, components: @components, start: @start, avoided }
+  Region { graph: @graph, components: @components, start: @walk.start, avoided }
 }
 
 spec fn Region.has(self, node: Int) -> Bool {
@@ -72,26 +72,27 @@ spec fn Region.leads_back(self, node: Int) -> Bool {
   }
 }
 
-spec fn Johnson.fruitful_region(self) -> Region { @region(@path[..@fruitful_edges]) }
+spec fn Johnson.fruitful_region(self) -> Region { @region(@walk.path[..@walk.fruitful_edges]) }
 
 spec fn Johnson.can_return(self, node: Int) -> Bool {
   @fruitful_region().has(node) and @fruitful_region().leads_back(node)
 }
 
 spec fn Johnson.has_way_back(self) -> Bool {
-  @fruitful_edges == 0 or @fruitful_region().leads_back(@graph.target(@path[@fruitful_edges - 1]))
+  @walk.fruitful_edges == 0
+    or @fruitful_region().leads_back(@graph.target(@walk.path[@walk.fruitful_edges - 1]))
 }
 
 // The path and the blocked nodes are in the start's component, and have no node in common.
 spec fn Johnson.blocks_only_off_path(self) -> Bool {
-  (every edge in @path {
-    @components.label(@graph.target(edge)) == @components.label(@start)
+  (every edge in @walk.path {
+    @components.label(@graph.target(edge)) == @components.label(@walk.start)
   })
     and every node in 0..@graph.node_count {
       if @blocks.is_blocked(node) {
-        node > @start
-          and @components.label(node) == @components.label(@start)
-          and not @is_on_path[node]
+        node > @walk.start
+          and @components.label(node) == @components.label(@walk.start)
+          and not @walk.is_on_path[node]
       }
     }
 }
@@ -102,26 +103,26 @@ spec fn Johnson.blocked_marks(self) -> [Bool] {
 
 // With no path to stop them, the blocked nodes would be a trap in the start's component.
 proof fn none_is_blocked(search: Johnson) {
-  require search.path.is_empty()
+  require search.walk.path.is_empty()
   claim every node in 0..search.graph.node_count { not search.blocks.is_blocked(node) }
 
-  if search.start < search.graph.node_count {
+  if search.walk.start < search.graph.node_count {
     components.no_part_is_a_trap(
       search.components,
       search.graph,
-      search.start,
+      search.walk.start,
       search.blocked_marks(),
     )
   }
 }
 
 proof fn start_is_alone(search: Johnson) {
-  require search.start < search.graph.node_count, search.path.is_empty()
-  require not search.has_edge_left(), not search.may_split()
-  claim search.components.is_alone(search.start)
+  require search.walk.start < search.graph.node_count, search.walk.path.is_empty()
+  require not search.walk.has_edge_left(search.graph), not search.may_split()
+  claim search.components.is_alone(search.walk.start)
 
-  marks = range_list(0, search.graph.node_count).map(node => node == search.start)
-  components.no_part_is_a_trap(search.components, search.graph, search.start, marks)
+  marks = range_list(0, search.graph.node_count).map(node => node == search.walk.start)
+  components.no_part_is_a_trap(search.components, search.graph, search.walk.start, marks)
 }
 
 proof fn same_credit(before: Johnson, after: Johnson) {
@@ -153,24 +154,28 @@ proof fn credit_falls(before: Johnson, after: Johnson, spent: Size) {
 
 // A step back from a fruitful tip leaves a larger region, in which every way back is still one.
 proof fn way_back_grows(search: Johnson, shorter: [Size], tip: Size) {
-  require search.fruitful_edges == search.path.size, search.path.size > 0
-  require shorter == search.path[..search.path.size - 1],
-    tip == tip_of(search.graph, search.start, search.path)
+  require search.walk.fruitful_edges == search.walk.path.size, search.walk.path.size > 0
+  require shorter == search.walk.path[..search.walk.path.size - 1],
+    tip == tip_of(search.graph, search.walk.start, search.walk.path)
   claim every node in 0..search.graph.node_count {
     if search.fruitful_region().leads_back(node) { search.region(shorter).leads_back(node) }
   }
 
   claim search.region(shorter).has(tip) and search.region(shorter).leads_back(tip)
   claim shorter.size == 0
-    or search.region(shorter).leads_back(tip_of(search.graph, search.start, shorter))
+    or search.region(shorter).leads_back(tip_of(search.graph, search.walk.start, shorter))
 }
 
 // The nodes that are freed had no way back, and now have one. So does the tip.
 proof fn freeing_spends_credit(before: Johnson, after: Johnson, tip: Size) {
-  require before.fruitful_edges == before.path.size, before.path.size > 0
-  require tip == tip_of(before.graph, before.start, before.path)
-  require identical(after.graph, before.graph), after.fruitful_edges == before.path.size - 1
-  require identical(after.fruitful_region(), before.region(before.path[..before.path.size - 1]))
+  require before.walk.fruitful_edges == before.walk.path.size, before.walk.path.size > 0
+  require tip == tip_of(before.graph, before.walk.start, before.walk.path)
+  require identical(after.graph, before.graph),
+    after.walk.fruitful_edges == before.walk.path.size - 1
+  require identical(
+    after.fruitful_region(),
+    before.region(before.walk.path[..before.walk.path.size - 1]),
+  )
   require every trap: List<Bool> {
     if before.blocks.is_cut_off(before.graph, tip, trap) {
       after.blocks.frees_none_of(before.blocks, trap)
@@ -179,7 +184,7 @@ proof fn freeing_spends_credit(before: Johnson, after: Johnson, tip: Size) {
 
   claim after.credit() <= before.credit() - after.graph.weight(tip)
 
-  way_back_grows(before, before.path[..before.path.size - 1], tip)
+  way_back_grows(before, before.walk.path[..before.walk.path.size - 1], tip)
 
   // The blocked nodes are a trap, so none of them had a way back.
   prove before.fruitful_region().is_trap(before.blocked_marks())
@@ -211,9 +216,14 @@ spec fn path_nodes(graph: Digraph, path: [Size]) -> [Size] {
 }
 
 proof fn path_is_short(search: Johnson) {
-  claim search.path.size <= search.graph.node_count
+  claim search.walk.path.size <= search.graph.node_count
 
-  pigeonhole_in_range(search.path, edge => search.graph.target(edge), 0, search.graph.node_count)
+  pigeonhole_in_range(
+    search.walk.path,
+    edge => search.graph.target(edge),
+    0,
+    search.graph.node_count,
+  )
 }
 
 proof fn progress_is_within(graph: Digraph, start: Int, path: [Size], next_edge: Int) {
@@ -234,8 +244,8 @@ proof fn progress_is_within(graph: Digraph, start: Int, path: [Size], next_edge:
 proof fn work_is_linear(search: Johnson) {
   claim 0 <= search.work_left() <= 22 * search.graph.size()
 
-  progress_is_within(search.graph, search.start, search.path, search.next_edge)
-  digraph.distinct_nodes_fit(search.graph, path_nodes(search.graph, search.path))
+  progress_is_within(search.graph, search.walk.start, search.walk.path, search.walk.next_edge)
+  digraph.distinct_nodes_fit(search.graph, path_nodes(search.graph, search.walk.path))
   digraph.weight_is_within_size(search.graph, _ => true)
   prove 0 <= search.credit() <= 2 * search.graph.size()
 }
