@@ -54,8 +54,16 @@ pub fn Components.are_together(self, a: Size, b: Size) -> Bool {
   @labels[a] == @labels[b]
 }
 
+// Whether a cycle that begins at this start could visit this node on its way back. Only a greater
+// node of the start's component will do.
+pub fn Components.can_visit(self, start: Size, node: Size) -> Bool {
+  proved require start < @labels.size and node < @labels.size
+
+  node > start and @are_together(start, node)
+}
+
 // Counts the edges into the nodes that have a way to this start of fewer than max_edges edges,
-// through greater nodes of its component. The start's cycles within that limit take no other edges.
+// through nodes that its cycles could visit. Its cycles within that limit take no other edges.
 pub fn Components.edges_in_reach(self, start: Size, max_edges: Size, edit steps: Int) -> Size {
   proved require start < @labels.size
   claim result <= @reversed.edges.size and 0 <= steps - old steps <= @reversed.size()
@@ -84,10 +92,7 @@ pub fn Components.edges_in_reach(self, start: Size, max_edges: Size, edit steps:
       steps += 1
       count += 1
       source = @reversed.edges[edge].to
-      if distance < max_edges
-          and source > start
-          and @are_together(start, source)
-          and not distances.has(source) {
+      if distance < max_edges and @can_visit(start, source) and not distances.has(source) {
         distances[source] = distance
         reached.push(source)
       }

@@ -27,6 +27,11 @@ test "so are those of larger random graphs" (seed: u64) {
   expect_exact_components(samples.random_graph(seed, 30, each(40, 70)))
 }
 
+test "a cycle can visit only the greater nodes of its start's component" {
+  components = Components.new(graph_of(4, [(0, 1), (1, 2), (2, 0), (2, 3)]))
+  expect List.filled_by(4, node => components.can_visit(1, node)) == [false, false, true, false]
+}
+
 test "the edges in reach of a start are those near it in its own component" {
   // A ring of four nodes, with a fifth that only leads into it, and a separate pair.
   graph = graph_of(7, [(0, 1), (1, 2), (2, 3), (3, 0), (4, 0), (4, 4), (5, 6), (6, 5)])

@@ -5,6 +5,7 @@
 // cheap over a short range, however large the graph is.
 import ./components { Components }
 import ./digraph { Digraph }
+import ./walk { can_cross, is_open }
 
 pub type Distances {
   // This is none for a node that wasn't reached.
@@ -126,21 +127,6 @@ fn Distances.clear(edit self) {
     @steps += 1
     @by_node[node] = none
   }
-}
-
-// Whether a cycle that begins at the start, and follows the path, could go on through this node.
-pub fn can_cross(components: Components, start: Size, is_on_path: [Bool], node: Size) -> Bool {
-  proved require is_on_path.size == components.reversed.node_count
-  proved require start < is_on_path.size and node < is_on_path.size
-
-  node > start and components.are_together(start, node) and not is_on_path[node]
-}
-
-// What can_cross returns, as a claim can say it of any number.
-pub spec fn is_open(components: Components, start: Int, is_on_path: [Bool], node: Int) -> Bool {
-  node > start
-    and components.label(node) == components.label(start)
-    and is_on_path.get(node) == false
 }
 
 // Whether this node was reached, at no more than this distance.

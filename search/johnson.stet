@@ -7,7 +7,8 @@ import ./blocks { Blocks }
 import ./components { Components }
 import ./digraph { Digraph }
 import ./paths { is_next_edge, is_path, tip_of }
-import ./walk { Retreat, Walk }
+import ./proofs/region { Region }
+import ./walk { Retreat, Walk, can_cross }
 
 pub type Johnson {
   pub readonly graph: Digraph,
@@ -126,12 +127,9 @@ pub fn Johnson.skip_start(edit self) {
 }
 
 fn Johnson.can_enter(self, node: Size) -> Bool {
-  proved require node < @graph.node_count
+  proved require @walk.start < @end_start and node < @graph.node_count
 
-  node > @walk.start
-    and @components.are_together(@walk.start, node)
-    and not @walk.is_on_path[node]
-    and not @blocks.has(node)
+  can_cross(@components, @walk.start, @walk.is_on_path, node) and not @blocks.has(node)
 }
 
 // Follows the next edge.

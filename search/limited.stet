@@ -18,10 +18,11 @@ part proofs/limited, proofs/hopeless
 import ./components { Components }
 import ./dead_ends { DeadEnds }
 import ./digraph { Digraph }
-import ./distances { Distances, can_cross, is_open }
+import ./distances { Distances }
 import ./paths { is_earlier, is_path, marks_path, tip_of }
+import ./proofs/region { Region }
 import ./schedule { Schedule, glance_steps }
-import ./walk { Retreat, Walk }
+import ./walk { Retreat, Walk, can_cross, is_open }
 
 pub type Limited {
   pub readonly graph: Digraph,

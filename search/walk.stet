@@ -1,6 +1,7 @@
 // Where a depth-first walk is, and the moves that it can make. Both searches walk this way, and
 // differ only in how they tell which edges are worth following. The walk keeps its own stack, so it
 // can pause after any cycle, and a long path can't overflow the call stack.
+import ./components { Components }
 import ./digraph { Digraph }
 import ./paths { is_after, is_before, is_earlier, is_next_edge, is_path, marks_path, tip_of }
 
@@ -130,6 +131,21 @@ pub fn Walk.set_marks(edit self, graph: Digraph, depth: Size, to: Bool, edit ste
     steps += 1
     @is_on_path[graph.edges[edge].to] = to
   }
+}
+
+// Whether a cycle that begins at the start, and follows the path, could go on through this node.
+pub fn can_cross(components: Components, start: Size, is_on_path: [Bool], node: Size) -> Bool {
+  proved require is_on_path.size == components.reversed.node_count
+  proved require start < is_on_path.size and node < is_on_path.size
+
+  components.can_visit(start, node) and not is_on_path[node]
+}
+
+// What can_cross returns, as a claim can say it of any number.
+pub spec fn is_open(components: Components, start: Int, is_on_path: [Bool], node: Int) -> Bool {
+  node > start
+    and components.label(node) == components.label(start)
+    and is_on_path.get(node) == false
 }
 
 // Whether this is a walk of this graph.

@@ -4,37 +4,19 @@
 
 part of limited
 
-// Where a way back may go: through greater nodes of the start's component, avoiding those that some
-// edges lead to.
-spec data Region { graph: Digraph, components: Components, start: Int, avoided: List<Size> }
-
-spec fn Region.has(self, node: Int) -> Bool {
-  node > @start
-    and @components.label(node) == @components.label(@start)
-    and every edge in @avoided { @graph.target(edge) != node }
-}
-
-// Whether at most so many edges lead from this node through the region to the start.
-spec fn Region.leads_back(self, node: Int, room: Int) -> Bool {
-  decreases room
-
-  if node == @start { return room >= 0 }
-  room > 0
-    and @has(node)
-    and any arc in @graph.edges { arc.from == node and @leads_back(arc.to, room - 1) }
-}
-
-spec fn Region.avoiding(self, avoided: [Size]) -> Region { Region { ..self, avoided } }
-
 // Avoiding less, or having more room, loses no way back.
 proof fn way_back_remains(region: Region, fewer: [Size], node: Int, room: Int, more: Int) {
   require fewer.is_prefix_of(region.avoided), room <= more
   decreases room
-  claim if region.leads_back(node, room) { region.avoiding(fewer).leads_back(node, more) }
+  claim if region.leads_back_within(node, room) {
+    region.avoiding(fewer).leads_back_within(node, more)
+  }
 
   if node != region.start and room > 0 {
     prove every arc in region.graph.edges {
-      if region.leads_back(arc.to, room - 1) { region.avoiding(fewer).leads_back(arc.to, more - 1) }
+      if region.leads_back_within(arc.to, room - 1) {
+        region.avoiding(fewer).leads_back_within(arc.to, more - 1)
+      }
     } by {
       way_back_remains(region, fewer, arc.to, room - 1, more - 1)
     }
@@ -52,16 +34,18 @@ proof fn no_way_back_opens(
 ) {
   require region.avoided == fewer + [last], room <= most
   require every arc in region.graph.edges {
-    if arc.from == region.graph.target(last) { not region.leads_back(arc.to, most - 1) }
+    if arc.from == region.graph.target(last) { not region.leads_back_within(arc.to, most - 1) }
   }
 
   decreases room
-  claim if region.avoiding(fewer).leads_back(node, room) { region.leads_back(node, room) }
+  claim if region.avoiding(fewer).leads_back_within(node, room) {
+    region.leads_back_within(node, room)
+  }
 
   if node != region.start and room > 0 {
     prove every arc in region.graph.edges {
-      if region.avoiding(fewer).leads_back(arc.to, room - 1) {
-        region.leads_back(arc.to, room - 1) and region.leads_back(arc.to, most - 1)
+      if region.avoiding(fewer).leads_back_within(arc.to, room - 1) {
+        region.leads_back_within(arc.to, room - 1) and region.leads_back_within(arc.to, most - 1)
       }
     } by {
       no_way_back_opens(region, fewer, last, most, arc.to, room - 1)
@@ -77,7 +61,7 @@ proof fn cycle_leads_back(region: Region, cycle: [Size], at: Int, room: Int) {
   require region.avoided.is_prefix_of(cycle), region.avoided.size <= at < cycle.size
   require room >= cycle.size - at - 1
   decreases cycle.size - at
-  claim region.leads_back(region.graph.target(cycle[at]), room)
+  claim region.leads_back_within(region.graph.target(cycle[at]), room)
 
   if at + 1 < cycle.size { cycle_leads_back(region, cycle, at + 1, room - 1) }
 }
@@ -93,11 +77,11 @@ proof fn way_back_is_measured(region: Region, distances: Distances, node: Int, r
 
   require room <= distances.range
   decreases room
-  claim if region.leads_back(node, room) { distances.is_within(node, room) }
+  claim if region.leads_back_within(node, room) { distances.is_within(node, room) }
 
   if node != region.start and room > 0 and region.has(node) {
     prove every arc in region.graph.edges {
-      if arc.from == node and region.leads_back(arc.to, room - 1) {
+      if arc.from == node and region.leads_back_within(arc.to, room - 1) {
         distances.is_within(node, room)
       }
     } by {
@@ -117,8 +101,8 @@ spec fn Outlook.region_at(self, size: Int) -> Region {
 // Going to this node from a path of this size leads to no cycle. Unless the walk has met the limit,
 // that's not for want of room.
 spec fn Outlook.is_hopeless(self, node: Int, size: Int) -> Bool {
-  not @region_at(size).leads_back(node, @max_edges - size - 1)
-    and (@has_met_limit or not @region.leads_back(node, @max_edges - 1))
+  not @region_at(size).leads_back_within(node, @max_edges - size - 1)
+    and (@has_met_limit or not @region.leads_back_within(node, @max_edges - 1))
 }
 
 spec fn Outlook.keeps_hopeless(self, before: Outlook) -> Bool {

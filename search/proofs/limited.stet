@@ -101,7 +101,7 @@ spec fn Limited.tried_only_hopeless(self) -> Bool {
 proof fn far_node_has_no_way_back(search: Limited, node: Size, room: Int) {
   require search.measured_at is not none
   claim if room <= search.distances.range and not search.distances.is_within(node, room) {
-    not search.outlook().region.leads_back(node, room)
+    not search.outlook().region.leads_back_within(node, room)
   }
 
   if room <= search.distances.range {

@@ -45,33 +45,11 @@ spec fn Johnson.may_split(self) -> Bool {
   }
 }
 
-// Where a way back to the start may go: through its component, avoiding the fruitful edges' nodes.
-spec data Region { graph: Digraph, components: Components, start: Int, avoided: List<Size> }
-
 spec fn Johnson.region(self, avoided: [Size]) -> Region {
   Region { graph: @graph, components: @components, start: @walk.start, avoided }
 }
 
-spec fn Region.has(self, node: Int) -> Bool {
-  node > @start
-    and @components.label(node) == @components.label(@start)
-    and every edge in @avoided { @graph.target(edge) != node }
-}
-
-// No edge leads from a marked node to the start, or to an unmarked node of the region.
-spec fn Region.is_trap(self, marks: [Bool]) -> Bool {
-  marks.size == @graph.node_count and every arc in @graph.edges {
-    if marks[arc.from] { arc.to != @start and (marks[arc.to] or not @has(arc.to)) }
-  }
-}
-
-// A node that's in no trap has a way through the region to the start.
-spec fn Region.leads_back(self, node: Int) -> Bool {
-  every marks: List<Bool> {
-    if @is_trap(marks) { marks.get(node) != true }
-  }
-}
-
+// The region that avoids only the fruitful edges' nodes.
 spec fn Johnson.fruitful_region(self) -> Region { @region(@walk.path[..@walk.fruitful_edges]) }
 
 spec fn Johnson.can_return(self, node: Int) -> Bool {
