@@ -44,7 +44,7 @@ test "once it has run out of nodes, the others are beyond any range" {
 }
 
 test "a short range takes a few steps in a large graph" {
-  ring = graph_of(1000, List.filled_by(1000, node => (node, (node + 1) % 1000)))
+  ring = graph_of(1000, samples.ring(1000))
   var distances = Distances.new(1000)
   for _ in 0..10 { distances.measure_around(ring, 0, [], 3) }
   expect distances.steps <= 10 * 11

@@ -1,9 +1,9 @@
-import ./brute_force
+import ./helpers { by_brute_force }
 import ./samples { Sample, graph_of }
 
 // Takes up to this many cycles from each start, and skips the rest.
 fn expect_as_brute_force(graph: Digraph, max_edges: Size, per_start: Size) {
-  all = brute_force.cycles_of(graph.edges.map(arc => (Int(arc.from), Int(arc.to))))
+  all = by_brute_force(graph)
   var search = Engine.new(graph, graph.node_count, max_edges)
   for start in 0..graph.node_count {
     group = all.filter(cycle => cycle.size <= max_edges and graph.edges[cycle[0]].from == start)

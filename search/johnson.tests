@@ -1,14 +1,10 @@
-import ./brute_force
-import ./samples { Sample, diamonds, graph_of }
+import ./helpers { by_brute_force, size_of }
+import ./samples { Sample, chain, diamonds, graph_of, ring }
 
 fn all_cycles(graph: Digraph) -> List<List<Int>> {
   var search = Johnson.new(graph, graph.node_count), cycles = List<List<Int>>()
   while search.next() is some(cycle) { cycles.push(cycle.map(edge => Int(edge))) }
   cycles
-}
-
-fn by_brute_force(graph: Digraph) -> List<List<Int>> {
-  brute_force.cycles_of(graph.edges.map(arc => (Int(arc.from), Int(arc.to))))
 }
 
 test "it agrees with brute force on generated graphs" (sample: Sample) {
@@ -61,17 +57,13 @@ test "it stops at the last of its starts" {
 // those looks at a node or an edge only a few times.
 const steps_per_item = 8
 
-fn Johnson.total_steps(self) -> Int { @steps + @blocks.steps + @components.steps }
-
-fn size_of(graph: Digraph) -> Int { graph.node_count + graph.edges.size }
-
 // Asks for up to this many cycles, holds each call to the bound, and returns how many there were.
 fn count_with_linear_delay(graph: Digraph, limit: Int) -> Int {
   var search = Johnson.new(graph, graph.node_count), count = 0
   while count < limit {
-    before = search.total_steps()
+    before = search.steps_taken()
     cycle = search.next()
-    expect search.total_steps() - before <= steps_per_item * size_of(graph)
+    expect search.steps_taken() - before <= steps_per_item * size_of(graph)
     expect search.walk.path.size < graph.node_count
     if cycle is none { break }
     count += 1
@@ -99,24 +91,21 @@ test "starts that are on no cycle cost linear time in all" {
 }
 
 test "so do starts whose only cycle has been listed" {
-  ring = List.filled_by(1000, node => (node, (node + 1) % 1000))
-  expect count_with_linear_delay(graph_of(1000, ring), 9) == 1
+  expect count_with_linear_delay(graph_of(1000, ring(1000)), 9) == 1
 }
 
 test "dead ends aren't searched again at each step back along a long path" {
   // Each node of a ring has an edge into a tail, which leads back only to the ring's second node.
-  ring = List.filled_by(500, node => (node, (node + 1) % 500))
   exits = List.filled_by(499, i => (i + 1, 500))
   tail = List.filled_by(499, i => (500 + i, 501 + i)) + [(999, 1)]
-  expect count_with_linear_delay(graph_of(1000, ring + exits + tail), 5) == 5
+  expect count_with_linear_delay(graph_of(1000, ring(500) + exits + tail), 5) == 5
 }
 
 test "many small components take linear time in all" {
   // Each pair of nodes is a cycle, and has an edge to the next pair.
-  ends =
-    List.filled_by(999, node => (node, node + 1)) + List.filled_by(500, i => (2 * i + 1, 2 * i))
+  ends = chain(1000) + List.filled_by(500, i => (2 * i + 1, 2 * i))
   graph = graph_of(1000, ends)
   var search = Johnson.new(graph, graph.node_count), count = 0
   while search.next() is not none { count += 1 }
-  expect count == 500 and search.total_steps() <= 2 * steps_per_item * size_of(graph)
+  expect count == 500 and search.steps_taken() <= 2 * steps_per_item * size_of(graph)
 }

@@ -26,6 +26,13 @@ pub fn both_ways(ends: [(Int, Int)]) -> List<(Int, Int)> {
   ends.flat_map(((from, to)) => [(from, to), (to, from)])
 }
 
+// Each of so many nodes but the last has an edge to the next.
+pub fn chain(node_count: Size) -> List<(Int, Int)> {
+  List.filled_by(node_count - 1, node => (node, node + 1))
+}
+
+pub fn ring(node_count: Size) -> List<(Int, Int)> { chain(node_count) + [(node_count - 1, 0)] }
+
 // Every node has an edge to every other.
 pub fn complete(node_count: Size) -> Digraph {
   pairs = List.filled_by(node_count * node_count, i => (i / node_count, i % node_count))
