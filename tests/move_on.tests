@@ -1,7 +1,7 @@
 // Tests of moving on, as the package's users see it. A cycle is written as its positions.
 import cycles { PassedOver, Search, Through }
 import ../search/samples { Sample, SampleNode }
-import ./narrowed {
+import ./helpers {
   allowed_cycles, doubled_ring, edges_of, ends_of, example, in_groups, lettered, listed, name_of,
 }
 

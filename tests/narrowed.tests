@@ -1,22 +1,9 @@
 // Tests of narrowed searches, as the package's users see them. A cycle is written as its positions.
-import cycles { Edge, NoSuchEdge, Search, Through }
-import ../search/brute_force
+import cycles { NoSuchEdge, Through }
 import ../search/samples { Sample, SampleNode }
-
-pub fn edges_of<Node: Copy>(ends: [(Node, Node)]) -> List<Edge<Node, ()>> {
-  ends.map(((from, to)) => Edge { from, to, label: () })
+import ./helpers {
+  allowed_cycles, doubled_ring, edges_of, ends_of, example, in_groups, lettered, listed, name_of,
 }
-
-// Each word is an edge, from its first letter to its second.
-pub fn lettered(words: Str) -> List<Edge<Text, ()>> {
-  words.words().map(word => Edge { from: word[..1], to: word[1..], label: () })
-}
-
-pub fn listed<Node: Ordered + Copy>(take search: Search<Node, ()>) -> List<List<Int>> {
-  (take search).map(cycle => cycle.positions.map(position => Int(position)))
-}
-
-pub fn example() -> List<Edge<Text, ()>> { lettered("ba ab bc ca cc cd db ca da") }
 
 test "a limit leaves out the longer cycles" {
   all: List<List<Int>> = [[1, 0], [1, 2, 3], [1, 2, 5, 8], [1, 2, 7], [2, 5, 6], [4]]
@@ -108,11 +95,6 @@ test "the filter's failure reaches the caller" {
   }
 }
 
-// Nodes 1 to 40 make a ring with 2^40 cycles, and 0 is on one cycle of two edges.
-pub fn doubled_ring() -> List<Edge<Int, ()>> {
-  edges_of(List.filled_by(80, i => (i / 2 + 1, (i / 2 + 1) % 40 + 1)) + [(1, 0), (0, 1)])
-}
-
 test "a limit passes over a vast number of long cycles at once" {
   expect listed(cycles.find_narrowed(doubled_ring(), max_edges: 39)) == [[81, 80]]
 }
@@ -123,21 +105,6 @@ test "so does a chosen node or edge" {
   expect listed(cycles.find_narrowed(doubled_ring(), max_edges, :edges([81]))) == [[81, 80]]
 }
 
-// The nodes are spread out, and some are negative, so that they differ from the numbers that the
-// search gives them.
-pub fn name_of(node: SampleNode) -> Int { 20 - 7 * node }
-
-pub fn ends_of(sample: Sample) -> List<(Int, Int)> {
-  sample.ends.map(((from, to)) => (name_of(from), name_of(to)))
-}
-
-// What brute force finds, without the cycles that are too long or have a rejected node.
-pub fn allowed_cycles(ends: [(Int, Int)], max_edges: Size, rejected: [Int]) -> List<List<Int>> {
-  brute_force.cycles_of(ends).filter(cycle => {
-    cycle.size <= max_edges and not cycle.any(at => rejected.has(ends[at].0))
-  })
-}
-
 test "a limit and a filter give what brute force does" (sample: Sample, reject: SampleNode?) {
   ends = ends_of(sample)
   rejected: List<Int> = if reject is some(node) { [name_of(node)] } else { [] }
@@ -145,19 +112,6 @@ test "a limit and a filter give what brute force does" (sample: Sample, reject: 
     search = cycles.find_narrowed(edges_of(ends), max_edges, keep: node => not rejected.has(node))
     expect listed(search) == allowed_cycles(ends, max_edges, rejected)
   }
-}
-
-// Keeps the cycles that have an edge in some group, and sorts them by the least such group, and
-// then by their positions from that edge onward.
-pub fn in_groups(all: [List<Int>], group_of: fn(Int) -> Int?) -> List<List<Int>> {
-  var keyed = List<(Int, List<Int>, List<Int>)>()
-  for cycle in all {
-    group = cycle.filter_map(at => group_of(at)).min() else continue
-    first = cycle.find_where(at => group_of(at) == group) else panic("an edge is in that group")
-    keyed.push((group, cycle[first..] + cycle[..first], cycle))
-  }
-
-  keyed.sorted().map(each => each.2)
 }
 
 test "chosen nodes give what brute force does, with any limit and filter" (

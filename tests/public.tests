@@ -2,29 +2,27 @@
 import cycles { Edge }
 import ../search/brute_force
 import ../search/samples { Sample, SampleNode }
+import ./helpers { ends_of, name_of }
 
 fn edge<Node, Label>(take from: Node, take to: Node, take label: Label) -> Edge<Node, Label> {
   Edge { from, to, label }
 }
 
-// Each edge is labeled with its position. The nodes are spread out, and some are negative, so that
-// they differ from the numbers that the search gives them.
-fn edges_of(sample: Sample) -> List<Edge<Int, Int>> {
-  List.filled_by(sample.ends.size, position => {
-    (from, to) = sample.ends[position]
-    edge(20 - 7 * from, 20 - 7 * to, position)
-  })
+// Each edge is labeled with its position.
+fn labeled_edges(sample: Sample) -> List<Edge<Int, Int>> {
+  ends = ends_of(sample)
+  List.filled_by(ends.size, position => edge(ends[position].0, ends[position].1, position))
 }
 
-fn by_brute_force(edges: [Edge<Int, Int>]) -> List<List<Edge<Int, Int>>> {
+fn edges_by_brute_force(edges: [Edge<Int, Int>]) -> List<List<Edge<Int, Int>>> {
   found = brute_force.cycles_of(edges.map(each => (each.from, each.to)))
   found.map(cycle => cycle.map(position => edges[position]))
 }
 
 test "it lists what brute force finds, in the documented order" (sample: Sample) {
-  edges = edges_of(sample)
+  edges = labeled_edges(sample)
   found = cycles.find(edges).list()
-  expect found.map(cycle => cycle.edges) == by_brute_force(edges)
+  expect found.map(cycle => cycle.edges) == edges_by_brute_force(edges)
   expect found.all(cycle => cycle.positions.map(position => Int(position)) == cycle.labels())
 }
 
@@ -77,9 +75,9 @@ test "nodes and labels can borrow" {
 }
 
 test "a copy of a paused search carries on by itself" (sample: Sample, pause: u8) {
-  all = cycles.find(edges_of(sample)).list()
+  all = cycles.find(labeled_edges(sample)).list()
   taken = min(Int(pause) % 8, all.size)
-  var search = cycles.find(edges_of(sample))
+  var search = cycles.find(labeled_edges(sample))
   for at in 0..taken { expect search.next() == all[at] }
   saved = copy search
   for at in taken..all.size { expect search.next() == all[at] }
@@ -91,12 +89,12 @@ test "filtering gives the cycles of the graph without the rejected nodes" (
   sample: Sample,
   rejected: List<SampleNode>,
 ) {
-  edges = edges_of(sample)
-  deleted = rejected.first_items(3).map(node => 20 - 7 * node)
+  edges = labeled_edges(sample)
+  deleted = rejected.first_items(3).map(name_of)
   left = edges.filter(each => not deleted.has(each.from) and not deleted.has(each.to))
   found = cycles.find_among(edges, node => not deleted.has(node)).list()
   expect found.map(cycle => cycle.edges) == cycles.find(left).map(cycle => cycle.edges)
-  expect found.map(cycle => cycle.edges) == by_brute_force(left)
+  expect found.map(cycle => cycle.edges) == edges_by_brute_force(left)
 
   // The positions are still those of the whole list.
   expect found.all(cycle => cycle.positions.map(position => Int(position)) == cycle.labels())
@@ -140,14 +138,14 @@ test "a filter that has failed is asked nothing more" {
 }
 
 test "batches follow on from each other, and skip nothing" (sample: Sample) {
-  all = cycles.find(edges_of(sample)).list()
-  var search = cycles.find(edges_of(sample))
+  all = cycles.find(labeled_edges(sample)).list()
+  var search = cycles.find(labeled_edges(sample))
   expect search.next_up_to(0).is_empty()
   for batch in all.chunks(3) { expect search.next_up_to(3) == batch }
   expect search.next_up_to(3).is_empty()
 }
 
 test "the largest limit gives all the cycles that there are" (sample: Sample) {
-  var search = cycles.find(edges_of(sample))
-  expect search.next_up_to(Size.largest()) == cycles.find(edges_of(sample)).list()
+  var search = cycles.find(labeled_edges(sample))
+  expect search.next_up_to(Size.largest()) == cycles.find(labeled_edges(sample)).list()
 }

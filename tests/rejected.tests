@@ -2,7 +2,7 @@
 import cycles { Edge, NoSuchEdge, Search, Through }
 import sim
 import ../search/samples { Sample, SampleNode }
-import ./narrowed { edges_of, ends_of, listed, name_of }
+import ./helpers { edges_of, ends_of, listed, name_of }
 
 fn bytes_to_copy<Node: Ordered + Copy>(search: Search<Node, ()>) -> Int {
   var copies = List<Search<Node, ()>>()
