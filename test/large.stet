@@ -1,6 +1,6 @@
 // Runs the package at a size where a quadratic step or a recursive search would show. It prints how
 // long each graph took, and holds its setup and the waits for its first cycles to limits.
-import cycles { Edge, PassedOver, Search, Through }
+import cycles { Cycle, Edge, PassedOver, Search, Through }
 import random
 import unix
 
@@ -43,9 +43,37 @@ fn edges_by(count: Size, ends: fn(Int) -> (Int, Int)) -> Edges {
   })
 }
 
+fn one_edge(from: Int, to: Int) -> Edges { edges_by(1, _ => (from, to)) }
+
+fn chain(length: Size) -> Edges { edges_by(length, i => (i, i + 1)) }
+
+fn ring(length: Size) -> Edges { edges_by(length, i => (i, (i + 1) % length)) }
+
+// The hub has an edge to each of the nodes that follow it.
+fn spokes(hub: Int, count: Size) -> Edges { edges_by(count, i => (hub, hub + i + 1)) }
+
+fn reversed(edges: Edges) -> Edges { edges_by(edges.size, i => (edges[i].to, edges[i].from)) }
+
+// All the edges, and then all their reverses.
+fn out_and_back(edges: Edges) -> Edges { edges + reversed(edges) }
+
+// Each edge is followed by its reverse.
+fn both_ways(edges: Edges) -> Edges {
+  edges.flat_map(edge => [edge, Edge { from: edge.to, to: edge.from, label: () }])
+}
+
+// Each edge is followed by a parallel one.
+fn doubled(edges: Edges) -> Edges { List.filled_by(2 * edges.size, i => edges[i / 2]) }
+
+fn star(hub: Int, count: Size) -> Edges { out_and_back(spokes(hub, count)) }
+
 fn complete(node_count: Size) -> Edges {
   pairs = edges_by(node_count * node_count, i => (i / node_count, i % node_count))
   pairs.filter(edge => edge.from != edge.to)
+}
+
+fn check_count(graph: Str, expected: Int, found: Int) {
+  if found != expected { fail WrongCount { graph, expected, found } }
 }
 
 fn check(graph: Str, take edges: Edges, expected: Int) {
@@ -54,7 +82,7 @@ fn check(graph: Str, take edges: Edges, expected: Int) {
   ready = Clock.monotonic()
   found = search.count()
   Console.print("{graph}: set up in {ready - began}, {found} cycles in {Clock.monotonic() - ready}")
-  if found != expected { fail WrongCount { graph, expected, found } }
+  check_count(graph, expected, found)
 }
 
 fn processor_time() -> Duration {
@@ -98,25 +126,17 @@ fn check_times<Node: Ordered + Copy>(
 
 // The first three graphs have dead ends inside a component, so their nodes are blocked and freed.
 fn check_waits(narrowing: Narrowing) {
-  spokes = edges_by(size, i => (1, i + 2)) + edges_by(size, i => (i + 2, 1))
-  (out, back) = (edges_by(1, _ => (0, 1)), edges_by(1, _ => (1, 0)))
-  check_first_waits("dead ends around a hub", out + spokes + back, narrowing)
-
-  forward = edges_by(size, i => (i, i + 1))
-  check_first_waits("a two-way chain", forward + edges_by(size, i => (i + 1, i)), narrowing)
+  dead_ends = one_edge(0, 1) + star(1, size) + one_edge(1, 0)
+  check_first_waits("dead ends around a hub", dead_ends, narrowing)
+  check_first_waits("a two-way chain", out_and_back(chain(size)), narrowing)
 
   // Each node of the ring has an edge into the tail, which leads back only to the ring's second.
-  ring = edges_by(size, i => (i, (i + 1) % size))
   exits = edges_by(size - 1, i => (i + 1, size))
   tail = edges_by(size, i => (size + i, if i + 1 < size { size + i + 1 } else { 1 }))
-  check_first_waits("a ring with a tail", ring + exits + tail, narrowing)
+  check_first_waits("a ring with a tail", ring(size) + exits + tail, narrowing)
 
-  check_first_waits("a ring that falls apart", ring, narrowing)
-  check_first_waits(
-    "starts that are on no cycle",
-    forward + edges_by(1, _ => (size, size)),
-    narrowing,
-  )
+  check_first_waits("a ring that falls apart", ring(size), narrowing)
+  check_first_waits("starts that are on no cycle", chain(size) + one_edge(size, size), narrowing)
 }
 
 // Each node of a ring also has edges to and from a node that the filter rejects.
@@ -135,16 +155,25 @@ fn check_filtered_names() {
   check_times("names, half of them rejected", edge_count, processor_time() - began, search)
 }
 
-fn check_run(graph: Str, edges: Edges, max_edges: Size, through: Through<Int>, expected: Int) {
+// Starts a narrowed search, and returns what `use` makes of it. The two are held to one time limit.
+fn timed_run<Outcome, E>(
+  graph: Str,
+  edges: Edges,
+  max_edges: Size,
+  through: Through<Int>,
+  use: fn(take Search<Int, ()>) -> Outcome fails E,
+) -> Outcome {
   began = processor_time()
-  found = cycles.find_narrowed(edges, max_edges, through).count()
-  check_outcome(graph, processor_time() - began, expected, found)
+  outcome = use(cycles.find_narrowed(edges, max_edges, through))
+  run = processor_time() - began
+  Console.print("{graph}: ran for {run} of the {longest_narrowed_run} allowed")
+  if run > longest_narrowed_run { fail SlowRun { graph, run } }
+  outcome
 }
 
-fn check_outcome(graph: Str, run: Duration, expected: Int, found: Int) {
-  Console.print("{graph}: {found} cycles in {run} of the {longest_narrowed_run} allowed")
-  if found != expected { fail WrongCount { graph, expected, found } }
-  if run > longest_narrowed_run { fail SlowRun { graph, run } }
+fn check_run(graph: Str, edges: Edges, max_edges: Size, through: Through<Int>, expected: Int) {
+  found = timed_run(graph, edges, max_edges, through, search => (take search).count())
+  check_count(graph, expected, found)
 }
 
 fn every_edge(edges: Edges) -> Through<Int> { :edges(List.filled_by(edges.size, at => at)) }
@@ -161,29 +190,24 @@ fn check_narrowed_runs() {
   check_run("a grid, limit 5", grid, 5, :anything, 0)
   check_run("a grid, limit 5, every edge chosen", grid, 5, every_edge(grid), 0)
 
-  ring = edges_by(size, i => (i, (i + 1) % size))
-  check_run("a ring, limit its length", ring, size, :anything, 1)
-  check_run("a ring, limit one less", ring, size - 1, :anything, 0)
-  check_run("a ring, every edge chosen", ring, Size.largest(), every_edge(ring), 1)
-  check_run("a ring, every edge chosen, limit its length", ring, size, every_edge(ring), 1)
-  check_run("a ring and one more node", ring + edges_by(1, _ => (0, size)), size, :anything, 1)
+  long = ring(size)
+  check_run("a ring, limit its length", long, size, :anything, 1)
+  check_run("a ring, limit one less", long, size - 1, :anything, 0)
+  check_run("a ring, every edge chosen", long, Size.largest(), every_edge(long), 1)
+  check_run("a ring, every edge chosen, limit its length", long, size, every_edge(long), 1)
+  check_run("a ring and one more node", long + one_edge(0, size), size, :anything, 1)
 
-  chain = edges_by(size, i => (i, i + 1)) + edges_by(size, i => (i + 1, i))
-  check_run("a two-way chain, limit 5", chain, 5, :anything, size)
+  check_run("a two-way chain, limit 5", out_and_back(chain(size)), 5, :anything, size)
 
-  star = edges_by(size, i => (i, size)) + edges_by(size, i => (size, i))
-  check_run("a star, its hub chosen", star, 3, :nodes([size]), size)
-}
-
-fn both_ways(edges: Edges) -> Edges {
-  edges.flat_map(edge => [edge, Edge { from: edge.to, to: edge.from, label: () }])
+  // This star's hub is its greatest node.
+  inward = edges_by(size, i => (i, size))
+  check_run("a star, its hub chosen", out_and_back(inward), 3, :nodes([size]), size)
 }
 
 // Node 0 is a main currency, and each of the others that it trades with has a local one too.
 fn check_markets() {
   count = 100_000
-  market =
-    both_ways(edges_by(count, i => (0, i + 1)) + edges_by(count, i => (i + 1, count + i + 1)))
+  market = both_ways(spokes(0, count) + edges_by(count, i => (i + 1, count + i + 1)))
   all = cycles.find(market).list()
   for max_edges in [4, 10] {
     graph = "a market, limit {max_edges}"
@@ -211,9 +235,8 @@ fn check_loops_through_a_hub() {
 
 // Times the setup and the first cycle, and returns that.
 fn check_first(graph: Str, edges: Edges, max_edges: Size, length: Size) -> List<Size> {
-  began = processor_time()
-  cycle = cycles.find_narrowed(edges, max_edges).first() else fail WrongCycles { graph }
-  check_outcome(graph, processor_time() - began, 1, 1)
+  first = timed_run(graph, edges, max_edges, :anything, search => (take search).first())
+  cycle = first else fail WrongCycles { graph }
   if cycle.edges.size != length { fail WrongCycles { graph } }
   cycle.positions
 }
@@ -249,42 +272,43 @@ fn check_move_on(graph: Str, edges: Edges, max_edges: Size, exact_count: Size?) 
   if not is_right { fail WrongReport { graph, report } }
 }
 
-// Times a whole run that moves on after each cycle.
-fn check_group_run(
+// Times a whole run that moves on after each cycle. Each group is checked by its number, its first
+// cycle and the report on the rest.
+fn check_group_run<E>(
   graph: Str,
   edges: Edges,
   max_edges: Size,
   through: Through<Int>,
   expected: Int,
+  check_group: fn(Int, Cycle<Int, ()>, PassedOver) fails E = accept_group,
 ) {
-  began = processor_time()
-  var search = cycles.find_narrowed(edges, max_edges, through), found = 0
-  while search.next() is not none {
-    found += 1
-    _ = search.move_on()
-  }
+  groups = timed_run(graph, edges, max_edges, through, search => {
+    var found = 0
+    while search.next() is some(cycle) {
+      check_group(found, cycle, search.move_on())
+      found += 1
+    }
 
-  check_outcome(graph, processor_time() - began, expected, found)
+    found
+  })
+
+  check_count(graph, expected, groups)
 }
 
+fn accept_group(_number: Int, _first: Cycle<Int, ()>, _report: PassedOver) {}
+
 fn check_moving_on() {
-  doubled_ring = edges_by(2 * size, i => (i / 2, (i / 2 + 1) % size)) + edges_by(1, _ => (0, size))
+  doubled_ring = doubled(ring(size)) + one_edge(0, size)
   check_move_on("a doubled ring", doubled_ring, Size.largest(), none)
   check_move_on("a doubled ring, limit its length", doubled_ring, size, none)
 
   // Each of these cycles takes one step to find, and a pass to copy.
-  ways_back = edges_by(size, i => (i, i + 1)) + edges_by(size, _ => (size, 0))
+  ways_back = chain(size) + edges_by(size, _ => (size, 0))
   check_move_on("a chain with many ways back", ways_back, Size.largest(), none)
 
-  star = edges_by(size, i => (0, i + 1)) + edges_by(size, i => (i + 1, 0))
-  check_move_on("a star", star, Size.largest(), size - 1)
-  check_move_on("a star, limit 3", star, 3, size - 1)
-  check_move_on(
-    "a smaller star",
-    both_ways(edges_by(100_000, i => (0, i + 1))),
-    Size.largest(),
-    99_999,
-  )
+  check_move_on("a star", star(0, size), Size.largest(), size - 1)
+  check_move_on("a star, limit 3", star(0, size), 3, size - 1)
+  check_move_on("a smaller star", both_ways(spokes(0, 100_000)), Size.largest(), 99_999)
 
   // Each module imports the next three, and each bad import leads 200 modules back.
   bad = edges_by(12, i => (250 * i + 200, 250 * i))
@@ -292,12 +316,12 @@ fn check_moving_on() {
   check_group_run("12 bad imports, one cycle each", imports, Size.largest(), every_edge(bad), 12)
   check_group_run("12 bad imports, limit 100, one cycle each", imports, 100, every_edge(bad), 12)
 
-  chain = edges_by(size, i => (i / 2, i / 2 + 1)) + edges_by(size, i => (i / 2 + 1, i / 2))
-  check_group_run("a doubled two-way chain, limit 5, one cycle each", chain, 5, :anything, size / 2)
+  links = doubled(out_and_back(chain(size / 2)))
+  check_group_run("a doubled two-way chain, limit 5, one cycle each", links, 5, :anything, size / 2)
 
   for max_edges in [40, Size.largest()] {
     check_separate_rings(max_edges, :anything)
-    check_separate_rings(max_edges, :nodes(List.filled_by(12_500, ring => 40 * ring)))
+    check_separate_rings(max_edges, :nodes(List.filled_by(12_500, i => 40 * i)))
   }
 }
 
@@ -305,16 +329,10 @@ fn check_moving_on() {
 fn check_separate_rings(max_edges: Size, through: Through<Int>) {
   graph = "12,500 separate rings, one cycle each"
   edges = edges_by(80 * 12_500, i => (i / 2, i / 80 * 40 + (i / 2 + 1) % 40))
-  began = processor_time()
-  var search = cycles.find_narrowed(edges, max_edges, through), found = 0
-  while search.next() is some(cycle) {
-    if cycle.nodes() != List.filled_by(40, i => 40 * found + i) { fail WrongCycles { graph } }
-    found += 1
-    report = search.move_on()
+  check_group_run(graph, edges, max_edges, through, 12_500, (number, first, report) => {
+    if first.nodes() != List.filled_by(40, i => 40 * number + i) { fail WrongCycles { graph } }
     if not (report is :at_least(count) and count > 10) { fail WrongReport { graph, report } }
-  }
-
-  check_outcome(graph, processor_time() - began, 12_500, found)
+  })
 }
 
 fn peak_memory() -> Int {
@@ -341,11 +359,11 @@ fn check_steady_memory(max_edges: Size) {
 // copies, so this makes many, and holds them all to the room that twenty may take.
 fn check_filtered_copies() {
   others = List.filled_by(999_900, i => Edge { from: "lib/{i}", to: "lib/{i + 1}", label: () })
-  ring = List.filled_by(100, i => {
+  kept = List.filled_by(100, i => {
     Edge { from: "src/{100 + i}", to: "src/{100 + (i + 1) % 100}", label: () }
   })
 
-  search = cycles.find_among(others + ring, name => name.starts_with("src/"))
+  search = cycles.find_among(others + kept, name => name.starts_with("src/"))
   before = peak_memory()
   var copies = List<Search<Text, ()>>()
   for _ in 0..200 {
@@ -376,11 +394,11 @@ fn main() {
   check_waits(:not_narrowed)
   check_filtered_names()
   check("ten nodes, all joined", complete(10), 1_112_073)
-  check("one long ring", edges_by(size, i => (i, (i + 1) % size)), 1)
+  check("one long ring", ring(size), 1)
   check("no cycles", edges_by(2 * size, i => (i / 2, i / 2 + 1 + i % 2)), 0)
   check("separate pairs", edges_by(size, i => (i, i ^ 1)), size / 2)
   check("self-loops on one node", edges_by(size, _ => (0, 0)), size)
-  check("a star", edges_by(size, i => (0, i + 1)) + edges_by(size, i => (i + 1, 0)), size)
+  check("a star", star(0, size), size)
   check_waits(:limit_5)
   check_waits(:odd_nodes)
   check_peak_memory(most_bytes_per_edge)
