@@ -249,8 +249,9 @@ fn Limited.measure_on_schedule(edit self) {
     <= @steps_taken() - (old self).steps_taken()
     <= 2 * @walk.path.size + @graph.node_count + @graph.size()
 
-  if @schedule.takes_glance(@walk.path.size) {
+  if @schedule.wants_glance(@walk.path.size) {
     _ = @measure(@walk.path.size, glance_steps)
+    @schedule.note_glance()
     return
   }
 

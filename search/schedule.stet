@@ -21,6 +21,23 @@ pub const glance_steps = 2 * least_price
 
 type Measurement = lost | holds | cut_short
 
+type Direction = deeper | shallower
+
+// How the depth of one measurement differs from that of the one before.
+data Stride { direction: Direction, length: Size, is_closing_in: Bool }
+
+// The stride that follows this one. They double until they turn back, and then close in.
+fn Stride.next(self, direction: Direction) -> Stride {
+  if @is_closing_in or direction != @direction { return Stride.closing_in(direction, @length / 2) }
+  length = Size.of(max(2 * @length, 1)) else panic("a stride is no longer than a path")
+  Stride { direction, length, is_closing_in: false }
+}
+
+// Closing in is over once a stride is down to one edge.
+fn Stride.closing_in(direction: Direction, length: Size) -> Stride {
+  Stride { direction, length: max(length, 1), is_closing_in: length > 1 }
+}
+
 pub type Schedule {
   // The work that hasn't led to a cycle, less what has been paid for measurements.
   balance: i128 = least_price,
@@ -34,9 +51,7 @@ pub type Schedule {
   depth: Size = 0,
   depth_left: Size = 0,
   // How it got to that depth from the one before.
-  stride: Size = 0,
-  went_deeper: Bool = false,
-  is_closing_in: Bool = false,
+  stride: Stride = Stride { direction: :shallower, length: 0, is_closing_in: false },
 }
 
 pub fn Schedule.new() -> Schedule { Schedule {} }
@@ -49,40 +64,47 @@ pub fn Schedule.is_due(self, weight: Size, path_size: Size) -> Bool {
 
 // Whether the one that's due should be just a glance, from the tip. The path may have left the
 // start with few ways in, and after one that was cut short, there's little to lose by looking.
-pub fn Schedule.takes_glance(edit self, path_size: Size) -> Bool {
-  if not @may_glance or path_size <= @depth { return false }
-  @may_glance = false
-  @balance -= least_price
-  true
-}
+pub fn Schedule.wants_glance(self, path_size: Size) -> Bool { @may_glance and path_size > @depth }
 
 // Picks the depth of the next measurement. The path's fruitful edges have been part of a cycle.
 pub fn Schedule.next_depth(edit self, path_size: Size, fruitful_edges: Size) -> Size {
+  proved require fruitful_edges <= path_size
   claim result <= path_size
 
-  if @last is :cut_short { return min(@depth, path_size) }
-
-  goes_deeper = @last is :holds
-  var is_halved = @is_closing_in or goes_deeper != @went_deeper
-  var stride = max(if is_halved { @stride / 2 } else { 2 * @stride }, 1)
-  if goes_deeper and @depth + stride < fruitful_edges {
-    // The path can only have gone wrong after those.
-    @depth = fruitful_edges - 1
-    stride = 1
-  } else if goes_deeper and @depth == 0 {
-    // It may have gone wrong anywhere.
-    stride = (path_size + 1) / 2
-    is_halved = true
+  match @last {
+    :cut_short => return min(@depth, path_size)
+    :holds => @go_deeper(path_size, fruitful_edges)
+    :lost => @take_stride(@stride.next(:shallower), min(@depth_left, path_size))
   }
 
-  wanted = if goes_deeper { @depth + stride } else { min(@depth - stride, @depth_left) }
-  depth = wanted.clamp(0, path_size)
-  @stride = (depth - @depth).abs()
-  @went_deeper = goes_deeper
-  @is_closing_in = is_halved and stride > 1
+  @depth_left = @depth
+  @depth
+}
+
+fn Schedule.go_deeper(edit self, path_size: Size, fruitful_edges: Size) {
+  stride = @stride.next(:deeper)
+  if @depth + stride.length < fruitful_edges {
+    // The path can only have gone wrong after those, so the strides start again from there.
+    @depth = fruitful_edges
+    @stride = Stride { direction: :deeper, length: 1, is_closing_in: false }
+  } else if @depth == 0 {
+    // It may have gone wrong anywhere, so they close in from its middle.
+    @take_stride(Stride.closing_in(:deeper, (path_size + 1) / 2), path_size)
+  } else {
+    @take_stride(stride, path_size)
+  }
+}
+
+// A stride stops short at the start or at max_depth, and the next goes by how far it really got.
+fn Schedule.take_stride(edit self, stride: Stride, max_depth: Size) {
+  wanted = match stride.direction {
+    :deeper => @depth + stride.length
+    :shallower => @depth - stride.length
+  }
+
+  depth = wanted.clamp(0, max_depth)
+  @stride = Stride { ..stride, length: (depth - @depth).abs() }
   @depth = depth
-  @depth_left = depth
-  depth
 }
 
 // The most that the next measurement may cost.
@@ -102,6 +124,11 @@ pub fn Schedule.note_cut_short(edit self) {
   @price = @max_steps()
   @last = :cut_short
   @may_glance = true
+}
+
+pub fn Schedule.note_glance(edit self) {
+  @balance -= least_price
+  @may_glance = false
 }
 
 pub fn Schedule.note_advance(edit self, weight: Size) {

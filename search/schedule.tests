@@ -60,7 +60,9 @@ test "one that's cut short is tried again at the same depth, for twice the price
 
 test "and earns one glance from further along the path" {
   var schedule = Schedule.new()
-  expect schedule.next_depth(0, 0) == 0 and not schedule.takes_glance(5)
+  expect schedule.next_depth(0, 0) == 0 and not schedule.wants_glance(5)
   schedule.note_cut_short()
-  expect not schedule.takes_glance(0) and schedule.takes_glance(5) and not schedule.takes_glance(5)
+  expect not schedule.wants_glance(0) and schedule.wants_glance(5)
+  schedule.note_glance()
+  expect not schedule.wants_glance(5)
 }
