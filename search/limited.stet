@@ -195,8 +195,25 @@ fn Limited.find_edge(edit self) -> Bool {
 
   end = @graph.end_edge(@walk.tip(@graph))
   while @walk.next_edge < end {
+    // The prover can find these, but slowly, and each user's release would wait for it.
+    invariant identical(self, Limited {
+      ..old self,
+      walk: @walk,
+      dead_ends: @dead_ends,
+      steps: @steps,
+    })
+
+    invariant @walk.start == old @walk.start and @walk.path == old @walk.path
+    invariant passes_no_cycle(old self, self)
+    invariant 0 <= @steps - old @steps == @walk.next_edge - old @walk.next_edge
+
     @steps += 1
-    if @may_lead_to_cycle(@graph.edges[@walk.next_edge].to) { return true }
+    match @prospect_of(@graph.edges[@walk.next_edge].to) {
+      :may_lead_to_cycle => return true
+      :over_limit => @dead_ends.meet_limit()
+      :hopeless => {}
+    }
+
     prove every cycle: List<Size> {
       if @wants(cycle) { not (@walk.path + [@walk.next_edge]).is_prefix_of(cycle) }
     } by {
@@ -209,17 +226,26 @@ fn Limited.find_edge(edit self) -> Bool {
   false
 }
 
-// Whether a cycle can go from the tip to this node and still be short enough, as far as it knows.
-fn Limited.may_lead_to_cycle(edit self, node: Size) -> Bool {
-  proved require @walk.start < @end_start and node < @graph.node_count
-  claim identical(self, Limited { ..old self, dead_ends: @dead_ends })
-  claim if result { not @is_ruled_out(node) } else { @outlook().is_hopeless(node, @walk.path.size) }
+// A node that's over the limit leads to no cycle from this path, but might from a shorter one.
+type Prospect = may_lead_to_cycle | over_limit | hopeless
 
-  if node == @walk.start { return @room() >= 0 }
-  if not can_cross(@components, @walk.start, @walk.is_on_path, node) { return false }
+// Whether a cycle can go from the tip to this node and still be short enough, as far as it knows.
+fn Limited.prospect_of(self, node: Size) -> Prospect {
+  proved require @walk.start < @end_start and node < @graph.node_count
+  claim match result {
+    :may_lead_to_cycle => not @is_ruled_out(node)
+    :over_limit => Outlook { ..@outlook(), has_met_limit: true }.is_hopeless(node, @walk.path.size)
+    :hopeless => @outlook().is_hopeless(node, @walk.path.size)
+  }
+
+  if node == @walk.start {
+    return if @room() >= 0 { :may_lead_to_cycle } else { :hopeless }
+  }
+
+  if not can_cross(@components, @walk.start, @walk.is_on_path, node) { return :hopeless }
   if @dead_ends.has(node, @walk.path.size) {
     proof if @dead_ends.failed_at(node) is some(size) { stays_hopeless(@outlook(), node, size) }
-    return false
+    return :hopeless
   }
 
   if @room() < 1 or @is_beyond(node, @room()) {
@@ -229,11 +255,10 @@ fn Limited.may_lead_to_cycle(edit self, node: Size) -> Bool {
     }
 
     // The limit isn't to blame if even the start would have no room for this node's way back.
-    if not @is_beyond(node, @max_edges - 1) { @dead_ends.meet_limit() }
-    return false
+    return if @is_beyond(node, @max_edges - 1) { :hopeless } else { :over_limit }
   }
 
-  true
+  :may_lead_to_cycle
 }
 
 fn Limited.is_beyond(self, node: Size, most: Int) -> Bool {
