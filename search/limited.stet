@@ -40,13 +40,11 @@ pub type Limited {
   // one.
   measured_at: Size?,
   schedule: Schedule,
-  // A wait may take this many steps in haste for each careful move that it may need.
-  haste: Size,
   // The passes that its loops have made, for the bound on work.
   steps: Int = 0,
 }
   claim @walk.start <= @end_start <= @graph.node_count and @max_edges <= @graph.node_count
-  claim @walk.fits(@graph) and @haste <= @graph.edges.size
+  claim @walk.fits(@graph)
   claim @dead_ends.item_count() == @graph.node_count
   claim @walk.path.is_empty() or @walk.path.size < @max_edges
   claim @components.fits(@graph) and @distances.fits(@graph.node_count)
@@ -67,7 +65,6 @@ pub fn Limited.new(take graph: Digraph, end_start: Size, max_edges: Size) -> Lim
   components = Components.new(graph)
   dead_ends = DeadEnds.new(graph.node_count)
   distances = Distances.new(graph.node_count)
-  haste = graph.edges.size
   Limited {
     graph,
     max_edges,
@@ -78,14 +75,19 @@ pub fn Limited.new(take graph: Digraph, end_start: Size, max_edges: Size) -> Lim
     distances,
     measured_at: none,
     schedule: Schedule.new(),
-    haste,
   }
 }
 
 // Returns the edges of the next cycle, or none if there are no more. The cycles come in dictionary
 // order of their edges' numbers. It also returns none if it gets to the start stop_at, and a later
 // call can carry on from there.
-pub fn Limited.next(edit self, stop_at: Size = Size.largest()) -> List<Size>? {
+//
+// A real search seldom turns careful, so a test passes max_haste to make it do so sooner.
+pub fn Limited.next(
+  edit self,
+  stop_at: Size = Size.largest(),
+  max_haste: Size = Size.largest(),
+) -> List<Size>? {
   claim @has_same_task(old self)
   claim if result is some(cycle) {
     @graph.source(cycle[0]) == @walk.start and @walk.start < stop_at
@@ -112,7 +114,10 @@ pub fn Limited.next(edit self, stop_at: Size = Size.largest()) -> List<Size>? {
   // The careful moves since the last hasty one, and whether any of them was a step forward.
   spec var moves = 0
   spec var has_advanced = false
-  var haste_until = @steps_taken() + 2 * i128(@max_edges) * @haste
+
+  // A wait may take this many steps in haste for each careful move that it may need.
+  haste = min(@graph.edges.size, max_haste)
+  var haste_until = @steps_taken() + 2 * i128(@max_edges) * haste
   end = min(@end_start, stop_at)
   while @walk.start < end {
     decreases (
@@ -126,7 +131,7 @@ pub fn Limited.next(edit self, stop_at: Size = Size.largest()) -> List<Size>? {
     invariant 0 <= moves
       and moves + @moves_left(has_advanced) <= 2 * @max_edges + @walk.start - old @walk.start
     invariant haste_until
-      == (old self).steps_taken() + @haste * (2 * @max_edges + @walk.start - old @walk.start)
+      == (old self).steps_taken() + haste * (2 * @max_edges + @walk.start - old @walk.start)
     invariant @steps_taken()
       <= haste_until + 2 * max(@max_edges - 1, 0) + (2 * @graph.size() + 1) * moves
 
@@ -137,7 +142,7 @@ pub fn Limited.next(edit self, stop_at: Size = Size.largest()) -> List<Size>? {
     if @find_edge() {
       node = @graph.edges[@walk.next_edge].to
       if node == @walk.start {
-        proof haste_fits(self, @walk.start - old @walk.start, moves)
+        proof haste_fits(self, haste, @walk.start - old @walk.start, moves)
         @schedule.note_cycle()
         return @walk.close_cycle(@graph)
       }
@@ -150,14 +155,14 @@ pub fn Limited.next(edit self, stop_at: Size = Size.largest()) -> List<Size>? {
       }
     } else if @walk.path.is_empty() {
       @move_start()
-      haste_until += @haste
+      haste_until += haste
     } else {
       proof no_cycle_is_left_here(self)
       @retreat()
     }
   }
 
-  proof haste_fits(self, @walk.start - old @walk.start, moves)
+  proof haste_fits(self, haste, @walk.start - old @walk.start, moves)
   proof paths.earlier_starts_are_passed(@graph, @walk.start, @walk.path, @walk.next_edge)
   none
 }
@@ -376,10 +381,7 @@ pub spec fn Limited.comes_before_the_rest(self, found: [Size]) -> Bool {
 }
 
 pub spec fn Limited.has_same_task(self, other: Limited) -> Bool {
-  identical(@graph, other.graph)
-    and @haste == other.haste
-    and @max_edges == other.max_edges
-    and @end_start == other.end_start
+  identical(@graph, other.graph) and @max_edges == other.max_edges and @end_start == other.end_start
 }
 
 // The passes that the loops of the walk and its distances have made. A new loop has to count its
@@ -402,7 +404,6 @@ pub spec fn Limited.item_count(self) -> Int {
     distances: measured,
     measured_at: _,
     schedule: _,
-    haste: _,
     steps: _,
   } = self
 

@@ -32,14 +32,16 @@ test "it agrees with brute force on random graphs of twelve nodes" (seed: u64) {
   expect_as_brute_force(samples.random_graph(seed, 12, 28))
 }
 
-// A real search seldom uses up its haste.
 test "turning careful changes no cycle, whenever it happens" (seed: u64) {
   graph = samples.random_graph(seed, 12, 28)
   all = by_brute_force(graph)
   max_edges = each(0, 1, 3, 7, 11)
   var search = Limited.new(graph, graph.node_count, max_edges), found = List<List<Int>>()
-  search.haste = each(0, 1, 4)
-  while search.next() is some(cycle) { found.push(cycle.map(edge => Int(edge))) }
+  max_haste = each(0, 1, 4)
+  while search.next(max_haste: max_haste) is some(cycle) {
+    found.push(cycle.map(edge => Int(edge)))
+  }
+
   expect found == all.filter(cycle => cycle.size <= max_edges)
 }
 

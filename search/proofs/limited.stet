@@ -51,9 +51,10 @@ spec fn Limited.moves_left(self, has_advanced: Bool) -> Int {
 
 // Haste takes at most one step for each edge, where the bound has room for one for each node too.
 // That also pays for lifting the path's marks in the last hasty measurement.
-proof fn haste_fits(search: Limited, starts: Int, moves: Int) {
+proof fn haste_fits(search: Limited, haste: Int, starts: Int, moves: Int) {
+  require 0 <= haste <= search.graph.edges.size
   require 0 <= starts <= search.graph.node_count, 0 <= moves <= 2 * search.max_edges + starts
-  claim search.haste * (2 * search.max_edges + starts)
+  claim haste * (2 * search.max_edges + starts)
       + 2 * max(search.max_edges - 1, 0)
       + (2 * search.graph.size() + 1) * moves
     <= 3 * search.graph.size() * (2 * search.max_edges + starts)
@@ -61,7 +62,7 @@ proof fn haste_fits(search: Limited, starts: Int, moves: Int) {
   // The prover doesn't need these, but they show how the three terms add up.
   (size, nodes, most) =
     (search.graph.size(), search.graph.node_count, 2 * search.max_edges + starts)
-  prove search.haste * most <= (size - nodes) * most
+  prove haste * most <= (size - nodes) * most
   prove 2 * max(search.max_edges - 1, 0) <= (nodes - 1) * most
   prove (2 * size + 1) * moves <= (2 * size + 1) * most
 }
