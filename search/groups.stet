@@ -4,7 +4,7 @@
 // An engine already does that for nodes. To do it for edges, this puts a new node in the middle of
 // each edge, and numbers those first. The engine's bounds on work then hold for edges too.
 
-part proofs/groups
+part proofs/groups, proofs/counting
 
 import ./digraph { Arc, Digraph }
 import ./engine { Engine }
@@ -159,6 +159,18 @@ pub fn Groups.next(edit self, stop_at: Size = Size.largest()) -> List<Size>? {
   whole
 }
 
+// How far move_on has got with counting a group's cycles.
+data Counting {
+  exact_up_to: Size,
+  steps_before: i128,
+  count: Size = 0,
+  // A long cycle may take just one step to find, so copying it has to count as work too.
+  copying: i128 = 0,
+  // The search as it was when the counting began, and the cycles that it has given since.
+  earlier: ProofOnly<Groups>,
+  counted: ProofOnly<Tally> = proof_only(Tally { cycles: [] }),
+}
+
 // Passes over what's left of the last cycle's group. That may be exponentially many cycles, so it
 // stops counting once it has found more than exact_up_to, and has also done more work than it may.
 // That's least_work, plus work_per_edge for each edge that's in reach of the group.
@@ -166,7 +178,7 @@ pub fn Groups.move_on(
   edit self,
   exact_up_to: Size,
   least_work: Size,
-  work_per_edge: u8,
+  work_per_edge: Size,
 ) -> PassedOver {
   spec most_work = least_work + work_per_edge * (old @graph).edges.size
 
@@ -181,59 +193,69 @@ pub fn Groups.move_on(
     @steps_taken() - (old self).steps_taken() <= most_work + (exact_up_to + 2) * @wait_in_group()
   }
 
-  spec var counted = Tally { cycles: [] }
-
   if not @is_mid_group { return :exactly(0) }
 
-  next_group = @done() + 1
-  steps_before = @steps_taken()
-  var count: Size = 0, copying: i128 = 0, max_work: Int = least_work, is_sized = false
-  while @next(stop_at: next_group) is some(cycle) {
-    decreases max(exact_up_to, least_work + (255 << 48)) - count
-    invariant least_work <= max_work <= least_work + if is_sized { 255 << 48 } else { 0 }
-    invariant if (old self).is_valid() { max_work <= most_work }
-    invariant @has_same_task(old self) and @done() == (old self).done()
-    invariant @searched_size() == (old self).searched_size()
-    invariant count == counted.cycles.size and count <= copying
-    invariant if (old self).is_valid() { @has_counted(old self, counted) }
-    invariant if (old self).is_valid() {
-      @steps_taken() - steps_before
-        <= if count > exact_up_to { max_work } else { count * @wait_in_group() }
-    }
+  var counting = Counting { exact_up_to, steps_before: @steps_taken(), earlier: proof_only(self) }
+  @count_on(edit counting, least_work)
 
-    spec counted = Tally { cycles: counted.cycles + [cycle] }
-    count += 1
-
-    // A long cycle may take just one step to find, so copying it has to count as work too.
-    copying += 1 + cycle.size
-    if count <= exact_up_to { continue }
-
-    // Sizing the group takes a pass, which a count that ends soon can do without.
-    if not is_sized and max(@steps_taken() - steps_before, copying) > max_work {
-      max_work += work_per_edge * @edges_in_reach()
-      is_sized = true
-    }
-
-    if max(@steps_taken() - steps_before, copying) > max_work {
-      @skip_group()
-      prove if (old self).is_valid() {
-        counted.shows(:at_least(count), other => (old self).has_left_in_group(other))
-      }
-
-      return :at_least(count)
-    }
+  // Sizing the group takes a pass, which a count that ends soon can do without.
+  if @is_mid_group {
+    max_work = least_work + i128(work_per_edge) * @edges_in_reach()
+    prove if (old self).is_valid() { max_work <= most_work }
+    prove @is_mid_group and @is_counting(counting)
+    @count_on(edit counting, max_work)
   }
 
+  prove @wait_in_group() == (old self).wait_in_group()
   prove if (old self).is_valid() {
-    counted.shows(:exactly(count), cycle => (old self).has_left_in_group(cycle))
+    @steps_taken() <= counting.most_steps(most_work) + @searched_size()
   }
 
-  :exactly(count)
+  proof overrun_fits(counting, most_work)
+  count = counting.count
+  report: PassedOver = if @is_mid_group { :at_least(count) } else { :exactly(count) }
+  prove if (old self).is_valid() {
+    counting.counted.shows(report, cycle => (old self).has_left_in_group(cycle))
+  }
+
+  if @is_mid_group { @skip_group() }
+  report
+}
+
+// Counts until the group ends, or until it has found more than exact_up_to and has also done more
+// than max_work since the counting began.
+fn Groups.count_on(edit self, edit counting: Counting, max_work: i128) {
+  proved require @is_mid_group and @is_counting(counting)
+  claim @is_counting(counting) and identical(counting.earlier, old counting.earlier)
+  claim counting.exact_up_to == old counting.exact_up_to
+  claim if @is_mid_group { counting.count > counting.exact_up_to and @done() < @count() }
+  claim if counting.earlier.is_valid() {
+    @steps_taken() <= max((old self).steps_taken(), counting.most_steps(max_work))
+  }
+
+  next_group = @done() + 1
+  while counting.count <= counting.exact_up_to
+      or max(@steps_taken() - counting.steps_before, counting.copying) <= max_work {
+    decreases max(counting.exact_up_to, max_work) + 1 - counting.count
+    invariant @is_mid_group and @is_counting(counting)
+    invariant if counting.earlier.is_valid() {
+      @steps_taken() <= max((old self).steps_taken(), counting.most_steps(max_work))
+    }
+
+    prove if counting.count <= counting.exact_up_to {
+      counting.count * counting.earlier.wait_in_group()
+        <= counting.exact_up_to * counting.earlier.wait_in_group()
+    }
+
+    cycle = @next(stop_at: next_group) else return
+    counting.counted = proof_only(Tally { cycles: counting.counted.cycles + [cycle] })
+    counting.count += 1
+    counting.copying += 1 + cycle.size
+  }
 }
 
 fn Groups.edges_in_reach(edit self) -> Size {
   proved require @done() < @count()
-  claim result <= 1 << 48
   claim identical(self, Groups { ..old self, steps: @steps })
   claim 0 <= @steps - old @steps <= @searched_size()
   claim if @is_valid() { result <= @graph.edges.size }
@@ -331,17 +353,10 @@ pub spec fn Groups.has_moved_on_from(self, earlier: Groups) -> Bool {
   }
 }
 
-// Whether the cycles that it has returned since then are just these, all from the same group.
-spec fn Groups.has_counted(self, earlier: Groups, counted: Tally) -> Bool {
-  @is_valid()
-    and counted.is_among(cycle => earlier.has_left_in_group(cycle))
-    and every cycle: List<Size> {
-      @has_left(cycle) == (earlier.has_left(cycle) and not counted.cycles.has(cycle))
-    }
-}
-
 // The most steps that it takes to reach a group's next cycle, or its end.
 pub spec fn Groups.wait_in_group(self) -> Int {
+  claim result >= @searched_size()
+
   if @limit() is some(limit) {
     3 * @searched_size() * (4 * limit + 1)
   } else {
