@@ -128,13 +128,16 @@ pub spec fn Through.share_group<Node: Ordered, Label>(
 
 // This is true of every search that the package starts. It isn't a claim on the type, since
 // each user's release would then have to prove it again for their own type of node.
+//
+// A list that only proofs keep could be of any length, so this says that the edges fit in a real
+// one. Their cycles then do too, and `every cycle: List<Size>` leaves none out.
 pub spec fn Search.is_valid(self) -> Bool {
   is_numbering(@edges, @positions, @groups.graph)
     and is_ranking(@edges, @positions, @through, @groups)
     and @groups.is_valid()
     and @groups.is_by_edge() == (@through is :edges(_))
     and @has_choice == (@through is not :anything)
-    and @groups.graph.edges.size <= @edges.size <= 1 << 48
+    and @groups.graph.edges.size <= @edges.size <= Size.max_items()
     and @groups.graph.node_count <= 2 * @groups.graph.edges.size
     and @kept.size == @positions.size
     and every number, at in @positions { identical(@kept[number], @edges[at]) }

@@ -106,11 +106,12 @@ proof fn deleting_renumbers<Node: Ordered + Key>(
   by_filtering: [List<Size>],
   by_deleting: [List<Size>],
 ) {
-  require edges.size <= 1 << 48, identical(left, edges.filter(edge => is_kept(edge, rejected)))
+  require edges.size <= Size.max_items(),
+    identical(left, edges.filter(edge => is_kept(edge, rejected)))
   require every cycle: List<Size> { by_filtering.has(cycle) == is_wanted(edges, rejected, cycle) }
   require every cycle: List<Size> { by_deleting.has(cycle) == is_cycle(left, cycle) }
-  require every cycle in by_filtering { cycle.size <= 1 << 48 }
-  require every cycle in by_deleting { cycle.size <= 1 << 48 }
+  require every cycle in by_filtering { cycle.size <= Size.max_items() }
+  require every cycle in by_deleting { cycle.size <= Size.max_items() }
   require is_in_order(edges, by_filtering), is_in_order(left, by_deleting)
   claim by_filtering.size == by_deleting.size and every i in 0..by_filtering.size {
     by_filtering[i].map(at => edges[at]) == by_deleting[i].map(at => left[at])
@@ -141,7 +142,7 @@ proof fn deleting_renumbers<Node: Ordered + Key>(
   }
 
   prove every cycle in by_filtering { all.has(cycle) } by {
-    prove by_filtering.has(cycle) and cycle.size <= 1 << 48
+    prove by_filtering.has(cycle) and cycle.size <= Size.max_items()
     prove is_wanted(edges, rejected, cycle)
     wanted_is_restored(edges, rejected, kept, left, cycle)
     prove by_deleting.has(renumbered(kept, cycle))

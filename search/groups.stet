@@ -124,9 +124,12 @@ pub fn Groups.next(edit self, stop_at: Size = Size.largest()) -> List<Size>? {
 
   next = @engine.next(stop_at)
   @is_mid_group = next is not none
+
+  // The engine's claims on every cycle cover only those that would fit in a real list.
   prove every cycle: List<Size> {
     if @is_valid() and @edge_order is some(order) and @begins_at_least_rank(cycle) {
-      are_halves(order, cycle, halves_of(order, cycle)) and halves_of(order, cycle).size <= 1 << 48
+      are_halves(order, cycle, halves_of(order, cycle))
+        and halves_of(order, cycle).size <= Size.max_items()
     }
   } by {
     if @edge_order is some(order) { loop_has_halves(@graph, order, @engine.graph(), cycle) }
@@ -271,9 +274,10 @@ fn Groups.skip_group(edit self) {
   claim if (old self).is_valid() { @has_moved_on_from(old self) }
   claim @steps_taken() - (old self).steps_taken() <= @wait_in_group() - @searched_size()
 
+  // As in next, the halves have to fit in a real list.
   prove every cycle: List<Size> {
     if @is_valid() and @edge_order is some(order) and @begins_at_least_rank(cycle) {
-      halves_of(order, cycle).size <= 1 << 48
+      halves_of(order, cycle).size <= Size.max_items()
         and @engine.graph().source(halves_of(order, cycle)[0]) == @rank(cycle[0])
     }
   } by {

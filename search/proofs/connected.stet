@@ -53,7 +53,9 @@ proof fn closed_is_whole(
   found: [Size],
   node: Size,
 ) {
-  require reversed.is_reverse_of(graph), is_closed(reversed, labels, found), labels.size <= 1 << 48
+  require reversed.is_reverse_of(graph),
+    is_closed(reversed, labels, found),
+    labels.size <= Size.max_items()
   require node < labels.size, found.has(node), is_connected(graph, labels, labels[node])
   claim is_among(labels, labels[node], found)
 
@@ -70,7 +72,9 @@ proof fn split_off_is_connected(
   after: [Int],
   fresh: Int,
 ) {
-  require reversed.is_reverse_of(graph), ends_with_tree(reversed, order), before.size <= 1 << 48
+  require reversed.is_reverse_of(graph),
+    ends_with_tree(reversed, order),
+    before.size <= Size.max_items()
   require is_split_off(graph, before, after, order[order.size - 1], fresh)
   require is_among(before, before[order[order.size - 1]], order)
   require has_all_children(graph, order, before)

@@ -62,7 +62,7 @@ proof fn loop_has_halves(graph: Digraph, order: [Size], halved: Digraph, cycle: 
   claim are_halves(order, cycle, halves_of(order, cycle))
     and halved.is_cycle(halves_of(order, cycle))
   claim halved.source(halves_of(order, cycle)[0]) == middle_of(order, cycle[0])
-  claim halves_of(order, cycle).size <= 1 << 48
+  claim halves_of(order, cycle).size <= Size.max_items()
 
   halves_are_cycle(graph, order, halved, cycle, halves_of(order, cycle))
   digraph.loop_is_short(halved, halves_of(order, cycle))

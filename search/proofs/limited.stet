@@ -156,7 +156,7 @@ proof fn route_completes(search: Limited, size: Size, route: [Size]) {
   if nearer is some(edge) {
     longer = route + [Size(edge)]
     if graph.target(edge) == search.walk.start {
-      prove search.wants(longer) and route.is_prefix_of(longer) and longer.size <= 1 << 48
+      prove search.wants(longer) and route.is_prefix_of(longer) and longer.size <= Size.max_items()
     } else {
       // The new node is off the measured path, and nearer than all that the route has reached
       // since.
