@@ -73,35 +73,43 @@ pub fn run_narrowed<Node: Ordered + Key + Copy>(
   list_the_rest(cycles.find_narrowed(edges, max_edges, through, node => not rejected.has(node)))
 }
 
-// However long a search has run, what it holds is linear in the number of edges that were kept.
+// The limit and the choice that find_narrowed is given.
+pub data Narrowing<Node> { max_edges: Size, through: Through<Node> }
+
+// Each call that changes a search, with its argument.
+pub type Call = next | next_up_to(Size) | move_on(Size)
+
+// However a search is narrowed, and whatever is then asked of it, what it holds is linear in the
+// number of edges that were kept.
 pub fn held_after<Node: Ordered + Key + Copy>(
   edges: [Edge<Node, Int>],
   rejected: Set<Node>,
-  calls: Size,
+  narrowing: Narrowing<Node>?,
+  calls: [Call],
 ) -> Search<Node, Int> {
-  claim result.item_count() <= 22 * kept_count(edges, rejected) + 2
+  spec items_per_edge = if narrowing?.through is some(:edges(_)) { 35 } else { 22 }
 
-  var search = cycles.find_among(edges, node => not rejected.has(node))
-  for _ in 0..calls { _ = search.next() }
-
-  search
-}
-
-// That's so of a narrowed one too, whatever its limit and however much is chosen.
-pub fn held_after_narrowed<Node: Ordered + Key + Copy>(
-  edges: [Edge<Node, Int>],
-  rejected: Set<Node>,
-  max_edges: Size,
-  through: Through<Node>,
-  calls: Size,
-) -> Search<Node, Int> {
+  claim if narrowing is none { succeeds }
   claim if succeeds {
-    result.item_count()
-      <= (if through is :edges(_) { 35 } else { 22 }) * kept_count(edges, rejected) + 2
+    result.item_count() <= items_per_edge * kept_count(edges, rejected) + 2
   }
 
-  var search = cycles.find_narrowed(edges, max_edges, through, node => not rejected.has(node))
-  for _ in 0..calls { _ = search.next() }
+  var search = if narrowing is some(Narrowing { max_edges, through }) {
+    cycles.find_narrowed(edges, max_edges, through, node => not rejected.has(node))
+  } else {
+    cycles.find_among(edges, node => not rejected.has(node))
+  }
+
+  spec start = search
+  for call in calls {
+    invariant search.is_valid() and search.has_same_task(start)
+
+    match call {
+      :next => _ = search.next()
+      :next_up_to(limit) => _ = search.next_up_to(limit)
+      :move_on(exact_up_to) => _ = search.move_on(exact_up_to)
+    }
+  }
 
   search
 }
@@ -162,28 +170,6 @@ spec fn was_missed<Node: Ordered + Copy>(
   search.has_left(cycle)
     and not moved.rest.has(cycle)
     and every each in moved.taken { each.positions != cycle }
-}
-
-// Moving on doesn't add to what a search may hold.
-pub fn held_after_moving_on<Node: Ordered + Key + Copy>(
-  edges: [Edge<Node, Int>],
-  rejected: Set<Node>,
-  max_edges: Size,
-  through: Through<Node>,
-  batches: [Size],
-) -> Search<Node, Int> {
-  claim if succeeds {
-    result.item_count()
-      <= (if through is :edges(_) { 35 } else { 22 }) * kept_count(edges, rejected) + 2
-  }
-
-  var search = cycles.find_narrowed(edges, max_edges, through, node => not rejected.has(node))
-  for limit in batches {
-    _ = search.next_up_to(limit)
-    _ = search.move_on()
-  }
-
-  search
 }
 
 fn list_the_rest<Node: Ordered + Copy>(take search: Search<Node, Int>) -> List<List<Size>> {
@@ -279,12 +265,10 @@ fn make_each_call<Node: Ordered + Key + Copy>(
   through: Through<Node>,
 ) {
   _ = filter_and_delete(edges, rejected)
-  _ = held_after(edges, rejected, limit)
   var search = cycles.find(edges)
   for cycle in search.next_up_to(limit) { _ = (cycle.nodes(), cycle.labels()) }
   _ = run_narrowed(edges, rejected, limit, through)
-  _ = held_after_narrowed(edges, rejected, limit, through, limit)
-  _ = held_after_moving_on(edges, rejected, limit, through, [limit])
+  _ = held_after(edges, rejected, Narrowing { max_edges: limit, through }, [:next])
   _ = take_and_move_on(cycles.find_narrowed(edges, limit, through), limit, limit)
 }
 

@@ -149,6 +149,10 @@ pub spec fn Search.steps_taken(self) -> Int { @groups.steps_taken() }
 // How many items the search's lists hold. This and the counts that it adds up each name every
 // field, so that a new one can't be added without being counted.
 pub spec fn Search.item_count(self) -> Int {
+  claim if @is_valid() {
+    result <= (if @choice() is :edges(_) { 35 } else { 22 }) * @kept_count() + 2
+  }
+
   Search { edges: _, kept, positions, groups: walk, through: _, has_choice: _ } = self
   kept.size + positions.size + walk.item_count()
 }
