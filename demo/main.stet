@@ -30,8 +30,9 @@ fn report_circular_imports() {
   if search.next() is not none { Console.print("and there are more") }
 }
 
-// Choosing the new imports leaves out the cycles that were already there. Each has its own group,
-// so this shows one cycle for each. A cycle through several counts toward the first of them.
+// Choosing the new imports leaves out the cycles that were already there. A cycle through several
+// counts toward the first of them, and this shows one of those that count toward each. So an import
+// whose cycles all pass through an earlier one gets no line.
 fn report_what_new_imports_close(added: Imports) {
   before = project_imports()
   positions: List<Size> = List.filled_by(added.size, i => before.size + i)

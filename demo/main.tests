@@ -14,3 +14,15 @@ test "it shows the first two circular imports, the one loop that gains, and the 
     "short loop, -0.64%: EUR to USD with Ada, USD to EUR with Ada",
   ]
 }
+
+test "a new import whose cycles all pass through an earlier one gets no line" {
+  var stdout = FakeStdout.new()
+  with Console = edit stdout {
+    report_what_new_imports_close([
+      Edge { from: "main", to: "tools", label: 2 },
+      Edge { from: "tools", to: "main", label: 1 },
+    ])
+  }
+
+  expect stdout.out.utf8_lossy().lines() == ["a new import closes: main:2 -> tools:1 -> main"]
+}

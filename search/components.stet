@@ -135,7 +135,10 @@ pub fn Components.remove(edit self, graph: Digraph, node: Size) {
   @labels[node] = @last_label
   proof digraph.distinct_nodes_fit(@reversed, order)
   proof digraph.weight_is_within_size(graph, other => @label(other) == label)
-  prove if (old self).is_alone(node) { order == [node] and weight_of(graph, @labels, label) == 0 }
+  prove if (old self).is_alone(node) {
+    order == [node] and weight_with_label(graph, @labels, label) == 0
+  }
+
   @split(graph, label, order)
 }
 
@@ -202,7 +205,7 @@ fn Components.finish_order(edit self, first_root: Size, end_root: Size) -> List<
         continue
       }
 
-      proof moving_on(@reversed, order, visits, visit, Visit {
+      proof trying_an_edge(@reversed, order, visits, visit, Visit {
         ..visit,
         next_edge: visit.next_edge + 1,
       })
@@ -255,7 +258,7 @@ fn Components.split(edit self, graph: Digraph, label: Int, order: [Size]) {
   claim @are_connected(graph)
   claim every node, was in old @labels { was == label or @labels[node] == was }
   claim every node, was in old @labels { was != label or @labels[node] > old @last_label }
-  claim @steps - old @steps <= order.size + weight_of(graph, old @labels, label)
+  claim @steps - old @steps <= order.size + weight_with_label(graph, old @labels, label)
 
   for at, root in reverse order {
     invariant @fits(graph)
@@ -266,8 +269,8 @@ fn Components.split(edit self, graph: Digraph, label: Int, order: [Size]) {
       @labels[node] == was or (was == label and @labels[node] > old @last_label)
     }
 
-    invariant @steps - old @steps + weight_of(graph, @labels, label)
-      <= order.size - at + weight_of(graph, old @labels, label)
+    invariant @steps - old @steps + weight_with_label(graph, @labels, label)
+      <= order.size - at + weight_with_label(graph, old @labels, label)
 
     // What has been split off has no edge to what's left.
     invariant every arc in graph.edges {
@@ -294,8 +297,8 @@ fn Components.split_off(edit self, graph: Digraph, root: Size) {
   claim @last_label == old @last_label + 1
   claim is_split_off(graph, old @labels, @labels, root, @last_label)
   claim @steps - old @steps
-    <= weight_of(graph, old @labels, (old @labels)[root])
-      - weight_of(graph, @labels, (old @labels)[root])
+    <= weight_with_label(graph, old @labels, (old @labels)[root])
+      - weight_with_label(graph, @labels, (old @labels)[root])
 
   label = @labels[root]
   @last_label += 1
@@ -313,7 +316,7 @@ fn Components.split_off(edit self, graph: Digraph, root: Size) {
       and every other in pending { @label(other) == @last_label }
     invariant is_reached(graph, @labels, root)
     invariant @steps - old @steps + work_to_split(graph, @labels, label, pending)
-      <= weight_of(graph, old @labels, label)
+      <= weight_with_label(graph, old @labels, label)
 
     @steps += 1
     spec work_left = @labels.count_of(label) + pending.size
@@ -326,7 +329,7 @@ fn Components.split_off(edit self, graph: Digraph, root: Size) {
           + work_to_split(graph, @labels, label, pending)
           + graph.end_edge(node)
           - edge
-        <= weight_of(graph, old @labels, label)
+        <= weight_with_label(graph, old @labels, label)
       invariant every number, arc in graph.edges {
         if @labels[arc.from] == @last_label and @labels[arc.to] == label {
           pending.has(arc.from) or (arc.from == node and number >= edge)

@@ -53,7 +53,7 @@ pub fn Digraph.end_edge(self, node: Size) -> Size {
   @first_edges[node + 1]
 }
 
-// The same as weight, for code to call.
+// A node's weight is 1 plus its number of edges. Claims use `weight`, which says the same.
 pub fn Digraph.weight_of(self, node: Size) -> Size {
   proved require node < @node_count
 

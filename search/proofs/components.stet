@@ -41,20 +41,21 @@ proof fn cycle_moves_together(
   }
 }
 
-spec fn weight_of(graph: Digraph, labels: [Int], label: Int) -> Int {
+// The total weight of the nodes that have this label.
+spec fn weight_with_label(graph: Digraph, labels: [Int], label: Int) -> Int {
   graph.weight_where(node => labels.get(node) == label)
 }
 
 // split_off may yet look at the pending nodes, and those that still have the label.
 spec fn work_to_split(graph: Digraph, labels: [Int], label: Int, pending: [Size]) -> Int {
-  weight_of(graph, labels, label) + pending.sum(node => graph.weight(node))
+  weight_with_label(graph, labels, label) + pending.sum(node => graph.weight(node))
 }
 
 proof fn relabeling_weighs(graph: Digraph, before: [Int], after: [Int], node: Size) {
   require before.size == graph.node_count, after.size == before.size, node < before.size
   require after == before.with_item_at(node, after[node]), after[node] != before[node]
-  claim weight_of(graph, after, before[node])
-    == weight_of(graph, before, before[node]) - graph.weight(node)
+  claim weight_with_label(graph, after, before[node])
+    == weight_with_label(graph, before, before[node]) - graph.weight(node)
 
   label = before[node]
   digraph.one_less_weighs_less(

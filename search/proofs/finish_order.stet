@@ -106,7 +106,7 @@ proof fn entering(graph: Digraph, order: [Size], visits: [Visit], visit: Visit) 
   claim is_nested(graph, order, visits + [visit])
 }
 
-proof fn moving_on(graph: Digraph, order: [Size], visits: [Visit], visit: Visit, next: Visit) {
+proof fn trying_an_edge(graph: Digraph, order: [Size], visits: [Visit], visit: Visit, next: Visit) {
   require is_nested(graph, order, visits + [visit])
   require next.node == visit.node, next.finished == visit.finished
   claim is_nested(graph, order, visits + [next])
