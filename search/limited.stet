@@ -187,8 +187,8 @@ pub fn Limited.skip_start(edit self) {
 fn Limited.room(self) -> Int { @max_edges - @walk.path.size - 1 }
 
 // Moves on to the first of the tip's edges that may lead to a cycle, and returns whether there is
-// one.
-fn Limited.find_edge(edit self) -> Bool {
+// one. It's inline since this loop is nearly all the work at a hub.
+inline fn Limited.find_edge(edit self) -> Bool {
   proved require @walk.start < @end_start
   claim passes_no_cycle(old self, self)
     and @walk.start == old @walk.start
