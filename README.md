@@ -1,12 +1,21 @@
 # cycles
-Lists the simple cycles of a directed graph one at a time, by Johnson's algorithm. There may be
-exponentially many, but the work between one and the next is linear in the graph's size, and so is
-the memory that a search holds. So you can take the first few and stop, or carry on later. You can
-also narrow a search to short cycles, or to those through chosen nodes or edges, and move on from a
-group of cycles once you've seen enough of it.
+This package lists the simple cycles of a directed graph, one at a time, by Johnson's algorithm. A
+simple cycle is a loop of edges that visits no node twice. A build tool could use it to show the first
+few circular imports, and a trading program to look through loops of currency offers.
 
-Add it to your project with `stet add PATH_TO_THIS_FOLDER local/cycles`.
+A graph may have exponentially many cycles, but the wait from one to the next is linear in the graph's
+size, and so is the memory that a search holds. So you can take the first few and stop, or carry on
+later. You can also narrow a search to short cycles, or to those through chosen nodes or edges, and
+move on from a group of cycles once you've seen enough of it.
 
+## Trying it
+Make a project, and add this folder to it.
+```sh
+stet new try-cycles tool empty
+cd try-cycles
+stet add PATH_TO_THIS_FOLDER local/cycles
+```
+Put this in src/main.stet.
 ```stet
 import local/cycles { Edge }
 
@@ -34,6 +43,7 @@ fn main() {
   }
 }
 ```
+Then `stet run` prints these lines.
 ```text
 ["a", "b"] by [2, 1]
 ["a", "b"] by [3, 1]
@@ -43,19 +53,20 @@ fn main() {
 ["a", "b"] and 1 more
 ["c"] and 0 more
 ```
-demo/main.stet has two longer examples, each with a narrowed search too: circular imports, and loops
-of currency offers.
+demo/main.stet has longer examples for the build tool and the trader. To see them, run
+`stet run demo/main.stet` in this folder.
 
+## The calls
 | Call | What it does |
 |-|-|
-| `find(edges)` | Starts a search. This sorts the nodes, so it takes O(E + N log N), once. |
-| `find_among(edges, keep)` | The same, without the nodes that `keep` rejects. It asks about each node once, in ascending order, before it returns. If `keep` fails, so does the call. |
-| `find_narrowed(edges, max_edges: …, through: …, keep: …)` | The same, for only some of the cycles. Give any of the three, as described below. |
-| `search.next()` | Returns the next cycle, or none from then on. With no limit, it takes O(N + E). |
+| `find(edges)` | Starts a search. This sorts the nodes, and finds no cycle yet. |
+| `find_among(edges, keep)` | Starts one without the nodes that `keep` rejects. It asks about each node once, in ascending order, before it returns. If `keep` fails, so does the call. |
+| `find_narrowed(edges, max_edges: …, through: …, keep: …)` | Starts one for only some of the cycles. You can give any of the three, as described below. |
+| `search.next()` | Returns the next cycle. After the last, it always returns none. |
 | `search.next_up_to(limit)` | Returns the next few. There are fewer than `limit` only at the end. For no limit, pass `Size.largest()`. |
 | `search.move_on()` | Passes over the rest of the last cycle's group, and says how many cycles that was, as described below. |
-| `cycle.edges`, `cycle.nodes()`, `cycle.labels()` | What the cycle passes through, from its least node. That node isn't repeated at the end. |
-| `cycle.positions` | Where those edges were in your list. This tells equal edges apart. |
+| `cycle.edges`, `cycle.nodes()`, `cycle.labels()` | Give what the cycle passes through, from its least node. That node isn't repeated at the end. |
+| `cycle.positions` | Gives where those edges were in your list. This tells equal edges apart. |
 
 - **A graph is its list of edges.** A node can be anything that's `Ordered` and a `Key`, such as a
   number, a text or a tuple, but not a float. A label can be anything that can be copied, or `()`.
@@ -70,13 +81,9 @@ of currency offers.
 - **What a filter rejects is dropped at the start,** so a search and its copies hold only as much as
   if you had deleted those edges. Positions still refer to your whole list.
 
-On one core, it lists the 1,112,073 cycles of a complete graph of ten nodes in about 0.2 s, and sets
-up a graph of a million edges in about 0.3 s.
+### Narrowing a search
+A search gives its cycles in groups. If nothing is chosen, a group has those that share a least node.
 
-The linear bound is on each wait, so a whole run can be quadratic even if its cycles are short.
-[What stays slow](#what-stays-slow) lists the cases.
-
-## Narrowing a search
 | Argument | The cycles that it keeps | Their groups, in ascending order |
 |-|-|-|
 | `max_edges: 4` | Those of at most four edges. A self-loop has one, and 0 keeps nothing. | Their least node, if there's no choice |
@@ -90,24 +97,7 @@ The linear bound is on each wait, so a whole run can be quadratic even if its cy
 - A position outside the list makes the call fail with `NoSuchEdge`.
 - `keep` is asked as `find_among` asks it, and wins over a choice.
 
-| The search | Each wait |
-|-|-|
-| No limit, however much is chosen | O(N + E) |
-| A limit no less than the number of nodes | The same, since it's the same search |
-| A smaller limit K | O(K) passes of O(N + E), plus one for each group that it finds empty |
-
-Those passes only look at what's within K edges of the group's node or edge. So where every node has
-few edges, a whole run with a small limit takes about linear time. Memory is linear whatever the limit.
-Choosing edges about doubles it and the setup, and makes waits a few times longer.
-
-Most searches need far fewer passes than that. Each of these takes 0.1 to 0.2 s, with its setup:
-- With a limit of 4, the 484,120 loops among 20 currencies with two dealers.
-- With a limit of 4 or 10, the 200,000 cycles of a market whose main currency is its least node.
-- Finding that a wrapped grid of 500 by 500 nodes has no cycle of five edges or fewer.
-- Finding that 100,000 loops of four edges, which share only a hub, have no cycle of three.
-- With a limit of 50,000 or 90,000, the first cycle of a well mixed graph of 100,000 nodes.
-
-## Moving on to the next group
+### Moving on to the next group
 `search.move_on()` passes over what's left of the group of the last cycle that the search handed out,
 alone or in a batch. The next result is the first cycle of the next group that has any. It works on
 any search, and the groups are those in the table above, or by least node if nothing is chosen. So a
@@ -120,20 +110,25 @@ cycle through two chosen edges is only in the group of the lower.
 | `:at_least(500)` | `at least 500` | It counted that many, and dropped any others without looking for them. |
 
 A group can hold exponentially many cycles, so **the count isn't always exact.** It is if ten or fewer
-were left. Beyond that, it goes on for as long as it's cheap, which is a few thousand steps and a few
-passes over the group's own part of the graph. That's the nodes that it's tangled with, and with a
-limit, only those in reach. So moving on costs at most those and a dozen waits, however large the group
-is, and however many other tangles there are. "At least" may be far below the truth. Work is measured
-in steps and not by the clock, so the same calls always give the same report.
+were left. Beyond that, counting goes on for as long as it's cheap, which is a small fixed amount of
+work and a few passes over the group's own part of the graph. "At least" may be far below the truth.
+Work is measured in steps and not by the clock, so the same calls always give the same report.
 
 `move_on(exact_up_to: 1000)` raises the ten, and may take a wait for each cycle. With
 `Size.largest()` the count is always exact, and takes nearly as long as listing the group would.
 
-With 12 bad imports among 3,000 modules, each on a vast number of cycles, getting one cycle for each
-takes about 5 ms in all. One cycle from each of 12,500 separate tangles takes about 0.4 s.
+## How long it takes
+Starting a search takes one sort of the nodes and a few passes over the edges. Choosing edges about
+doubles that and the memory, and makes each wait a few times longer.
 
-## What stays slow
-These keep the bounds above, but can take time that's quadratic in the graph's size.
+With no limit, each wait takes at most a few passes over the graph, however much is chosen. A limit
+that's no less than the number of nodes gets the same search. With a smaller limit, a wait may take a
+few passes for each edge of the limit, and for each group that turns out to be empty. Those passes
+only look at what's within the limit of the group's node or edge, and most searches need far fewer.
+
+### What stays slow
+The bounds are on each wait. So these searches keep to them, but can take time that's quadratic in the
+graph's size.
 - **A hub that's on many cycles, and isn't the least node or the first that's chosen.** Its edges are
   tried again for each of those cycles, with a limit or without. A hub with edges to and from 100,000
   others takes 0.05 s in all if it's the least node, and nearly four minutes if it's the greatest. To
@@ -145,87 +140,74 @@ These keep the bounds above, but can take time that's quadratic in the graph's s
 - **Many groups in one large tangle,** such as a long two-way chain, with no limit or a large one. Each
   group can take a pass over the tangle, and moving on from it a few more. With a large limit, that's
   so even if the groups have no cycles.
+- **A large limit on a path that passes several large dead ends.** Take a ring of the ten least nodes.
+  Each but the first has edges to and from the least node of its own copy of the well mixed graph in
+  test/large.stet, and those are listed before the ring's edges. The first cycle takes 0.2 s with no
+  limit, and 13 s with a limit of 3,000.
 
 ## What's proved
-These hold for every graph. The proofs are checked for Int and Text nodes with Int labels, and with no
-filter or one that rejects any given set of nodes. Other types and filters run the same code. The
-names in brackets are in proved.stet. The proofs don't rule out a panic from one of the checks in the
-next section.
-- Each result is a simple cycle of your graph that begins at its least node, and its `edges` are the
-  ones at its `positions`. `nodes()` and `labels()` are those edges' sources and labels, in order.
-- Run to the end, a search misses no cycle and gives none twice (`run_to_end`).
-- The results come in the order given above, so the same edges always give the same list.
-- With a filter, the results are exactly the cycles whose nodes were all kept. Deleting the other
-  nodes first gives the same edges in the same order (`filter_and_delete`).
-- A narrowed search gives exactly those of these cycles that meet its limit and its choice, each once,
-  in its own order as given above. With a filter that can't fail, it's refused just when a chosen
-  position is outside the list (`run_narrowed`).
-- `next_up_to` returns the first cycles that are left, in order, and leaves all the others. It returns
-  fewer than `limit` only if there are no more.
-- `move_on` drops just what's left of the last cycle's group, so the later groups come whole and in
-  the same order (`take_and_move_on`). It drops nothing before the first cycle, straight after another
-  move, or after the end.
-- Its report is true: it dropped n cycles if it says `:exactly(n)`, and n or more if it says
-  `:at_least(n)`. The report is exact whenever it dropped no more than `exact_up_to`.
+The compiler proves these for every graph. It checks them with Int and Text nodes, Int labels, and
+either no filter or one that rejects a given set of nodes. Other types and filters run the same code.
+The exact claims, with the numbers in their bounds, are in cycles.stet and proved.stet.
+
+**The answers are right.**
+- Each result is a simple cycle of your graph that begins at its least node, and its edges, nodes and
+  labels are the ones at its positions.
+- Run to the end, a search misses no cycle, gives none twice, and keeps to the order given above.
+- Filtering gives the same cycles, in the same order, as deleting the rejected nodes first.
+- A narrowed search gives just the cycles that meet its limit and its choice, each once and in its own
+  order. If the filter can't fail, it's refused just when a chosen position is outside the list.
+- A batch is the first cycles that are left, and is short only if there are no more.
+- Moving on drops just the rest of the last cycle's group. Its report is true, and is exact whenever it
+  dropped no more than `exact_up_to`.
+
+**The work and the memory are bounded.**
 - Every call of `find`, `find_narrowed`, `next`, `next_up_to` and `move_on` ends, and no index is out
   of range.
-- **With no limit, the work between results is linear.** A call of `next` takes at most 72 steps for
-  each edge, or 120 if edges are chosen. The cycle that it then copies out is linear in size too.
-- **With a limit K, it's bounded, but not always linear.** A call of `next` takes at most
-  15 × (4K + G) steps for each edge, where G is the number of groups that the call finishes, including
-  empty ones. There's a group for each node, or for each chosen node or edge, so one wait can be
-  quadratic even if K is small. A limit of at least twice the number of edges has the same bound as no
-  limit. That this is so from the number of nodes upward is only tested.
-- **Moving on is bounded, however large the group.** It takes at most 4,000 steps, plus 16 for each
-  edge, plus `exact_up_to` + 2 times the bound for `next`, with G = 1.
-- **Memory is linear.** However long a search has run, and whatever its limit, its lists hold at most
-  22 items for each edge that the filter kept, or 35 if edges are chosen, plus 2 (`held_after`,
-  `held_after_narrowed`). That still holds after moving on (`held_after_moving_on`).
+- With no limit, the steps from one result to the next are linear in the number of edges that you gave.
+- With a limit, they're at most linear for each edge of the limit, and for each group that the wait
+  gets to the end of. There may be a group for every node, so one wait can be quadratic.
+- Moving on takes at most a fixed number of steps, a few passes over the graph, and `exact_up_to` + 2
+  waits, however large the group is.
+- After any mix of calls, the number of items in a search's lists is linear in the number of edges that
+  the filter kept.
 
-Those four bounds are on steps and items, so real time and bytes are only tested. In the three on
-steps, "each edge" means each that you gave, even if a filter rejects it.
-- A step is one pass of one of the search's loops, as that loop counts it. That nothing slow goes
-  uncounted is only tested. Steps leave out the setup, copying cycles (including those that `move_on`
-  counts), and what your nodes and labels cost to copy and compare.
-- One of your edges is one item, whatever its size. Items are counted between calls, and leave out the
-  lists' spare room.
+A step is one pass of one of the search's loops, as that loop counts it. Steps leave out the setup,
+copying cycles, and what your nodes and labels cost to copy and compare. One of your edges is one item,
+whatever its size, and items are counted between calls.
 
-## What's checked at run time
-`next` and `move_on` check a few lookups and totals, and would panic if the package had a bug. The
-setup checks that its numbered edges are in range and in order, and that none is kept twice. The counts
-of steps are checked for overflow. So a program that says `must not panic` can't use this package,
-though `must only panic explicitly` is fine.
+The proofs don't rule out a panic. The package checks a few lookups, totals and counts as it runs, and
+would panic if it had a bug. So a program that says `must not panic` can't use it, though
+`must only panic explicitly` is fine.
 
 ## What's only tested
-- **Real time, and so any work that the steps leave out.** test/large.stet runs graphs of up to 1.5
-  million edges. On six that have many dead ends, many starts with no cycle or many rejected nodes, it
-  allows the setup 5 µs for each edge, and each of the first three waits 1 µs for each edge. Five of
-  them are also searched with a limit of 5, with chosen nodes, and with chosen edges.
-- **That a whole run with a small limit is about linear.** That script allows 5 s for each of 22
-  narrowed runs, on graphs of up to a million edges. Random markets, and random loops through a hub,
-  are held to 20 steps for each node and edge, and for each edge of the cycles that they give.
-- **That a generous limit hardly delays the first cycle.** That script allows 5 s on a graph of 100,000
-  nodes. Random sparse graphs and grids are held to 60 steps for each node and edge.
-- **That moving on is quick, and counts a large group exactly if that's cheap.** That script allows a
-  move 1 µs for each edge, on four graphs of up to a million edges, and 5 s for each of seven whole
-  runs that move on after every cycle. That other tangles add nothing is tested on random ones.
-- **A tighter count of steps,** 8 for each node and edge, on random graphs and ones built to be slow.
-  With a limit K, it's 2 × (2K + G) for each.
-- **Real memory.** That script checks that three million cycles don't raise the peak by a megabyte,
-  and that the peak on the large graphs is under 320 bytes for each edge of the largest, or 640 with
-  chosen edges. On generated graphs, a copy of a filtered search takes exactly as many bytes as if
-  the edges had been deleted.
-- **When the filter is called,** and that its failure reaches you.
-- **That a program with its own types can be released.** test/user-release.sh adds the package to a
-  new project, and releases and runs it with eight kinds of node, and then with the example above.
-  Such a release proves the search's invariants again, which takes about half a minute on four cores
-  the first time.
+- **Real time is only tested,** and so is whether the steps leave out anything slow. test/large.stet
+  times setups, waits and moves on graphs of over a million edges.
+- **Speeds that are better than the proved bounds are only tested.** A whole run with a small limit
+  takes about linear time where nodes have few edges, on a market whose main currency is its least
+  node, and on loops that share only a hub. A generous limit hardly delays the first cycle of a well
+  mixed graph or a grid. A limit of at least the number of nodes costs no more than none, which is
+  proved only from twice the number of edges upward.
+- **Moving on is tested** to count a large group exactly if that's cheap, and to take no longer
+  when the graph has other tangles.
+- **Real memory is only tested.** It doesn't grow over millions of cycles, and a copy of a filtered search takes
+  as many bytes as if the rejected edges had been deleted.
+- **The filter's calls are only tested,** both for when they come and that a failure reaches you.
+- **Other types of node and label are only tested.** test/user-release.sh releases and runs a program
+  with several kinds of node, and then the example above. Your first release proves the search's
+  invariants again, which takes about half a minute.
+
+`stet prove` checks the proofs, and `stet test --scripts` runs all the tests.
 
 ## The code
-cycles.stet numbers the caller's nodes and edges. In search/, johnson.stet walks the numbered graph,
-blocks.stet keeps it out of dead ends, and components.stet keeps it where there are cycles to find.
-With a limit, limited.stet does the walking. distances.stet and dead_ends.stet tell it which edges
-aren't worth taking, and schedule.stet tells it when the distances are worth measuring.
-engine.stet picks between the two, and groups.stet turns chosen edges into chosen nodes for them.
-It also counts the cycles that moving on passes over.
+cycles.stet has the public calls, and terms.stet defines the terms of their claims. numbering.stet turns
+the caller's graph into a graph of numbers, which is all that the code in search/ sees.
+
+There, walk.stet makes the moves of a depth-first walk, and two searches steer it. With no limit,
+johnson.stet does that. blocks.stet keeps it out of dead ends, and components.stet keeps it where there
+are cycles to find. With a limit, limited.stet steers. distances.stet and dead_ends.stet tell it which
+edges aren't worth taking, and schedule.stet tells it when the distances are worth measuring.
+engine.stet picks between the two searches. groups.stet turns chosen edges into chosen nodes for them,
+and counts the cycles that moving on passes over.
+
 The proofs/ folders have the lemmas, and search/proofs/work.stet says why the work is linear.
