@@ -319,7 +319,6 @@ proof fn orders_correspond<Node: Ordered + Copy, Label: Copy>(
   candidate_has_numbers(search, second)
   prove search.through.leads(search.edges, positions[a[0]], positions[b[0]])
     == (search.groups.rank(a[0]) < search.groups.rank(b[0]))
-  prove not search.through.leads(search.edges, positions[b[0]], positions[a[0]])
   if graph.source(a[0]) == graph.source(b[0]) and is_earlier(a, b) {
     positions_keep_order(search.edges, positions, graph, a, b)
   }

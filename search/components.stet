@@ -74,6 +74,8 @@ pub fn Components.edges_in_reach(self, start: Size, max_edges: Size, edit steps:
   var reached: List<Size> = [start], done: Size = 0, count: Size = 0
   while done < reached.size {
     decreases @labels.size - done
+
+    // No node is reached twice, which is why this ends.
     invariant done <= reached.size and reached.all_distinct(node => node)
     invariant every node in reached { node < @labels.size and distances.has(node) }
     invariant every _, distance in distances { distance <= max_edges }

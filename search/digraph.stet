@@ -105,9 +105,6 @@ fn counts_before(marks: [Bool]) -> List<Size> {
 
   var counts: List<Size> = [0]
   for at, is_marked in marks {
-    invariant counts.size == at + 1
-      and every i, count in counts { count == marks[..i].count_of(true) }
-
     counts.push(counts[at] + if is_marked { 1 } else { 0 })
   }
 

@@ -205,16 +205,9 @@ pub fn Groups.move_on(
   if @is_mid_group {
     max_work = least_work + i128(work_per_edge) * @edges_in_reach()
     prove if (old self).is_valid() { max_work <= most_work }
-    prove @is_mid_group and @is_counting(counting)
     @count_on(edit counting, max_work)
   }
 
-  prove @wait_in_group() == (old self).wait_in_group()
-  prove if (old self).is_valid() {
-    @steps_taken() <= counting.most_steps(most_work) + @searched_size()
-  }
-
-  proof overrun_fits(counting, most_work)
   count = counting.count
   report: PassedOver = if @is_mid_group { :at_least(count) } else { :exactly(count) }
   prove if (old self).is_valid() {

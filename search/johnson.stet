@@ -121,6 +121,8 @@ pub fn Johnson.skip_start(edit self) {
   proof path_is_short(self)
   @walk.finish_start(@graph, edit @steps)
   @blocks.clear(@graph)
+
+  // Moving the start costs no more than the work that was left, which is linear.
   proof work_is_linear(self)
   @move_start()
   proof work_is_linear(self)

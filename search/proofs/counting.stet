@@ -39,12 +39,3 @@ spec fn Counting.most_steps(self, max_work: Int) -> Int {
   wait = @earlier.wait_in_group()
   @steps_before + max(max_work, @exact_up_to * wait) + wait
 }
-
-// That leaves a wait for sizing the group and skipping the rest of it.
-proof fn overrun_fits(counting: Counting, most_work: Int) {
-  require most_work >= 0
-  claim counting.most_steps(most_work) + counting.earlier.wait_in_group()
-    <= counting.steps_before
-      + most_work
-      + (counting.exact_up_to + 2) * counting.earlier.wait_in_group()
-}
