@@ -58,6 +58,10 @@ proof fn no_cycle_through_dead_end(search: Johnson, cycle: [Size]) {
   claim not (search.walk.path + [search.walk.next_edge]).is_prefix_of(cycle)
 
   if (search.walk.path + [search.walk.next_edge]).is_prefix_of(cycle) {
+    // These steps only save time, in users' releases too.
+    prove search.graph.source(cycle[0]) == search.walk.start
+    prove cycle.size <= Size.max_items() by { digraph.loop_is_short(search.graph, cycle) }
+
     never_meets_dead_end(search, cycle, search.walk.path.size)
   }
 }
