@@ -195,7 +195,7 @@ would panic if it had a bug. So a program that says `must not panic` can't use i
 - **The filter's calls are only tested,** both for when they come and that a failure reaches you.
 - **Other types of node and label are only tested.** test/user-release.sh releases and runs a program
   with several kinds of node, and then the example above. Your first release proves the search's
-  invariants again, which takes about half a minute.
+  invariants again, which takes under a minute on four cores.
 
 `stet prove` checks the proofs, and `stet test --scripts` runs all the tests.
 
