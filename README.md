@@ -190,8 +190,8 @@ would panic if it had a bug. So a program that says `must not panic` can't use i
   proved only from twice the number of edges upward.
 - **Moving on is tested** to count a large group exactly if that's cheap, and to take no longer
   when the graph has other tangles.
-- **Real memory is only tested.** It doesn't grow over millions of cycles, and a copy of a filtered search takes
-  as many bytes as if the rejected edges had been deleted.
+- **Real memory is only tested.** It doesn't grow over millions of cycles, and a copy of a filtered
+  search takes as many bytes as if the rejected edges had been deleted.
 - **The filter's calls are only tested,** both for when they come and that a failure reaches you.
 - **Other types of node and label are only tested.** test/user-release.sh releases and runs a program
   with several kinds of node, and then the example above. Your first release proves the search's
